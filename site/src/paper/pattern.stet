@@ -1,0 +1,62 @@
+// The cuts that the player has made. The pieces, the motion and the printout all come from these.
+import json { Json }
+import vectors { Vec2, vec2 }
+
+// Cuts are kept in whole tenths of a millimeter, so that it's never in doubt whether two touch.
+pub const units_per_mm = 10.0
+pub const reach = 4000
+
+// This keeps a pattern quick to work out, and small enough to save.
+pub const max_points = 12_000
+
+pub type Coordinate = Int where -reach <= it <= reach
+
+// A place on the flat sheet. The middle of the fish is at (0, 0), and y runs downward.
+pub data Point { x: Coordinate, y: Coordinate }
+Point is Json
+
+pub fn Point.nearest(mm: Vec2<F64>) -> Point {
+  Point {
+    x: (mm.x * units_per_mm).round().to_int_clamped(-reach, reach),
+    y: (mm.y * units_per_mm).round().to_int_clamped(-reach, reach),
+  }
+}
+
+pub fn Point.mm(self) -> Vec2<F64> { vec2(F64(@x), F64(@y)) / units_per_mm }
+
+// One stroke of the blade, which goes straight from each point to the next.
+pub data Cut { points: List<Point> } where points.size >= 2
+Cut is Json
+
+// Returns none if the blade never leaves its first point.
+pub fn Cut.through(path: [Vec2<F64>]) -> Cut? {
+  var points = List<Point>()
+  for place in path {
+    point = Point.nearest(place)
+    if points.last() != point { points.push(point) }
+  }
+
+  if points.size < 2 { return none }
+  Cut { points }
+}
+
+pub fn point_count(cuts: [Cut]) -> Int { cuts.sum(cut => cut.points.size) }
+
+pub type Pattern { pub readonly cuts: List<Cut> } where point_count(cuts) <= max_points
+Pattern is Json
+
+pub fn Pattern.new() -> Pattern {
+  claim result.cuts.is_empty()
+
+  Pattern { cuts: [] }
+}
+
+// Adds all of the cuts, or none of them if there isn't room.
+pub fn Pattern.add(edit self, more: [Cut]) -> Bool {
+  claim result == (point_count(old @cuts) + point_count(more) <= max_points)
+  claim @cuts == if result { old @cuts + more } else { old @cuts }
+
+  if point_count(more) > max_points - point_count(@cuts) { return false }
+  self = Pattern { cuts: @cuts + more }
+  true
+}

@@ -1,0 +1,34 @@
+import json
+
+// A cut through points that are given in tenths of a millimeter.
+pub fn cut(points: [(Int, Int)]) -> Cut { Cut { points: points.map(((x, y)) => Point { x, y }) } }
+
+test "a stroke is rounded to tenths of a millimeter, without repeats" {
+  path = [vec2(1.04, -2.06), vec2(1.01, -2.09), vec2(30.0, 9000.0)]
+  expect Cut.through(path) == cut([(10, -21), (300, 4000)])
+}
+
+test "a blade that doesn't move makes no cut" {
+  expect Cut.through([]) is none
+  expect Cut.through([vec2(5.0, 5.0), vec2(5.01, 5.0)]) is none
+}
+
+test "a full pattern refuses more cuts, and keeps the ones that it has" {
+  slit = cut([(0, 0), (0, 100)])
+  var pattern = Pattern()
+  expect pattern.add(List.filled(5999, slit))
+  expect not pattern.add([slit, slit])
+  expect pattern.add([slit])
+  expect pattern.cuts.size == 6000
+}
+
+test "a saved pattern reads back the same" (cuts: List<Cut>) {
+  var pattern = Pattern()
+  expect pattern.add(cuts)
+  expect json.try_decode<Pattern>(json.encode(pattern)) == pattern
+}
+
+test "saved text with a cut that can't be made is refused" {
+  expect json.try_decode<Pattern>(`{"cuts":[{"points":[{"x":0,"y":0}]}]}`) is none
+  expect json.try_decode<Pattern>(`{"cuts":[{"points":[{"x":0,"y":0},{"x":4001,"y":0}]}]}`) is none
+}
