@@ -57,6 +57,8 @@ pub fn Pattern.add(edit self, more: [Cut]) -> Bool {
   claim @cuts == if result { old @cuts + more } else { old @cuts }
 
   if point_count(more) > max_points - point_count(@cuts) { return false }
+
+  // allow(slow-guard): this runs once for each stroke.
   self = Pattern { cuts: @cuts + more }
   true
 }
