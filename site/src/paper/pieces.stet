@@ -1,0 +1,67 @@
+// Works out the pieces that a pattern of cuts leaves.
+import vectors { Vec2 }
+import ./groups { Groups, Link }
+import ./pattern { Cut }
+import ./seams { Rim, Seam }
+import ./shards { Shard }
+
+// The fish after its cuts. Each group of shards is one piece.
+pub type Paper {
+  pub readonly shards: List<Shard>,
+  pub readonly seams: List<Seam>,
+  pub readonly rims: List<Rim>,
+  pub readonly pieces: Groups,
+}
+  // Paper that a seam joins is never counted as two pieces.
+  claim @pieces.group_of.size == @shards.size
+  claim every seam in @seams {
+    @pieces.group_of[seam.first] == @pieces.group_of[seam.second]
+  }
+
+// An area is in square millimeters, and the spot is somewhere on the piece, near its middle.
+pub data Piece { area: F64, spot: Vec2<F64> }
+
+pub fn Paper.new(cuts: [Cut]) -> Paper {
+  segments = shards.segments_of(cuts)
+  parts = shards.split_along(shards.blank_fish(), segments)
+  borders = seams.find(parts, segments)
+  links = borders.seams.map(seam => Link { first: seam.first, second: seam.second })
+  Paper {
+    pieces: groups.find(parts.size, links),
+    shards: parts,
+    seams: borders.seams,
+    rims: borders.rims,
+  }
+}
+
+pub fn Paper.measure_pieces(self) -> List<Piece> {
+  var members = List.filled(@pieces.count(), List<Piece>())
+  for i, shard in @shards {
+    members[@pieces.group_of[i]].push(Piece { area: shard.area(), spot: shard.middle() })
+  }
+
+  members.map(parts => combine(parts))
+}
+
+// A ring's center isn't on the ring, so the spot is that of the part that's nearest to the center.
+fn combine(parts: [Piece]) -> Piece {
+  var area = 0.0, moment = Vec2<F64>.zero()
+  for part in parts {
+    area += part.area
+    moment += part.spot * part.area
+  }
+
+  nearest = parts.min_by(part => (part.spot * area - moment).length_squared().ordered_bits())
+    else panic("no piece is empty")
+  Piece { area, spot: nearest.spot }
+}
+
+// The largest piece stays on the window, and the others are loose.
+pub fn largest(pieces: [Piece]) -> Size {
+  var best: Size = 0
+  for i, piece in pieces {
+    if piece.area > pieces[best].area { best = i }
+  }
+
+  best
+}
