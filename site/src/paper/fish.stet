@@ -70,6 +70,37 @@ pub fn covers(place: Vec2<F64>) -> Bool {
   is_inside
 }
 
+// Whether any of a cut is on the paper.
+pub fn is_touched_by(cut: Cut) -> Bool { covers(cut.points[0].mm()) or edge_meetings(cut) > 0 }
+
+// How many times a cut meets the edge. Meeting it at a corner of either counts more than once.
+pub fn edge_meetings(cut: Cut) -> Int {
+  var count = 0
+  for i in 1..cut.points.size {
+    for k in 1..outline.size {
+      if meet(cut.points[i - 1], cut.points[i], outline[k - 1], outline[k]) { count += 1 }
+    }
+  }
+
+  count
+}
+
+fn meet(from: Point, to: Point, start: Point, end: Point) -> Bool {
+  overlap(from.x, to.x, start.x, end.x)
+    and overlap(from.y, to.y, start.y, end.y)
+    and turn(from, to, start) * turn(from, to, end) <= 0
+    and turn(start, end, from) * turn(start, end, to) <= 0
+}
+
+fn overlap(from: Int, to: Int, start: Int, end: Int) -> Bool {
+  min(from, to) <= max(start, end) and min(start, end) <= max(from, to)
+}
+
+// The sign says which side of the line from `from` to `to` the point is on.
+fn turn(from: Point, to: Point, point: Point) -> Int {
+  (to.x - from.x) * (point.y - from.y) - (to.y - from.y) * (point.x - from.x)
+}
+
 expect outline.first() == outline.last()
 expect outline.all(point => point.mm().x.abs() < half_length and point.mm().y.abs() < half_height)
 expect covers(vec2(0.0, 0.0)) and covers(vec2(110.0, -55.0)) and covers(vec2(-40.0, 70.0))

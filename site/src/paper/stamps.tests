@@ -1,0 +1,45 @@
+import ./pattern { Point, cut }
+import ./pieces { Paper }
+
+test "rows of slits lie across the drag, staggered, and end at the stamp's breadth" {
+  cuts = Stamp.slits.cuts(vec2(-40.0, 0.0), vec2(-25.0, 0.0), Settings { spacing: 10, breadth: 80 })
+  expect cuts == [
+    cut([(-400, -300), (-400, 300)]),
+    cut([(-300, -400), (-300, -50)]),
+    cut([(-300, 50), (-300, 400)]),
+  ]
+}
+
+test "scales bow the way that the stamp was dragged" {
+  settings = Settings { spacing: 10, breadth: 50 }
+  [right] = Stamp.scales.cuts(vec2(0.0, 0.0), vec2(5.0, 0.0), settings) else panic("one scale")
+  expect right.points[5] == Point { x: 110, y: 0 }
+  [up] = Stamp.scales.cuts(vec2(0.0, 0.0), vec2(0.0, -5.0), settings) else panic("one scale")
+  expect up.points[5] == Point { x: 0, y: -110 }
+}
+
+test "a click stamps something too" {
+  here = vec2(-30.0, 0.0)
+  expect each(Stamp.slits, Stamp.scales, Stamp.rings, Stamp.spiral)
+      .cuts(here, here, Settings {}).size
+    > 0
+}
+
+test "a stamp that misses the fish makes no cuts" {
+  stamp = each(Stamp.slits, Stamp.scales, Stamp.rings, Stamp.spiral)
+  expect stamp.cuts(vec2(200.0, 0.0), vec2(240.0, 0.0), Settings {}).is_empty()
+}
+
+type Millimeters = Int where -150 <= it <= 150
+
+fn place(at: (Millimeters, Millimeters)) -> Vec2<F64> { vec2(F64(at.0), F64(at.1) / 2.0) }
+
+test "one stamp of slits, scales or rings leaves a fresh fish in one piece" (
+  stamp: Stamp,
+  from: (Millimeters, Millimeters),
+  to: (Millimeters, Millimeters),
+  settings: Settings,
+) {
+  if stamp == :spiral { return }
+  expect Paper(stamp.cuts(place(from), place(to), settings)).pieces.count() == 1
+}
