@@ -1,0 +1,46 @@
+import vectors { Vec3 }
+import ../paper/pattern { Cut, cut }
+
+fn nodes_at(mesh: Mesh, x: F64, y: F64) -> Size {
+  mesh.nodes.count(node => node.home == vec2(x, y))
+}
+
+test "the two sides of a slit have their own nodes, and meet at its ends" {
+  mesh = Mesh(Paper([cut([(20, -220), (20, 220)])]))
+  expect nodes_at(mesh, 0.0, 0.0) == 2 and nodes_at(mesh, 5.0, 15.0) == 2
+  expect nodes_at(mesh, 0.0, 20.0) == 1 and nodes_at(mesh, 10.0, 0.0) == 1
+}
+
+test "a hinge's nodes are in a straight row" {
+  mesh = Mesh(Paper([cut([(20, -220), (170, 220)])]))
+  for hinge in mesh.hinges {
+    (before, after) = (mesh.nodes[hinge.before].home, mesh.nodes[hinge.after].home)
+    expect before.mix(after, 0.5) == mesh.nodes[hinge.middle].home
+    expect (after - before).length() == 2.0 * cell_mm
+  }
+}
+
+test "an anchor blends its corners' homes into its own" {
+  mesh = Mesh(Paper([]))
+  patch =
+    mesh.patches.first_where(it => it.cell == Cell { column: -3, row: 2 }) else panic("no patch")
+  homes = mesh.nodes.map(node => Vec3.of(node.home, 0.0))
+  expect (patch.anchor(vec2(-14.0, 13.5)).blend(homes).xy() - vec2(-14.0, 13.5)).length() < 1e-9
+}
+
+type Near = Int where -700 <= it <= 700
+
+test "the mesh comes apart into just the pieces that are counted" (points: List<(Near, Near)>) {
+  if points.size < 2 { return }
+  paper = Paper([cut(points[..min(points.size, 12)].map(((x, y)) => (Int(x), Int(y))))])
+  mesh = Mesh(paper)
+  var links = List<Link>()
+  for patch in mesh.patches {
+    for node in patch.corners {
+      expect mesh.nodes[node].piece == patch.piece
+      links.push(Link { first: patch.corners[0], second: node })
+    }
+  }
+
+  expect groups.find(mesh.nodes.size, links).count() == paper.pieces.count()
+}
