@@ -1,0 +1,153 @@
+// The paper in motion. The glass is at z = 0, and z grows toward the viewer.
+//
+// Each step lets the nodes coast, and then corrects them all at once for the forces that they'd
+// feel there. This is projective dynamics, which stays steady with paper that's very stiff.
+import vectors { Vec2, Vec3, vec2, vec3 }
+import ../paper/shards { cell_mm }
+import ./elastic
+import ./equations { Factors, Matrix }
+import ./mesh { Anchor, Mesh, Node }
+
+const step_seconds = 1.0 / 480.0
+
+// A hand pulls like a spring, but never hard enough to tear the paper.
+const grip_stiffness = 200_000.0
+const grip_slack = 9.0
+
+// These are accelerations for each millimeter out of place, or for each millimeter a second.
+const homing = 7.0
+const cling = 14.0
+const air_drag = 1.7
+
+const gravity = 420.0
+
+// How far from the glass the paper floats.
+const hover = 7.0
+
+// A point of the paper that's held, and where the hand is.
+pub data Grip { anchor: Anchor, hand: Vec3<F64> }
+
+// Loose pieces fall along `down` until they reach the sill. A breeze of 0 is still air.
+pub data Room { down: Vec2<F64> = vec2(0.0, 1.0), sill: F64 = 120.0, breeze: F64 = 0.0 }
+
+pub type Sheet {
+  pub readonly mesh: Mesh,
+  pub readonly positions: List<Vec3<F64>>,
+  pub readonly hanging_piece: Size,
+  velocities: List<Vec3<F64>>,
+  clock: F64 = 0.0,
+  seconds_owed: F64 = 0.0,
+
+  // The equations depend on where the paper is held, so they're factored again when that changes.
+  factors: Factors,
+  held: List<Anchor> = [],
+}
+
+pub fn Sheet.new(take mesh: Mesh, hanging_piece: Size) -> Sheet {
+  Sheet {
+    positions: mesh.nodes.map(node => Vec3.of(node.home, 0.0)),
+    velocities: List.filled(mesh.nodes.size, Vec3<F64>.zero()),
+    factors: factor(mesh, []),
+    hanging_piece,
+    mesh,
+  }
+}
+
+fn factor(mesh: Mesh, held: [Anchor]) -> Factors {
+  order =
+    List.filled_by(mesh.nodes.size, i => Size(i)).sorted_by(i => dissection_level(mesh.nodes[i]))
+  var matrix = Matrix(order)
+  for i, node in mesh.nodes { matrix.add(i, i, node.mass / (step_seconds * step_seconds)) }
+  for anchor in held {
+    for i, node in anchor.corners {
+      matrix.add(node, node, grip_stiffness * anchor.shares[i].abs())
+    }
+  }
+
+  elastic.add_stiffness(mesh, edit matrix)
+  matrix.factor()
+}
+
+// In nested dissection, the nodes on a line that halves the grid come after those of both halves.
+fn dissection_level(node: Node) -> Int {
+  grid = node.home / cell_mm
+  (column, row) = (grid.x.round().to_int_clamped(), grid.y.round().to_int_clamped())
+  max((column | 64).trailing_zeros() * 2 + 1, (row | 64).trailing_zeros() * 2)
+}
+
+pub fn Sheet.advance(edit self, seconds: F64, grips: [Grip], room: Room) {
+  held = grips.map(grip => grip.anchor)
+  if held != @held {
+    @factors = factor(@mesh, held)
+    @held = held
+  }
+
+  outside = @mesh.nodes.map(node => @outside_force(node, room))
+  @clock += seconds
+  @seconds_owed += seconds
+  while @seconds_owed >= step_seconds / 2.0 {
+    @step(outside, grips, room)
+    @seconds_owed -= step_seconds
+  }
+}
+
+fn Sheet.step(edit self, outside: [Vec3<F64>], grips: [Grip], room: Room) {
+  coasted = List.filled_by(@positions.size, i => @positions[i] + @velocities[i] * step_seconds)
+  var moves = List.filled_by(coasted.size, i => outside[i] + @settling_force(i))
+  elastic.add_forces(@mesh, coasted, edit moves)
+  for grip in grips { grip.add_force(coasted, edit moves) }
+  @factors.solve(edit moves)
+
+  for i, move in moves {
+    position = room.confine(coasted[i] + move)
+    @velocities[i] = (position - @positions[i]) * (1.0 / step_seconds - air_drag)
+    @positions[i] = position
+  }
+}
+
+// The breeze runs from nose to tail and grows as it goes, so the fish seems to swim.
+fn Sheet.outside_force(self, node: Node, room: Room) -> Vec3<F64> {
+  strength = room.breeze * (0.2 + (node.home.x + 130.0) / 260.0)
+  phase = node.home.x / 42.0 - @clock * 2.6
+  ripple = (phase * 1.5 + node.home.y / 35.0).sin()
+  wind = vec3(0.0, phase.sin() * 45.0, phase.cos() * 110.0 + ripple * 90.0) * strength
+  fall = if node.piece == @hanging_piece { 0.0 } else { gravity }
+  (wind + Vec3.of(room.down * fall, 0.0)) * node.mass
+}
+
+// All paper clings to the glass, and the hanging piece also drifts back to its place.
+fn Sheet.settling_force(self, i: Size) -> Vec3<F64> {
+  (node, position) = (@mesh.nodes[i], @positions[i])
+  pull = if node.piece == @hanging_piece { homing } else { 0.0 }
+  Vec3.of((node.home - position.xy()) * pull, (hover - position.z) * cling) * node.mass
+}
+
+fn Grip.add_force(self, positions: [Vec3<F64>], edit forces: List<Vec3<F64>>) {
+  gap = @hand - @anchor.blend(positions)
+  force = gap * (grip_stiffness * grip_slack / max(gap.length(), grip_slack))
+  for i, node in @anchor.corners { forces[node] += force * @anchor.shares[i] }
+}
+
+fn Room.confine(self, position: Vec3<F64>) -> Vec3<F64> {
+  below_sill = max(position.xy().dot(@down) - @sill, 0.0)
+  Vec3.of(position.xy() - @down * below_sill, max(position.z, 0.0))
+}
+
+// Eases every piece back to its place, flat on the glass. Returns true once they're all there.
+pub fn Sheet.flatten(edit self, seconds: F64) -> Bool {
+  share = 1.0 - (-14.0 * seconds).exp()
+  var is_flat = true
+  for i, node in @mesh.nodes {
+    gap = Vec3.of(node.home, 0.0) - @positions[i]
+    if gap.length() > 0.05 { is_flat = false }
+    @positions[i] += gap * share
+    @velocities[i] = Vec3<F64>.zero()
+  }
+
+  is_flat
+}
+
+// The angle between a patch and the glass, in degrees.
+pub fn Sheet.tilt_of(self, patch: mesh.Patch) -> F64 {
+  elastic.shape_of(patch, @positions).normal().z.abs().clamp(0.0, 1.0).acos().to_degrees()
+}

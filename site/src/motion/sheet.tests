@@ -1,0 +1,105 @@
+import math
+import ../paper/designs { Design }
+import ../paper/pattern { Cut, cut }
+import ../paper/pieces { Paper }
+
+pub fn hang(cuts: [Cut]) -> Sheet {
+  paper = Paper(cuts)
+  Sheet(Mesh(paper), pieces.largest(paper.measure_pieces()))
+}
+
+fn Sheet.anchor_at(self, x: F64, y: F64) -> Anchor {
+  cell = ((x / cell_mm).floor().to_int_clamped(), (y / cell_mm).floor().to_int_clamped())
+  patch = @mesh.patches.first_where(it => (it.cell.column, it.cell.row) == cell)
+    else panic("there's no paper there")
+  patch.anchor(vec2(x, y))
+}
+
+fn Sheet.place_of(self, x: F64, y: F64) -> Vec3<F64> { @anchor_at(x, y).blend(@positions) }
+
+// The two ends are 230 millimeters apart while the fish lies flat.
+fn Sheet.length(self) -> F64 { (@place_of(118.0, 0.0) - @place_of(-112.0, 0.0)).length() }
+
+fn Sheet.pull_ends(edit self, distance: F64) {
+  for frame in 0..60 {
+    reach = distance / 2.0 * min(F64(frame) / 30.0, 1.0)
+    nose = Grip { anchor: @anchor_at(-112.0, 0.0), hand: vec3(-112.0 - reach, 0.0, 20.0) }
+    tail = Grip { anchor: @anchor_at(118.0, 0.0), hand: vec3(118.0 + reach, 0.0, 20.0) }
+    @advance(1.0 / 60.0, [nose, tail], Room {})
+  }
+}
+
+fn Sheet.wait(edit self, seconds: F64) { @advance(seconds, [], Room {}) }
+
+// The mean tilt of the middle of the body.
+fn Sheet.body_tilt(self) -> F64 {
+  body = @mesh.patches.filter(it => -10 <= it.cell.column < 4 and -6 <= it.cell.row < 6)
+  math.sum_of(body, patch => @tilt_of(patch)) / F64(body.size)
+}
+
+fn Sheet.mean_strain(self) -> F64 {
+  total = math.sum_of(@mesh.patches, patch => {
+    shape = elastic.shape_of(patch, @positions)
+    max((shape.across.length() - cell_mm).abs(), (shape.down.length() - cell_mm).abs()) / cell_mm
+  })
+
+  total / F64(@mesh.patches.size)
+}
+
+test "uncut paper hardly stretches, however far its ends are pulled, and stays flat" {
+  var sheet = hang([])
+  sheet.pull_ends(each(40.0, 400.0))
+  expect 229.0 < sheet.length() < 231.0
+  expect sheet.body_tilt() < 5.0
+}
+
+test "a net opens because its strips tilt, and not because the paper stretches" {
+  var sheet = hang(Design.net.pattern().cuts)
+  sheet.pull_ends(120.0)
+  expect sheet.length() > 300.0
+  expect sheet.body_tilt() > 40.0
+  expect sheet.mean_strain() < 0.005
+}
+
+test "strips tilt further as the pull grows" {
+  tilts = [0.0, 25.0, 60.0, 100.0].map(distance => {
+    var sheet = hang(Design.net.pattern().cuts)
+    sheet.pull_ends(distance)
+    sheet.body_tilt()
+  })
+
+  for i in 1..tilts.size { expect tilts[i] > tilts[i - 1] + 3.0 }
+}
+
+test "slits that run along the pull don't open" {
+  var sheet = hang([-140, -70, 0, 70, 140].map(y => cut([(-600, y), (200, y)])))
+  sheet.pull_ends(120.0)
+  expect sheet.length() < 231.0
+}
+
+test "a net that's let go springs past its length, and then settles" {
+  var sheet = hang(Design.net.pattern().cuts)
+  sheet.pull_ends(120.0)
+  sheet.wait(0.4)
+  expect sheet.length() < 220.0
+  sheet.wait(4.0)
+  expect sheet.length().is_near(230.0, 4.0)
+  expect sheet.positions.all(position => position.z >= 0.0)
+}
+
+test "a loose piece falls to the sill, and the fish stays up" {
+  var sheet = hang([cut([(620, -900), (620, 900)])])
+  sheet.wait(3.0)
+  expect sheet.place_of(-50.0, 0.0).y.abs() < 1.0
+  expect sheet.place_of(100.0, 0.0).y > 45.0
+  expect sheet.positions.all(position => position.y <= 120.0)
+}
+
+test "flattening puts every piece back in its place" {
+  var sheet = hang([cut([(620, -900), (620, 900)])])
+  sheet.wait(1.0)
+  expect not sheet.flatten(0.01)
+  _ = sheet.flatten(1.0)
+  expect sheet.flatten(0.01)
+  expect (sheet.place_of(100.0, 0.0) - vec3(100.0, 0.0, 0.0)).length() < 0.05
+}
