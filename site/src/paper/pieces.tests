@@ -1,6 +1,5 @@
 import math
 import vectors { vec2 }
-import ./fish
 import ./pattern { cut }
 
 fn count(cuts: [Cut]) -> Size { Paper(cuts).pieces.count() }
