@@ -1,21 +1,52 @@
 // All that the page asks of the paper. This module runs as Wasm, since it has the heavy work.
+import vectors { Vec2 }
+import ./motion/hands { Finger, Hands, Pull }
 import ./motion/mesh { Mesh }
 import ./motion/sheet { Room, Sheet }
 import ./paper/pattern { Cut }
 import ./paper/pieces { Paper }
 import ./picture/facets { Facet, Skin }
 
-pub unique type Toy { sheet: Sheet, skins: List<Skin> }
+pub unique type Toy { sheet: Sheet, hands: Hands, skins: List<Skin>, pulls: List<Pull> = [] }
+
+// What the player is doing with the fish.
+pub type Handling = by_hand(List<Finger>) | held_open
+
+// A hand or a thread has hold of the paper at `on_paper`. A thread runs off along `away`.
+pub data Clip { on_paper: Vec2<F64>, toward: Vec2<F64>, away: Vec2<F64>? }
+
+// The stretch is a fraction, and the tilt is in degrees.
+pub data Scene { facets: List<Facet>, clips: List<Clip>, stretch: F64, tilt: F64 }
 
 export fn cut_out(cuts: [Cut]) -> Toy {
   paper = Paper(cuts)
   mesh = Mesh(paper)
+  hanging_piece = pieces.largest(paper.measure_pieces())
   Toy {
     skins: facets.skins_of(paper, mesh),
-    sheet: Sheet(mesh, pieces.largest(paper.measure_pieces())),
+    hands: Hands(paper, mesh, hanging_piece),
+    sheet: Sheet(mesh, hanging_piece),
   }
 }
 
-export fn play(edit toy: Toy, seconds: F64, room: Room) { toy.sheet.advance(seconds, [], room) }
+export fn play(edit toy: Toy, seconds: F64, handling: Handling, room: Room) {
+  toy.pulls = match handling {
+    :by_hand(fingers) => toy.hands.follow(fingers, toy.sheet)
+    :held_open => toy.hands.hold_open(seconds)
+  }
 
-export fn look(toy: Toy) -> List<Facet> { facets.facets_of(toy.sheet, toy.skins) }
+  toy.sheet.advance(seconds, toy.pulls.map(pull => pull.grip()), room)
+}
+
+export fn look(toy: Toy) -> Scene {
+  Scene {
+    facets: facets.facets_of(toy.sheet, toy.skins),
+    clips: toy.pulls.map(it => Clip {
+      on_paper: it.seen(toy.sheet),
+      toward: it.toward,
+      away: it.away,
+    }),
+    stretch: hands.stretch_between(toy.pulls, toy.sheet),
+    tilt: toy.sheet.mean_tilt(),
+  }
+}

@@ -2,20 +2,20 @@
 //
 // Nothing here tells a strip how far to tilt. Stretching is over a thousand times as hard as
 // bending, so a slit sheet that's pulled finds it easier to twist out of the page.
-import vectors { Vec3 }
+import vectors { Vec3, vec3 }
 import ../paper/shards { cell_mm }
 import ./equations { Matrix }
 import ./mesh { Mesh, Patch }
 
 const stretch_stiffness = 20_000_000.0
-const bend_stiffness = 50_000.0
+const bend_stiffness = 60_000.0
 
 // How hard a patch resists becoming a trapezoid, beside how hard it resists becoming longer.
 const taper_share = 0.3
 
-// A blade leaves one lip of a slit a little proud of the other. That's too little to see, but it
-// makes neighboring strips buckle the same way, as they do in real paper.
-const burr = 1500.0
+// A blade leaves one lip of a slit a little proud of the other, so a pull has a slight twist to it.
+// That makes neighboring strips buckle the same way, as they do in real paper.
+const burr_twist = 2400.0
 
 // What each corner adds to a patch's width, to its height, and to its warp.
 const across_shares = [-0.5, 0.5, -0.5, 0.5]
@@ -52,12 +52,17 @@ fn Shape.unstretched(self) -> Shape {
   }
 }
 
-pub fn add_forces(mesh: Mesh, positions: [Vec3<F64>], edit forces: List<Vec3<F64>>) {
+pub fn add_forces(
+  mesh: Mesh,
+  positions: [Vec3<F64>],
+  is_pulled: Bool,
+  edit forces: List<Vec3<F64>>,
+) {
+  twist = vec3(0.0, 0.0, if is_pulled { burr_twist } else { 0.0 })
   for patch in mesh.patches {
     shape = shape_of(patch, positions)
     goal = shape.unstretched()
-    var across = (goal.across - shape.across) * stretch_stiffness
-    across.z += burr
+    across = (goal.across - shape.across) * stretch_stiffness + twist
     down = (goal.down - shape.down) * stretch_stiffness
     warp = (goal.warp - shape.warp) * (stretch_stiffness * taper_share)
       - shape.warp * (bend_stiffness * 4.0)

@@ -7,8 +7,8 @@ fn nodes_at(mesh: Mesh, x: F64, y: F64) -> Size {
 
 test "the two sides of a slit have their own nodes, and meet at its ends" {
   mesh = Mesh(Paper([cut([(20, -220), (20, 220)])]))
-  expect nodes_at(mesh, 0.0, 0.0) == 2 and nodes_at(mesh, 5.0, 15.0) == 2
-  expect nodes_at(mesh, 0.0, 20.0) == 1 and nodes_at(mesh, 10.0, 0.0) == 1
+  expect nodes_at(mesh, 0.0, 0.0) == 2 and nodes_at(mesh, 4.0, 16.0) == 2
+  expect nodes_at(mesh, 0.0, 20.0) == 1 and nodes_at(mesh, 8.0, 0.0) == 1
 }
 
 test "a hinge's nodes are in a straight row" {
@@ -25,7 +25,7 @@ test "an anchor blends its corners' homes into its own" {
   patch =
     mesh.patches.first_where(it => it.cell == Cell { column: -3, row: 2 }) else panic("no patch")
   homes = mesh.nodes.map(node => Vec3.of(node.home, 0.0))
-  expect (patch.anchor(vec2(-14.0, 13.5)).blend(homes).xy() - vec2(-14.0, 13.5)).length() < 1e-9
+  expect (patch.anchor(vec2(-11.0, 10.5)).blend(homes).xy() - vec2(-11.0, 10.5)).length() < 1e-9
 }
 
 type Near = Int where -700 <= it <= 700

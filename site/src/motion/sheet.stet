@@ -12,7 +12,7 @@ const step_seconds = 1.0 / 480.0
 
 // A hand pulls like a spring, but never hard enough to tear the paper.
 const grip_stiffness = 200_000.0
-const grip_slack = 9.0
+const grip_slack = 14.0
 
 // These are accelerations for each millimeter out of place, or for each millimeter a second.
 const homing = 7.0
@@ -94,7 +94,7 @@ pub fn Sheet.advance(edit self, seconds: F64, grips: [Grip], room: Room) {
 fn Sheet.step(edit self, outside: [Vec3<F64>], grips: [Grip], room: Room) {
   coasted = List.filled_by(@positions.size, i => @positions[i] + @velocities[i] * step_seconds)
   var moves = List.filled_by(coasted.size, i => outside[i] + @settling_force(i))
-  elastic.add_forces(@mesh, coasted, edit moves)
+  elastic.add_forces(@mesh, coasted, grips.size > 1, edit moves)
   for grip in grips { grip.add_force(coasted, edit moves) }
   @factors.solve(edit moves)
 
@@ -150,4 +150,16 @@ pub fn Sheet.flatten(edit self, seconds: F64) -> Bool {
 // The angle between a patch and the glass, in degrees.
 pub fn Sheet.tilt_of(self, patch: mesh.Patch) -> F64 {
   elastic.shape_of(patch, @positions).normal().z.abs().clamp(0.0, 1.0).acos().to_degrees()
+}
+
+// The tilt of the hanging piece, averaged over its area.
+pub fn Sheet.mean_tilt(self) -> F64 {
+  var total = 0.0, weight = 0.0
+  for patch in @mesh.patches {
+    if patch.piece != @hanging_piece { continue }
+    total += @tilt_of(patch) * patch.weight
+    weight += patch.weight
+  }
+
+  total / weight
 }

@@ -7,7 +7,7 @@ import ./pieces { Paper }
 
 // Cuts in eight directions on a lattice overlap, meet end to end, and run through cells' corners.
 const lattice = 8
-const lattice_step = 25
+const lattice_step = 20
 
 // With this many pixels to a step, the smallest piece that such cuts can make still has one.
 const zoom = 6

@@ -73,8 +73,20 @@ pub fn covers(place: Vec2<F64>) -> Bool {
 // Whether any of a cut is on the paper.
 pub fn is_touched_by(cut: Cut) -> Bool { covers(cut.points[0].mm()) or edge_meetings(cut) > 0 }
 
-// How many times a cut meets the edge. Meeting it at a corner of either counts more than once.
-pub fn edge_meetings(cut: Cut) -> Int {
+// Whether a cut might cross the paper from edge to edge. One that starts and ends on the paper can
+// safely leave it once, as it does between a fin and the belly.
+pub fn may_be_severed_by(cut: Cut) -> Bool {
+  meetings = edge_meetings(cut)
+  ends = [cut.points[0], cut.points[cut.points.size - 1]]
+  meetings > 2 or (meetings == 2 and not ends.all(end => is_well_inside(end)))
+}
+
+fn is_well_inside(point: Point) -> Bool {
+  covers(point.mm()) and edge_meetings(Cut { points: [point, point] }) == 0
+}
+
+// How many times a cut meets the edge. Meeting it at one of the cut's own bends counts twice.
+fn edge_meetings(cut: Cut) -> Int {
   var count = 0
   for i in 1..cut.points.size {
     for k in 1..outline.size {
@@ -85,9 +97,11 @@ pub fn edge_meetings(cut: Cut) -> Int {
   count
 }
 
+// A corner of the edge belongs only to the step that ends there, so that it isn't counted twice.
 fn meet(from: Point, to: Point, start: Point, end: Point) -> Bool {
   overlap(from.x, to.x, start.x, end.x)
     and overlap(from.y, to.y, start.y, end.y)
+    and (from == to or turn(from, to, start) != 0)
     and turn(from, to, start) * turn(from, to, end) <= 0
     and turn(start, end, from) * turn(start, end, to) <= 0
 }

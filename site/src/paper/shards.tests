@@ -7,14 +7,14 @@ fn areas_after(cuts: [Cut]) -> List<F64> {
 }
 
 test "a cut splits the shards that it enters, from side to side" {
-  expect areas_after([cut([(10, -5), (10, 20)])]) == [20.0, 5.0]
-  expect areas_after([cut([(0, 0), (50, 50)]), cut([(0, 50), (20, 30)])]) == [12.5, 6.25, 6.25]
+  expect areas_after([cut([(10, -5), (10, 20)])]) == [12.0, 4.0]
+  expect areas_after([cut([(0, 0), (50, 50)]), cut([(0, 40), (15, 25)])]) == [8.0, 4.0, 4.0]
 }
 
 test "a cut that only touches a shard leaves it whole" {
-  expect areas_after([cut([(0, -10), (0, 60)])]) == [25.0]
-  expect areas_after([cut([(-10, 10), (10, -10)])]) == [25.0]
-  expect areas_after([cut([(20, -30), (20, 0)])]) == [25.0]
+  expect areas_after([cut([(0, -10), (0, 60)])]) == [16.0]
+  expect areas_after([cut([(-10, 10), (10, -10)])]) == [16.0]
+  expect areas_after([cut([(20, -30), (20, 0)])]) == [16.0]
 }
 
 test "the shards of the uncut fish fill its outline" {
@@ -23,12 +23,12 @@ test "the shards of the uncut fish fill its outline" {
   expect math.sum_of(blank_fish(), shard => shard.area()).is_near(inside, 0.000001)
 }
 
-type Near = Int where -10 <= it <= 60
+type Near = Int where -10 <= it <= 50
 
 test "splitting neither loses paper nor adds any" (points: List<(Near, Near)>) {
   if points.size < 2 { return }
   segments = segments_of([cut(points.map(((x, y)) => (Int(x), Int(y))))])
   shards = split_along([square(Cell { column: 0, row: 0 })], segments)
   expect shards.all(shard => shard.area() > 0.0)
-  expect math.sum_of(shards, shard => shard.area()).is_near(25.0, 0.000001)
+  expect math.sum_of(shards, shard => shard.area()).is_near(16.0, 0.000001)
 }

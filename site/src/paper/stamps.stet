@@ -25,22 +25,26 @@ pub fn Stamp.cuts(self, from: Vec2<F64>, to: Vec2<F64>, settings: Settings) -> L
     :spiral => [spiral(from, radius, spacing)]
   }
 
-  // A cut that met the edge twice could take a piece off, so it's left out. A spiral is all one
-  // cut, and is kept whatever it meets.
+  // A cut that would take a piece off is left out. A spiral is all one cut, so it's kept anyway.
   paths
     .filter_map(path => Cut.through(path))
-    .filter(cut => fish.is_touched_by(cut) and (self == :spiral or fish.edge_meetings(cut) < 2))
+    .filter(cut => fish.is_touched_by(cut) and (self == :spiral or not fish.may_be_severed_by(cut)))
 }
 
 // A row has cuts of one length with a bridge between each two. Each cut bows forward by `bulge`.
 data Row { length: F64, bridge: F64, bulge: F64, gap_to_next: F64 }
 
 fn slit_row(spacing: F64) -> Row {
-  Row { length: spacing * 6.0, bridge: spacing, bulge: 0.0, gap_to_next: spacing }
+  Row { length: spacing * 5.5, bridge: spacing * 0.8, bulge: 0.0, gap_to_next: spacing }
 }
 
 fn scale_row(spacing: F64) -> Row {
-  Row { length: spacing * 5.0, bridge: spacing, bulge: spacing * 1.1, gap_to_next: spacing * 1.6 }
+  Row {
+    length: spacing * 5.2,
+    bridge: spacing * 0.7,
+    bulge: spacing * 0.8,
+    gap_to_next: spacing * 1.3,
+  }
 }
 
 // The rows lie across the drag. They're staggered like bricks, which is what lets them open.

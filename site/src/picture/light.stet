@@ -7,7 +7,8 @@ const to_lamp = vec3(-0.62, -0.42, 0.663)
 // Paper that faces this way mirrors the lamp into the viewer's eye.
 const glinting = vec3(-0.68, -0.23, 0.696)
 
-const eye_distance = 750.0
+// The viewer stands a little to one side, and so sees the faces of strips that stand on edge.
+const eye = vec3(-260.0, -110.0, 800.0)
 
 // How bright paper is if it faces this way, from 0 to 1. It's a half when it lies flat.
 pub fn tone(normal: Vec3<F64>) -> F64 {
@@ -17,12 +18,12 @@ pub fn tone(normal: Vec3<F64>) -> F64 {
 
 // Where a point seems to be on the glass.
 pub fn project(point: Vec3<F64>) -> Vec2<F64> {
-  point.xy() * (eye_distance / max(eye_distance - point.z, 100.0))
+  eye.xy().mix(point.xy(), eye.z / max(eye.z - point.z, 100.0))
 }
 
 // The point at this height that seems to be at that place.
 pub fn unproject(place: Vec2<F64>, height: F64) -> Vec3<F64> {
-  Vec3.of(place * (1.0 - height / eye_distance), height)
+  Vec3.of(place, 0.0).mix(eye, height / eye.z)
 }
 
 pub fn shadow_of(point: Vec3<F64>) -> Vec2<F64> { point.xy() - to_lamp.xy() * point.z }

@@ -1,0 +1,49 @@
+// Steps and readings for the page's tests.
+import test_tabs { BrowserTab, TestColor, css, open_blank_tab, wait }
+
+// A low frame rate makes a test quicker, and this one doesn't yet slow the paper down.
+pub fn open_page() -> BrowserTab {
+  tab = open_blank_tab()
+  tab.resize(1000, 700)
+  tab.set_frame_rate(30)
+  tab.visit("/")
+  wait(100ms)
+  tab
+}
+
+// Pulling shows 440 by 250 millimeters of the glass, and cutting shows 290 by 200.
+pub data Shot { tab: BrowserTab, width: F64, height: F64 }
+
+pub fn wide(tab: BrowserTab) -> Shot { Shot { tab, width: 440.0, height: 250.0 } }
+
+pub fn Shot.pixel(self, x: F64, y: F64) -> (F64, F64) {
+  box = @tab.bounding_box(css("#stage"))
+  scale = min(box.width / @width, box.height / @height)
+  (box.width / 2.0 + x * scale, box.height / 2.0 + y * scale)
+}
+
+pub fn Shot.point_at(self, x: F64, y: F64) {
+  pixel = @pixel(x, y)
+  @tab.point_at(css("#stage"), pixel.0, pixel.1)
+}
+
+// Presses at the first place and moves through the others, without letting go.
+pub fn Shot.press_along(self, path: [(F64, F64)]) {
+  for i, place in path {
+    @point_at(place.0, place.1)
+    if i == 0 { @tab.pointer_down() }
+  }
+}
+
+pub fn Shot.color_at(self, x: F64, y: F64) -> TestColor {
+  pixel = @pixel(x, y)
+  @tab.color_at(css("#stage"), pixel.0, pixel.1)
+}
+
+pub fn Shot.has_paper_at(self, x: F64, y: F64) -> Bool { @color_at(x, y).a > 240 }
+
+// The number that a reading starts with, such as 12 for "12%".
+pub fn reading(tab: BrowserTab, id: Str) -> Int {
+  text = tab.texts(css("#{id}")).join("")
+  text[..text.skip(0, ascii_set("0123456789"))].to_int() else panic("{id} isn't a number")
+}

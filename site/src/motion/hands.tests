@@ -1,0 +1,62 @@
+import ../paper/designs { Design }
+import ../paper/pattern { Cut, cut }
+import ./sheet { Room, hang }
+
+data Rig { sheet: Sheet, hands: Hands }
+
+fn rig(cuts: [Cut]) -> Rig {
+  sheet = hang(cuts)
+  Rig { hands: Hands(Paper(cuts), sheet.mesh, sheet.hanging_piece), sheet }
+}
+
+fn Rig.follow(edit self, fingers: [Finger]) -> List<Pull> { @hands.follow(fingers, @sheet) }
+
+fn drag(id: Int, x: F64, y: F64, across: F64, down: F64) -> Finger {
+  Finger { id, start: vec2(x, y), at: vec2(x + across, y + down) }
+}
+
+test "a pull on the tail is answered at the nose, by as much" {
+  var it = rig([])
+  [hand, thread] = it.follow([drag(1, 125.0, 0.0, 30.0, 0.0)]) else panic("two pulls")
+  expect (hand.toward - hand.spot.home - vec2(30.0, 0.0)).length() < 0.01
+  expect thread.spot.home.x < -115.0
+  expect (thread.toward - thread.spot.home - vec2(-30.0, 0.0)).length() < 2.0
+}
+
+test "a pull on the back is answered at the belly" {
+  var it = rig([])
+  [_, thread] = it.follow([drag(1, 0.0, -80.0, 0.0, -20.0)]) else panic("two pulls")
+  expect thread.spot.home.y > 50.0 and thread.toward.y > thread.spot.home.y + 15.0
+}
+
+test "a finger that misses the paper holds nothing, even once it's dragged over it" {
+  var it = rig([])
+  expect it.follow([drag(1, 160.0, 0.0, 0.0, 0.0)]).is_empty()
+  expect it.follow([drag(1, 160.0, 0.0, -100.0, 0.0)]).is_empty()
+}
+
+test "two fingers need no thread, and it comes back when one lets go" {
+  var it = rig([])
+  (tail, nose) = (drag(1, 125.0, 0.0, 30.0, 0.0), drag(2, -120.0, -8.0, -10.0, 0.0))
+  expect it.follow([tail]).map(pull => pull.away is none) == [true, false]
+  expect it.follow([tail, nose]).map(pull => pull.away is none) == [true, true]
+  expect it.follow([nose]).map(pull => pull.away is none) == [true, false]
+  expect it.follow([]).is_empty()
+}
+
+test "a loose piece is carried, and not stretched" {
+  var it = rig([cut([(620, -900), (620, 900)])])
+  [hand] = it.follow([drag(1, 100.0, 0.0, 30.0, 0.0)]) else panic("one pull")
+  expect not hand.spot.is_hanging
+}
+
+test "the threads hold a net open, and can't do so with an uncut fish" {
+  (design, least, most) = each((Design.net, 0.3, 0.55), (Design.plain, 0.0, 0.005))
+  var it = rig(design.pattern().cuts), pulls = List<Pull>()
+  for _ in 0..90 {
+    pulls = it.hands.hold_open(1.0 / 60.0)
+    it.sheet.advance(1.0 / 60.0, pulls.map(pull => pull.grip()), Room {})
+  }
+
+  expect least <= stretch_between(pulls, it.sheet) < most
+}

@@ -1,0 +1,32 @@
+import test_tabs { css, wait }
+import ./helpers { open_page, reading, wide }
+
+with test_tabs
+
+test "the page opens with a net held open, which closes when it's let go" {
+  tab = open_page()
+  wait(1500ms)
+  expect reading(tab, "stretch") > 20 and reading(tab, "tilt") > 20
+  expect wide(tab).has_paper_at(140.0, 0.0)
+
+  tab.click("Let go")
+  wait(2500ms)
+  expect reading(tab, "stretch") == 0 and reading(tab, "tilt") < 12
+  expect wide(tab).has_paper_at(100.0, 0.0) and not wide(tab).has_paper_at(140.0, 0.0)
+}
+
+test "dragging the tail stretches the fish until the pointer is lifted" {
+  tab = open_page()
+  tab.click("Let go")
+  wait(1s)
+  wide(tab).press_along([(120.0, 0.0), (140.0, 0.0), (160.0, 0.0)])
+  wait(1s)
+
+  // The tail and the nose are each drawn 40 millimeters, which is a third of the fish.
+  expect 22 <= reading(tab, "stretch") <= 34
+  expect wide(tab).has_paper_at(140.0, 0.0) and wide(tab).has_paper_at(-135.0, 0.0)
+
+  tab.pointer_up()
+  wait(100ms)
+  expect reading(tab, "stretch") == 0
+}
