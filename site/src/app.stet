@@ -1,6 +1,12 @@
+import icons { Icon }
 import site
+import widgets/menus
+import widgets/toasts
+import ./cuts
+import ./paper/designs { Design }
 import ./stage { Stage }
 import ./studio
+import ./toolbar { Readings, StampSettings, Tools }
 
 const config = site.Config { base: "./", wasm: ["site/src/toy"] }
 
@@ -8,14 +14,43 @@ view Page() {
   <main class="studio">
     <header>
       <h1>"Stretching a Paper Fish"</h1>
-      <dl class="readings">
-        <div><dt>"Stretch"</dt><dd id="stretch">"{stage.stretch_percent}%"</dd></div>
-        <div><dt>"Average tilt"</dt><dd id="tilt">"{stage.tilt_degrees}°"</dd></div>
-      </dl>
+      <button
+        class="ghost icon"
+        aria-label="Undo"
+        disabled={not cuts.can_undo}
+        on.click={cuts.go_back()}
+      >
+        <Icon name={icons.undo_2}/>
+      </button>
+      <button
+        class="ghost icon"
+        aria-label="Redo"
+        disabled={not cuts.can_redo}
+        on.click={cuts.go_forward()}
+      >
+        <Icon name={icons.redo_2}/>
+      </button>
+      <menus.Menu>
+        view label() {
+          <Icon name={icons.fish}/><span class="word">"New fish"</span>
+        }
+        for design in Design.all {
+          <menus.MenuItem on.click={cuts.start_from(design)}>{design.label}</menus.MenuItem>
+        }
+      </menus.Menu>
+    </header>
+    <div class="window">
+      <Stage/>
+      <p class="hint">{studio.tool.hint}</p>
+      <StampSettings/>
+    </div>
+    <footer>
+      <Tools/>
+      <Readings/>
       <button class="primary" on.click={studio.toggle_stretch()}>
         if studio.is_held_open { "Let go" } else { "Stretch it" }
       </button>
-    </header>
-    <Stage/>
+    </footer>
+    <toasts.ToastList/>
   </main>
 }

@@ -16,6 +16,8 @@ pub data Shot { tab: BrowserTab, width: F64, height: F64 }
 
 pub fn wide(tab: BrowserTab) -> Shot { Shot { tab, width: 440.0, height: 250.0 } }
 
+pub fn close(tab: BrowserTab) -> Shot { Shot { tab, width: 290.0, height: 200.0 } }
+
 pub fn Shot.pixel(self, x: F64, y: F64) -> (F64, F64) {
   box = @tab.bounding_box(css("#stage"))
   scale = min(box.width / @width, box.height / @height)
@@ -35,6 +37,12 @@ pub fn Shot.press_along(self, path: [(F64, F64)]) {
   }
 }
 
+pub fn Shot.drag(self, path: [(F64, F64)]) {
+  @press_along(path)
+  @tab.pointer_up()
+  wait(50ms)
+}
+
 pub fn Shot.color_at(self, x: F64, y: F64) -> TestColor {
   pixel = @pixel(x, y)
   @tab.color_at(css("#stage"), pixel.0, pixel.1)
@@ -46,4 +54,14 @@ pub fn Shot.has_paper_at(self, x: F64, y: F64) -> Bool { @color_at(x, y).a > 240
 pub fn reading(tab: BrowserTab, id: Str) -> Int {
   text = tab.texts(css("#{id}")).join("")
   text[..text.skip(0, ascii_set("0123456789"))].to_int() else panic("{id} isn't a number")
+}
+
+// Opens the page, and gets an uncut fish ready for a tool.
+pub fn open_uncut(tool: Str) -> BrowserTab {
+  tab = open_page()
+  tab.click("New fish")
+  tab.click("Uncut")
+  tab.click(tool)
+  wait(800ms)
+  tab
 }

@@ -1,58 +1,94 @@
 // The window, with the canvas on which the fish is drawn.
 import browser
 import vectors { Vec2, vec2 }
+import ./cuts
 import ./motion/sheet { Room }
-import ./paper/designs { Design }
+import ./paper/pattern { Cut, Pattern }
 import ./picture/camera { Camera }
 import ./picture/marks
 import ./picture/paint { Brush }
 import ./studio
-import ./toy
+import ./toy { Scene, Toy }
 
 pub var stretch_percent = 0
 pub var tilt_degrees = 0
 
+// The camera and the paper both glide to their places for the tool that's chosen.
+live closeness_wanted = if studio.is_cutting { 1.0 } else { 0.0 }
+
 pub view Stage() {
-  <div class="window">
-    <canvas
-      id="stage"
-      role="img"
-      aria-label="A red paper fish"
-      on.pointerdown={if event.button == 0 { studio.press(event.id, place_of(event)) }}
-      on.pointermove={studio.move(event.id, place_of(event))}
-      on.pointerup={studio.lift(event.id)}
-      on.pointercancel={studio.lift(event.id)}
-      on.mount={await animate(element)}
-    ></canvas>
-  </div>
+  <canvas
+    id="stage"
+    class={if studio.is_cutting { "cutting" } else if studio.is_pressed { "holding" } else { "" }}
+    role="img"
+    aria-label="A red paper fish with {cuts.current.cuts.size.with_noun("cut", "cuts")}"
+    on.pointerdown={if event.button == 0 { studio.press(event.id, place_of(event)) }}
+    on.pointermove={studio.move(event.id, place_of(event))}
+    on.pointerup={studio.lift(event.id)}
+    on.pointercancel={studio.cancel(event.id)}
+    on.pointerleave={studio.leave()}
+    on.mount={await animate(element)}
+  ></canvas>
 }
 
 fn place_of(event: PointerEvent) -> Vec2<F64> {
-  Camera { size: vec2(event.width, event.height) }.to_glass(vec2(event.x, event.y))
+  Camera { size: vec2(event.width, event.height), closeness: @closeness_wanted }.to_glass(
+    vec2(event.x, event.y)
+  )
 }
+
+// All that a flat fish's picture depends on. It isn't painted again until this changes.
+data Still { camera: Camera, draft: List<Cut> }
 
 fn animate(canvas: HTMLCanvasElement) {
   brush = Brush(canvas.get_context("2d") else return)
-  var fish = toy.cut_out(Design.net.pattern().cuts)
+  var shown = copy cuts.current, fish = toy.cut_out(shown.cuts)
+  var camera = Camera { size: vec2(1.0, 1.0) }, still: Still? = none
   var last_frame = await Window.next_frame()
   loop {
     now = await Window.next_frame()
 
     // A slow frame slows the paper down, or catching up would make the next one slower still.
-    seconds = min(now - last_frame, 34.0) / 1000.0
+    seconds = (now - last_frame).clamp(0.0, 34.0) / 1000.0
     last_frame = now
+    if shown != cuts.current {
+      shown = cuts.current
+      fish = toy.cut_out(shown.cuts)
+      still = none
+    }
 
-    camera = Camera { size: vec2(F64(canvas.client_width), F64(canvas.client_height)) }
-    room = Room { down: camera.down(), sill: camera.bottom(), breeze: 1.0 }
-    toy.play(edit fish, seconds, studio.handling, room)
-    show(toy.look(fish), brush, camera)
+    // A press ends any glide at once, so that the paper is where the pointer takes it to be.
+    glide = if studio.is_pressed { 1.0 } else { seconds }
+    camera.size = vec2(F64(max(canvas.client_width, 1)), F64(max(canvas.client_height, 1)))
+    camera.glide_to(@closeness_wanted, glide)
+
+    is_flat = if studio.is_cutting {
+      toy.flatten(edit fish, glide)
+    } else {
+      swim(edit fish, seconds, camera)
+    }
+
+    next: Still? = if is_flat { Still { camera, draft: studio.draft } } else { none }
+    if next is none or next != still { show(toy.look(fish), brush, camera) }
+    still = next
   }
 }
 
-fn show(scene: toy.Scene, brush: Brush, camera: Camera) {
+fn swim(edit fish: Toy, seconds: F64, camera: Camera) -> Bool {
+  room = Room { down: camera.down(), sill: camera.bottom(), breeze: 1.0 }
+  toy.play(edit fish, seconds, studio.handling, room)
+  false
+}
+
+fn show(scene: Scene, brush: Brush, camera: Camera) {
   brush.begin(camera)
   brush.paint_paper(scene.facets, camera)
   marks.paint_clips(brush, scene.clips)
+  if studio.is_cutting {
+    marks.paint_numbers(brush, cuts.loose_pieces, camera)
+    marks.paint_draft(brush, studio.draft)
+  }
+
   @stretch_percent = (scene.stretch * 100.0).round().to_int_clamped()
   @tilt_degrees = scene.tilt.round().to_int_clamped()
 }

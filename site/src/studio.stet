@@ -1,34 +1,90 @@
 // What the player is doing, and the steps that change it.
 import vectors { Vec2 }
+import ./cuts
 import ./motion/hands { Finger }
+import ./paper/stamps { Breadth, Settings, Spacing }
+import ./paper/tools { Tool }
 import ./toy { Handling }
+
+// A cut that's under way. It isn't made until its pointer is lifted.
+data Stroke { pointer: Int, path: List<Vec2<F64>> }
+
+pub var tool = Tool.pull
+pub var settings = Settings {}
 
 // The page opens with the fish held open, to show what it can do.
 pub var is_held_open = true
-pub var fingers: List<Finger> = []
 
+var fingers: List<Finger> = []
+var stroke: Stroke? = none
+var hover: Vec2<F64>? = none
+
+pub live is_cutting = @tool != :pull
+pub live is_pressed = @stroke is not none or not @fingers.is_empty()
 pub live handling: Handling = if @is_held_open { :held_open } else { :by_hand(@fingers) }
 
-pub fn toggle_stretch() {
+// The cuts that lifting the pointer would make. A stamp also shows what a click would make.
+pub live draft = if @stroke is some(stroke) {
+  @tool.cuts(stroke.path, @settings)
+} else if @hover is some(place) {
+  @tool.cuts([place], @settings)
+} else {
+  []
+}
+
+pub fn choose(chosen: Tool) {
   drop_all()
-  @is_held_open = not @is_held_open
+  @tool = chosen
+  @is_held_open = false
+}
+
+pub fn set_spacing(spacing: Spacing) { @settings.spacing = spacing }
+
+pub fn set_breadth(breadth: Breadth) { @settings.breadth = breadth }
+
+pub fn toggle_stretch() {
+  was_held_open = @is_held_open
+  choose(:pull)
+  @is_held_open = not was_held_open
 }
 
 pub fn press(id: Int, place: Vec2<F64>) {
   @is_held_open = false
-  lift(id)
-  @fingers.push(Finger { id, start: place, at: place })
+  cancel(id)
+  if not @is_cutting {
+    @fingers.push(Finger { id, start: place, at: place })
+  } else if @stroke is none {
+    @stroke = Stroke { pointer: id, path: [place] }
+  }
 }
 
 pub fn move(id: Int, place: Vec2<F64>) {
   for edit finger in @fingers {
     if finger.id == id { finger.at = place }
   }
+
+  if edit @stroke is some(stroke) and stroke.pointer == id { stroke.path.push(place) }
+  @hover = place
 }
 
-pub fn lift(id: Int) { @fingers.retain(finger => finger.id != id) }
+pub fn lift(id: Int) {
+  if @stroke?.pointer == id { cuts.add(@draft) }
+  cancel(id)
+}
 
-pub fn drop_all() { @fingers = [] }
+pub fn cancel(id: Int) {
+  @fingers.retain(finger => finger.id != id)
+  if @stroke?.pointer == id { @stroke = none }
+  leave()
+}
+
+pub fn leave() { @hover = none }
+
+pub fn drop_all() {
+  @fingers = []
+  @stroke = none
+  leave()
+}
 
 // A button that's let go in another window is never reported.
 task drop_on_blur {

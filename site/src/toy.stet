@@ -4,7 +4,7 @@ import ./motion/hands { Finger, Hands, Pull }
 import ./motion/mesh { Mesh }
 import ./motion/sheet { Room, Sheet }
 import ./paper/pattern { Cut }
-import ./paper/pieces { Paper }
+import ./paper/pieces { Paper, Piece }
 import ./picture/facets { Facet, Skin }
 
 pub unique type Toy { sheet: Sheet, hands: Hands, skins: List<Skin>, pulls: List<Pull> = [] }
@@ -17,6 +17,13 @@ pub data Clip { on_paper: Vec2<F64>, toward: Vec2<F64>, away: Vec2<F64>? }
 
 // The stretch is a fraction, and the tilt is in degrees.
 pub data Scene { facets: List<Facet>, clips: List<Clip>, stretch: F64, tilt: F64 }
+
+// Every piece but the largest, which stays on the window.
+export fn loose_pieces(cuts: [Cut]) -> List<Piece> {
+  var all = Paper(cuts).measure_pieces()
+  _ = all.remove(pieces.largest(all))
+  all
+}
 
 export fn cut_out(cuts: [Cut]) -> Toy {
   paper = Paper(cuts)
@@ -36,6 +43,12 @@ export fn play(edit toy: Toy, seconds: F64, handling: Handling, room: Room) {
   }
 
   toy.sheet.advance(seconds, toy.pulls.map(pull => pull.grip()), room)
+}
+
+// Returns true once the paper lies flat.
+export fn flatten(edit toy: Toy, seconds: F64) -> Bool {
+  toy.pulls = toy.hands.follow([], toy.sheet)
+  toy.sheet.flatten(seconds)
 }
 
 export fn look(toy: Toy) -> Scene {

@@ -13,7 +13,7 @@ pub type Coordinate = Int where -reach <= it <= reach
 
 // A place on the flat sheet. The middle of the fish is at (0, 0), and y runs downward.
 pub data Point { x: Coordinate, y: Coordinate }
-Point is Json
+pub Point is Json
 
 pub fn Point.nearest(mm: Vec2<F64>) -> Point {
   Point {
@@ -26,7 +26,7 @@ pub fn Point.mm(self) -> Vec2<F64> { vec2(F64(@x), F64(@y)) / units_per_mm }
 
 // One stroke of the blade, which goes straight from each point to the next.
 pub data Cut { points: List<Point> } where points.size >= 2
-Cut is Json
+pub Cut is Json
 
 // Returns none if the blade never leaves its first point.
 pub fn Cut.through(path: [Vec2<F64>]) -> Cut? {
@@ -43,7 +43,7 @@ pub fn Cut.through(path: [Vec2<F64>]) -> Cut? {
 pub fn point_count(cuts: [Cut]) -> Int { cuts.sum(cut => cut.points.size) }
 
 pub type Pattern { pub readonly cuts: List<Cut> } where point_count(cuts) <= max_points
-Pattern is Json
+pub Pattern is Json
 
 pub fn Pattern.new() -> Pattern {
   claim result.cuts.is_empty()

@@ -9,6 +9,11 @@ const wide_view = vec2(440.0, 250.0)
 // The stage's size is in CSS pixels. `closeness` goes from 0 for pulling to 1 for cutting.
 pub data Camera { size: Vec2<F64>, closeness: F64 = 0.0 }
 
+pub fn Camera.glide_to(edit self, closeness: F64, seconds: F64) {
+  gap = (closeness - @closeness) * (-12.0 * seconds).exp()
+  @closeness = if gap.abs() < 0.002 { closeness } else { closeness - gap }
+}
+
 // On a tall stage the fish swims upward, so that it has room to stretch.
 pub fn Camera.is_upright(self) -> Bool { @size.y > @size.x }
 

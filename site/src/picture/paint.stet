@@ -15,6 +15,9 @@ const red: List<(F64, Text)> = [
   (1.0, "#ffc288"),
 ]
 
+// While the fish lies flat, its loose pieces are still in their places, but pale.
+const pale: List<(F64, Text)> = [(0.0, "#c9705f"), (0.5, "#f4a993"), (1.0, "#ffe6d4")]
+
 const gold: List<(F64, Text)> = [(0.0, "#7a4310"), (0.5, "#f6c453"), (1.0, "#fff7d6")]
 
 const rim_color = "rgb(255 214 176 / 0.85)"
@@ -26,11 +29,12 @@ const batch_size = 48
 pub type Brush {
   pub readonly pen: CanvasRenderingContext2D,
   red: CanvasGradient,
+  pale: CanvasGradient,
   gold: CanvasGradient,
 }
 
 pub fn Brush.new(pen: CanvasRenderingContext2D) -> Brush {
-  Brush { pen, red: ramp(pen, red), gold: ramp(pen, gold) }
+  Brush { pen, red: ramp(pen, red), pale: ramp(pen, pale), gold: ramp(pen, gold) }
 }
 
 fn ramp(pen: CanvasRenderingContext2D, stops: [(F64, Text)]) -> CanvasGradient {
@@ -61,7 +65,8 @@ pub fn Brush.paint_paper(self, facets: [Facet], camera: Camera) {
   @pen.line_width = max(0.3, 0.8 / camera.scale())
   for batch in facets.chunks(batch_size) {
     for facet in batch {
-      @fill(facet.skin.paper, @red, facet.shading)
+      paint = if facet.is_loose and camera.closeness > 0.5 { @pale } else { @red }
+      @fill(facet.skin.paper, paint, facet.shading)
       @fill(facet.skin.gold, @gold, facet.shading)
     }
 

@@ -1,0 +1,50 @@
+// The player's pattern, which is saved as it changes, and its history.
+import storage
+import extra/undo
+import widgets/toasts
+import ./paper/designs { Design }
+import ./paper/pattern { Cut, Pattern }
+import ./toy
+
+// Beyond this the fish is confetti, and too slow to move.
+const max_loose_pieces = 400
+
+const first_pattern = Design.net.pattern()
+
+var history = undo.History<Pattern>.new(max_steps: 100)
+
+// Undo would otherwise erase what another tab has cut.
+live saved = storage.slot("paper-fish", first_pattern, on.outside_change: @history.clear())
+
+pub live current = @saved.value
+pub live loose_pieces = toy.loose_pieces(@current.cuts)
+pub live can_undo = @history.can_undo()
+pub live can_redo = @history.can_redo()
+
+pub fn add(cuts: [Cut]) {
+  var next = copy @current
+  if not next.add(cuts) or toy.loose_pieces(next.cuts).size > max_loose_pieces {
+    toasts.show("The paper can't take that many cuts. Undo some, or start a new fish.")
+    return
+  }
+
+  change_to(next)
+}
+
+pub fn start_from(design: Design) { change_to(design.pattern()) }
+
+fn change_to(next: Pattern) {
+  if next == @current { return }
+  @history.record(@current)
+  @saved.set(next)
+}
+
+pub fn go_back() {
+  var earlier = copy @current
+  if @history.undo(edit earlier) { @saved.set(earlier) }
+}
+
+pub fn go_forward() {
+  var later = copy @current
+  if @history.redo(edit later) { @saved.set(later) }
+}

@@ -1,0 +1,101 @@
+import test_tabs { BrowserTab, css, open_tab, wait }
+import ./helpers { close, open_uncut, reading, wide }
+
+with test_tabs
+
+const across_the_tail = [(62.0, -60.0), (62.0, 60.0)]
+const loop_on_the_body = [(-40.0, -20.0), (0.0, -20.0), (0.0, 20.0), (-40.0, 20.0), (-40.0, -19.0)]
+
+fn cuts_and_loose(tab: BrowserTab) -> (Int, Int) { (reading(tab, "cuts"), reading(tab, "loose")) }
+
+test "two half cuts take the tail off only once they meet" {
+  tab = open_uncut("Ruler")
+  close(tab).drag([(62.0, -60.0), (58.0, 5.0)])
+  close(tab).drag([(62.0, 60.0), (68.0, -5.0)])
+  expect cuts_and_loose(tab) == (2, 0)
+  close(tab).drag([(50.0, 0.0), (75.0, 0.0)])
+  expect cuts_and_loose(tab) == (3, 1)
+}
+
+test "a loop turns pale, and falls out when the fish is picked up" {
+  tab = open_uncut("Knife")
+  close(tab).drag(loop_on_the_body)
+  expect cuts_and_loose(tab) == (1, 1)
+  expect close(tab).color_at(-30.0, -10.0).g > 140 and close(tab).color_at(-50.0, -10.0).g < 60
+
+  tab.click("Pull")
+  wait(2s)
+  expect not wide(tab).has_paper_at(-20.0, 0.0) and wide(tab).has_paper_at(20.0, 0.0)
+  expect cuts_and_loose(tab) == (1, 1)
+}
+
+test "an uncut fish won't stretch until rows of slits are stamped on it" {
+  tab = open_uncut("Slits")
+  tab.click("Stretch it")
+  wait(1s)
+  expect reading(tab, "stretch") == 0
+
+  tab.click("Slits")
+  close(tab).drag([(-60.0, 0.0), (30.0, 0.0)])
+  tab.click("Stretch it")
+  wait(1500ms)
+  expect reading(tab, "stretch") > 15 and reading(tab, "loose") == 0
+}
+
+test "the sliders set how many slits a stamp makes" {
+  tab = open_uncut("Slits")
+  tab.type("Strip width", "10")
+  tab.type("Row length", "60")
+  expect tab.texts(css("output")) == ["10 mm", "60 mm"]
+
+  // There are four rows in 35 millimeters, and they have one slit and two by turns.
+  close(tab).drag([(-50.0, 0.0), (-15.0, 0.0)])
+  expect cuts_and_loose(tab) == (6, 0)
+}
+
+test "a click with the knife, or a stroke beside the fish, leaves nothing to undo" {
+  tab = open_uncut("Knife")
+  close(tab).drag([(0.0, 0.0)])
+  close(tab).drag([(40.0, -80.0), (70.0, -70.0)])
+  expect cuts_and_loose(tab) == (0, 0)
+
+  // The one step that there is to undo is taking the uncut fish.
+  tab.click("Undo")
+  expect reading(tab, "cuts") > 0 and tab.is_disabled("Undo")
+}
+
+test "undo puts a piece back, redo takes it off again, and a new cut ends the redo" {
+  tab = open_uncut("Ruler")
+  close(tab).drag(across_the_tail)
+  tab.click("Undo")
+  expect cuts_and_loose(tab) == (0, 0)
+  tab.click("Redo")
+  expect cuts_and_loose(tab) == (1, 1)
+  tab.click("Undo")
+  close(tab).drag([(0.0, -10.0), (0.0, 10.0)])
+  expect cuts_and_loose(tab) == (1, 0) and tab.is_disabled("Redo")
+}
+
+test "the cuts outlast a reload, and another tab's cuts can't be undone from this one" {
+  tab = open_uncut("Ruler")
+  close(tab).drag(across_the_tail)
+  other = open_tab("/")
+  expect cuts_and_loose(other) == (1, 1)
+  other.click("New fish")
+  other.click("Whirlpool")
+  other.close()
+  wait(100ms)
+  expect reading(tab, "loose") == 0 and tab.is_disabled("Undo")
+
+  close(tab).drag(across_the_tail)
+  tab.reload()
+  expect reading(tab, "loose") == 1
+}
+
+test "cutting still works when nothing can be saved" {
+  tab = open_uncut("Ruler")
+  tab.set_storage_full(true)
+  close(tab).drag(across_the_tail)
+  close(tab).drag([(0.0, -10.0), (0.0, 10.0)])
+  expect cuts_and_loose(tab) == (2, 1)
+}
