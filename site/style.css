@@ -2,8 +2,158 @@
 
 @palette { color: #c81e24; gray: warm }
 
-.studio { display: grid; grid-template-rows: auto minmax(0, 1fr) auto; height: 100dvh }
-.studio > :is(header, footer), .tools, .readings { display: flex; align-items: center; gap: 0.5rem }
-.window { position: relative; background: #f7ecd6 }
-.window canvas { position: absolute; inset: 0; width: 100%; height: 100%; touch-action: none }
-.settings { position: absolute; bottom: 0; display: flex }
+:root {
+  --font-heading: "Iowan Old Style", "Palatino Linotype", Palatino, Georgia, serif;
+  --wood: #24100c;
+  --frame: #3a1a12;
+  --gold: #f6c453;
+  --cream: #f7e9d4;
+  --faded: #c9ab92;
+}
+
+/* The page is a window in a dark wall, with a bar above it and a bar below. */
+.studio {
+  display: grid;
+  grid-template: auto minmax(0, 1fr) auto / minmax(0, 1fr);
+  height: 100dvh;
+  min-height: 20rem;
+  padding: 0 1.25rem;
+  background: var(--wood);
+  color: var(--cream);
+}
+
+.studio > header,
+.studio > footer {
+  display: flex;
+  align-items: center;
+  gap: 0.5rem;
+  padding: 0.65rem 0;
+}
+
+.studio hgroup { display: flex; flex: 1; align-items: baseline; gap: 1rem; min-width: 0 }
+.studio h1 { color: var(--gold); font-size: 1.5rem; font-weight: 500; letter-spacing: 0 }
+.studio hgroup p { margin: 0; color: var(--faded); font: italic 1rem var(--font-heading) }
+
+.studio > header > button:not(.ghost) { background: #4a2217; color: var(--cream) }
+.studio > header > button:not(.ghost):hover { background: #5f2d1e }
+
+.window {
+  position: relative;
+  overflow: hidden;
+  border: 7px solid var(--frame);
+  border-bottom: 12px solid #5a2c1b;
+  border-radius: 6px;
+  background:
+    url(./garden.svg) 8% center / cover,
+    radial-gradient(ellipse at 50% 45%, #fffdf6 25%, transparent 80%),
+    linear-gradient(#c9e0ee, #ffe9c9);
+  color: var(--frame);
+  user-select: none;
+  -webkit-user-select: none;
+}
+
+.window::before {
+  content: "";
+  position: absolute;
+  inset: 0;
+  border: min(90px, 12vmin) solid transparent;
+  border-image: url(./fretwork.svg) 100;
+}
+
+.window canvas { position: absolute; inset: 0; width: 100%; height: 100%; touch-action: none; cursor: grab }
+.window canvas.holding { cursor: grabbing }
+.window canvas.cutting { cursor: crosshair }
+
+.hint {
+  position: absolute;
+  inset: 0.6rem min(90px, 12vmin) auto;
+  margin: 0;
+  font: italic 1.1rem var(--font-heading);
+  text-align: center;
+  pointer-events: none;
+}
+
+.settings {
+  position: absolute;
+  inset: auto 0 0.4rem;
+  display: flex;
+  align-items: center;
+  gap: 0.2rem 0.6rem;
+  width: fit-content;
+  margin: auto;
+  padding: 0.3rem 0.4rem 0.3rem 1rem;
+  border-radius: 1rem;
+  background: rgb(255 252 245 / 0.88);
+  box-shadow: 0 1px 4px rgb(58 26 18 / 0.25);
+  white-space: nowrap;
+}
+
+.settings label { display: contents }
+.settings input { grid-column: auto; width: 7rem; min-height: 1.5rem }
+.settings output { width: 3.8rem; font-variant-numeric: tabular-nums }
+
+.tools { display: flex; gap: 0.25rem }
+
+.tools button {
+  display: grid;
+  justify-items: center;
+  gap: 0.2rem;
+  width: 4rem;
+  padding: 0.5rem 0 0.35rem;
+  border-radius: 0.6rem;
+  color: var(--cream);
+  font-size: 0.8rem;
+}
+
+.tools button:first-child { margin-right: 0.75rem }
+.tools button:hover { background: var(--frame) }
+.tools button[aria-pressed="true"] { background: var(--gold); color: var(--wood) }
+.tools svg { width: 1.5rem; height: 1.5rem; stroke-width: 1.7 }
+.sketch { fill: none; stroke: currentColor; stroke-linecap: round }
+
+.readings { display: flex; flex: 1; justify-content: center; gap: 2rem; margin: 0; text-align: center }
+.readings dt { color: var(--faded); font-size: 0.75rem; white-space: nowrap }
+.readings dd { margin: 0; font: 1.35rem var(--font-heading); font-variant-numeric: lining-nums tabular-nums }
+
+.studio > footer > .primary {
+  width: 8.5rem;
+  height: 3rem;
+  background: #d31e25;
+  color: white;
+  font-size: 1.05rem;
+}
+
+@media (max-width: 1000px) {
+  .studio hgroup p { display: none }
+  .readings { gap: 0.75rem }
+  .tools button { width: 3rem }
+  .studio > footer > .primary { width: 6.5rem }
+}
+
+@media (max-width: 740px) {
+  .studio { padding: 0 0.5rem }
+  .studio > header { gap: 0.2rem }
+  .studio h1 { font-size: 1.05rem; line-height: 1.1 }
+  .studio > footer { flex-wrap: wrap }
+  .tools { flex: 1 0 100% }
+  .tools button, .tools button:first-child { flex: 1; width: auto; margin: 0 }
+  .readings { justify-content: space-around; gap: 0.5rem }
+  .readings dt { font-size: 0.68rem }
+  .readings dd { font-size: 1.1rem }
+  .hint { font-size: 0.95rem }
+  .settings { display: grid; grid-template-columns: auto auto auto }
+
+  /* The buttons keep their names for screen readers. */
+  .word { position: absolute; clip-path: inset(50%) }
+}
+
+/* A phone on its side has no height to spare. */
+@media (max-height: 480px) {
+  .studio > header, .studio > footer { padding: 0.25rem 0 }
+  .studio h1 { font-size: 1.05rem }
+  .studio > footer { flex-wrap: nowrap }
+  .tools { flex: none }
+  .tools button, .tools button:first-child { flex: none; width: 2.6rem; padding: 0.2rem 0; font-size: 0.7rem }
+  .hint { top: 0; font-size: 0.85rem }
+  .settings { display: flex; bottom: 0; padding-block: 0 }
+}

@@ -11,9 +11,11 @@ import ./toolbar { Readings, StampSettings, Tools }
 const config = site.Config { base: "./", wasm: ["site/src/toy"] }
 
 view Page() {
-  <main class="studio">
+  <main class="studio dark">
     <header>
-      <h1>"Stretching a Paper Fish"</h1>
+      <hgroup>
+        <h1>"Stretching a Paper Fish"</h1><p>"Paper hardly stretches, until you slit it."</p>
+      </hgroup>
       <button
         class="ghost icon"
         aria-label="Undo"
@@ -39,7 +41,7 @@ view Page() {
         }
       </menus.Menu>
     </header>
-    <div class="window">
+    <div class="window light">
       <Stage/>
       <p class="hint">{studio.tool.hint}</p>
       <StampSettings/>

@@ -75,13 +75,14 @@ fn animate(canvas: HTMLCanvasElement) {
 }
 
 fn swim(edit fish: Toy, seconds: F64, camera: Camera) -> Bool {
-  room = Room { down: camera.down(), sill: camera.bottom(), breeze: 1.0 }
+  room = Room { down: camera.down(), sill: camera.bottom() - 1.0, breeze: 1.0 }
   toy.play(edit fish, seconds, studio.handling, room)
   false
 }
 
 fn show(scene: Scene, brush: Brush, camera: Camera) {
   brush.begin(camera)
+  brush.paint_shadow(scene.shadow)
   brush.paint_paper(scene.facets, camera)
   marks.paint_clips(brush, scene.clips)
   if studio.is_cutting {

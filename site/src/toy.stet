@@ -6,6 +6,7 @@ import ./motion/sheet { Room, Sheet }
 import ./paper/pattern { Cut }
 import ./paper/pieces { Paper, Piece }
 import ./picture/facets { Facet, Skin }
+import ./picture/shadow
 
 pub unique type Toy { sheet: Sheet, hands: Hands, skins: List<Skin>, pulls: List<Pull> = [] }
 
@@ -16,7 +17,7 @@ pub type Handling = by_hand(List<Finger>) | held_open
 pub data Clip { on_paper: Vec2<F64>, toward: Vec2<F64>, away: Vec2<F64>? }
 
 // The stretch is a fraction, and the tilt is in degrees.
-pub data Scene { facets: List<Facet>, clips: List<Clip>, stretch: F64, tilt: F64 }
+pub data Scene { facets: List<Facet>, shadow: List<u8>, clips: List<Clip>, stretch: F64, tilt: F64 }
 
 // Every piece but the largest, which stays on the window.
 export fn loose_pieces(cuts: [Cut]) -> List<Piece> {
@@ -54,6 +55,7 @@ export fn flatten(edit toy: Toy, seconds: F64) -> Bool {
 export fn look(toy: Toy) -> Scene {
   Scene {
     facets: facets.facets_of(toy.sheet, toy.skins),
+    shadow: shadow.cast(toy.sheet, toy.skins),
     clips: toy.pulls.map(it => Clip {
       on_paper: it.seen(toy.sheet),
       toward: it.toward,

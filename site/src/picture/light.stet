@@ -26,7 +26,9 @@ pub fn unproject(place: Vec2<F64>, height: F64) -> Vec3<F64> {
   Vec3.of(place, 0.0).mix(eye, height / eye.z)
 }
 
-pub fn shadow_of(point: Vec3<F64>) -> Vec2<F64> { point.xy() - to_lamp.xy() * point.z }
+pub fn shadow_of(point: Vec3<F64>) -> Vec2<F64> {
+  point.xy() - to_lamp.xy() * (point.z / to_lamp.z)
+}
 
 expect tone(vec3(0.0, 0.0, 1.0)).is_near(0.5, 0.001)
 expect tone(vec3(-0.6, 0.0, 0.8)) > 0.65 and tone(vec3(0.6, 0.0, 0.8)) < 0.3

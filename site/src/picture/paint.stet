@@ -4,6 +4,7 @@ import vectors { Vec2 }
 import ./camera { Camera }
 import ./facets { Facet, Shading }
 import ./polygons { Polygon }
+import ./shadow
 
 // Each paint runs from its color in deep shade, through its color lying flat, to a glint.
 const red: List<(F64, Text)> = [
@@ -28,13 +29,16 @@ const batch_size = 48
 // The context, and the gradients that have been made for it.
 pub type Brush {
   pub readonly pen: CanvasRenderingContext2D,
+  shadow_pen: OffscreenCanvasRenderingContext2D,
   red: CanvasGradient,
   pale: CanvasGradient,
   gold: CanvasGradient,
 }
 
 pub fn Brush.new(pen: CanvasRenderingContext2D) -> Brush {
-  Brush { pen, red: ramp(pen, red), pale: ramp(pen, pale), gold: ramp(pen, gold) }
+  shadow_pen = OffscreenCanvas(shadow.side, shadow.side).get_context("2d")
+    else panic("a new canvas has a 2D context")
+  Brush { pen, shadow_pen, red: ramp(pen, red), pale: ramp(pen, pale), gold: ramp(pen, gold) }
 }
 
 fn ramp(pen: CanvasRenderingContext2D, stops: [(F64, Text)]) -> CanvasGradient {
@@ -59,6 +63,12 @@ pub fn Brush.begin(self, camera: Camera) {
 }
 
 fn pixels(length: F64) -> Int { length.round().to_int_clamped(1, 8192) }
+
+pub fn Brush.paint_shadow(self, bytes: [u8]) {
+  @shadow_pen.put_image_data(ImageData(Uint8ClampedArray(bytes), shadow.side), 0, 0)
+  size = F64(shadow.side) * shadow.pixel_mm
+  @pen.draw_image(@shadow_pen.canvas, -size / 2.0, -size / 2.0, size, size)
+}
 
 pub fn Brush.paint_paper(self, facets: [Facet], camera: Camera) {
   @pen.stroke_style = rim_color
