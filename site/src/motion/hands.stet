@@ -1,6 +1,7 @@
 // Decides where the paper is held. One pointer can't stretch anything by itself, so a thread takes
 // the far end of the fish, and pulls back as far as the player pulls.
 import vectors { Vec2, vec2 }
+import ../paper/fish
 import ../paper/pieces { Paper }
 import ../picture/light
 import ./mesh { Anchor, Mesh }
@@ -12,6 +13,10 @@ const finger_reach = 12.0
 // How far from the glass a hand holds the paper, which leaves its strips room to turn.
 const lift = 14.0
 
+// A spot this far from the fish's edge is drawn toward the viewer as it's dragged, which is how
+// rings and spirals open.
+const inner_depth = 34.0
+
 // How far each thread draws its end of the fish when they hold it open, and how fast.
 const thread_travel = 48.0
 const thread_speed = 2.4
@@ -22,14 +27,15 @@ pub data Finger { id: Int, start: Vec2<F64>, at: Vec2<F64> }
 // A spot where the paper can be held. Every shard has one.
 data Spot { anchor: Anchor, home: Vec2<F64>, is_hanging: Bool }
 
-// `start` is where the spot was seen when it was caught.
-data Hold { spot: Spot, start: Vec2<F64> }
+// `start` is where the spot was seen when it was caught. `rise` goes from 0 at an edge to 1 well
+// inside the fish.
+data Hold { spot: Spot, start: Vec2<F64>, rise: F64 = 0.0 }
 
 // A thread draws its end along `away`, by as much as the player's hand has passed `slack`.
 data Thread { hold: Hold, away: Vec2<F64>, slack: F64 }
 
 // A hand or a thread, and the spot that it pulls toward `toward`. A thread runs off along `away`.
-pub data Pull { spot: Spot, toward: Vec2<F64>, away: Vec2<F64>? = none }
+pub data Pull { spot: Spot, toward: Vec2<F64>, height: F64 = lift, away: Vec2<F64>? = none }
 
 pub type Hands {
   spots: List<Spot>,
@@ -52,7 +58,7 @@ pub fn Hands.new(paper: Paper, mesh: Mesh, hanging_piece: Size) -> Hands {
 fn Spot.seen(self, sheet: Sheet) -> Vec2<F64> { light.project(@anchor.blend(sheet.positions)) }
 
 pub fn Pull.grip(self) -> Grip {
-  Grip { anchor: @spot.anchor, hand: light.unproject(@toward, lift) }
+  Grip { anchor: @spot.anchor, hand: light.unproject(@toward, @height) }
 }
 
 pub fn Pull.seen(self, sheet: Sheet) -> Vec2<F64> { @spot.seen(sheet) }
@@ -64,7 +70,9 @@ pub fn Hands.follow(edit self, fingers: [Finger], sheet: Sheet) -> List<Pull> {
 
   var pulls = fingers.filter_map(finger => {
     hold = try (try @holds.get(finger.id))
-    some(Pull { spot: hold.spot, toward: hold.start + finger.at - finger.start })
+    drag = finger.at - finger.start
+    height = lift + min(drag.length(), 130.0) * hold.rise
+    some(Pull { spot: hold.spot, toward: hold.start + drag, height })
   })
 
   if pulls.filter(pull => pull.spot.is_hanging) is [pull] and @answer(pull, sheet) is some(answer) {
@@ -85,7 +93,10 @@ fn Hands.change_holds(edit self, fingers: [Finger], sheet: Sheet) {
 fn Hands.catch_at(self, place: Vec2<F64>, sheet: Sheet) -> Hold? {
   spot = try @spots.min_by(spot => (spot.seen(sheet) - place).length_squared().ordered_bits())
   start = spot.seen(sheet)
-  if (start - place).length() <= finger_reach { Hold { spot, start } } else { none }
+  if (start - place).length() > finger_reach { return none }
+
+  depth = if spot.is_hanging { fish.distance_to_edge(spot.home) } else { 0.0 }
+  Hold { spot, start, rise: (depth * 2.0 / inner_depth - 1.0).clamp(0.0, 1.0) }
 }
 
 // The thread waits until it can tell which way the player is pulling.

@@ -29,6 +29,12 @@ test "a pull on the back is answered at the belly" {
   expect thread.spot.home.y > 50.0 and thread.toward.y > thread.spot.home.y + 15.0
 }
 
+test "the middle of the fish is drawn out from the glass, and an edge along it" {
+  var it = rig([])
+  expect it.follow([drag(1, -20.0, 0.0, 30.0, -40.0)])[0].height == lift + 50.0
+  expect it.follow([drag(2, 125.0, 0.0, 30.0, -40.0)])[0].height == lift
+}
+
 test "a finger that misses the paper holds nothing, even once it's dragged over it" {
   var it = rig([])
   expect it.follow([drag(1, 160.0, 0.0, 0.0, 0.0)]).is_empty()

@@ -1,4 +1,4 @@
-// Ready-made patterns to start from. The player could make any of them with the stamps.
+// Ready-made patterns to start from. The player could make any of them with the tools.
 import vectors { vec2 }
 import ./pattern { Cut, Pattern }
 import ./stamps { Settings, Stamp }
@@ -21,6 +21,20 @@ fn Design.cuts(self) -> List<Cut> {
     :plain => []
     :net => Stamp.slits.cuts(vec2(-70.0, 0.0), vec2(45.0, 0.0), Settings {})
     :carp => Stamp.scales.cuts(vec2(-72.0, 0.0), vec2(42.0, 0.0), Settings {})
-    :whirlpool => Stamp.spiral.cuts(vec2(-24.0, 0.0), vec2(24.0, 0.0), Settings {})
+    :whirlpool => whirlpool()
   }
+}
+
+// Each arm of the spiral is cut through to the edge, so that the head and tail hang by its coil.
+fn whirlpool() -> List<Cut> {
+  (center, radius) = (vec2(-16.0, 0.0), vec2(0.0, 49.0))
+  outlets = [1.0, -1.0].filter_map(side => {
+    Cut.through([
+      center + radius * side,
+      center + vec2(0.0, 59.0 * side),
+      center + vec2(9.0, 85.0 * side),
+    ])
+  })
+
+  Stamp.spiral.cuts(center, center + radius, Settings { spacing: 8 }) + outlets
 }

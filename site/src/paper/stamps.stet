@@ -18,17 +18,23 @@ const most_radius = 90.0
 pub fn Stamp.cuts(self, from: Vec2<F64>, to: Vec2<F64>, settings: Settings) -> List<Cut> {
   spacing = F64(settings.spacing)
   radius = (to - from).length().clamp(least_radius, most_radius)
+  forward = heading_of(from, to)
   paths = match self {
     :slits => rows(slit_row(spacing), from, to, F64(settings.breadth))
     :scales => rows(scale_row(spacing), from, to, F64(settings.breadth))
     :rings => rings(from, radius, spacing)
-    :spiral => [spiral(from, radius, spacing)]
+    :spiral => [1.0, -1.0].map(side => spiral_arm(from, forward * side, radius, spacing))
   }
 
-  // A cut that would take a piece off is left out. A spiral is all one cut, so it's kept anyway.
+  // A cut that would take a piece off is left out. A spiral would be lost, so it's kept anyway.
   paths
     .filter_map(path => Cut.through(path))
     .filter(cut => fish.is_touched_by(cut) and (self == :spiral or not fish.may_be_severed_by(cut)))
+}
+
+// A click has no heading of its own, so it takes the way from nose to tail.
+fn heading_of(from: Vec2<F64>, to: Vec2<F64>) -> Vec2<F64> {
+  (to - from).normalize() else vec2(1.0, 0.0)
 }
 
 // A row has cuts of one length with a bridge between each two. Each cut bows forward by `bulge`.
@@ -49,7 +55,7 @@ fn scale_row(spacing: F64) -> Row {
 
 // The rows lie across the drag. They're staggered like bricks, which is what lets them open.
 fn rows(row: Row, from: Vec2<F64>, to: Vec2<F64>, breadth: F64) -> List<List<Vec2<F64>>> {
-  forward = (to - from).normalize() else vec2(1.0, 0.0)
+  forward = heading_of(from, to)
   period = row.length + row.bridge
   reach = (breadth / period).ceil().to_int_clamped()
   var paths = List<List<Vec2<F64>>>()
@@ -87,7 +93,7 @@ fn rings(center: Vec2<F64>, radius: F64, spacing: F64) -> List<List<Vec2<F64>>> 
       sweep = tau / 3.0 - bridge
       steps = (sweep * distance / 3.0).to_int_clamped(4, 100)
       paths.push(List.filled_by(steps + 1, step => {
-        center + heading(start + sweep * F64(step) / F64(steps)) * distance
+        center + direction(start + sweep * F64(step) / F64(steps)) * distance
       }))
     }
   }
@@ -95,14 +101,17 @@ fn rings(center: Vec2<F64>, radius: F64, spacing: F64) -> List<List<Vec2<F64>>> 
   paths
 }
 
-fn spiral(center: Vec2<F64>, radius: F64, spacing: F64) -> List<Vec2<F64>> {
-  var path = List<Vec2<F64>>(), distance = spacing * 0.6
-  while distance <= radius {
-    path.push(center + heading(tau * distance / spacing) * distance)
-    distance += min(0.3, 3.0 / distance) * spacing / tau
+// A spiral has two arms, so the strip between them winds in to the center and back out again. This
+// one starts at the rim, in the direction `out`.
+fn spiral_arm(center: Vec2<F64>, out: Vec2<F64>, radius: F64, spacing: F64) -> List<Vec2<F64>> {
+  var path = List<Vec2<F64>>(), angle = 0.0, distance = radius
+  while distance >= spacing * 0.6 {
+    path.push(center + out.rotate(direction(angle)) * distance)
+    angle += min(0.3, 3.0 / distance)
+    distance = radius - 2.0 * spacing * angle / tau
   }
 
   path
 }
 
-fn heading(angle: F64) -> Vec2<F64> { vec2(angle.cos(), angle.sin()) }
+fn direction(angle: F64) -> Vec2<F64> { vec2(angle.cos(), angle.sin()) }
