@@ -75,7 +75,8 @@ fn animate(canvas: HTMLCanvasElement) {
 }
 
 fn swim(edit fish: Toy, seconds: F64, camera: Camera) -> Bool {
-  room = Room { down: camera.down(), sill: camera.bottom() - 1.0, breeze: 1.0 }
+  frame = Camera { size: camera.size }.frame()
+  room = Room { down: camera.down(), frame, breeze: 1.0 }
   toy.play(edit fish, seconds, studio.handling, room)
   false
 }

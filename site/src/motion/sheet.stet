@@ -17,6 +17,7 @@ const grip_slack = 14.0
 // These are accelerations for each millimeter out of place, or for each millimeter a second.
 const homing = 7.0
 const cling = 14.0
+const cling_at_sill = 900.0
 const air_drag = 1.7
 
 const gravity = 420.0
@@ -27,8 +28,13 @@ const hover = 7.0
 // A point of the paper that's held, and where the hand is.
 pub data Grip { anchor: Anchor, hand: Vec3<F64> }
 
-// Loose pieces fall along `down` until they reach the sill. A breeze of 0 is still air.
-pub data Room { down: Vec2<F64> = vec2(0.0, 1.0), sill: F64 = 120.0, breeze: F64 = 0.0 }
+// Loose pieces fall along `down`, and stay inside the window's frame, which is `frame` away from
+// its middle. A breeze of 0 is still air.
+pub data Room {
+  down: Vec2<F64> = vec2(0.0, 1.0),
+  frame: Vec2<F64> = vec2(220.0, 120.0),
+  breeze: F64 = 0.0,
+}
 
 pub type Sheet {
   pub readonly mesh: Mesh,
@@ -93,13 +99,15 @@ pub fn Sheet.advance(edit self, seconds: F64, grips: [Grip], room: Room) {
 
 fn Sheet.step(edit self, outside: [Vec3<F64>], grips: [Grip], room: Room) {
   coasted = List.filled_by(@positions.size, i => @positions[i] + @velocities[i] * step_seconds)
-  var moves = List.filled_by(coasted.size, i => outside[i] + @settling_force(i))
+  var moves = List.filled_by(coasted.size, i => outside[i] + @settling_force(i, room))
   elastic.add_forces(@mesh, coasted, grips.size > 1, edit moves)
   for grip in grips { grip.add_force(coasted, edit moves) }
   @factors.solve(edit moves)
 
   for i, move in moves {
-    position = room.confine(coasted[i] + move)
+    var position = coasted[i] + move
+    position.z = max(position.z, 0.0)
+    if @mesh.nodes[i].piece != @hanging_piece { position += room.push_inside(position) }
     @velocities[i] = (position - @positions[i]) * (1.0 / step_seconds - air_drag)
     @positions[i] = position
   }
@@ -115,11 +123,17 @@ fn Sheet.outside_force(self, node: Node, room: Room) -> Vec3<F64> {
   (wind + Vec3.of(room.down * fall, 0.0)) * node.mass
 }
 
-// All paper clings to the glass, and the hanging piece also drifts back to its place.
-fn Sheet.settling_force(self, i: Size) -> Vec3<F64> {
+// The hanging piece drifts back to its place, and all paper clings to the glass. It clings hard by
+// the sill, or a fallen piece would topple edge-on and couldn't be seen.
+fn Sheet.settling_force(self, i: Size, room: Room) -> Vec3<F64> {
   (node, position) = (@mesh.nodes[i], @positions[i])
-  pull = if node.piece == @hanging_piece { homing } else { 0.0 }
-  Vec3.of((node.home - position.xy()) * pull, (hover - position.z) * cling) * node.mass
+  if node.piece == @hanging_piece {
+    return Vec3.of((node.home - position.xy()) * homing, (hover - position.z) * cling) * node.mass
+  }
+
+  is_by_sill = (room.frame - position.xy()).dot(room.down) < 35.0
+  pull = if is_by_sill { -position.z * cling_at_sill } else { (hover - position.z) * cling }
+  vec3(0.0, 0.0, pull * node.mass)
 }
 
 fn Grip.add_force(self, positions: [Vec3<F64>], edit forces: List<Vec3<F64>>) {
@@ -128,9 +142,10 @@ fn Grip.add_force(self, positions: [Vec3<F64>], edit forces: List<Vec3<F64>>) {
   for i, node in @anchor.corners { forces[node] += force * @anchor.shares[i] }
 }
 
-fn Room.confine(self, position: Vec3<F64>) -> Vec3<F64> {
-  below_sill = max(position.xy().dot(@down) - @sill, 0.0)
-  Vec3.of(position.xy() - @down * below_sill, max(position.z, 0.0))
+// The push is limited, since a window that's resized can leave a piece far outside.
+fn Room.push_inside(self, position: Vec3<F64>) -> Vec3<F64> {
+  gap = position.xy().min(@frame).max(-@frame) - position.xy()
+  Vec3.of(gap / max(gap.length(), 1.0), 0.0)
 }
 
 // Eases every piece back to its place, flat on the glass. Returns true once they're all there.

@@ -95,6 +95,17 @@ test "a loose piece falls to the sill, and the fish stays up" {
   expect sheet.positions.all(position => position.y <= 120.0)
 }
 
+test "a scrap that's thrown stays in the window, and comes to rest facing the room" {
+  var sheet = hang([cut([(0, 0), (60, 0), (60, 50), (0, 0)])])
+  scrap = sheet.mesh.patches.first_where(it => it.piece != sheet.hanging_piece) else panic("none")
+  grip = Grip { anchor: scrap.anchor(vec2(3.0, 1.0)), hand: vec3(600.0, -300.0, 20.0) }
+  sheet.advance(0.2, [grip], Room {})
+  sheet.wait(6.0)
+  place = grip.anchor.blend(sheet.positions)
+  expect place.x.abs() <= 220.0 and 108.0 < place.y <= 120.0
+  expect sheet.tilt_of(scrap) < 15.0
+}
+
 test "flattening puts every piece back in its place" {
   var sheet = hang([cut([(620, -900), (620, 900)])])
   sheet.wait(1.0)

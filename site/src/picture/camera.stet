@@ -38,8 +38,8 @@ pub fn Camera.down(self) -> Vec2<F64> {
   if @is_upright() { vec2(1.0, 0.0) } else { vec2(0.0, 1.0) }
 }
 
-// How far the bottom of the stage is below its middle, in millimeters.
-pub fn Camera.bottom(self) -> F64 { @size.y / 2.0 / @scale() }
+// How far the stage's edges are from its middle, on the glass.
+pub fn Camera.frame(self) -> Vec2<F64> { @to_glass(@size).abs() }
 
 expect Camera { size: vec2(880.0, 600.0) }.to_glass(vec2(460.0, 240.0)) == vec2(10.0, -30.0)
 expect Camera { size: vec2(600.0, 880.0) }.to_glass(vec2(360.0, 460.0)) == vec2(10.0, -30.0)
