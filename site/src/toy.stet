@@ -40,7 +40,7 @@ export fn cut_out(cuts: [Cut]) -> Toy {
 export fn play(edit toy: Toy, seconds: F64, handling: Handling, room: Room) {
   toy.pulls = match handling {
     :by_hand(fingers) => toy.hands.follow(fingers, toy.sheet)
-    :held_open => toy.hands.hold_open(seconds)
+    :held_open => toy.hands.hold_open(seconds, room.breeze)
   }
 
   toy.sheet.advance(seconds, toy.pulls.map(pull => pull.grip()), room)

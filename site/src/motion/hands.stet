@@ -1,5 +1,5 @@
-// Decides where the paper is held. One pointer can't stretch anything by itself, so a thread takes
-// the far end of the fish, and pulls back as far as the player pulls.
+// Decides where the paper is held. One pointer can't stretch anything by itself, so threads take
+// the part of the player's other hand.
 import vectors { Vec2, vec2 }
 import ../paper/fish
 import ../paper/pieces { Paper }
@@ -15,7 +15,8 @@ const lift = 14.0
 
 // A spot this far from the fish's edge is drawn toward the viewer as it's dragged, which is how
 // rings and spirals open.
-const inner_depth = 34.0
+const inner_depth = 26.0
+const highest_rise = 130.0
 
 // How far each thread draws its end of the fish when they hold it open, and how fast.
 const thread_travel = 48.0
@@ -27,22 +28,28 @@ pub data Finger { id: Int, start: Vec2<F64>, at: Vec2<F64> }
 // A spot where the paper can be held. Every shard has one.
 data Spot { anchor: Anchor, home: Vec2<F64>, is_hanging: Bool }
 
-// `start` is where the spot was seen when it was caught. `rise` goes from 0 at an edge to 1 well
-// inside the fish.
-data Hold { spot: Spot, start: Vec2<F64>, rise: F64 = 0.0 }
+// An edge of the fish is answered by a thread across from it, and its middle by one at each end.
+type Kind = scrap | edge(Thread) | middle
 
-// A thread draws its end along `away`, by as much as the player's hand has passed `slack`.
-data Thread { hold: Hold, away: Vec2<F64>, slack: F64 }
+// `start` is where the spot was seen when it was caught.
+data Hold { spot: Spot, start: Vec2<F64>, kind: Kind }
+
+// A thread draws its spot along `away`.
+data Thread { spot: Spot, away: Vec2<F64> }
 
 // A hand or a thread, and the spot that it pulls toward `toward`. A thread runs off along `away`.
 pub data Pull { spot: Spot, toward: Vec2<F64>, height: F64 = lift, away: Vec2<F64>? = none }
 
+// The box around the hanging piece, as it lies flat.
+data Bounds { low: Vec2<F64>, high: Vec2<F64> }
+
 pub type Hands {
   spots: List<Spot>,
+  bounds: Bounds,
+  ends: List<Thread>,
 
   // A finger that missed the paper holds nothing.
   holds: Map<Int, Hold?> = Map(),
-  thread: Thread? = none,
   seconds_open: F64 = 0.0,
 }
 
@@ -52,112 +59,119 @@ pub fn Hands.new(paper: Paper, mesh: Mesh, hanging_piece: Size) -> Hands {
     Spot { anchor: patch.anchor(home), home, is_hanging: patch.piece == hanging_piece }
   }))
 
-  Hands { spots }
+  bounds = Bounds.around(spots)
+  ends = [vec2(-1.0, 0.0), vec2(1.0, 0.0)].map(away => tie(spots, bounds, away))
+  Hands { spots, bounds, ends }
+}
+
+fn Bounds.around(spots: [Spot]) -> Bounds {
+  var low = vec2(F64.infinity(), F64.infinity()), high = -low
+  for spot in spots {
+    if spot.is_hanging { (low, high) = (low.min(spot.home), high.max(spot.home)) }
+  }
+
+  Bounds { low, high }
+}
+
+fn Bounds.middle(self) -> Vec2<F64> { @low.mix(@high, 0.5) }
+
+// Ties a thread to the end of the hanging piece that lies this way from its middle.
+fn tie(spots: [Spot], bounds: Bounds, away: Vec2<F64>) -> Thread {
+  spot = spots.filter(it => it.is_hanging).max_by(it => {
+    offset = it.home - bounds.middle()
+    (offset.dot(away) - offset.cross(away).abs()).ordered_bits()
+  })
+
+  Thread { spot: spot else panic("no piece is empty"), away }
+}
+
+fn Thread.drawn_by(self, travel: Vec2<F64>) -> Pull {
+  Pull { spot: @spot, toward: @spot.home + travel, away: @away }
 }
 
 fn Spot.seen(self, sheet: Sheet) -> Vec2<F64> { light.project(@anchor.blend(sheet.positions)) }
+
+pub fn Pull.seen(self, sheet: Sheet) -> Vec2<F64> { @spot.seen(sheet) }
 
 pub fn Pull.grip(self) -> Grip {
   Grip { anchor: @spot.anchor, hand: light.unproject(@toward, @height) }
 }
 
-pub fn Pull.seen(self, sheet: Sheet) -> Vec2<F64> { @spot.seen(sheet) }
-
-// The pulls of the player's fingers, and of the thread that answers them.
+// The pulls of the player's fingers, and of the threads that answer a finger that's alone.
 pub fn Hands.follow(edit self, fingers: [Finger], sheet: Sheet) -> List<Pull> {
   @seconds_open = 0.0
-  if @holds.keys() != fingers.map(finger => finger.id) { @change_holds(fingers, sheet) }
+  @holds = Map.of(fingers, it => (it.id, @holds.get(it.id) else @catch_at(it.start, sheet)))
 
-  var pulls = fingers.filter_map(finger => {
-    hold = try (try @holds.get(finger.id))
-    drag = finger.at - finger.start
-    height = lift + min(drag.length(), 130.0) * hold.rise
-    some(Pull { spot: hold.spot, toward: hold.start + drag, height })
-  })
-
-  if pulls.filter(pull => pull.spot.is_hanging) is [pull] and @answer(pull, sheet) is some(answer) {
-    pulls.push(answer)
+  var pulls = List<Pull>(), answers = List<Pull>()
+  for finger in fingers {
+    hold = (@holds.get(finger.id) else none) else continue
+    pull = hold.dragged_by(finger.at - finger.start)
+    answers += @answer(hold.kind, pull)
+    pulls.push(pull)
   }
 
-  pulls
-}
-
-fn Hands.change_holds(edit self, fingers: [Finger], sheet: Sheet) {
-  @holds = Map.of(fingers, finger => {
-    (finger.id, @holds.get(finger.id) else @catch_at(finger.start, sheet))
-  })
-
-  @thread = none
+  if pulls.count(pull => pull.spot.is_hanging) == 1 { pulls + answers } else { pulls }
 }
 
 fn Hands.catch_at(self, place: Vec2<F64>, sheet: Sheet) -> Hold? {
   spot = try @spots.min_by(spot => (spot.seen(sheet) - place).length_squared().ordered_bits())
   start = spot.seen(sheet)
   if (start - place).length() > finger_reach { return none }
-
-  depth = if spot.is_hanging { fish.distance_to_edge(spot.home) } else { 0.0 }
-  Hold { spot, start, rise: (depth * 2.0 / inner_depth - 1.0).clamp(0.0, 1.0) }
+  Hold { spot, start, kind: @kind_of(spot) }
 }
 
-// The thread waits until it can tell which way the player is pulling.
-fn Hands.answer(edit self, pull: Pull, sheet: Sheet) -> Pull? {
-  tug = pull.toward - pull.seen(sheet)
-  if @thread is none and tug.length() > 1.0 { @thread = @tie_opposite(pull, tug, sheet) }
-  thread = try @thread
-  drawn = max((pull.toward - thread.hold.start).length() - thread.slack, 0.0)
-  Pull {
-    spot: thread.hold.spot,
-    toward: thread.hold.start + thread.away * drawn,
-    away: thread.away,
+fn Hands.kind_of(self, spot: Spot) -> Kind {
+  if not spot.is_hanging { return :scrap }
+
+  // A fish that has lost a part has an edge that its outline doesn't.
+  margins = (spot.home - @bounds.low).min(@bounds.high - spot.home)
+  if min(min(margins.x, margins.y), fish.distance_to_edge(spot.home)) > inner_depth {
+    return :middle
+  }
+
+  away = (@bounds.middle() - spot.home).normalize() else return :middle
+  :edge(tie(@spots, @bounds, away))
+}
+
+fn Hold.dragged_by(self, drag: Vec2<F64>) -> Pull {
+  rise = if @kind is :middle { min(drag.length() * 1.5, highest_rise) } else { 0.0 }
+  Pull { spot: @spot, toward: @start + drag, height: lift + rise }
+}
+
+// A thread across from the hand draws back as far as the hand has drawn out.
+fn Hands.answer(self, kind: Kind, pull: Pull) -> List<Pull> {
+  match kind {
+    :scrap => []
+    :middle => @ends.map(thread => thread.drawn_by(Vec2<F64>.zero()))
+    :edge(thread) => {
+      slack = (pull.spot.home - thread.spot.home).length()
+      [thread.drawn_by(thread.away * max((pull.toward - thread.spot.home).length() - slack, 0.0))]
+    }
   }
 }
 
-// An edge is answered from across the fish, and a spot near the middle from behind the tug.
-fn Hands.tie_opposite(self, pull: Pull, tug: Vec2<F64>, sheet: Sheet) -> Thread? {
-  away = try ((@middle() - pull.spot.home) / 50.0 - tug.normalize_or_zero()).normalize()
-  spot = try @farthest(away)
-  start = spot.seen(sheet)
-  Thread { hold: Hold { spot, start }, away, slack: (pull.seen(sheet) - start).length() }
-}
-
-// The pulls of two threads that hold the fish open by its nose and its tail, swaying a little.
-pub fn Hands.hold_open(edit self, seconds: F64) -> List<Pull> {
-  @let_go()
-  @seconds_open += seconds
-  drawn = thread_travel * (1.0 - (-thread_speed * @seconds_open).exp())
-  [-1.0, 1.0].filter_map(side => {
-    spot = try @farthest(vec2(side, 0.0))
-    sway = vec2(side * (@seconds_open * 1.3).sin() * 0.1, (@seconds_open * 1.3 - side).sin() * 0.14)
-    some(Pull { spot, toward: spot.home + (vec2(side, 0.0) + sway) * drawn, away: vec2(side, 0.0) })
-  })
-}
-
-fn Hands.let_go(edit self) {
+// The pulls of two threads that hold the fish open by its nose and its tail. They sway in a breeze.
+pub fn Hands.hold_open(edit self, seconds: F64, breeze: F64) -> List<Pull> {
   @holds = Map()
-  @thread = none
-}
-
-fn Hands.middle(self) -> Vec2<F64> {
-  var low = vec2(F64.infinity(), F64.infinity()), high = -low
-  for spot in @spots {
-    if spot.is_hanging { (low, high) = (low.min(spot.home), high.max(spot.home)) }
-  }
-
-  low.mix(high, 0.5)
-}
-
-// The end of the hanging piece that lies this way from its middle.
-fn Hands.farthest(self, direction: Vec2<F64>) -> Spot? {
-  middle = @middle()
-  @spots.filter(spot => spot.is_hanging).max_by(spot => {
-    offset = spot.home - middle
-    (offset.dot(direction) - offset.cross(direction).abs()).ordered_bits()
+  @seconds_open += seconds
+  travel = thread_travel * (1.0 - (-thread_speed * @seconds_open).exp())
+  phase = @seconds_open * 1.3
+  @ends.map(thread => {
+    sway = vec2(thread.away.x * phase.sin() * 0.1, (phase - thread.away.x).sin() * 0.14)
+    thread.drawn_by((thread.away + sway * breeze) * travel)
   })
 }
 
-// How much farther apart the fish's first two holds are than on the flat sheet, as a fraction.
+// How much farther apart any two holds on the fish are than on the flat sheet, as a fraction.
 pub fn stretch_between(pulls: [Pull], sheet: Sheet) -> F64 {
-  [one, other, ..] = pulls.map(pull => pull.spot).filter(spot => spot.is_hanging) else return 0.0
-  apart = (one.anchor.blend(sheet.positions) - other.anchor.blend(sheet.positions)).length()
-  max(apart / max((one.home - other.home).length(), 1.0) - 1.0, 0.0)
+  spots = pulls.map(pull => pull.spot).filter(spot => spot.is_hanging)
+  var most = 0.0
+  for i, one in spots {
+    for other in spots[..i] {
+      apart = (one.anchor.blend(sheet.positions) - other.anchor.blend(sheet.positions)).length()
+      most = max(most, apart / max((one.home - other.home).length(), 1.0) - 1.0)
+    }
+  }
+
+  most
 }

@@ -31,8 +31,16 @@ test "a pull on the back is answered at the belly" {
 
 test "the middle of the fish is drawn out from the glass, and an edge along it" {
   var it = rig([])
-  expect it.follow([drag(1, -20.0, 0.0, 30.0, -40.0)])[0].height == lift + 50.0
+  [hand, nose, tail] = it.follow([drag(1, -20.0, 0.0, 30.0, -40.0)]) else panic("three pulls")
+  expect hand.height == lift + 75.0
+  expect nose.toward == nose.spot.home and tail.toward == tail.spot.home
   expect it.follow([drag(2, 125.0, 0.0, 30.0, -40.0)])[0].height == lift
+}
+
+test "the cut edge of half a fish is an edge too" {
+  var it = rig([cut([(0, -900), (0, 900)])])
+  [hand, thread] = it.follow([drag(1, -2.0, 0.0, 30.0, 0.0)]) else panic("two pulls")
+  expect hand.height == lift and thread.spot.home.x < -115.0
 }
 
 test "a finger that misses the paper holds nothing, even once it's dragged over it" {
@@ -60,7 +68,7 @@ test "the threads hold a net open, and can't do so with an uncut fish" {
   (design, least, most) = each((Design.net, 0.3, 0.55), (Design.plain, 0.0, 0.005))
   var it = rig(design.pattern().cuts), pulls = List<Pull>()
   for _ in 0..90 {
-    pulls = it.hands.hold_open(1.0 / 60.0)
+    pulls = it.hands.hold_open(1.0 / 60.0, 1.0)
     it.sheet.advance(1.0 / 60.0, pulls.map(pull => pull.grip()), Room {})
   }
 
