@@ -157,3 +157,26 @@
   .hint { top: 0; font-size: 0.85rem }
   .settings { display: flex; bottom: 0; padding-block: 0 }
 }
+
+dialog.printing { width: min(50rem, 100vw - 1.5rem); max-width: none }
+dialog.printing footer { display: flex; flex-wrap: wrap; justify-content: end; gap: 0.5rem }
+
+.printout { margin: 0; text-align: center }
+.printout svg { display: block; margin: auto; fill: none; stroke: black; stroke-width: 3; stroke-linejoin: round }
+.printout .outline { stroke-width: 6 }
+.printout figcaption { margin-top: 0.5rem; color: #4a3a33; font-size: 0.9rem }
+.printout .tally { font-weight: 600 }
+
+dialog .printout svg { width: 100%; max-height: 58dvh; border: 1px solid var(--border); background: white }
+#on-paper { display: none }
+
+@page { size: landscape; margin: 6mm }
+
+@media print {
+  .studio { display: block; height: auto; padding: 0; background: none }
+  .studio > header, .studio > footer, .window { display: none }
+  #on-paper { display: block }
+  dialog.printing { width: auto; padding: 0; background: none }
+  dialog.printing :is(h2, footer) { display: none }
+  .studio .printout svg { width: 264mm; max-width: none; height: 176mm; max-height: none; border: 0 }
+}

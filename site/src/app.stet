@@ -4,11 +4,19 @@ import widgets/menus
 import widgets/toasts
 import ./cuts
 import ./paper/designs { Design }
+import ./printing { PrintDialog, Printout }
 import ./stage { Stage }
 import ./studio
 import ./toolbar { Readings, StampSettings, Tools }
 
 const config = site.Config { base: "./", wasm: ["site/src/toy"] }
+
+var shows_pattern = false
+
+fn open_pattern() {
+  studio.drop_all()
+  @shows_pattern = true
+}
 
 view Page() {
   <main class="studio dark">
@@ -40,6 +48,10 @@ view Page() {
           <menus.MenuItem on.click={cuts.start_from(design)}>{design.label}</menus.MenuItem>
         }
       </menus.Menu>
+      <button on.click={open_pattern()}>
+        <Icon name={icons.scissors}/>
+        <span class="word">"Print pattern"</span>
+      </button>
     </header>
     <div class="window light">
       <Stage/>
@@ -53,6 +65,12 @@ view Page() {
         if studio.is_held_open { "Let go" } else { "Stretch it" }
       </button>
     </footer>
+    if @shows_pattern {
+      <PrintDialog on.close={@shows_pattern = false}/>
+    } else {
+      // This is all that the browser's own Print command prints.
+      <div id="on-paper"><Printout/></div>
+    }
     <toasts.ToastList/>
   </main>
 }
