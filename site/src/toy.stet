@@ -19,12 +19,7 @@ pub data Clip { on_paper: Vec2<F64>, toward: Vec2<F64>, away: Vec2<F64>? }
 // The stretch is a fraction, and the tilt is in degrees.
 pub data Scene { facets: List<Facet>, shadow: List<u8>, clips: List<Clip>, stretch: F64, tilt: F64 }
 
-// Every piece but the largest, which stays on the window.
-export fn loose_pieces(cuts: [Cut]) -> List<Piece> {
-  var all = Paper(cuts).measure_pieces()
-  _ = all.remove(pieces.largest(all))
-  all
-}
+export fn loose_pieces(cuts: [Cut]) -> List<Piece> { Paper(cuts).loose_pieces() }
 
 export fn cut_out(cuts: [Cut]) -> Toy {
   paper = Paper(cuts)

@@ -34,7 +34,7 @@ fn Joint.shared_corners(self) -> [(Size, Size); 2] {
 pub fn Mesh.new(paper: Paper) -> Mesh {
   within_cells = paper.seams
     .filter(seam => paper.shards[seam.first].cell == paper.shards[seam.second].cell)
-    .map(seam => Link { first: seam.first, second: seam.second })
+    .map(seam => seam.link())
   patch_groups = groups.find(paper.shards.size, within_cells)
   var patches = gather_patches(paper, patch_groups)
   joints = find_joints(paper, patch_groups.group_of)

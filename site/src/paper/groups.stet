@@ -12,26 +12,28 @@ pub fn Groups.count(self) -> Size { @leaders.size }
 
 // Everything that's linked has the same color.
 spec fn is_soaked(colors: [Size], links: [Link]) -> Bool {
-  every link in links { colors[link.first] == colors[link.second] }
+  every link in links { colors.get(link.first) == colors.get(link.second) }
+}
+
+// What it means for `found` to be the groups of `size` things.
+pub spec fn are_groups_of(found: Groups, size: Int, links: [Link]) -> Bool {
+  // Everything is in one of the groups, and no group is empty or counted twice.
+  found.group_of.size == size
+    and (every group in found.group_of { group < found.count() })
+    and (every group, leader in found.leaders { found.group_of.get(leader) == some(Size(group)) })
+    // Linked things are never in different groups.
+    and is_soaked(found.group_of, links)
+    // Things are never in one group unless a chain of links joins them.
+    and every colors: List<Size> {
+      if colors.size == size and is_soaked(colors, links) {
+        every i in 0..size { colors[i] == colors[found.leaders[found.group_of[i]]] }
+      }
+    }
 }
 
 pub fn find(size: Size, links: [Link]) -> Groups {
   require links.all(link => link.first < size and link.second < size)
-
-  // Everything is in one of the groups, and no group is empty or counted twice.
-  claim result.group_of.size == size
-  claim every group in result.group_of { group < result.count() }
-  claim every group, leader in result.leaders { leader < size and result.group_of[leader] == group }
-
-  // Linked things are never in different groups.
-  claim is_soaked(result.group_of, links)
-
-  // Things are never in one group unless a chain of links joins them.
-  claim every colors: List<Size> {
-    if colors.size == size and is_soaked(colors, links) {
-      every i in 0..size { colors[i] == colors[result.leaders[result.group_of[i]]] }
-    }
-  }
+  claim are_groups_of(result, size, links)
 
   var parents = List.filled_by(size, i => Size(i))
   for at, link in links {

@@ -1,6 +1,6 @@
 // Works out the pieces that a pattern of cuts leaves.
 import vectors { Vec2 }
-import ./groups { Groups, Link }
+import ./groups { Groups }
 import ./pattern { Cut }
 import ./seams { Rim, Seam }
 import ./shards { Shard }
@@ -12,11 +12,8 @@ pub type Paper {
   pub readonly rims: List<Rim>,
   pub readonly pieces: Groups,
 }
-  // Paper that a seam joins is never counted as two pieces.
-  claim @pieces.group_of.size == @shards.size
-  claim every seam in @seams {
-    @pieces.group_of[seam.first] == @pieces.group_of[seam.second]
-  }
+  // Two shards are in the same piece just when a chain of seams joins them.
+  claim groups.are_groups_of(@pieces, @shards.size, @seams.map(seam => seam.link()))
 
 // An area is in square millimeters, and the spot is somewhere on the piece, near its middle.
 pub data Piece { area: F64, spot: Vec2<F64> }
@@ -25,7 +22,7 @@ pub fn Paper.new(cuts: [Cut]) -> Paper {
   segments = shards.segments_of(cuts)
   parts = shards.split_along(shards.blank_fish(), segments)
   borders = seams.find(parts, segments)
-  links = borders.seams.map(seam => Link { first: seam.first, second: seam.second })
+  links = borders.seams.map(seam => seam.link())
   Paper {
     pieces: groups.find(parts.size, links),
     shards: parts,
@@ -35,6 +32,8 @@ pub fn Paper.new(cuts: [Cut]) -> Paper {
 }
 
 pub fn Paper.measure_pieces(self) -> List<Piece> {
+  claim result.size == @pieces.count()
+
   var members = List.filled(@pieces.count(), List<Piece>())
   for i, shard in @shards {
     members[@pieces.group_of[i]].push(Piece { area: shard.area(), spot: shard.middle() })
@@ -57,6 +56,14 @@ fn combine(parts: [Piece]) -> Piece {
 }
 
 // The largest piece stays on the window, and the others are loose.
+pub fn Paper.loose_pieces(self) -> List<Piece> {
+  claim result.size == @pieces.count() - 1
+
+  var all = @measure_pieces()
+  _ = all.remove(largest(all))
+  all
+}
+
 pub fn largest(pieces: [Piece]) -> Size {
   var best: Size = 0
   for i, piece in pieces {

@@ -1,10 +1,13 @@
 // Finds where shards are still joined by uncut paper, and where they have a free edge.
 import vectors { Vec2 }
+import ./groups { Link }
 import ./lines { Corner, Line }
 import ./shards { Segment, Shard }
 
 // Uncut paper between two shards. It always has some length, since a single point holds nothing.
 pub data Seam { first: Size, second: Size, length: F64 }
+
+pub fn Seam.link(self) -> Link { Link { first: @first, second: @second } }
 
 // A free edge of a shard, which is either a cut or part of the fish's outline.
 pub data Rim { shard: Size, from: Vec2<F64>, to: Vec2<F64> }
