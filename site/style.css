@@ -70,6 +70,7 @@
   margin: 0;
   font: italic 1.1rem var(--font-heading);
   text-align: center;
+  text-wrap: balance;
   pointer-events: none;
 }
 
@@ -144,7 +145,7 @@
   .settings { display: grid; grid-template-columns: auto auto auto }
 
   /* The buttons keep their names for screen readers. */
-  .word { position: absolute; clip-path: inset(50%) }
+  .word { position: absolute; width: 1px; height: 1px; overflow: hidden; clip-path: inset(50%) }
 }
 
 /* A phone on its side has no height to spare. */
@@ -160,6 +161,8 @@
 
 dialog.printing { width: min(50rem, 100vw - 1.5rem); max-width: none }
 dialog.printing footer { display: flex; flex-wrap: wrap; justify-content: end; gap: 0.5rem }
+
+@media (max-width: 420px) { dialog.printing footer button { flex: auto } }
 
 .printout { margin: 0; text-align: center }
 .printout svg { display: block; margin: auto; fill: none; stroke: black; stroke-width: 3; stroke-linejoin: round }

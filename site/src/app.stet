@@ -1,7 +1,11 @@
+// A red paper fish to slit, stretch and print.
 import icons { Icon }
 import site
 import widgets/menus
+import widgets/shortcuts
 import widgets/toasts
+import widgets/tooltips
+import ./commands { run }
 import ./cuts
 import ./paper/designs { Design }
 import ./printing { PrintDialog, Printout }
@@ -11,48 +15,14 @@ import ./toolbar { Readings, StampSettings, Tools }
 
 const config = site.Config { base: "./", wasm: ["site/src/toy"] }
 
-var shows_pattern = false
-
-fn open_pattern() {
-  studio.drop_all()
-  @shows_pattern = true
-}
-
 view Page() {
-  <main class="studio dark">
-    <header>
-      <hgroup>
-        <h1>"Stretching a Paper Fish"</h1><p>"Paper hardly stretches, until you slit it."</p>
-      </hgroup>
-      <button
-        class="ghost icon"
-        aria-label="Undo"
-        disabled={not cuts.can_undo}
-        on.click={cuts.go_back()}
-      >
-        <Icon name={icons.undo_2}/>
-      </button>
-      <button
-        class="ghost icon"
-        aria-label="Redo"
-        disabled={not cuts.can_redo}
-        on.click={cuts.go_forward()}
-      >
-        <Icon name={icons.redo_2}/>
-      </button>
-      <menus.Menu>
-        view label() {
-          <Icon name={icons.fish}/><span class="word">"New fish"</span>
-        }
-        for design in Design.all {
-          <menus.MenuItem on.click={cuts.start_from(design)}>{design.label}</menus.MenuItem>
-        }
-      </menus.Menu>
-      <button on.click={open_pattern()}>
-        <Icon name={icons.scissors}/>
-        <span class="word">"Print pattern"</span>
-      </button>
-    </header>
+  var keys = shortcuts.Listener()
+
+  <main
+    class="studio dark"
+    on.keydown={if @keys.press(event, commands.keyboard) is some(request) { run(request) }}
+  >
+    <Header/>
     <div class="window light">
       <Stage/>
       <p class="hint">{studio.tool.hint}</p>
@@ -61,16 +31,57 @@ view Page() {
     <footer>
       <Tools/>
       <Readings/>
-      <button class="primary" on.click={studio.toggle_stretch()}>
+      <button class="primary" data-tip="Pull both ends" data-tip-keys="S" on.click={run(:stretch)}>
         if studio.is_held_open { "Let go" } else { "Stretch it" }
       </button>
     </footer>
-    if @shows_pattern {
-      <PrintDialog on.close={@shows_pattern = false}/>
+    if commands.shows_pattern {
+      <PrintDialog on.close={commands.close_pattern()}/>
     } else {
       // This is all that the browser's own Print command prints.
       <div id="on-paper"><Printout/></div>
     }
     <toasts.ToastList/>
+    <tooltips.Tooltips/>
   </main>
+}
+
+view Header() {
+  <header>
+    <hgroup>
+      <h1>"Stretching a Paper Fish"</h1>
+      <p>"Paper hardly stretches, until you slit it."</p>
+    </hgroup>
+    <button
+      class="ghost icon"
+      aria-label="Undo"
+      data-tip="Undo"
+      disabled={not cuts.can_undo}
+      on.click={run(:undo)}
+    >
+      <Icon name={icons.undo_2}/>
+    </button>
+    <button
+      class="ghost icon"
+      aria-label="Redo"
+      data-tip="Redo"
+      disabled={not cuts.can_redo}
+      on.click={run(:redo)}
+    >
+      <Icon name={icons.redo_2}/>
+    </button>
+    <menus.Menu>
+      view label() {
+        <Icon name={icons.fish}/>
+        <span class="word">"New fish"</span>
+      }
+      for design in Design.all {
+        <menus.MenuItem on.click={run(:start_from(design))}>{design.label}</menus.MenuItem>
+      }
+    </menus.Menu>
+    <button on.click={run(:show_pattern)}>
+      <Icon name={icons.scissors}/>
+      <span class="word">"Print pattern"</span>
+    </button>
+  </header>
 }

@@ -11,12 +11,12 @@ pub fn open_page() -> BrowserTab {
   tab
 }
 
-// Pulling shows 440 by 250 millimeters of the glass, and cutting shows 290 by 200.
+// Pulling shows 440 by 250 millimeters of the glass, and cutting shows 335 by 200.
 pub data Shot { tab: BrowserTab, width: F64, height: F64 }
 
 pub fn wide(tab: BrowserTab) -> Shot { Shot { tab, width: 440.0, height: 250.0 } }
 
-pub fn close(tab: BrowserTab) -> Shot { Shot { tab, width: 290.0, height: 200.0 } }
+pub fn close(tab: BrowserTab) -> Shot { Shot { tab, width: 335.0, height: 200.0 } }
 
 pub fn Shot.pixel(self, x: F64, y: F64) -> (F64, F64) {
   box = @tab.bounding_box(css("#stage"))

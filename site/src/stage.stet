@@ -43,7 +43,7 @@ data Still { camera: Camera, draft: List<Cut> }
 fn animate(canvas: HTMLCanvasElement) {
   brush = Brush(canvas.get_context("2d") else return)
   var shown = copy cuts.current, fish = toy.cut_out(shown.cuts)
-  var camera = Camera { size: vec2(1.0, 1.0) }, still: Still? = none
+  var camera = Camera { size: vec2(1.0, 1.0) }, painted: Still? = none
   var last_frame = await Window.next_frame()
   loop {
     now = await Window.next_frame()
@@ -54,31 +54,31 @@ fn animate(canvas: HTMLCanvasElement) {
     if shown != cuts.current {
       shown = cuts.current
       fish = toy.cut_out(shown.cuts)
-      still = none
+      painted = none
     }
 
-    // A press ends any glide at once, so that the paper is where the pointer takes it to be.
-    glide = if studio.is_pressed { 1.0 } else { seconds }
     camera.size = vec2(F64(max(canvas.client_width, 1)), F64(max(canvas.client_height, 1)))
-    camera.glide_to(@closeness_wanted, glide)
-
-    is_flat = if studio.is_cutting {
-      toy.flatten(edit fish, glide)
-    } else {
-      swim(edit fish, seconds, camera)
-    }
-
-    next: Still? = if is_flat { Still { camera, draft: studio.draft } } else { none }
-    if next is none or next != still { show(toy.look(fish), brush, camera) }
-    still = next
+    camera.screen_density = window.device_pixel_ratio
+    still = advance(edit fish, edit camera, seconds)
+    if still is none or still != painted { show(toy.look(fish), brush, camera) }
+    painted = still
   }
 }
 
-fn swim(edit fish: Toy, seconds: F64, camera: Camera) -> Bool {
+// Moves the paper and the camera on by a frame. Returns none unless the paper now lies flat.
+fn advance(edit fish: Toy, edit camera: Camera, seconds: F64) -> Still? {
+  // A press ends any glide at once, so that the paper is where the pointer takes it to be.
+  is_calm = studio.prefers_stillness()
+  glide = if studio.is_pressed or is_calm { 1.0 } else { seconds }
+  camera.glide_to(@closeness_wanted, glide)
+  if studio.is_cutting {
+    return if toy.flatten(edit fish, glide) { Still { camera, draft: studio.draft } } else { none }
+  }
+
   frame = Camera { size: camera.size }.frame()
-  room = Room { down: camera.down(), frame, breeze: 1.0 }
+  room = Room { down: camera.down(), frame, breeze: if is_calm { 0.0 } else { 1.0 } }
   toy.play(edit fish, seconds, studio.handling, room)
-  false
+  none
 }
 
 fn show(scene: Scene, brush: Brush, camera: Camera) {

@@ -13,15 +13,18 @@ pub var tool = Tool.pull
 pub var settings = Settings {}
 
 // The page opens with the fish held open, to show what it can do.
-pub var is_held_open = true
+pub var is_held_open = not prefers_stillness()
 
-var fingers: List<Finger> = []
+// The fingers are listed by their pointers. A mouse is the same pointer at each press, and may be
+// pressed twice between frames, so presses are numbered too.
+var fingers = Map<Int, Finger>()
+var presses = 0
 var stroke: Stroke? = none
 var hover: Vec2<F64>? = none
 
 pub live is_cutting = @tool != :pull
 pub live is_pressed = @stroke is not none or not @fingers.is_empty()
-pub live handling: Handling = if @is_held_open { :held_open } else { :by_hand(@fingers) }
+pub live handling: Handling = if @is_held_open { :held_open } else { :by_hand(@fingers.values()) }
 
 // The cuts that lifting the pointer would make. A stamp also shows what a click would make.
 pub live draft = if @stroke is some(stroke) {
@@ -32,8 +35,9 @@ pub live draft = if @stroke is some(stroke) {
   []
 }
 
+pub fn prefers_stillness() -> Bool { Window.matches_media("(prefers-reduced-motion: reduce)") }
+
 pub fn choose(chosen: Tool) {
-  drop_all()
   @tool = chosen
   @is_held_open = false
 }
@@ -52,17 +56,15 @@ pub fn press(id: Int, place: Vec2<F64>) {
   @is_held_open = false
   cancel(id)
   if not @is_cutting {
-    @fingers.push(Finger { id, start: place, at: place })
+    @presses += 1
+    @fingers[id] = Finger { id: @presses, start: place, at: place }
   } else if @stroke is none {
     @stroke = Stroke { pointer: id, path: [place] }
   }
 }
 
 pub fn move(id: Int, place: Vec2<F64>) {
-  for edit finger in @fingers {
-    if finger.id == id { finger.at = place }
-  }
-
+  if edit @fingers.get(id) is some(finger) { finger.at = place }
   if edit @stroke is some(stroke) and stroke.pointer == id { stroke.path.push(place) }
   @hover = place
 }
@@ -73,7 +75,7 @@ pub fn lift(id: Int) {
 }
 
 pub fn cancel(id: Int) {
-  @fingers.retain(finger => finger.id != id)
+  @fingers.retain((pointer, _) => pointer != id)
   if @stroke?.pointer == id { @stroke = none }
   leave()
 }
@@ -81,7 +83,7 @@ pub fn cancel(id: Int) {
 pub fn leave() { @hover = none }
 
 pub fn drop_all() {
-  @fingers = []
+  @fingers = Map()
   @stroke = none
   leave()
 }

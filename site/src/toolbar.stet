@@ -1,5 +1,6 @@
 // The tools, their settings, and the readings that go with them.
 import icons { Icon }
+import ./commands
 import ./cuts
 import ./paper/tools { Tool }
 import ./stage
@@ -8,7 +9,13 @@ import ./studio
 pub view Tools() {
   <div class="tools" role="group" aria-label="Tools">
     for tool in Tool.all {
-      <button class="plain" aria-pressed={studio.tool == tool} on.click={studio.choose(tool)}>
+      <button
+        class="plain"
+        aria-pressed={studio.tool == tool}
+        data-tip={tool.label}
+        data-tip-keys={commands.key_for(tool)}
+        on.click={commands.run(:choose(tool))}
+      >
         <ToolIcon tool={tool}/>
         {tool.label}
       </button>

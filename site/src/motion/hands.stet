@@ -22,7 +22,8 @@ const highest_rise = 130.0
 const thread_travel = 48.0
 const thread_speed = 2.4
 
-// A pointer that's down. Its places are where it seems to be on the glass.
+// A pointer that's down, with a new id for each press. Its places are where it seems to be on the
+// glass.
 pub data Finger { id: Int, start: Vec2<F64>, at: Vec2<F64> }
 
 // A spot where the paper can be held. Every shard has one.

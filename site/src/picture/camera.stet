@@ -3,11 +3,11 @@ import vectors { Vec2, vec2 }
 
 // How much of the glass is in view, along the fish and across it. Cutting is done close up, and
 // pulling needs room.
-const close_view = vec2(290.0, 200.0)
+const close_view = vec2(335.0, 200.0)
 const wide_view = vec2(440.0, 250.0)
 
 // The stage's size is in CSS pixels. `closeness` goes from 0 for pulling to 1 for cutting.
-pub data Camera { size: Vec2<F64>, closeness: F64 = 0.0 }
+pub data Camera { size: Vec2<F64>, screen_density: F64 = 1.0, closeness: F64 = 0.0 }
 
 pub fn Camera.glide_to(edit self, closeness: F64, seconds: F64) {
   gap = (closeness - @closeness) * (-12.0 * seconds).exp()
@@ -21,6 +21,12 @@ pub fn Camera.is_upright(self) -> Bool { @size.y > @size.x }
 pub fn Camera.scale(self) -> F64 {
   view = wide_view.mix(close_view, @closeness)
   min(max(@size.x, @size.y) / view.x, min(@size.x, @size.y) / view.y)
+}
+
+// The canvas's pixels to a CSS pixel. A small fish is drawn finely on any screen, or the joins
+// between its facets would show.
+pub fn Camera.density(self) -> F64 {
+  if Camera { size: @size }.scale() < 2.0 { 2.0 } else { @screen_density.clamp(1.0, 2.0) }
 }
 
 // Where one millimeter along the glass's x axis goes on the stage.

@@ -49,7 +49,7 @@ fn ramp(pen: CanvasRenderingContext2D, stops: [(F64, Text)]) -> CanvasGradient {
 
 // Wipes the canvas, and has the pen measure in millimeters on the glass.
 pub fn Brush.begin(self, camera: Camera) {
-  density = min(window.device_pixel_ratio, 2.0)
+  density = camera.density()
   (width, height) = (pixels(camera.size.x * density), pixels(camera.size.y * density))
   if @pen.canvas.width != width { @pen.canvas.width = width }
   if @pen.canvas.height != height { @pen.canvas.height = height }
