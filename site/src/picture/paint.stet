@@ -2,49 +2,52 @@
 import browser
 import vectors { Vec2 }
 import ./camera { Camera }
+import ./colors
 import ./facets { Facet, Shading }
 import ./polygons { Polygon }
 import ./shadow
-
-// Each paint runs from its color in deep shade, through its color lying flat, to a glint.
-const red: List<(F64, Text)> = [
-  (0.0, "#4d040c"),
-  (0.25, "#8f0b18"),
-  (0.5, "#d31e25"),
-  (0.7, "#f0452b"),
-  (0.87, "#ff7f45"),
-  (1.0, "#ffc288"),
-]
-
-// While the fish lies flat, its loose pieces are still in their places, but pale.
-const pale: List<(F64, Text)> = [(0.0, "#c9705f"), (0.5, "#f4a993"), (1.0, "#ffe6d4")]
-
-const gold: List<(F64, Text)> = [(0.0, "#7a4310"), (0.5, "#f6c453"), (1.0, "#fff7d6")]
 
 const rim_color = "rgb(255 214 176 / 0.85)"
 
 // Rims are stroked for this many facets at a time, which are all at much the same depth.
 const batch_size = 48
 
-// The context, and the gradients that have been made for it.
+// A facet whose tone changes by less than this in a millimeter gets a plain color, which is much
+// quicker to fill than a gradient.
+const even_slope = 0.005
+const plain_steps = 200
+
+data Paint { gradient: CanvasGradient, plain: List<Text> }
+
+// The context, and the paints that have been made for it.
 pub type Brush {
   pub readonly pen: CanvasRenderingContext2D,
   shadow_pen: OffscreenCanvasRenderingContext2D,
-  red: CanvasGradient,
-  pale: CanvasGradient,
-  gold: CanvasGradient,
+  red: Paint,
+  pale: Paint,
+  gold: Paint,
 }
 
 pub fn Brush.new(pen: CanvasRenderingContext2D) -> Brush {
   shadow_pen = OffscreenCanvas(shadow.side, shadow.side).get_context("2d")
     else panic("a new canvas has a 2D context")
-  Brush { pen, shadow_pen, red: ramp(pen, red), pale: ramp(pen, pale), gold: ramp(pen, gold) }
+  Brush {
+    pen,
+    shadow_pen,
+    red: mix_paint(pen, colors.red),
+    pale: mix_paint(pen, colors.pale),
+    gold: mix_paint(pen, colors.gold),
+  }
 }
 
-fn ramp(pen: CanvasRenderingContext2D, stops: [(F64, Text)]) -> CanvasGradient {
+fn mix_paint(pen: CanvasRenderingContext2D, stops: [colors.Stop]) -> Paint {
   gradient = pen.create_linear_gradient(0, 0, 1, 0)
-  for (tone, color) in stops { gradient.add_color_stop(tone, color) }
-  gradient
+  for stop in stops {
+    gradient.add_color_stop(stop.tone, colors.at(stops, stop.tone))
+  }
+
+  plain = List.filled_by(plain_steps + 1, step => colors.at(stops, F64(step) / F64(plain_steps)))
+  Paint { gradient, plain }
 }
 
 // Wipes the canvas, and has the pen measure in millimeters on the glass.
@@ -84,19 +87,28 @@ pub fn Brush.paint_paper(self, facets: [Facet], camera: Camera) {
   }
 }
 
-// A gradient is placed by the transform at the time of the fill, but a path by the one that it was
-// traced in. So one gradient can be slid and stretched to shade every facet.
-fn Brush.fill(self, polygons: [Polygon], paint: CanvasGradient, shading: Shading) {
+fn Brush.fill(self, polygons: [Polygon], paint: Paint, shading: Shading) {
   if polygons.is_empty() { return }
   @pen.begin_path()
   for polygon in polygons { @trace(polygon.corners) }
 
-  uphill = shading.slope.normalize() else vectors.vec2(1.0, 0.0)
-  span = uphill / max(shading.slope.length(), 0.001)
+  if shading.slope.length() > even_slope {
+    @fill_with_gradient(paint.gradient, shading)
+  } else {
+    step = (shading.tone * F64(plain_steps)).round().to_int_clamped(0, plain_steps)
+    @pen.fill_style = paint.plain[step]
+    @pen.fill()
+  }
+}
+
+// A gradient is placed by the transform at the time of the fill, but a path by the one that it was
+// traced in. So one gradient can be slid and stretched to shade every facet.
+fn Brush.fill_with_gradient(self, gradient: CanvasGradient, shading: Shading) {
+  span = shading.slope / shading.slope.length_squared()
   start = shading.middle - span * shading.tone
   @pen.save()
   @pen.transform(span.x, span.y, -span.y, span.x, start.x, start.y)
-  @pen.fill_style = paint
+  @pen.fill_style = gradient
   @pen.fill()
   @pen.restore()
 }
