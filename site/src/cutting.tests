@@ -21,6 +21,9 @@ test "a loop turns pale, and falls out when the fish is picked up" {
   tab = open_uncut("Knife")
   close(tab).drag(loop_on_the_body)
   expect cuts_and_loose(tab) == (1, 1)
+
+  // The piece's number is on a dark disc near its middle.
+  expect [-23.0, -20.0, -17.0].any(x => close(tab).color_at(x, 1.0).r < 120)
   expect close(tab).color_at(-30.0, -10.0).g > 140 and close(tab).color_at(-50.0, -10.0).g < 60
 
   tab.click("Pull")
@@ -40,6 +43,21 @@ test "an uncut fish won't stretch until rows of slits are stamped on it" {
   tab.click("Stretch it")
   wait(1500ms)
   expect reading(tab, "stretch") > 15 and reading(tab, "loose") == 0
+}
+
+test "a cut shows while it's being drawn, and stays once it's made" {
+  tab = open_uncut("Ruler")
+  expect not has_light_line(tab, -20.0)
+  close(tab).press_along([(-20.0, -30.0), (-20.0, 30.0)])
+  wait(100ms)
+  expect has_light_line(tab, -20.0) and reading(tab, "cuts") == 0
+  tab.pointer_up()
+  wait(100ms)
+  expect has_light_line(tab, -20.0) and not has_light_line(tab, -10.0)
+}
+
+fn has_light_line(tab: BrowserTab, x: F64) -> Bool {
+  [-0.35, 0.0, 0.35].any(aside => close(tab).color_at(x + aside, 10.0).g > 90)
 }
 
 test "the sliders set how many slits a stamp makes" {
@@ -98,4 +116,17 @@ test "cutting still works when nothing can be saved" {
   close(tab).drag(across_the_tail)
   close(tab).drag([(0.0, -10.0), (0.0, 10.0)])
   expect cuts_and_loose(tab) == (2, 1)
+}
+
+test "cuts that would make confetti are refused, and the pattern stays as it was" {
+  tab = open_uncut("Slits")
+  tab.type("Strip width", "6")
+  close(tab).drag([(-125.0, 0.0), (125.0, 0.0)])
+  close(tab).drag([(0.0, -85.0), (0.0, 85.0)])
+  before = cuts_and_loose(tab)
+  refusal = "The paper can't take that many cuts. Undo some, or start a new fish."
+  expect not tab.is_visible(refusal)
+
+  close(tab).drag([(-90.0, -70.0), (90.0, 70.0)])
+  expect tab.is_visible(refusal) and cuts_and_loose(tab) == before
 }

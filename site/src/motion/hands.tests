@@ -1,6 +1,6 @@
 import ../paper/designs { Design }
 import ../paper/pattern { Cut, cut }
-import ./sheet { Room, hang }
+import ./sheet { Room, arrange, hang }
 
 data Rig { sheet: Sheet, hands: Hands }
 
@@ -62,6 +62,14 @@ test "a loose piece is carried, and not stretched" {
   var it = rig([cut([(620, -900), (620, 900)])])
   [hand] = it.follow([drag(1, 100.0, 0.0, 30.0, 0.0)]) else panic("one pull")
   expect not hand.spot.is_hanging
+}
+
+test "the stretch compares the distance between the holds with that on the flat sheet" {
+  var it = rig([])
+  pulls = it.hands.hold_open(0.0, 0.0)
+  arrange(edit it.sheet, home => vectors.Vec3.of(home * 1.25, 0.0))
+  expect stretch_between(pulls, it.sheet).is_near(0.25, 1e-9)
+  expect stretch_between(pulls[..1], it.sheet) == 0.0
 }
 
 test "the threads hold a net open, and can't do so with an uncut fish" {

@@ -20,12 +20,12 @@ fn Sheet.place_of(self, x: F64, y: F64) -> Vec3<F64> { @anchor_at(x, y).blend(@p
 // The two ends are 230 millimeters apart while the fish lies flat.
 fn Sheet.length(self) -> F64 { (@place_of(118.0, 0.0) - @place_of(-112.0, 0.0)).length() }
 
-fn Sheet.pull_ends(edit self, distance: F64) {
+pub fn pull_ends(edit sheet: Sheet, distance: F64) {
   for frame in 0..60 {
     reach = distance / 2.0 * min(F64(frame) / 30.0, 1.0)
-    nose = Grip { anchor: @anchor_at(-112.0, 0.0), hand: vec3(-112.0 - reach, 0.0, 20.0) }
-    tail = Grip { anchor: @anchor_at(118.0, 0.0), hand: vec3(118.0 + reach, 0.0, 20.0) }
-    @advance(1.0 / 60.0, [nose, tail], Room {})
+    nose = Grip { anchor: sheet.anchor_at(-112.0, 0.0), hand: vec3(-112.0 - reach, 0.0, 20.0) }
+    tail = Grip { anchor: sheet.anchor_at(118.0, 0.0), hand: vec3(118.0 + reach, 0.0, 20.0) }
+    sheet.advance(1.0 / 60.0, [nose, tail], Room {})
   }
 }
 
@@ -37,34 +37,45 @@ fn Sheet.body_tilt(self) -> F64 {
   math.sum_of(body, patch => @tilt_of(patch)) / F64(body.size)
 }
 
-fn Sheet.mean_strain(self) -> F64 {
-  total = math.sum_of(@mesh.patches, patch => {
-    shape = elastic.shape_of(patch, @positions)
+pub fn mean_strain(sheet: Sheet) -> F64 {
+  total = math.sum_of(sheet.mesh.patches, patch => {
+    shape = elastic.shape_of(patch, sheet.positions)
     max((shape.across.length() - cell_mm).abs(), (shape.down.length() - cell_mm).abs()) / cell_mm
   })
 
-  total / F64(@mesh.patches.size)
+  total / F64(sheet.mesh.patches.size)
+}
+
+// Puts each node where `pose` says, given its place on the flat sheet.
+pub fn arrange(edit sheet: Sheet, pose: fn(Vec2<F64>) -> Vec3<F64>) {
+  sheet.positions = sheet.mesh.nodes.map(node => pose(node.home))
+}
+
+test "the average tilt is the hanging piece's angle to the glass" {
+  var sheet = hang([cut([(600, -900), (600, 900)])])
+  arrange(edit sheet, home => vec3(home.x * 0.8, home.y, min(home.x, 60.0) * 0.6))
+  expect sheet.mean_tilt().is_near(36.87, 0.01)
 }
 
 test "uncut paper hardly stretches, however far its ends are pulled, and stays flat" {
   var sheet = hang([])
-  sheet.pull_ends(each(40.0, 400.0))
+  pull_ends(edit sheet, each(40.0, 400.0))
   expect 229.0 < sheet.length() < 231.0
   expect sheet.body_tilt() < 5.0
 }
 
 test "a net opens because its strips tilt, and not because the paper stretches" {
   var sheet = hang(Design.net.pattern().cuts)
-  sheet.pull_ends(120.0)
+  pull_ends(edit sheet, 120.0)
   expect sheet.length() > 300.0
   expect sheet.body_tilt() > 40.0
-  expect sheet.mean_strain() < 0.005
+  expect mean_strain(sheet) < 0.005
 }
 
 test "strips tilt further as the pull grows" {
   tilts = [0.0, 25.0, 60.0, 100.0].map(distance => {
     var sheet = hang(Design.net.pattern().cuts)
-    sheet.pull_ends(distance)
+    pull_ends(edit sheet, distance)
     sheet.body_tilt()
   })
 
@@ -73,13 +84,13 @@ test "strips tilt further as the pull grows" {
 
 test "slits that run along the pull don't open" {
   var sheet = hang([-140, -70, 0, 70, 140].map(y => cut([(-600, y), (200, y)])))
-  sheet.pull_ends(120.0)
+  pull_ends(edit sheet, 120.0)
   expect sheet.length() < 231.0
 }
 
 test "a net that's let go springs past its length, and then settles" {
   var sheet = hang(Design.net.pattern().cuts)
-  sheet.pull_ends(120.0)
+  pull_ends(edit sheet, 120.0)
   sheet.wait(0.4)
   expect sheet.length() < 220.0
   sheet.wait(4.0)

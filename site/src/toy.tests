@@ -1,0 +1,30 @@
+import random
+import vectors { vec2 }
+import ./motion/sheet { mean_strain }
+import ./paper/stamps { Settings }
+import ./paper/tools { Tool }
+
+fn place(edit dice: random.Rng, spread: F64) -> Vec2<F64> {
+  vec2(dice.float() - 0.5, (dice.float() - 0.5) * 0.6) * spread
+}
+
+test "however it's cut and yanked, the paper stays whole and comes back to the window" {
+  var dice = random.new(u64(each(0..12))), cuts = List<Cut>()
+  for _ in 0..3 {
+    path = List.filled_by(dice.below(6) + 2, _ => place(edit dice, 280.0))
+    cuts += Tool.all[dice.below(Tool.all.size)].cuts(path, Settings {})
+  }
+
+  var toy = cut_out(cuts)
+  for id in 0..6 {
+    start = place(edit dice, 200.0)
+    for _ in 0..3 {
+      play(edit toy, 0.1, :by_hand([Finger { id, start, at: place(edit dice, 900.0) }]), Room {})
+      expect mean_strain(toy.sheet) < 0.03
+    }
+  }
+
+  for _ in 0..40 { play(edit toy, 0.1, :by_hand([]), Room { breeze: 1.0 }) }
+  expect toy.sheet.positions.all(it => it.x.abs() <= 225.0 and it.y.abs() <= 125.0 and it.z < 100.0)
+  expect look(toy).facets.all(facet => facet.shading.slope.is_finite())
+}
