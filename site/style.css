@@ -176,6 +176,7 @@ dialog .printout svg { width: 100%; max-height: 58dvh; border: 1px solid var(--b
 @page { size: landscape; margin: 6mm }
 
 @media print {
+  :root, body { background: none }
   .studio { display: block; height: auto; padding: 0; background: none }
   .studio > header, .studio > footer, .window { display: none }
   #on-paper { display: block }

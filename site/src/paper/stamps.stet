@@ -67,7 +67,7 @@ fn rows(row: Row, from: Vec2<F64>, to: Vec2<F64>, breadth: F64) -> List<List<Vec
       high = min(middle + row.length / 2.0, breadth / 2.0)
       if high - low < row.bridge { continue }
 
-      steps = if row.bulge > 0.0 { 10 } else { 1 }
+      steps = if row.bulge > 0.0 { 14 } else { 1 }
       paths.push(List.filled_by(steps + 1, step => {
         sideways = low + (high - low) * F64(step) / F64(steps)
         bow = row.bulge * scallop((sideways - middle) / (row.length / 2.0))

@@ -13,9 +13,9 @@ test "rows of slits lie across the drag, staggered, and end at the stamp's bread
 test "scales bow the way that the stamp was dragged" {
   settings = Settings { spacing: 10, breadth: 60 }
   [right] = Stamp.scales.cuts(vec2(0.0, 0.0), vec2(5.0, 0.0), settings) else panic("one scale")
-  expect right.points[5] == Point { x: 80, y: 0 }
+  expect right.points[7] == Point { x: 80, y: 0 }
   [up] = Stamp.scales.cuts(vec2(0.0, 0.0), vec2(0.0, -5.0), settings) else panic("one scale")
-  expect up.points[5] == Point { x: 0, y: -80 }
+  expect up.points[7] == Point { x: 0, y: -80 }
 }
 
 test "a slit that leaves by a corner of the outline, or reaches across to a fin, is kept" {

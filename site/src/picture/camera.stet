@@ -47,5 +47,12 @@ pub fn Camera.down(self) -> Vec2<F64> {
 // How far the stage's edges are from its middle, on the glass.
 pub fn Camera.frame(self) -> Vec2<F64> { @to_glass(@size).abs() }
 
+test "things fall toward the bottom of the stage, whichever way the fish faces" {
+  camera = Camera { size: each(vec2(880.0, 600.0), vec2(600.0, 880.0)) }
+  below = camera.to_glass(camera.size / 2.0 + vec2(0.0, 2.0))
+  expect below == camera.down()
+  expect camera.frame() == vec2(220.0, 150.0)
+}
+
 expect Camera { size: vec2(880.0, 600.0) }.to_glass(vec2(460.0, 240.0)) == vec2(10.0, -30.0)
 expect Camera { size: vec2(600.0, 880.0) }.to_glass(vec2(360.0, 460.0)) == vec2(10.0, -30.0)
