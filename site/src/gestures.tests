@@ -39,6 +39,7 @@ test "a cut that's begun while the fish is still stretched lands where the point
   tab.click("Ruler")
   close(tab).press_along([(62.0, -60.0), (62.0, 60.0)])
   wait(70ms)
+  expect reading(tab, "tilt") == 0
   expect close(tab).has_paper_at(66.0, 20.0) and not close(tab).has_paper_at(66.0, 29.0)
   tab.pointer_up()
   expect reading(tab, "loose") == 1
@@ -48,9 +49,14 @@ test "a second press takes hold afresh, however soon it comes" {
   tab = open_uncut("Pull")
   wide(tab).press_along([(125.0, 0.0), (126.0, 0.0)])
   wait(100ms)
+
+  // No frame comes between the lift and the next press, which misses the fish.
+  tab.set_frame_rate(1)
+  wait(100ms)
   tab.pointer_up()
   wide(tab).press_along([(190.0, 80.0), (100.0, -100.0)])
-  wait(700ms)
+  tab.set_frame_rate(30)
+  wait(1500ms)
   expect wide(tab).has_paper_at(100.0, 0.0) and reading(tab, "tilt") < 10
 }
 

@@ -1,5 +1,8 @@
 import test_tabs { css, wait }
 import ./helpers { open_page, reading, wide }
+import ./motion/sheet { Room }
+import ./paper/designs { Design }
+import ./toy
 
 with test_tabs
 
@@ -13,6 +16,20 @@ test "the page opens with a net held open, which closes when it's let go" {
   wait(2500ms)
   expect reading(tab, "stretch") == 0 and reading(tab, "tilt") < 12
   expect wide(tab).has_paper_at(100.0, 0.0) and not wide(tab).has_paper_at(140.0, 0.0)
+}
+
+test "the readings are those of the paper itself" {
+  var fish = toy.cut_out(Design.net.pattern().cuts)
+  for _ in 0..48 {
+    toy.play(edit fish, 1.0 / 30.0, :held_open, Room { breeze: 1.0 })
+  }
+
+  scene = toy.look(fish)
+
+  tab = open_page()
+  wait(1500ms)
+  expect F64(reading(tab, "stretch")).is_near(scene.stretch * 100.0, 2.0)
+  expect F64(reading(tab, "tilt")).is_near(scene.tilt, 2.0)
 }
 
 test "dragging the tail stretches the fish until the pointer is lifted" {

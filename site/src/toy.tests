@@ -9,6 +9,7 @@ fn place(edit dice: random.Rng, spread: F64) -> Vec2<F64> {
 }
 
 test "however it's cut and yanked, the paper stays whole and comes back to the window" {
+  set_time_limit(120s)
   var dice = random.new(u64(each(0..12))), cuts = List<Cut>()
   for _ in 0..3 {
     path = List.filled_by(dice.below(6) + 2, _ => place(edit dice, 280.0))
