@@ -72,7 +72,10 @@
   text-align: center;
   text-wrap: balance;
   pointer-events: none;
+  transition: opacity 0.3s;
 }
+
+.hint.faded { opacity: 0 }
 
 .settings {
   position: absolute;

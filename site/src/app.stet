@@ -25,7 +25,7 @@ view Page() {
     <Header/>
     <div class="window light">
       <Stage/>
-      <p class="hint">{studio.tool.hint}</p>
+      <p class="hint" class.faded={studio.is_pressed}>{studio.tool.hint}</p>
       <StampSettings/>
     </div>
     <footer>

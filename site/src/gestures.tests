@@ -45,18 +45,13 @@ test "a cut that's begun while the fish is still stretched lands where the point
   expect reading(tab, "loose") == 1
 }
 
-test "a second press takes hold afresh, however soon it comes" {
+test "a second press that misses the fish doesn't keep the first one's hold" {
   tab = open_uncut("Pull")
   wide(tab).press_along([(125.0, 0.0), (126.0, 0.0)])
   wait(100ms)
-
-  // No frame comes between the lift and the next press, which misses the fish.
-  tab.set_frame_rate(1)
-  wait(100ms)
   tab.pointer_up()
   wide(tab).press_along([(190.0, 80.0), (100.0, -100.0)])
-  tab.set_frame_rate(30)
-  wait(1500ms)
+  wait(700ms)
   expect wide(tab).has_paper_at(100.0, 0.0) and reading(tab, "tilt") < 10
 }
 

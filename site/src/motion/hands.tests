@@ -49,6 +49,12 @@ test "a finger that misses the paper holds nothing, even once it's dragged over 
   expect it.follow([drag(1, 160.0, 0.0, -100.0, 0.0)]).is_empty()
 }
 
+test "a new press takes hold afresh, even with no frame since the last one" {
+  var it = rig([])
+  expect it.follow([drag(1, 125.0, 0.0, 0.0, 0.0)])[0].spot.home.x > 120.0
+  expect it.follow([drag(2, -120.0, -8.0, 0.0, 0.0)])[0].spot.home.x < -115.0
+}
+
 test "two fingers need no thread, and it comes back when one lets go" {
   var it = rig([])
   (tail, nose) = (drag(1, 125.0, 0.0, 30.0, 0.0), drag(2, -120.0, -8.0, -10.0, 0.0))
