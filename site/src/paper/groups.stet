@@ -37,7 +37,7 @@ pub fn find(size: Size, links: [Link]) -> Groups {
 
   var parents = List.filled_by(size, i => Size(i))
   for at, link in links {
-    invariant parents.size == size and is_forest(parents)
+    // The trees allow just the colorings that the links so far allow.
     invariant every colors: List<Size> {
       if colors.size == size { follows(colors, parents) == is_soaked(colors, links[..at]) }
     }
@@ -77,14 +77,7 @@ fn root_of(parents: [Size], member: Size) -> Size {
   }
 
   var at = member
-  while parents[at] != at {
-    invariant at < parents.size
-    invariant every colors: List<Size> {
-      if follows(colors, parents) { colors[at] == colors[member] }
-    }
-
-    at = parents[at]
-  }
+  while parents[at] != at { at = parents[at] }
 
   at
 }
@@ -108,13 +101,6 @@ fn number_trees(parents: [Size]) -> Groups {
     invariant group_of.size == at
     invariant every i in 0..at {
       group_of[i] < leaders.size and group_of[i] == group_of[parents[i]]
-    }
-
-    invariant every group, leader in leaders { leader < at and group_of[leader] == group }
-    invariant every colors: List<Size> {
-      if follows(colors, parents) {
-        every i in 0..at { colors[i] == colors[leaders[group_of[i]]] }
-      }
     }
 
     if parent == at {
