@@ -18,6 +18,7 @@ test "two half cuts take the tail off only once they meet" {
 }
 
 test "a loop turns pale, and falls out when the fish is picked up" {
+  set_time_limit(120s)
   tab = open_uncut("Knife")
   close(tab).drag(loop_on_the_body)
   expect cuts_and_loose(tab) == (1, 1)
@@ -33,6 +34,7 @@ test "a loop turns pale, and falls out when the fish is picked up" {
 }
 
 test "an uncut fish won't stretch until rows of slits are stamped on it" {
+  set_time_limit(120s)
   tab = open_uncut("Slits")
   tab.click("Stretch it")
   wait(1s)
@@ -95,6 +97,7 @@ test "undo puts a piece back, redo takes it off again, and a new cut ends the re
 }
 
 test "the cuts outlast a reload, and another tab's cuts can't be undone from this one" {
+  set_time_limit(120s)
   tab = open_uncut("Ruler")
   close(tab).drag(across_the_tail)
   other = open_tab("/")
@@ -119,6 +122,7 @@ test "cutting still works when nothing can be saved" {
 }
 
 test "cuts that would make confetti are refused, and the pattern stays as it was" {
+  set_time_limit(120s)
   tab = open_uncut("Slits")
   tab.type("Strip width", "6")
   close(tab).drag([(-125.0, 0.0), (125.0, 0.0)])

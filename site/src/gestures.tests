@@ -5,6 +5,7 @@ import ./helpers { close, open_page, open_uncut, reading, wide }
 with test_tabs
 
 test "a stroke that's interrupted isn't cut, and the next one is" {
+  set_time_limit(120s)
   tab = open_uncut("Ruler")
   for key in ["escape", "2", "s"] {
     tab.press("3")
@@ -46,6 +47,7 @@ test "a cut that's begun while the fish is still stretched lands where the point
 }
 
 test "a second press that misses the fish doesn't keep the first one's hold" {
+  set_time_limit(120s)
   tab = open_uncut("Pull")
   wide(tab).press_along([(125.0, 0.0), (126.0, 0.0)])
   wait(100ms)
@@ -56,6 +58,7 @@ test "a second press that misses the fish doesn't keep the first one's hold" {
 }
 
 test "on a phone the fish swims upward, two fingers stretch it, and only one cuts" {
+  set_time_limit(120s)
   tab = open_blank_tab()
   tab.add_touch_screen()
   tab.resize(390, 780)

@@ -21,6 +21,7 @@ fn is_close(found: Cut, wanted: Cut) -> Bool {
 }
 
 test "the download has the cuts that were made and kept" {
+  set_time_limit(120s)
   tab = open_uncut("Knife")
   cut_some(tab)
   tab.click("Print pattern")

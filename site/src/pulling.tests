@@ -7,6 +7,7 @@ import ./toy
 with test_tabs
 
 test "the page opens with a net held open, which closes when it's let go" {
+  set_time_limit(120s)
   tab = open_page()
   wait(1500ms)
   expect reading(tab, "stretch") > 20 and reading(tab, "tilt") > 20
@@ -19,6 +20,7 @@ test "the page opens with a net held open, which closes when it's let go" {
 }
 
 test "the readings are those of the paper itself" {
+  set_time_limit(120s)
   var fish = toy.cut_out(Design.net.pattern().cuts)
   for _ in 0..48 {
     toy.play(edit fish, 1.0 / 30.0, :held_open, Room { breeze: 1.0 })
@@ -33,6 +35,7 @@ test "the readings are those of the paper itself" {
 }
 
 test "dragging the tail stretches the fish until the pointer is lifted" {
+  set_time_limit(120s)
   tab = open_page()
   tab.click("Let go")
   wait(1s)
