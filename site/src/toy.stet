@@ -56,7 +56,7 @@ export fn look(toy: Toy) -> Scene {
       toward: it.toward,
       away: it.away,
     }),
-    stretch: hands.stretch_between(toy.pulls, toy.sheet),
+    stretch: toy.sheet.stretch(),
     tilt: toy.sheet.mean_tilt(),
   }
 }

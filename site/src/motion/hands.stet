@@ -162,17 +162,3 @@ pub fn Hands.hold_open(edit self, seconds: F64, breeze: F64) -> List<Pull> {
     thread.drawn_by((thread.away + sway * breeze) * travel)
   })
 }
-
-// How much farther apart any two holds on the fish are than on the flat sheet, as a fraction.
-pub fn stretch_between(pulls: [Pull], sheet: Sheet) -> F64 {
-  spots = pulls.map(pull => pull.spot).filter(spot => spot.is_hanging)
-  var most = 0.0
-  for i, one in spots {
-    for other in spots[..i] {
-      apart = (one.anchor.blend(sheet.positions) - other.anchor.blend(sheet.positions)).length()
-      most = max(most, apart / max((one.home - other.home).length(), 1.0) - 1.0)
-    }
-  }
-
-  most
-}

@@ -72,19 +72,21 @@ test "a loose piece is carried, and not stretched" {
 
 test "the stretch compares the distance between the holds with that on the flat sheet" {
   var it = rig([])
-  pulls = it.hands.hold_open(0.0, 0.0)
+  grips = it.hands.hold_open(0.0, 0.0).map(pull => pull.grip())
   arrange(edit it.sheet, home => vectors.Vec3.of(home * 1.25, 0.0))
-  expect stretch_between(pulls, it.sheet).is_near(0.25, 1e-9)
-  expect stretch_between(pulls[..1], it.sheet) == 0.0
+  it.sheet.advance(0.0, grips, Room {})
+  expect it.sheet.stretch().is_near(0.25, 1e-9)
+  it.sheet.advance(0.0, grips[..1], Room {})
+  expect it.sheet.stretch() == 0.0
 }
 
 test "the threads hold a net open, and can't do so with an uncut fish" {
   (design, least, most) = each((Design.net, 0.3, 0.55), (Design.plain, 0.0, 0.005))
-  var it = rig(design.pattern().cuts), pulls = List<Pull>()
+  var it = rig(design.pattern().cuts)
   for _ in 0..90 {
     pulls = it.hands.hold_open(1.0 / 60.0, 1.0)
     it.sheet.advance(1.0 / 60.0, pulls.map(pull => pull.grip()), Room {})
   }
 
-  expect least <= stretch_between(pulls, it.sheet) < most
+  expect least <= it.sheet.stretch() < most
 }

@@ -134,6 +134,15 @@ pub fn Patch.anchor(self, home: Vec2<F64>) -> Anchor {
   Anchor { corners: @corners, shares: [(1.0 - x) * (1.0 - y), x * (1.0 - y), (1.0 - x) * y, x * y] }
 }
 
+// Where an anchor is on the flat sheet.
+pub fn Mesh.place_of(self, anchor: Anchor) -> Vec2<F64> {
+  var total = Vec2<F64>.zero()
+  for i, node in anchor.corners { total += @nodes[node].home * anchor.shares[i] }
+  total
+}
+
+pub fn Mesh.piece_of(self, anchor: Anchor) -> Size { @nodes[anchor.corners[0]].piece }
+
 // Blends a value that each node has, such as its position.
 pub fn Anchor.blend(self, values: [vectors.Vec3<F64>]) -> vectors.Vec3<F64> {
   var total = vectors.Vec3<F64>.zero()

@@ -7,6 +7,7 @@ import ../paper/shards { cell_mm }
 import ./elastic
 import ./equations { Factors, Matrix }
 import ./mesh { Anchor, Mesh, Node }
+import ./spans { Span }
 
 const step_seconds = 1.0 / 480.0
 
@@ -47,6 +48,7 @@ pub type Sheet {
   // The equations depend on where the paper is held, so they're factored again when that changes.
   factors: Factors,
   held: List<Anchor> = [],
+  spans: List<Span> = [],
 }
 
 pub fn Sheet.new(take mesh: Mesh, hanging_piece: Size) -> Sheet {
@@ -81,13 +83,15 @@ fn dissection_level(node: Node) -> Int {
   max((column | 64).trailing_zeros() * 2 + 1, (row | 64).trailing_zeros() * 2)
 }
 
-pub fn Sheet.advance(edit self, seconds: F64, grips: [Grip], room: Room) {
-  held = grips.map(grip => grip.anchor)
-  if held != @held {
-    @factors = factor(@mesh, held)
-    @held = held
-  }
+fn Sheet.hold(edit self, take held: List<Anchor>) {
+  if held == @held { return }
+  @spans = spans.between(held.filter(anchor => @mesh.piece_of(anchor) == @hanging_piece), @mesh)
+  @factors = factor(@mesh, held)
+  @held = held
+}
 
+pub fn Sheet.advance(edit self, seconds: F64, grips: [Grip], room: Room) {
+  @hold(grips.map(grip => grip.anchor))
   outside = @mesh.nodes.map(node => @outside_force(node, room))
   @clock += seconds
   @seconds_owed += seconds
@@ -150,6 +154,7 @@ fn Room.push_inside(self, position: Vec3<F64>) -> Vec3<F64> {
 
 // Eases every piece back to its place, flat on the glass. Returns true once they're all there.
 pub fn Sheet.flatten(edit self, seconds: F64) -> Bool {
+  @hold([])
   share = 1.0 - (-14.0 * seconds).exp()
   var is_flat = true
   for i, node in @mesh.nodes {
@@ -160,6 +165,13 @@ pub fn Sheet.flatten(edit self, seconds: F64) -> Bool {
   }
 
   is_flat
+}
+
+// How much farther apart any two holds on the fish are than it could reach uncut, as a fraction.
+pub fn Sheet.stretch(self) -> F64 {
+  var most = 0.0
+  for span in @spans { most = max(most, span.stretch(@positions)) }
+  most
 }
 
 // The angle between a patch and the glass, in degrees.

@@ -57,6 +57,29 @@ test "the average tilt is the hanging piece's angle to the glass" {
   expect sheet.mean_tilt().is_near(36.87, 0.01)
 }
 
+test "the stretch is measured around the hook of a fin, since straightening it stretches nothing" {
+  var sheet = hang([])
+  grips = [(-21.0, 81.0), (-21.0, 1.0)].map(((x, y)) => {
+    Grip { anchor: sheet.anchor_at(x, y), hand: vec3(x, y, 0.0) }
+  })
+
+  // These are 80 millimeters apart, and 83.5 by way of the fin's root at (-32, 58). The curve of
+  // its edge adds a little to that.
+  sheet.advance(0.0, grips, Room {})
+  arrange(edit sheet, home => Vec3.of(home * 1.04, 0.0))
+  expect sheet.stretch() == 0.0
+  arrange(edit sheet, home => Vec3.of(home * 1.5, 0.0))
+  expect 120.0 / 84.0 < 1.0 + sheet.stretch() < 120.0 / 83.5
+  _ = sheet.flatten(0.0)
+  expect sheet.stretch() == 0.0
+}
+
+test "a hold on a loose piece doesn't count as stretching the fish" {
+  var sheet = hang([cut([(620, -900), (620, 900)])])
+  pull_ends(edit sheet, 120.0)
+  expect sheet.length() > 300.0 and sheet.stretch() == 0.0
+}
+
 test "uncut paper hardly stretches, however far its ends are pulled, and stays flat" {
   var sheet = hang([])
   pull_ends(edit sheet, each(40.0, 400.0))
