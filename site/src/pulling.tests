@@ -1,5 +1,5 @@
 import test_tabs { css, wait }
-import ./helpers { open_page, reading, wide }
+import ./helpers { open_page, open_uncut, reading, wide }
 import ./motion/sheet { Room }
 import ./paper/designs { Design }
 import ./toy
@@ -49,4 +49,22 @@ test "dragging the tail stretches the fish until the pointer is lifted" {
   tab.pointer_up()
   wait(100ms)
   expect reading(tab, "stretch") == 0
+}
+
+test "an uncut fish that's pulled by a hooked fin reads no stretch" {
+  set_time_limit(120s)
+  tab = open_uncut("Pull")
+  for (start, end) in [((-18.0, 82.0), (-25.5, 116.0)), ((3.0, -75.0), (4.4, -110.0))] {
+    wide(tab).press_along([start, end])
+    for _ in 0..4 {
+      wait(200ms)
+      expect reading(tab, "stretch") == 0
+    }
+
+    // A thread runs from the fin toward the pointer, which shows that the fin was caught.
+    across = List.filled_by(40, step => end.0 - 8.0 + F64(step) * 0.4)
+    expect across.any(x => wide(tab).color_at(x, end.1 * 0.94).a > 100)
+    tab.pointer_up()
+    wait(1s)
+  }
 }

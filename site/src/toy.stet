@@ -28,7 +28,7 @@ export fn cut_out(cuts: [Cut]) -> Toy {
   Toy {
     skins: facets.skins_of(paper, mesh),
     hands: Hands(paper, mesh, hanging_piece),
-    sheet: Sheet(mesh, hanging_piece),
+    sheet: Sheet(paper, mesh, hanging_piece),
   }
 }
 

@@ -134,6 +134,17 @@ pub fn Patch.anchor(self, home: Vec2<F64>) -> Anchor {
   Anchor { corners: @corners, shares: [(1.0 - x) * (1.0 - y), x * (1.0 - y), (1.0 - x) * y, x * y] }
 }
 
+// Returns none if this piece doesn't cover that place on the flat sheet.
+pub fn Mesh.anchor_at(self, place: Vec2<F64>, piece: Size, paper: Paper) -> Anchor? {
+  cell = Cell.at(place)
+  for patch in @patches {
+    if patch.cell != cell or patch.piece != piece { continue }
+    if patch.shards.any(shard => paper.shards[shard].covers(place)) { return patch.anchor(place) }
+  }
+
+  none
+}
+
 // Where an anchor is on the flat sheet.
 pub fn Mesh.place_of(self, anchor: Anchor) -> Vec2<F64> {
   var total = Vec2<F64>.zero()

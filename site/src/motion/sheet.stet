@@ -3,6 +3,7 @@
 // Each step lets the nodes coast, and then corrects them all at once for the forces that they'd
 // feel there. This is projective dynamics, which stays steady with paper that's very stiff.
 import vectors { Vec2, Vec3, vec2, vec3 }
+import ../paper/pieces { Paper }
 import ../paper/shards { cell_mm }
 import ./elastic
 import ./equations { Factors, Matrix }
@@ -41,6 +42,7 @@ pub type Sheet {
   pub readonly mesh: Mesh,
   pub readonly positions: List<Vec3<F64>>,
   pub readonly hanging_piece: Size,
+  paper: Paper,
   velocities: List<Vec3<F64>>,
   clock: F64 = 0.0,
   seconds_owed: F64 = 0.0,
@@ -51,17 +53,18 @@ pub type Sheet {
   spans: List<Span> = [],
 }
 
-pub fn Sheet.new(take mesh: Mesh, hanging_piece: Size) -> Sheet {
+pub fn Sheet.new(take paper: Paper, take mesh: Mesh, hanging_piece: Size) -> Sheet {
   Sheet {
     positions: mesh.nodes.map(node => Vec3.of(node.home, 0.0)),
     velocities: List.filled(mesh.nodes.size, Vec3<F64>.zero()),
-    factors: factor(mesh, []),
+    factors: factor(mesh, [], []),
     hanging_piece,
+    paper,
     mesh,
   }
 }
 
-fn factor(mesh: Mesh, held: [Anchor]) -> Factors {
+fn factor(mesh: Mesh, held: [Anchor], spans: [Span]) -> Factors {
   order =
     List.filled_by(mesh.nodes.size, i => Size(i)).sorted_by(i => dissection_level(mesh.nodes[i]))
   var matrix = Matrix(order)
@@ -70,6 +73,10 @@ fn factor(mesh: Mesh, held: [Anchor]) -> Factors {
     for i, node in anchor.corners {
       matrix.add(node, node, grip_stiffness * anchor.shares[i].abs())
     }
+  }
+
+  for span in spans {
+    for fiber in span.fibers { fiber.add_stiffness(edit matrix) }
   }
 
   elastic.add_stiffness(mesh, edit matrix)
@@ -85,8 +92,9 @@ fn dissection_level(node: Node) -> Int {
 
 fn Sheet.hold(edit self, take held: List<Anchor>) {
   if held == @held { return }
-  @spans = spans.between(held.filter(anchor => @mesh.piece_of(anchor) == @hanging_piece), @mesh)
-  @factors = factor(@mesh, held)
+  on_fish = held.filter(anchor => @mesh.piece_of(anchor) == @hanging_piece)
+  @spans = spans.between(on_fish, @paper, @mesh)
+  @factors = factor(@mesh, held, @spans)
   @held = held
 }
 
@@ -106,6 +114,10 @@ fn Sheet.step(edit self, outside: [Vec3<F64>], grips: [Grip], room: Room) {
   var moves = List.filled_by(coasted.size, i => outside[i] + @settling_force(i, room))
   elastic.add_forces(@mesh, coasted, grips.size > 1, edit moves)
   for grip in grips { grip.add_force(coasted, edit moves) }
+  for span in @spans {
+    for fiber in span.fibers { fiber.add_force(coasted, edit moves) }
+  }
+
   @factors.solve(edit moves)
 
   for i, move in moves {

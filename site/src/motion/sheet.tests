@@ -5,7 +5,7 @@ import ../paper/pieces { Paper }
 
 pub fn hang(cuts: [Cut]) -> Sheet {
   paper = Paper(cuts)
-  Sheet(Mesh(paper), pieces.largest(paper.measure_pieces()))
+  Sheet(paper, Mesh(paper), pieces.largest(paper.measure_pieces()))
 }
 
 fn Sheet.anchor_at(self, x: F64, y: F64) -> Anchor {
@@ -16,6 +16,8 @@ fn Sheet.anchor_at(self, x: F64, y: F64) -> Anchor {
 }
 
 fn Sheet.place_of(self, x: F64, y: F64) -> Vec3<F64> { @anchor_at(x, y).blend(@positions) }
+
+pub fn whereabouts(sheet: Sheet, home: Vec2<F64>) -> Vec3<F64> { sheet.place_of(home.x, home.y) }
 
 // The two ends are 230 millimeters apart while the fish lies flat.
 fn Sheet.length(self) -> F64 { (@place_of(118.0, 0.0) - @place_of(-112.0, 0.0)).length() }

@@ -11,6 +11,11 @@ pub const cell_mm = F64(cell_units) / units_per_mm
 
 pub data Cell { column: Int, row: Int }
 
+pub fn Cell.at(place: Vec2<F64>) -> Cell {
+  grid = (place / cell_mm).map(it => it.floor())
+  Cell { column: grid.x.to_int_clamped(), row: grid.y.to_int_clamped() }
+}
+
 // A side runs from its corner to the next side's corner.
 pub data Side { corner: Corner, line: Line }
 
@@ -122,6 +127,15 @@ fn Shard.half(self, line: Line, sign: Int) -> Shard {
 pub fn Shard.end_of(self, side: Size) -> Corner { @sides[(side + 1) % @sides.size].corner }
 
 pub fn Shard.corners(self) -> List<Vec2<F64>> { @sides.map(side => side.corner.mm()) }
+
+// This is rounded, so a place on a side counts for the shards on both sides of it.
+pub fn Shard.covers(self, place: Vec2<F64>) -> Bool {
+  for i, side in @sides {
+    if (side.corner.mm() - place).cross(@end_of(i).mm() - place) < -1e-12 { return false }
+  }
+
+  true
+}
 
 pub fn Shard.middle(self) -> Vec2<F64> {
   var total = Vec2<F64>.zero()

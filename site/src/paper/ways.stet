@@ -6,7 +6,7 @@ import ./fish
 const edge: List<Vec2<F64>> = fish.outline.map(point => point.mm())
 
 // A taut thread only turns where the edge is hollow.
-pub const hollows: List<Vec2<F64>> = find_hollows()
+const hollows: List<Vec2<F64>> = find_hollows()
 
 // Each is moved a hair onto the paper, so that a step from it never grazes the edge.
 fn find_hollows() -> List<Vec2<F64>> {

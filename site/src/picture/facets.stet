@@ -43,8 +43,7 @@ pub fn skins_of(paper: Paper, mesh: Mesh) -> List<Skin> {
 fn dabs_by_cell() -> Map<Cell, List<Polygon>> {
   var dabs = Map<Cell, List<Polygon>>()
   for dab in gilding.dabs {
-    grid = (dab.middle() / cell_mm).map(it => it.floor())
-    (column, row) = (grid.x.to_int_clamped(), grid.y.to_int_clamped())
+    Cell { column, row } = Cell.at(dab.middle())
     for i in 0..9 {
       dabs.get_or_insert(Cell { column: column + i % 3 - 1, row: row + i / 3 - 1 }, []).push(dab)
     }
