@@ -1,4 +1,5 @@
 import vectors { Vec3 }
+import ../paper/faces { awkward_cuts }
 import ../paper/pattern { Cut, cut }
 
 fn nodes_at(mesh: Mesh, x: F64, y: F64) -> Size {
@@ -28,11 +29,7 @@ test "an anchor blends its corners' homes into its own" {
   expect (patch.anchor(vec2(-11.0, 10.5)).blend(homes).xy() - vec2(-11.0, 10.5)).length() < 1e-9
 }
 
-type Near = Int where -700 <= it <= 700
-
-test "the mesh comes apart into just the pieces that are counted" (points: List<(Near, Near)>) {
-  if points.size < 2 { return }
-  paper = Paper([cut(points[..min(points.size, 12)].map(((x, y)) => (Int(x), Int(y))))])
+fn expect_same_pieces(paper: Paper) {
   mesh = Mesh(paper)
   var links = List<Link>()
   for patch in mesh.patches {
@@ -43,4 +40,16 @@ test "the mesh comes apart into just the pieces that are counted" (points: List<
   }
 
   expect groups.find(mesh.nodes.size, links).count() == paper.pieces.count()
+}
+
+type Near = Int where -700 <= it <= 700
+
+test "the mesh comes apart into just the pieces that are counted" (points: List<(Near, Near)>) {
+  if points.size < 2 { return }
+  expect_same_pieces(Paper([cut(points[..min(points.size, 12)].map(((x, y)) => (Int(x), Int(y))))]))
+}
+
+test "the mesh comes apart in the same way when the cuts crowd the edge" (seed: u64) {
+  set_time_limit(120s)
+  expect_same_pieces(Paper(awkward_cuts(seed)))
 }

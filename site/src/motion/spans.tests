@@ -1,4 +1,6 @@
 import math
+import ../paper/faces { awkward_cuts }
+import ../paper/fish
 import ../paper/pattern { Cut, cut }
 
 fn span_after(cuts: [Cut]) -> Span {
@@ -26,4 +28,16 @@ test "no fiber holds a cut shut" {
 
   span = span_after([slit])
   expect span.fibers.is_empty() and span.length.is_near(100.0, 1e-9)
+}
+
+test "even the thinnest slivers at the edge can be held" (seed: u64) {
+  set_time_limit(120s)
+  paper = Paper(awkward_cuts(seed))
+  mesh = Mesh(paper)
+  for shard in paper.shards.sorted_by(it => it.area().ordered_bits())[..5] {
+    piece = paper.pieces.group_of[paper.shards.find(shard) else panic("it's one of them")]
+    hold = mesh.anchor_at(shard.middle(), piece, paper) else panic("a shard covers its middle")
+    expect ways.shortest(mesh.place_of(hold), vectors.vec2(0.0, 0.0)).size >= 2
+    expect fish.covers(mesh.place_of(hold))
+  }
 }
