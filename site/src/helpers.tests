@@ -1,5 +1,7 @@
 // Steps and readings for the page's tests.
+import json
 import test_tabs { BrowserTab, TestColor, css, open_blank_tab, wait }
+import ./paper/pattern { Cut, Pattern }
 
 // A low frame rate makes a test quicker, and this one doesn't yet slow the paper down.
 pub fn open_page() -> BrowserTab {
@@ -63,5 +65,17 @@ pub fn open_uncut(tool: Str) -> BrowserTab {
   tab.click("Uncut")
   tab.click(tool)
   wait(800ms)
+  tab
+}
+
+// Opens the page as if these cuts had been made on an earlier visit, and picks a tool.
+pub fn open_with(cuts: [Cut], tool: Str) -> BrowserTab {
+  var pattern = Pattern()
+  expect pattern.add(cuts)
+  tab = open_page()
+  tab.store(:local, "paper-fish", json.encode(pattern))
+  tab.click(tool)
+  wait(800ms)
+  expect reading(tab, "cuts") == cuts.size
   tab
 }
