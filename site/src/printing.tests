@@ -1,5 +1,6 @@
 import test_tabs { BrowserTab, css, role }
-import ./helpers { close, open_uncut }
+import ./helpers { close, open_uncut, open_with }
+import ./paper/fish
 import ./paper/pattern { Cut, cut }
 import ./paper/printout { cuts_in }
 
@@ -57,4 +58,28 @@ test "printing gives the same cuts at full size, with or without the dialog, and
 
   // CSS has 96 pixels to the inch.
   expect tab.bounding_box(css("{place} .printout svg")).width.is_near(264.0 / 25.4 * 96.0, 1.0)
+}
+
+// The pointer is only over a line where that line is really stroked, and isn't clipped away.
+fn lines_at(tab: BrowserTab, x: F64, y: F64) -> Int {
+  tab.point_at(css(".printout svg"), x * 10.0, y * 10.0)
+  tab.count(css(".printout svg :is(polygon, polyline):hover"))
+}
+
+test "the printed sheet shows the outline, and each cut as far as the edge of the paper" {
+  set_time_limit(120s)
+  tab = open_with([cut([(620, -800), (620, 800)]), cut([(-600, 100), (-200, 100)])], "Ruler")
+  if each(false, true) { tab.click("Print pattern") }
+  tab.resize(1100, 800)
+  tab.set_printing(true)
+
+  points = tab.attribute(css(".printout .outline"), "points") else panic("no outline")
+  expect cuts_in("<polyline points=\"{points}\"/>") == [Cut { points: fish.outline }]
+  for (x, y) in [(-62.0, -56.0), (129.0, 0.0), (62.0, -20.0), (62.0, 20.0), (-40.0, 10.0)] {
+    expect [-0.15, 0.0, 0.15].any(aside => lines_at(tab, x + aside, y + aside) == 1)
+  }
+
+  for (x, y) in [(62.0, -30.0), (62.0, 70.0), (-10.0, 10.0)] {
+    expect [-0.15, 0.0, 0.15].all(aside => lines_at(tab, x + aside, y + aside) == 0)
+  }
 }

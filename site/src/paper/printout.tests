@@ -21,3 +21,15 @@ test "the file is at full size, and the fish fits on it" {
   expect svg_file([]).contains(`width="264mm" height="176mm" viewBox="-1320 -880 2640 1760"`)
   expect fish.outline.all(point => point.x.abs() < 1310 and point.y.abs() < 870)
 }
+
+// site/test/printed.mjs looks at the ink that this file makes in a browser.
+test "the file draws the outline, and draws the cuts in black inside it" {
+  edge = fish.outline.map(point => "{point.x},{point.y}").join(" ")
+  [start, clip, drawn, group, line, ..] =
+    svg_file([cut([(0, 0), (5, 9)])]).lines() else panic("short")
+  expect start.contains(` fill="none" stroke="black" `)
+  expect clip == "<clipPath id=\"paper\"><polygon points=\"{edge}\"/></clipPath>"
+  expect drawn == "<polygon stroke-width=\"6\" points=\"{edge}\"/>"
+  expect group == `<g stroke-width="3" clip-path="url(#paper)">`
+  expect line == `<polyline points="0,0 5,9"/>`
+}
