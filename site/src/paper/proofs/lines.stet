@@ -1,0 +1,130 @@
+// The arithmetic behind the claims about lines.
+part of lines
+
+proof fn cancel(number: Int, factor: Int) {
+  require number * factor == 0, factor != 0
+  claim number == 0
+}
+
+proof fn factor_of_one(number: Int, factor: Int) {
+  require number * factor == 1
+  claim number == 1 or number == -1
+}
+
+// The greatest common divisor, as a sum of multiples of two numbers, and how often it goes into
+// each.
+spec data Division { divisor: Int, times: Multiples, into_a: Int, into_b: Int }
+
+spec fn euclid(a: Int, b: Int) -> Division {
+  opaque
+
+  decreases b.abs()
+  claim result.divisor >= 0 and result.divisor == result.times.total(a, b)
+  claim a == result.divisor * result.into_a and b == result.divisor * result.into_b
+
+  if b == 0 {
+    sign = if a < 0 { -1 } else { 1 }
+    return Division {
+      divisor: a * sign,
+      times: Multiples { of_a: sign, of_b: 0 },
+      into_a: sign,
+      into_b: 0,
+    }
+  }
+
+  next = euclid(b, a % b)
+  Division {
+    divisor: next.divisor,
+    times: Multiples { of_a: next.times.of_b, of_b: next.times.of_a - a / b * next.times.of_b },
+    into_a: a / b * next.into_a + next.into_b,
+    into_b: next.into_a,
+  }
+}
+
+proof fn divides(factor: Int, other: Int) {
+  require factor > 0
+  claim factor * other % factor == 0
+}
+
+proof fn lowest_terms(a: Int, b: Int, divisor: Int) {
+  require -1 << 32 < a < 1 << 32, -1 << 32 < b < 1 << 32, a != 0 or b != 0
+  require divisor != 0, a % divisor == 0, b % divisor == 0
+  require every d: Int {
+    if d > 0 and a % d == 0 and b % d == 0 { divisor % d == 0 }
+  }
+
+  claim are_coprime(a / divisor, b / divisor)
+
+  found = euclid(a, b)
+  prove 0 < found.divisor < 1 << 32
+  divides(found.divisor, found.into_a)
+  divides(found.divisor, found.into_b)
+  prove divisor % found.divisor == 0
+  ratio = divisor / found.divisor
+  scaled = Multiples { of_a: found.times.of_a * ratio, of_b: found.times.of_b * ratio }
+  prove a == a / divisor * divisor
+    and b == b / divisor * divisor
+    and divisor == ratio * found.divisor
+  prove scaled.total(a, b) == divisor
+  cancel(scaled.total(a / divisor, b / divisor) - 1, divisor)
+}
+
+proof fn same_direction(a: Int, b: Int, other_a: Int, other_b: Int) {
+  require are_coprime(a, b), are_coprime(other_a, other_b), a * other_b == b * other_a
+  require a > 0 or (a == 0 and b > 0), other_a > 0 or (other_a == 0 and other_b > 0)
+  claim a == other_a and b == other_b
+
+  prove every times: Multiples {
+    every other_times: Multiples {
+      if times.total(a, b) == 1 and other_times.total(other_a, other_b) == 1 {
+        a == other_a and b == other_b
+      }
+    }
+  } by {
+    ratio = times.total(other_a, other_b)
+    prove other_a == a * ratio and other_b == b * ratio
+    factor_of_one(ratio, other_times.total(a, b))
+  }
+}
+
+proof fn runs_along(line: Line, from: Corner, to: Corner) {
+  require line.has(from), line.has(to)
+  claim line.a * (to.x * from.scale - from.x * to.scale)
+      + line.b * (to.y * from.scale - from.y * to.scale)
+    == 0
+}
+
+proof fn are_parallel(a: Int, b: Int, other_a: Int, other_b: Int, across: Int, down: Int) {
+  require a * across + b * down == 0, other_a * across + other_b * down == 0
+  require across != 0 or down != 0
+  claim a * other_b == b * other_a
+}
+
+proof fn rounding_keeps_order(top: Int, bottom: Int, other_top: Int, other_bottom: Int) {
+  require 0 < bottom < 1 << 63, 0 < other_bottom < 1 << 63
+  claim (top * other_bottom < other_top * bottom)
+    == ((top * (1 << 128)).floor_div(bottom) < (other_top * (1 << 128)).floor_div(other_bottom))
+
+  scaled_order(top * (1 << 128), bottom, other_top * (1 << 128), other_bottom)
+}
+
+proof fn scaled_order(top: Int, bottom: Int, other_top: Int, other_bottom: Int) {
+  require bottom > 0, other_bottom > 0
+
+  spec low = top.floor_div(bottom)
+  spec high = other_top.floor_div(other_bottom)
+  claim if (top + bottom) * other_bottom <= other_top * bottom { low < high }
+  claim if top * other_bottom >= other_top * bottom { low >= high }
+
+  prove low * bottom <= top < (low + 1) * bottom
+  prove high * other_bottom <= other_top < (high + 1) * other_bottom
+  if low < high {
+    mul_monotonic(top + 1, (low + 1) * bottom, other_bottom)
+    mul_monotonic(high * other_bottom, other_top, bottom)
+    mul_monotonic(low + 1, high, bottom * other_bottom)
+  } else {
+    mul_monotonic(low * bottom, top, other_bottom)
+    mul_monotonic(other_top + 1, (high + 1) * other_bottom, bottom)
+    mul_monotonic(high, low, bottom * other_bottom)
+  }
+}
