@@ -90,6 +90,30 @@ pub fn Line.crossing(self, other: Line) -> Corner {
   if scale > 0 { Corner { x, y, scale } } else { Corner { x: -x, y: -y, scale: -scale } }
 }
 
+// All that's on one side of a line, including the line itself.
+pub spec data HalfPlane { a: Int, b: Int, c: Int }
+
+pub spec fn HalfPlane.depth(self, corner: Corner) -> Int {
+  @a * corner.x + @b * corner.y + @c * corner.scale
+}
+
+// The line's positive side if `sign` is 1, or its negative side if it's -1.
+pub spec fn Line.side(self, sign: Int) -> HalfPlane {
+  if sign > 0 { HalfPlane { a: @a, b: @b, c: @c } } else { HalfPlane { a: -@a, b: -@b, c: -@c } }
+}
+
+// If a line parts two corners, it crosses the line through them somewhere between the two.
+pub proof fn crosses_between(line: Line, other: Line, from: Corner, to: Corner, crossing: Corner) {
+  require other.has(from), other.has(to), other.has(crossing), line.has(crossing)
+  require line.side(1).depth(from) > 0, line.side(1).depth(to) < 0
+  require line.a * other.b != line.b * other.a
+  claim every half: HalfPlane {
+    if half.depth(from) >= 0 and half.depth(to) >= 0 { half.depth(crossing) >= 0 }
+  } by {
+    is_blend(line, other, from, to, crossing, half)
+  }
+}
+
 // Puts two corners that are on this line in order. Going forward, the positive side is on the left
 // as the sheet is seen.
 pub fn Line.is_before(self, first: Corner, second: Corner) -> Bool {

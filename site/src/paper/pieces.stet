@@ -19,6 +19,15 @@ pub type Paper {
 pub data Piece { area: F64, spot: Vec2<F64> }
 
 pub fn Paper.new(cuts: [Cut]) -> Paper {
+  // No cut runs through a shard, so each shard is whole.
+  claim every shard in result.shards {
+    every cut in cuts {
+      every i in 1..cut.points.size {
+        cut.points[i - 1] == cut.points[i] or shard.is_clear_of(cut.points[i - 1], cut.points[i])
+      }
+    }
+  }
+
   segments = shards.segments_of(cuts)
   parts = shards.split_along(shards.blank_fish(), segments)
   borders = seams.find(parts, segments)

@@ -128,3 +128,54 @@ proof fn scaled_order(top: Int, bottom: Int, other_top: Int, other_bottom: Int) 
     mul_monotonic(high, low, bottom * other_bottom)
   }
 }
+
+// The crossing is the same place as a blend of the two corners, each weighted by the other's
+// offset.
+proof fn is_blend(
+  line: Line,
+  other: Line,
+  from: Corner,
+  to: Corner,
+  crossing: Corner,
+  half: HalfPlane,
+) {
+  require other.has(from), other.has(to), other.has(crossing), line.has(crossing)
+  require line.side(1).depth(from) > 0, line.side(1).depth(to) < 0
+  require line.a * other.b != line.b * other.a
+  require half.depth(from) >= 0, half.depth(to) >= 0
+  claim half.depth(crossing) >= 0
+
+  (of_to, of_from) = (line.side(1).depth(from), -line.side(1).depth(to))
+  x = of_to * to.x + of_from * from.x
+  y = of_to * to.y + of_from * from.y
+  scale = of_to * to.scale + of_from * from.scale
+  prove scale > 0
+  prove line.a * x + line.b * y + line.c * scale == 0
+  prove other.a * x + other.b * y + other.c * scale == 0
+  prove half.a * x + half.b * y + half.c * scale
+    == of_to * half.depth(to) + of_from * half.depth(from)
+  prove half.a * x + half.b * y + half.c * scale >= 0
+  same_place(line, other, crossing, x, y, scale, half)
+}
+
+proof fn same_place(
+  line: Line,
+  other: Line,
+  corner: Corner,
+  x: Int,
+  y: Int,
+  scale: Int,
+  half: HalfPlane,
+) {
+  require line.has(corner), other.has(corner), line.a * other.b != line.b * other.a, scale > 0
+  require line.a * x + line.b * y + line.c * scale == 0,
+    other.a * x + other.b * y + other.c * scale == 0
+  require half.a * x + half.b * y + half.c * scale >= 0
+  claim half.depth(corner) >= 0
+
+  (across, down) = (x * corner.scale - corner.x * scale, y * corner.scale - corner.y * scale)
+  prove line.a * across + line.b * down == 0
+  prove other.a * across + other.b * down == 0
+  if across != 0 or down != 0 { are_parallel(line.a, line.b, other.a, other.b, across, down) }
+  prove half.depth(corner) * scale == (half.a * x + half.b * y + half.c * scale) * corner.scale
+}
