@@ -80,7 +80,7 @@ fn find_joints(paper: Paper, patch_of: [Size]) -> Map<Joint, F64> {
       is_below: one.row != other.row,
     }
 
-    joints.get_or_insert(joint, 0.0) += seam.length
+    joints.get_or_insert(joint, 0.0) += seam.length()
   }
 
   joints

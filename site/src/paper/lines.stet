@@ -118,13 +118,14 @@ pub proof fn crosses_between(line: Line, other: Line, from: Corner, to: Corner, 
 // as the sheet is seen.
 pub fn Line.is_before(self, first: Corner, second: Corner) -> Bool {
   claim result == (@position(first) < @position(second))
+  claim never panics
 
   (start, end) = (@distance_along(first), @distance_along(second))
   proof rounding_keeps_order(start, first.scale, end, second.scale)
-  i128(start) * second.scale < i128(end) * first.scale
+  start * second.scale < end * first.scale
 }
 
 // One coordinate is enough to tell places on a line apart, and keeps the products small.
-fn Line.distance_along(self, corner: Corner) -> Int {
-  if @a > 0 { corner.y } else { -corner.x }
+fn Line.distance_along(self, corner: Corner) -> i128 {
+  if @a > 0 { i128(corner.y) } else { -i128(corner.x) }
 }

@@ -18,6 +18,12 @@ pub type Paper {
 // An area is in square millimeters, and the spot is somewhere on the piece, near its middle.
 pub data Piece { area: F64, spot: Vec2<F64> }
 
+spec fn is_uncut(seam: Seam, cuts: [Cut]) -> Bool {
+  every cut in cuts {
+    every i in 1..cut.points.size { not seam.is_cut_by(cut.points[i - 1], cut.points[i]) }
+  }
+}
+
 pub fn Paper.new(cuts: [Cut]) -> Paper {
   // No cut runs through a shard, so each shard is whole.
   claim every shard in result.shards {
@@ -25,6 +31,18 @@ pub fn Paper.new(cuts: [Cut]) -> Paper {
       every i in 1..cut.points.size {
         cut.points[i - 1] == cut.points[i] or shard.is_clear_of(cut.points[i - 1], cut.points[i])
       }
+    }
+  }
+
+  // A seam is a length of side that two shards share, and that no cut runs along. So nothing is
+  // held together across a cut.
+  claim every seam in result.seams { seam.is_between(result.shards) and is_uncut(seam, cuts) }
+
+  // Any such length keeps its shards in one piece, however short it is. So nothing comes loose
+  // unless it's been cut loose.
+  claim every seam: Seam {
+    if seam.is_between(result.shards) and is_uncut(seam, cuts) {
+      result.pieces.group_of[seam.first] == result.pieces.group_of[seam.second]
     }
   }
 

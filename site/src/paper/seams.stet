@@ -2,12 +2,67 @@
 import vectors { Vec2 }
 import ./groups { Link }
 import ./lines { Corner, Line }
-import ./shards { Segment, Shard }
+import ./pattern { Point }
+import ./shards { Segment, Shard, next }
 
-// Uncut paper between two shards. It always has some length, since a single point holds nothing.
-pub data Seam { first: Size, second: Size, length: F64 }
+part proofs/seams
+
+// Uncut paper between two shards. It runs forward along its line, with the first on its left.
+pub data Seam { first: Size, second: Size, line: Line, from: Corner, to: Corner }
 
 pub fn Seam.link(self) -> Link { Link { first: @first, second: @second } }
+
+// In millimeters.
+pub fn Seam.length(self) -> F64 { (@to.mm() - @from.mm()).length() }
+
+// Both shards have a side along all of it. It has some length, since a single point holds nothing.
+pub spec fn Seam.is_between(self, shards: [Shard]) -> Bool {
+  @has_length()
+    and @first < shards.size
+    and @second < shards.size
+    and @has_on_left(shards[@first])
+    and @has_on_right(shards[@second])
+}
+
+spec fn Seam.has_length(self) -> Bool {
+  @line.has(@from) and @line.has(@to) and @line.position(@from) < @line.position(@to)
+}
+
+// The sides go clockwise, so a shard is on the left of one that runs backward.
+spec fn Seam.has_on_left(self, shard: Shard) -> Bool {
+  any i, side in shard.sides {
+    @lies_within(shard.sides[next(i, shard.sides.size)].corner, side.corner)
+  }
+}
+
+spec fn Seam.has_on_right(self, shard: Shard) -> Bool {
+  any i, side in shard.sides {
+    @lies_within(side.corner, shard.sides[next(i, shard.sides.size)].corner)
+  }
+}
+
+spec fn Seam.lies_within(self, start: Corner, end: Corner) -> Bool {
+  @line.has(start)
+    and @line.has(end)
+    and @line.position(start) <= @line.position(@from)
+    and @line.position(@to) <= @line.position(end)
+}
+
+// A blade that goes from one point to the other runs along some length of it.
+pub spec fn Seam.is_cut_by(self, start: Point, end: Point) -> Bool {
+  (one, other) = (@line.position(Corner.at(start)), @line.position(Corner.at(end)))
+  @line.has(Corner.at(start))
+    and @line.has(Corner.at(end))
+    and max(min(one, other), @line.position(@from)) < min(max(one, other), @line.position(@to))
+}
+
+pub spec fn Seam.is_whole(self, shards: [Shard], segments: [Segment]) -> Bool {
+  @is_between(shards) and every segment in segments { not @is_cut_by(segment.from, segment.to) }
+}
+
+pub spec fn Seam.is_linked_in(self, seams: [Seam]) -> Bool {
+  any seam in seams { seam.first == @first and seam.second == @second }
+}
 
 // A free edge of a shard, which is either a cut or part of the fish's outline.
 pub data Rim { shard: Size, from: Vec2<F64>, to: Vec2<F64> }
@@ -17,38 +72,96 @@ pub data Borders { seams: List<Seam> = [], rims: List<Rim> = [] }
 // What may lie along a line: a shard on its left, a shard on its right, or a cut.
 type Occupant = left(Size) | right(Size) | cut
 
-data Span { from: Corner, to: Corner, occupant: Occupant }
+// A span runs forward along its line.
+data Span { line: Line, from: Corner, to: Corner, occupant: Occupant }
 
 // All that lies along a line between one corner and the next.
 data Stretch { left: Size? = none, right: Size? = none, is_cut: Bool = false }
 
 // The shards have to have been split along these segments.
 pub fn find(shards: [Shard], segments: [Segment]) -> Borders {
+  // Every seam is uncut paper between its shards, and all shards with such paper have a seam.
+  claim every seam in result.seams { seam.is_whole(shards, segments) }
+  claim every seam: Seam {
+    if seam.is_whole(shards, segments) { seam.is_linked_in(result.seams) }
+  }
+
+  all = spans_of(shards, segments)
+  by_line = all.group_by(span => span.line)
   var borders = Borders {}
-  for line, spans in spans_by_line(shards, segments) {
-    stops = stops_along(line, spans)
-    for i, stretch in stretches_between(line, stops, spans) {
-      borders.add(stretch, stops[i].mm(), stops[i + 1].mm())
+  for line, spans in by_line {
+    invariant every seam in borders.seams { seam.is_held_by(all) }
+    invariant every seam: Seam {
+      if seam.is_held_by(all) and not _rest.has(seam.line) { seam.is_linked_in(borders.seams) }
     }
+
+    prove every span: Span { spans.has(span) == (all.has(span) and span.line == line) }
+    prove every seam: Seam {
+      seam.is_held_by(spans) == (seam.line == line and seam.is_held_by(all))
+    }
+
+    found = borders_along(line, spans)
+    borders.seams.extend(found.seams)
+    borders.rims.extend(found.rims)
+  }
+
+  proof spans_say_what_is_whole(all, shards, segments)
+  borders
+}
+
+fn borders_along(line: Line, spans: [Span]) -> Borders {
+  proved require every span in spans { span.line == line and span.is_on_line() }
+  claim every seam in result.seams { seam.is_held_by(spans) }
+  claim every seam: Seam {
+    if seam.is_held_by(spans) { seam.is_linked_in(result.seams) }
+  }
+
+  stops = stops_along(line, spans)
+  stretches = stretches_between(line, stops, spans)
+  var borders = Borders {}
+  for i, stretch in stretches {
+    invariant every seam in borders.seams { seam.is_held_by(spans) }
+    invariant every k in 0..i { stretches[k].is_linked_in(borders.seams) }
+
+    (from, to) = (stops[i], stops[i + 1])
+    if not stretch.is_cut and stretch.left is some(first) and stretch.right is some(second) {
+      seam = Seam { first, second, line, from, to }
+      proof stretch_is_held(seam, i, stretch, stops, spans)
+      borders.seams.push(seam)
+      continue
+    }
+
+    if stretch.left is some(shard) {
+      borders.rims.push(Rim { shard, from: from.mm(), to: to.mm() })
+    }
+
+    if stretch.right is some(shard) {
+      borders.rims.push(Rim { shard, from: from.mm(), to: to.mm() })
+    }
+  }
+
+  prove every seam: Seam {
+    if seam.is_held_by(spans) { seam.is_linked_in(borders.seams) }
+  } by {
+    held_has_stretch(seam, stretches, stops, spans)
   }
 
   borders
 }
 
-fn Borders.add(edit self, stretch: Stretch, from: Vec2<F64>, to: Vec2<F64>) {
-  if not stretch.is_cut and stretch.left is some(first) and stretch.right is some(second) {
-    @seams.push(Seam { first, second, length: (to - from).length() })
-    return
-  }
+fn spans_of(shards: [Shard], segments: [Segment]) -> List<Span> {
+  claim are_spans_of(result, shards, segments)
 
-  if stretch.left is some(shard) { @rims.push(Rim { shard, from, to }) }
-  if stretch.right is some(shard) { @rims.push(Rim { shard, from, to }) }
-}
-
-fn spans_by_line(shards: [Shard], segments: [Segment]) -> Map<Line, List<Span>> {
-  var spans = Map<Line, List<Span>>()
+  var spans = List<Span>()
   for number, shard in shards {
+    invariant every span in spans { span.is_a_side_of(shards) }
+    invariant every done in 0..number { has_sides(spans, shards, done, shards[done].sides.size) }
+
     for i, side in shard.sides {
+      invariant every span in spans { span.is_a_side_of(shards) }
+      invariant every done in 0..number { has_sides(spans, shards, done, shards[done].sides.size) }
+      invariant has_sides(spans, shards, number, i)
+
       // The sides go clockwise, so a shard is on the right of one that runs forward.
       (from, to) = (side.corner, shard.end_of(i))
       occupant: Occupant = if side.line.is_before(from, to) {
@@ -57,13 +170,23 @@ fn spans_by_line(shards: [Shard], segments: [Segment]) -> Map<Line, List<Span>> 
         :left(number)
       }
 
-      spans.get_or_insert(side.line, []).push(forward_span(side.line, from, to, occupant))
+      span = forward_span(side.line, from, to, occupant)
+      prove span == side_span(shards, number, i)
+      spans.push(span)
     }
   }
 
-  for segment in segments {
+  for at, segment in segments {
+    invariant every span in spans { span.is_a_side_of(shards) or span.is_one_of(segments) }
+    invariant every done in 0..shards.size {
+      has_sides(spans, shards, done, shards[done].sides.size)
+    }
+
+    invariant every done in segments[..at] { spans.has(cut_span(done)) }
+
     span = forward_span(segment.line, Corner.at(segment.from), Corner.at(segment.to), :cut)
-    spans.get_or_insert(segment.line, []).push(span)
+    prove span == cut_span(segment)
+    spans.push(span)
   }
 
   spans
@@ -71,16 +194,29 @@ fn spans_by_line(shards: [Shard], segments: [Segment]) -> Map<Line, List<Span>> 
 
 fn forward_span(line: Line, one: Corner, other: Corner, occupant: Occupant) -> Span {
   (from, to) = if line.is_before(one, other) { (one, other) } else { (other, one) }
-  Span { from, to, occupant }
+  Span { line, from, to, occupant }
 }
 
 // Each place where a span starts or ends, once and in order.
 fn stops_along(line: Line, spans: [Span]) -> List<Corner> {
+  proved require every span in spans { span.line == line and span.is_on_line() }
+  claim are_stops_of(result, line, spans)
+
   var ends = spans.map(span => span.from) + spans.map(span => span.to)
+  prove every i, span in spans { ends[i] == span.from and ends[spans.size + i] == span.to }
+  prove every span in spans { ends.has(span.from) and ends.has(span.to) }
   ends.sort_with((first, second) => line.is_before(first, second))
 
   var stops = List<Corner>()
-  for end in ends {
+  for at, end in ends {
+    invariant are_in_order(stops, line)
+    invariant every stop in stops {
+      line.has(stop)
+        and every later in at..ends.size { line.position(stop) <= line.position(ends[later]) }
+    }
+
+    invariant every done in ends[..at] { has_stop(stops, line, done) }
+
     if stops.last() is some(last) and not line.is_before(last, end) { continue }
     stops.push(end)
   }
@@ -89,18 +225,50 @@ fn stops_along(line: Line, spans: [Span]) -> List<Corner> {
 }
 
 fn stretches_between(line: Line, stops: [Corner], spans: [Span]) -> List<Stretch> {
+  proved require are_stops_of(stops, line, spans)
+  claim result.size == stops.size - 1
+  claim every i, stretch in result { stretch.lists(spans, line, stops[i], stops[i + 1]) }
+
   var stretches = List.filled(stops.size - 1, Stretch {})
-  for span in spans {
-    start = stops.partition_point(stop => line.is_before(stop, span.from))
-    end = stops.partition_point(stop => line.is_before(stop, span.to))
-    for edit stretch in stretches[start..end] {
-      match span.occupant {
-        :left(shard) => stretch.left = shard
-        :right(shard) => stretch.right = shard
-        :cut => stretch.is_cut = true
+  for at, span in spans {
+    invariant stretches.size == stops.size - 1
+    invariant every i, stretch in stretches {
+      stretch.lists(spans[..at], line, stops[i], stops[i + 1])
+    }
+
+    start = stop_at(span.from, line, stops)
+    end = stop_at(span.to, line, stops)
+    spec before = stretches
+    for i in start..end {
+      invariant stretches.size == before.size
+      invariant every k, stretch in stretches {
+        every occupant: Occupant {
+          stretch.has(occupant)
+            == (before[k].has(occupant) or (start <= k < i and occupant == span.occupant))
+        }
       }
+
+      stretches[i].add(span.occupant)
     }
   }
 
   stretches
+}
+
+fn stop_at(corner: Corner, line: Line, stops: [Corner]) -> Size {
+  proved require are_in_order(stops, line) and has_stop(stops, line, corner)
+  claim result < stops.size and line.position(stops[result]) == line.position(corner)
+
+  stops.partition_point(stop => line.is_before(stop, corner))
+}
+
+fn Stretch.add(edit self, occupant: Occupant) {
+  claim every other: Occupant { @has(other) == ((old self).has(other) or other == occupant) }
+
+  match occupant {
+    :left(shard) if @left is none => @left = shard
+    :right(shard) if @right is none => @right = shard
+    :cut => @is_cut = true
+    else => panic("shards never overlap")
+  }
 }

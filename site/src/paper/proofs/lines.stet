@@ -179,3 +179,20 @@ proof fn same_place(
   if across != 0 or down != 0 { are_parallel(line.a, line.b, other.a, other.b, across, down) }
   prove half.depth(corner) * scale == (half.a * x + half.b * y + half.c * scale) * corner.scale
 }
+
+// Corners with different positions are different places, so `only_one_line` applies to them.
+pub proof fn same_line(line: Line, other: Line, from: Corner, to: Corner) {
+  require other.has(from), other.has(to)
+  claim if line.has(from) and line.has(to) and line.position(from) != line.position(to) {
+    line == other
+  }
+
+  (start, end) = if line.a > 0 { (from.y, to.y) } else { (-from.x, -to.x) }
+  rounding_keeps_order(start, from.scale, end, to.scale)
+  rounding_keeps_order(end, to.scale, start, from.scale)
+  unfold line.position(from)
+  unfold line.position(to)
+  if line.has(from) and line.has(to) and line.position(from) != line.position(to) {
+    only_one_line(line, other, from, to)
+  }
+}
