@@ -1,6 +1,7 @@
 import random
 import vectors { vec2 }
-import ./motion/sheet { mean_strain }
+import ./motion/sheet { mean_strain, whereabouts }
+import ./paper/pattern { cut }
 import ./paper/stamps { Settings }
 import ./paper/tools { Tool }
 
@@ -28,4 +29,17 @@ test "however it's cut and yanked, the paper stays whole and comes back to the w
   for _ in 0..40 { play(edit toy, 0.1, :by_hand([]), Room { breeze: 1.0 }) }
   expect toy.sheet.positions.all(it => it.x.abs() <= 225.0 and it.y.abs() <= 125.0 and it.z < 100.0)
   expect look(toy).facets.all(facet => facet.shading.slope.is_finite())
+}
+
+test "the largest piece stays up, whichever end it's at, and just the numbered ones fall" {
+  set_time_limit(120s)
+  (x, side) = each((-800, -1.0), (620, 1.0))
+  cuts = [cut([(x, -900), (x, 900)])]
+  [loose] = loose_pieces(cuts) else panic("one loose piece")
+  expect loose.spot.x * side > F64(x) / 10.0 * side
+
+  var toy = cut_out(cuts)
+  play(edit toy, 2.0, :by_hand([]), Room {})
+  expect whereabouts(toy.sheet, loose.spot).y > 40.0
+  expect whereabouts(toy.sheet, vec2(0.0, 0.0)).xy().length() < 1.0
 }

@@ -92,6 +92,8 @@ pub fn Paper.loose_pieces(self) -> List<Piece> {
 }
 
 pub fn largest(pieces: [Piece]) -> Size {
+  claim every piece in pieces { not (piece.area > pieces[result].area) }
+
   var best: Size = 0
   for i, piece in pieces {
     if piece.area > pieces[best].area { best = i }

@@ -1,4 +1,5 @@
 import math
+import ./faces { awkward_cuts }
 import ./pattern { cut }
 
 fn areas_after(cuts: [Cut]) -> List<F64> {
@@ -31,4 +32,20 @@ test "splitting neither loses paper nor adds any" (points: List<(Near, Near)>) {
   shards = split_along([square(Cell { column: 0, row: 0 })], segments)
   expect shards.all(shard => shard.area() > 0.0)
   expect math.sum_of(shards, shard => shard.area()).is_near(16.0, 0.000001)
+}
+
+fn areas_by_cell(shards: [Shard]) -> Map<Cell, F64> {
+  var areas = Map<Cell, F64>()
+  for shard in shards { areas.get_or_insert(shard.cell, 0.0) += shard.area() }
+  areas
+}
+
+// The proofs about pieces take this for granted. A shard's area is positive if it goes clockwise.
+test "however the fish is cut, its shards go clockwise and still fill each cell" (seed: u64) {
+  set_time_limit(120s)
+  blank = blank_fish()
+  shards = split_along(blank, segments_of(awkward_cuts(seed)))
+  expect shards.all(shard => shard.area() > 0.0 and fish.covers(shard.middle()))
+  after = areas_by_cell(shards)
+  for cell, area in areas_by_cell(blank) { expect after[cell].is_near(area, 1e-9) }
 }
