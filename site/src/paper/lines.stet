@@ -57,21 +57,6 @@ pub spec fn Line.position(self, corner: Corner) -> Int {
   ((if @a > 0 { corner.y } else { -corner.x }) * (1 << 128)).floor_div(corner.scale)
 }
 
-// Two different places are on just one line, so a cut and a side that overlap have equal lines.
-pub proof fn only_one_line(line: Line, other: Line, from: Corner, to: Corner) {
-  require line.has(from), line.has(to), other.has(from), other.has(to)
-  require from.x * to.scale != to.x * from.scale or from.y * to.scale != to.y * from.scale
-  claim line == other
-
-  across = to.x * from.scale - from.x * to.scale
-  down = to.y * from.scale - from.y * to.scale
-  runs_along(line, from, to)
-  runs_along(other, from, to)
-  are_parallel(line.a, line.b, other.a, other.b, across, down)
-  same_direction(line.a, line.b, other.a, other.b)
-  cancel(line.c - other.c, from.scale)
-}
-
 // This is positive on one side of the line, negative on the other, and 0 on the line itself.
 pub fn Line.offset(self, corner: Corner) -> Int {
   @a * corner.x + @b * corner.y + @c * corner.scale
@@ -100,18 +85,6 @@ pub spec fn HalfPlane.depth(self, corner: Corner) -> Int {
 // The line's positive side if `sign` is 1, or its negative side if it's -1.
 pub spec fn Line.side(self, sign: Int) -> HalfPlane {
   if sign > 0 { HalfPlane { a: @a, b: @b, c: @c } } else { HalfPlane { a: -@a, b: -@b, c: -@c } }
-}
-
-// If a line parts two corners, it crosses the line through them somewhere between the two.
-pub proof fn crosses_between(line: Line, other: Line, from: Corner, to: Corner, crossing: Corner) {
-  require other.has(from), other.has(to), other.has(crossing), line.has(crossing)
-  require line.side(1).depth(from) > 0, line.side(1).depth(to) < 0
-  require line.a * other.b != line.b * other.a
-  claim every half: HalfPlane {
-    if half.depth(from) >= 0 and half.depth(to) >= 0 { half.depth(crossing) >= 0 }
-  } by {
-    is_blend(line, other, from, to, crossing, half)
-  }
 }
 
 // Puts two corners that are on this line in order. Going forward, the positive side is on the left

@@ -56,6 +56,7 @@ pub spec fn Seam.is_cut_by(self, start: Point, end: Point) -> Bool {
     and max(min(one, other), @line.position(@from)) < min(max(one, other), @line.position(@to))
 }
 
+// It's paper between its two shards, and none of it is cut.
 pub spec fn Seam.is_whole(self, shards: [Shard], segments: [Segment]) -> Bool {
   @is_between(shards) and every segment in segments { not @is_cut_by(segment.from, segment.to) }
 }
@@ -95,7 +96,6 @@ pub fn find(shards: [Shard], segments: [Segment]) -> Borders {
       if seam.is_held_by(all) and not _rest.has(seam.line) { seam.is_linked_in(borders.seams) }
     }
 
-    prove every span: Span { spans.has(span) == (all.has(span) and span.line == line) }
     prove every seam: Seam {
       seam.is_held_by(spans) == (seam.line == line and seam.is_held_by(all))
     }
@@ -120,7 +120,6 @@ fn borders_along(line: Line, spans: [Span]) -> Borders {
   stretches = stretches_between(line, stops, spans)
   var borders = Borders {}
   for i, stretch in stretches {
-    invariant every seam in borders.seams { seam.is_held_by(spans) }
     invariant every k in 0..i { stretches[k].is_linked_in(borders.seams) }
 
     (from, to) = (stops[i], stops[i + 1])
@@ -155,10 +154,8 @@ fn spans_of(shards: [Shard], segments: [Segment]) -> List<Span> {
   var spans = List<Span>()
   for number, shard in shards {
     invariant every span in spans { span.is_a_side_of(shards) }
-    invariant every done in 0..number { has_sides(spans, shards, done, shards[done].sides.size) }
 
     for i, side in shard.sides {
-      invariant every span in spans { span.is_a_side_of(shards) }
       invariant every done in 0..number { has_sides(spans, shards, done, shards[done].sides.size) }
       invariant has_sides(spans, shards, number, i)
 
@@ -176,17 +173,12 @@ fn spans_of(shards: [Shard], segments: [Segment]) -> List<Span> {
     }
   }
 
-  for at, segment in segments {
-    invariant every span in spans { span.is_a_side_of(shards) or span.is_one_of(segments) }
+  for segment in segments {
     invariant every done in 0..shards.size {
       has_sides(spans, shards, done, shards[done].sides.size)
     }
 
-    invariant every done in segments[..at] { spans.has(cut_span(done)) }
-
-    span = forward_span(segment.line, Corner.at(segment.from), Corner.at(segment.to), :cut)
-    prove span == cut_span(segment)
-    spans.push(span)
+    spans.push(forward_span(segment.line, Corner.at(segment.from), Corner.at(segment.to), :cut))
   }
 
   spans
@@ -204,12 +196,10 @@ fn stops_along(line: Line, spans: [Span]) -> List<Corner> {
 
   var ends = spans.map(span => span.from) + spans.map(span => span.to)
   prove every i, span in spans { ends[i] == span.from and ends[spans.size + i] == span.to }
-  prove every span in spans { ends.has(span.from) and ends.has(span.to) }
   ends.sort_with((first, second) => line.is_before(first, second))
 
   var stops = List<Corner>()
   for at, end in ends {
-    invariant are_in_order(stops, line)
     invariant every stop in stops {
       line.has(stop)
         and every later in at..ends.size { line.position(stop) <= line.position(ends[later]) }
@@ -230,17 +220,13 @@ fn stretches_between(line: Line, stops: [Corner], spans: [Span]) -> List<Stretch
   claim every i, stretch in result { stretch.lists(spans, line, stops[i], stops[i + 1]) }
 
   var stretches = List.filled(stops.size - 1, Stretch {})
-  for at, span in spans {
+  for span in spans {
     invariant stretches.size == stops.size - 1
-    invariant every i, stretch in stretches {
-      stretch.lists(spans[..at], line, stops[i], stops[i + 1])
-    }
 
     start = stop_at(span.from, line, stops)
     end = stop_at(span.to, line, stops)
     spec before = stretches
     for i in start..end {
-      invariant stretches.size == before.size
       invariant every k, stretch in stretches {
         every occupant: Occupant {
           stretch.has(occupant)

@@ -5,6 +5,8 @@ import ./fish
 import ./lines { Corner, HalfPlane, Line }
 import ./pattern { Cut, Point, units_per_mm }
 
+part proofs/shards
+
 // The sheet is first ruled into square cells, and each shard lies within one of them.
 const cell_units = 40
 pub const cell_mm = F64(cell_units) / units_per_mm
@@ -32,6 +34,7 @@ pub type Shard { pub readonly cell: Cell, pub readonly sides: List<Side> }
     and lies_in(@sides, past_column(@cell.column + 1, -1))
   claim lies_in(@sides, past_row(@cell.row, 1)) and lies_in(@sides, past_row(@cell.row + 1, -1))
 
+// The number of the side that follows this one.
 pub spec fn next(side: Int, count: Int) -> Int {
   if side + 1 == count { 0 } else { side + 1 }
 }
@@ -40,6 +43,7 @@ spec fn lies_in(sides: [Side], half: HalfPlane) -> Bool {
   every side in sides { half.depth(side.corner) >= 0 }
 }
 
+// What's to the right of a column's left edge if `sign` is 1, or to its left if it's -1.
 spec fn past_column(column: Int, sign: Int) -> HalfPlane {
   HalfPlane { a: sign, b: 0, c: -sign * column * cell_units }
 }
@@ -60,12 +64,6 @@ spec fn parts(half: HalfPlane, sides: [Side], from: Point, to: Point) -> Bool {
     and half.depth(Corner.at(to)) <= 0
 }
 
-spec fn Shard.is_within(self, whole: Shard) -> Bool {
-  @cell == whole.cell and every half: HalfPlane {
-    if lies_in(whole.sides, half) { lies_in(@sides, half) }
-  }
-}
-
 // One straight step of a cut.
 pub type Segment { pub readonly line: Line, pub readonly from: Point, pub readonly to: Point }
   claim @from != @to and @line.has(Corner.at(@from)) and @line.has(Corner.at(@to))
@@ -79,18 +77,13 @@ pub spec fn is_step_of(cuts: [Cut], from: Point, to: Point) -> Bool {
 
 pub fn segments_of(cuts: [Cut]) -> List<Segment> {
   claim every segment in result { is_step_of(cuts, segment.from, segment.to) }
-  claim every cut in cuts { has_steps(result, cut, cut.points.size) }
+  claim every cut in cuts { has_steps(result, cut) }
 
   var segments = List<Segment>()
-  for at, cut in cuts {
+  for cut in cuts {
     invariant every segment in segments { is_step_of(cuts, segment.from, segment.to) }
-    invariant every done in cuts[..at] { has_steps(segments, done, done.points.size) }
 
     for i in 1..cut.points.size {
-      invariant every segment in segments { is_step_of(cuts, segment.from, segment.to) }
-      invariant every done in cuts[..at] { has_steps(segments, done, done.points.size) }
-      invariant has_steps(segments, cut, i)
-
       (from, to) = (cut.points[i - 1], cut.points[i])
       if from != to {
         segments.push(Segment { line: Line.through(from, to), from, to })
@@ -101,9 +94,9 @@ pub fn segments_of(cuts: [Cut]) -> List<Segment> {
   segments
 }
 
-// There's a segment for each step that the cut takes within its first `count` points.
-pub spec fn has_steps(segments: [Segment], cut: Cut, count: Int) -> Bool {
-  every i in 1..min(count, cut.points.size) {
+// There's a segment for each step that the cut takes.
+pub spec fn has_steps(segments: [Segment], cut: Cut) -> Bool {
+  every i in 1..cut.points.size {
     cut.points[i - 1] == cut.points[i] or any segment in segments {
       segment.from == cut.points[i - 1] and segment.to == cut.points[i]
     }
@@ -158,14 +151,6 @@ pub fn split_along(shards: [Shard], segments: [Segment]) -> List<Shard> {
   by_cell.values().flat_map(inside => inside)
 }
 
-spec fn is_split_from(by_cell: Map<Cell, List<Shard>>, before: Map<Cell, List<Shard>>) -> Bool {
-  every cell, inside in by_cell {
-    before.has(cell) and every shard in inside {
-      any whole in before[cell] { shard.is_within(whole) }
-    }
-  }
-}
-
 fn split_cells(edit by_cell: Map<Cell, List<Shard>>, segment: Segment) {
   proved require every cell, inside in by_cell {
     every shard in inside { shard.cell == cell }
@@ -207,29 +192,6 @@ fn split_cells(edit by_cell: Map<Cell, List<Shard>>, segment: Segment) {
   }
 }
 
-proof fn out_of_reach(shard: Shard, from: Point, to: Point) {
-  spec column = shard.cell.column
-  spec row = shard.cell.row
-  claim shard.is_clear_of(from, to)
-    or (min(from.x, to.x) < (column + 1) * cell_units
-      and column * cell_units < max(from.x, to.x)
-      and min(from.y, to.y) < (row + 1) * cell_units
-      and row * cell_units < max(from.y, to.y))
-
-  prove if max(from.x, to.x) <= column * cell_units {
-    parts(past_column(column, 1), shard.sides, from, to)
-  }
-
-  prove if min(from.x, to.x) >= (column + 1) * cell_units {
-    parts(past_column(column + 1, -1), shard.sides, from, to)
-  }
-
-  prove if max(from.y, to.y) <= row * cell_units { parts(past_row(row, 1), shard.sides, from, to) }
-  prove if min(from.y, to.y) >= (row + 1) * cell_units {
-    parts(past_row(row + 1, -1), shard.sides, from, to)
-  }
-}
-
 fn cell_index(coordinate: Int) -> Int { coordinate.floor_div(cell_units) }
 
 fn split_each(edit shards: List<Shard>, segment: Segment) {
@@ -239,7 +201,6 @@ fn split_each(edit shards: List<Shard>, segment: Segment) {
   }
 
   for i in 0..shards.size {
-    invariant shards.size >= (old shards).size
     invariant every k, shard in shards {
       (i <= k < (old shards).size or shard.is_clear_of(segment.from, segment.to))
         and any whole in old shards { shard.is_within(whole) }
@@ -256,10 +217,7 @@ fn Shard.is_entered_by(self, segment: Segment) -> Bool {
   claim result or @is_clear_of(segment.from, segment.to)
 
   for sign in [1, -1] {
-    if not @reaches_past(segment.line, sign) {
-      prove parts(segment.line.side(-sign), @sides, segment.from, segment.to)
-      return false
-    }
+    if not @reaches_past(segment.line, sign) { return false }
   }
 
   for side in @sides {
@@ -293,34 +251,7 @@ fn Shard.half(self, line: Line, sign: Int) -> Shard {
       if lies_in(@sides, half) { lies_in(sides, half) }
     }
 
-    invariant every new in sides {
-      new.line == line or any old_side in @sides { old_side.line == new.line }
-    }
-
-    invariant every k, new in sides {
-      new.line.has(new.corner) and (k + 1 == sides.size or new.line.has(sides[k + 1].corner))
-    }
-
-    invariant if sides.size > 0 {
-      spec coming = @sides[if i == @sides.size { 0 } else { i }].corner
-      if kept.depth(coming) >= 0 {
-        sides[sides.size - 1].line.has(coming)
-      } else {
-        sides[sides.size - 1].line == line
-      }
-    }
-
-    invariant if i > 0 {
-      if kept.depth(@sides[0].corner) >= 0 {
-        sides.size > 0 and sides[0].corner == @sides[0].corner
-      } else if sides.size > 0 {
-        line.has(sides[0].corner)
-      } else {
-        kept.depth(@sides[if i == @sides.size { 0 } else { i }].corner) <= 0
-      }
-    }
-
-    invariant if i == 0 { sides.size == 0 }
+    invariant is_traced_to(sides, i, @sides, line, kept)
 
     start = line.offset(side.corner) * sign
     end = line.offset(@end_of(i)) * sign

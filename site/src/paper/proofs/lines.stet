@@ -41,11 +41,7 @@ spec fn euclid(a: Int, b: Int) -> Division {
   }
 }
 
-proof fn divides(factor: Int, other: Int) {
-  require factor > 0
-  claim factor * other % factor == 0
-}
-
+// Dividing two numbers by their greatest common divisor leaves them with no common factor.
 proof fn lowest_terms(a: Int, b: Int, divisor: Int) {
   require -1 << 32 < a < 1 << 32, -1 << 32 < b < 1 << 32, a != 0 or b != 0
   require divisor != 0, a % divisor == 0, b % divisor == 0
@@ -57,18 +53,12 @@ proof fn lowest_terms(a: Int, b: Int, divisor: Int) {
 
   found = euclid(a, b)
   prove 0 < found.divisor < 1 << 32
-  divides(found.divisor, found.into_a)
-  divides(found.divisor, found.into_b)
-  prove divisor % found.divisor == 0
   ratio = divisor / found.divisor
   scaled = Multiples { of_a: found.times.of_a * ratio, of_b: found.times.of_b * ratio }
-  prove a == a / divisor * divisor
-    and b == b / divisor * divisor
-    and divisor == ratio * found.divisor
-  prove scaled.total(a, b) == divisor
   cancel(scaled.total(a / divisor, b / divisor) - 1, divisor)
 }
 
+// There's only one way to write a direction in lowest terms.
 proof fn same_direction(a: Int, b: Int, other_a: Int, other_b: Int) {
   require are_coprime(a, b), are_coprime(other_a, other_b), a * other_b == b * other_a
   require a > 0 or (a == 0 and b > 0), other_a > 0 or (other_a == 0 and other_b > 0)
@@ -87,19 +77,13 @@ proof fn same_direction(a: Int, b: Int, other_a: Int, other_b: Int) {
   }
 }
 
-proof fn runs_along(line: Line, from: Corner, to: Corner) {
-  require line.has(from), line.has(to)
-  claim line.a * (to.x * from.scale - from.x * to.scale)
-      + line.b * (to.y * from.scale - from.y * to.scale)
-    == 0
-}
-
 proof fn are_parallel(a: Int, b: Int, other_a: Int, other_b: Int, across: Int, down: Int) {
   require a * across + b * down == 0, other_a * across + other_b * down == 0
   require across != 0 or down != 0
   claim a * other_b == b * other_a
 }
 
+// Two different fractions like these are over 2^-126 apart, so 128 more bits tell them apart.
 proof fn rounding_keeps_order(top: Int, bottom: Int, other_top: Int, other_bottom: Int) {
   require 0 < bottom < 1 << 63, 0 < other_bottom < 1 << 63
   claim (top * other_bottom < other_top * bottom)
@@ -118,14 +102,18 @@ proof fn scaled_order(top: Int, bottom: Int, other_top: Int, other_bottom: Int) 
 
   prove low * bottom <= top < (low + 1) * bottom
   prove high * other_bottom <= other_top < (high + 1) * other_bottom
-  if low < high {
-    mul_monotonic(top + 1, (low + 1) * bottom, other_bottom)
-    mul_monotonic(high * other_bottom, other_top, bottom)
-    mul_monotonic(low + 1, high, bottom * other_bottom)
-  } else {
-    mul_monotonic(low * bottom, top, other_bottom)
-    mul_monotonic(other_top + 1, (high + 1) * other_bottom, bottom)
-    mul_monotonic(high, low, bottom * other_bottom)
+  if low >= high { mul_monotonic(low * bottom, top, other_bottom) }
+}
+
+// If a line parts two corners, it crosses the line through them somewhere between the two.
+pub proof fn crosses_between(line: Line, other: Line, from: Corner, to: Corner, crossing: Corner) {
+  require other.has(from), other.has(to), other.has(crossing), line.has(crossing)
+  require line.side(1).depth(from) > 0, line.side(1).depth(to) < 0
+  require line.a * other.b != line.b * other.a
+  claim every half: HalfPlane {
+    if half.depth(from) >= 0 and half.depth(to) >= 0 { half.depth(crossing) >= 0 }
+  } by {
+    is_blend(line, other, from, to, crossing, half)
   }
 }
 
@@ -149,12 +137,8 @@ proof fn is_blend(
   x = of_to * to.x + of_from * from.x
   y = of_to * to.y + of_from * from.y
   scale = of_to * to.scale + of_from * from.scale
-  prove scale > 0
-  prove line.a * x + line.b * y + line.c * scale == 0
-  prove other.a * x + other.b * y + other.c * scale == 0
   prove half.a * x + half.b * y + half.c * scale
     == of_to * half.depth(to) + of_from * half.depth(from)
-  prove half.a * x + half.b * y + half.c * scale >= 0
   same_place(line, other, crossing, x, y, scale, half)
 }
 
@@ -174,10 +158,20 @@ proof fn same_place(
   claim half.depth(corner) >= 0
 
   (across, down) = (x * corner.scale - corner.x * scale, y * corner.scale - corner.y * scale)
-  prove line.a * across + line.b * down == 0
-  prove other.a * across + other.b * down == 0
   if across != 0 or down != 0 { are_parallel(line.a, line.b, other.a, other.b, across, down) }
   prove half.depth(corner) * scale == (half.a * x + half.b * y + half.c * scale) * corner.scale
+}
+
+// Two different places are on just one line, so a cut and a side that overlap have equal lines.
+proof fn only_one_line(line: Line, other: Line, from: Corner, to: Corner) {
+  require line.has(from), line.has(to), other.has(from), other.has(to)
+  require from.x * to.scale != to.x * from.scale or from.y * to.scale != to.y * from.scale
+  claim line == other
+
+  across = to.x * from.scale - from.x * to.scale
+  down = to.y * from.scale - from.y * to.scale
+  are_parallel(line.a, line.b, other.a, other.b, across, down)
+  same_direction(line.a, line.b, other.a, other.b)
 }
 
 // Corners with different positions are different places, so `only_one_line` applies to them.
@@ -190,8 +184,6 @@ pub proof fn same_line(line: Line, other: Line, from: Corner, to: Corner) {
   (start, end) = if line.a > 0 { (from.y, to.y) } else { (-from.x, -to.x) }
   rounding_keeps_order(start, from.scale, end, to.scale)
   rounding_keeps_order(end, to.scale, start, from.scale)
-  unfold line.position(from)
-  unfold line.position(to)
   if line.has(from) and line.has(to) and line.position(from) != line.position(to) {
     only_one_line(line, other, from, to)
   }

@@ -190,7 +190,6 @@ proof fn held_has_stretch(seam: Seam, stretches: [Stretch], stops: [Corner], spa
 
   line = seam.line
   after = stops.find_where(stop => line.position(stop) > line.position(seam.from)) else stops.size
-  prove 0 < after < stops.size
   prove line.position(stops[after - 1]) <= line.position(seam.from) < line.position(stops[after])
   stretch = stretches[after - 1]
   prove stretch.lists(spans, line, stops[after - 1], stops[after])
