@@ -4,13 +4,15 @@ Slit a red paper fish and pull its ends, and the flat strips twist open into sca
 
 It's a web page that draws on a 2D canvas, written in Stet. Stet's pages are experimental, and this one has only been tried in Chromium.
 
-    stet run --watch    # serves it at http://127.0.0.1:8080
-    stet test           # needs Node 22.15 or later, and Chromium
-    stet release        # writes the site to site/dist
+    stet run --watch       # serves it at http://127.0.0.1:8080
+    stet prove             # proves the claims
+    stet test --scripts    # needs Node 22.15 or later, and Chromium
+    stet release           # writes the site to site/dist
 
 ## How to use it
 
 - **Pull** any edge, and a thread pulls back from the other side. Drag the middle to draw it out from the glass, which opens rings and spirals. Two fingers work too. **Stretch it** holds the fish open for you.
+- The **Stretch** reading says how much farther apart the holds are than the uncut fish could reach. That's measured along the paper, so a hooked fin that only straightens doesn't count.
 - **Knife** and **Ruler** make one cut. **Slits**, **Scales**, **Rings** and **Spiral** stamp many from one drag. Slits open when they lie across the pull.
 - While you cut, the fish lies flat, and its loose pieces are pale and numbered. They fall to the sill once you go back to pulling.
 - **New fish** has an uncut one, and three designs. A first visit starts with the net.
@@ -22,28 +24,39 @@ The keys 1 to 7 pick a tool, S stretches or lets go, Ctrl+Z and Ctrl+Shift+Z und
 
 ### The number of loose pieces matches what the cuts really separate
 
-Every piece but the largest is loose, however small it is. Cuts are kept in whole tenths of a millimeter, and their crossings are worked out exactly. The fish is divided into shards along them, and a *seam* is any length of uncut paper between two shards.
+Every piece but the largest is loose, however small it is. Cuts are kept in whole tenths of a millimeter, and their crossings are worked out exactly. The fish is divided into small convex *shards* along them, and a *seam* is any length of side that two shards share and no cut runs along.
 
-- **Proved:** two shards are in the same piece just when a chain of seams joins them, no piece is empty or counted twice, and the number of loose pieces is one less than the number of pieces. The crossing of two lines lies exactly on both.
-- **Only tested:** finding the shards and the seams. On random cuts, the count is compared with a flood fill and with Euler's formula. Tests also check that the moving paper comes apart into just those pieces, and that the page shows that count.
+- **Proved,** for any cuts: no cut runs through a shard. Every seam that's found is uncut, so nothing is held together across a cut. Any seam keeps its shards in one piece, however short it is. Two shards are in the same piece only if a chain of seams joins them, no piece is empty or counted twice, and the number of loose pieces is one less than the number of pieces.
+- **Where the proof stops:** it doesn't say that the shards fill the fish with no gap or overlap, or that their sides go clockwise. It also says nothing of a call that panics.
+- **Checked on every call:** no two shards lie on the same side of one length of a line, and no sum overflows. Either would panic rather than miscount.
+- **Only tested:** that the shards do fill the fish. On random cuts, the count is compared with a flood fill, with Euler's formula, and with an exact count of the faces that the cuts and the outline make. That last test has bent cuts that cross the edge, end on it and run along it. Tests also check that the moving paper comes apart into just those pieces, that the largest stays up, that the page shows the count and numbers the pieces from 1, and that the limits below are exact.
 
 ### A strip tilts according to its computed bending
 
 The paper is simulated in three dimensions, as a sheet that's very hard to stretch and easy to bend. No tilt is drawn in or scripted, though a slight twist under tension picks which way the strips buckle. Each patch's outline, brightness and shadow come from where the simulation has put it.
 
 - **Proved:** nothing.
-- **Only tested:** an uncut fish stretches by less than half a percent. A net grows by over 30% while its paper strains by under half a percent on average, and its strips tilt further as the pull grows. Patches are drawn as narrow as their tilt makes them, and steep ones are brighter or darker as they face the lamp or turn from it.
+- **Only tested:** a net grows by over 30% while its paper strains by under half a percent on average, and its strips tilt further as the pull grows. Patches are drawn as narrow as their tilt makes them, and steep ones are brighter or darker as they face the lamp or turn from it. The canvas's own pixels are compared with the computed light and shadow of an open net.
+
+### An uncut fish stretches by less than half a percent
+
+That holds for a pull on any edge, in any direction, and by any number of fingers. The patches alone would give more, and stiffer ones would be too slow to twist open. So wherever no cut crosses the shortest way between two holds, stiff fibers along that way take the load.
+
+- **Proved:** nothing.
+- **Only tested:** the reading stays under half a percent while the fish is yanked by the tips of its fins, all around its edge, by its middle, at random, and by up to four fingers. With one finger, the paper between the hand and its thread is also traced over every bend, and grows by less than that too.
 
 ### The printed pattern has exactly the cuts that the player made
 
 It has the outline and the cuts, including those of the design that the player started from. The gold is only paint, and isn't printed. Any part of a stroke that's off the paper is clipped.
 
 - **Proved:** adding cuts keeps the old ones and appends just the new ones, or changes nothing if there isn't room. The printout gets one list of points for each cut, in order, whose text reads back as exactly that cut's points.
-- **Only tested:** turning a drag into cuts, undo and saving, putting those lists in the page and the SVG file, and the printed size.
+- **Where the proof stops:** at those lists. It says nothing of the markup and styles that draw them.
+- **Only tested:** turning a drag into cuts, undo and saving, and putting those lists in the page and the SVG file. site/test/printed.mjs looks at the ink in the preview, under the print styles and in the file: the whole outline and each cut show, and nothing else does but the caption. The sheet and the file are at full size, and the sheet takes one page of A4 or Letter.
 
 ## Limits
 
 - The paper doesn't collide with itself, crease or tear, so strips and fallen pieces can pass through each other.
+- The half percent is for the whole way between two holds. A single patch can give by a few percent, as at the root of a fin, and a way that a cut crosses has no fibers.
 - It moves on a 4 mm grid, so a slit shorter than about 8 mm counts and prints, but hardly opens.
 - A cut is refused, with a message, if it would leave over 400 loose pieces or a pattern of over 12,000 points.
 - The knife closes a loop that ends within 3 mm of its start. A stamp of slits, scales or rings leaves out any cut that would cross the paper from edge to edge. Both show in the preview as you drag.
@@ -53,7 +66,8 @@ It has the outline and the cuts, including those of the design that the player s
 | In site/src | Has |
 |-|-|
 | paper/ | The pattern, the tools, the exact geometry, the count of pieces and the printout |
-| motion/ | The mesh, the elastic forces, the solver, and the hands that hold the paper |
+| paper/proofs/ | The lemmas about lines, shards and seams. The claims that they add up to are on `Paper`, in paper/pieces.stet |
+| motion/ | The mesh, the elastic forces, the fibers, the solver, and the hands that hold the paper |
 | picture/ | Light, shadow and painting |
 | toy.stet | The calls that run as Wasm |
 | cuts.stet, studio.stet, commands.stet | The page's state, and what changes it |
