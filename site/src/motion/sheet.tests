@@ -131,6 +131,18 @@ test "a loose piece falls to the sill, and the fish stays up" {
   expect sheet.positions.all(position => position.y <= 120.0)
 }
 
+test "a scrap falls flat through still air, even while the fish is being pulled" {
+  var sheet = hang([cut([(-400, -400), (-300, -400), (-300, -300), (-400, -300), (-400, -400)])])
+  scrap = sheet.mesh.patches.first_where(it => it.piece != sheet.hanging_piece) else panic("none")
+  grips = [-112.0, 118.0].map(x => {
+    Grip { anchor: sheet.anchor_at(x, 0.0), hand: vec3(x * 1.2, 0.0, 20.0) }
+  })
+
+  sheet.advance(0.7, grips, Room {})
+  expect sheet.positions[scrap.corners[0]].y > 10.0
+  expect sheet.tilt_of(scrap) < 1.0
+}
+
 test "a scrap that's thrown stays in the window, and comes to rest facing the room" {
   var sheet = hang([cut([(0, 0), (60, 0), (60, 50), (0, 0)])])
   scrap = sheet.mesh.patches.first_where(it => it.piece != sheet.hanging_piece) else panic("none")
