@@ -53,6 +53,9 @@ pub fn arrange(edit sheet: Sheet, pose: fn(Vec2<F64>) -> Vec3<F64>) {
   sheet.positions = sheet.mesh.nodes.map(node => pose(node.home))
 }
 
+// Puts the paper where it comes to rest in still air.
+pub fn float_flat(edit sheet: Sheet) { arrange(edit sheet, home => Vec3.of(home, hover)) }
+
 test "the average tilt is the hanging piece's angle to the glass" {
   var sheet = hang([cut([(600, -900), (600, 900)])])
   arrange(edit sheet, home => vec3(home.x * 0.8, home.y, min(home.x, 60.0) * 0.6))
