@@ -52,16 +52,17 @@ fn Shape.unstretched(self) -> Shape {
   }
 }
 
+// Each piece has a tautness, from 0 if it's slack to 1 if it's pulled.
 pub fn add_forces(
   mesh: Mesh,
   positions: [Vec3<F64>],
-  is_pulled: Bool,
+  tautness: [F64],
   edit forces: List<Vec3<F64>>,
 ) {
-  twist = vec3(0.0, 0.0, if is_pulled { burr_twist } else { 0.0 })
   for patch in mesh.patches {
     shape = shape_of(patch, positions)
     goal = shape.unstretched()
+    twist = vec3(0.0, 0.0, burr_twist * tautness[patch.piece])
     across = (goal.across - shape.across) * stretch_stiffness + twist
     down = (goal.down - shape.down) * stretch_stiffness
     warp = (goal.warp - shape.warp) * (stretch_stiffness * taper_share)

@@ -16,6 +16,10 @@ const step_seconds = 1.0 / 480.0
 const grip_stiffness = 200_000.0
 const grip_slack = 14.0
 
+// A piece is fully taut once two hands are this much farther apart than the places that they hold.
+// It's small, since strips that buckle before the twist comes may each go their own way.
+const taut_pull = 2.0
+
 // These are accelerations for each millimeter out of place, or for each millimeter a second.
 const homing = 7.0
 const cling = 14.0
@@ -101,18 +105,19 @@ fn Sheet.hold(edit self, take held: List<Anchor>) {
 pub fn Sheet.advance(edit self, seconds: F64, grips: [Grip], room: Room) {
   @hold(grips.map(grip => grip.anchor))
   outside = @mesh.nodes.map(node => @outside_force(node, room))
+  tautness = @tautness(grips)
   @clock += seconds
   @seconds_owed += seconds
   while @seconds_owed >= step_seconds / 2.0 {
-    @step(outside, grips, room)
+    @step(outside, tautness, grips, room)
     @seconds_owed -= step_seconds
   }
 }
 
-fn Sheet.step(edit self, outside: [Vec3<F64>], grips: [Grip], room: Room) {
+fn Sheet.step(edit self, outside: [Vec3<F64>], tautness: [F64], grips: [Grip], room: Room) {
   coasted = List.filled_by(@positions.size, i => @positions[i] + @velocities[i] * step_seconds)
   var moves = List.filled_by(coasted.size, i => outside[i] + @settling_force(i, room))
-  elastic.add_forces(@mesh, coasted, grips.size > 1, edit moves)
+  elastic.add_forces(@mesh, coasted, tautness, edit moves)
   for grip in grips { grip.add_force(coasted, edit moves) }
   for span in @spans {
     for fiber in span.fibers { fiber.add_force(coasted, edit moves) }
@@ -127,6 +132,22 @@ fn Sheet.step(edit self, outside: [Vec3<F64>], grips: [Grip], room: Room) {
     @velocities[i] = (position - @positions[i]) * (1.0 / step_seconds - air_drag)
     @positions[i] = position
   }
+}
+
+// How hard each piece is pulled, from 0 to 1.
+fn Sheet.tautness(self, grips: [Grip]) -> List<F64> {
+  var tautness = List.filled(@paper.pieces.count(), 0.0)
+  for i, one in grips {
+    piece = @mesh.piece_of(one.anchor)
+    for other in grips[..i] {
+      if @mesh.piece_of(other.anchor) != piece { continue }
+      flat = (@mesh.place_of(one.anchor) - @mesh.place_of(other.anchor)).length()
+      pull = (one.hand - other.hand).length() - flat
+      tautness[piece] = max(tautness[piece], min(pull / taut_pull, 1.0))
+    }
+  }
+
+  tautness
 }
 
 // The breeze runs from nose to tail and grows as it goes, so the fish seems to swim.

@@ -24,11 +24,14 @@ fn Sheet.length(self) -> F64 { (@place_of(118.0, 0.0) - @place_of(-112.0, 0.0)).
 
 pub fn pull_ends(edit sheet: Sheet, distance: F64) {
   for frame in 0..60 {
-    reach = distance / 2.0 * min(F64(frame) / 30.0, 1.0)
-    nose = Grip { anchor: sheet.anchor_at(-112.0, 0.0), hand: vec3(-112.0 - reach, 0.0, 20.0) }
-    tail = Grip { anchor: sheet.anchor_at(118.0, 0.0), hand: vec3(118.0 + reach, 0.0, 20.0) }
-    sheet.advance(1.0 / 60.0, [nose, tail], Room {})
+    sheet.hold_ends(distance * min(F64(frame) / 30.0, 1.0), 1.0 / 60.0)
   }
+}
+
+fn Sheet.hold_ends(edit self, distance: F64, seconds: F64) {
+  nose = Grip { anchor: @anchor_at(-112.0, 0.0), hand: vec3(-112.0 - distance / 2.0, 0.0, 20.0) }
+  tail = Grip { anchor: @anchor_at(118.0, 0.0), hand: vec3(118.0 + distance / 2.0, 0.0, 20.0) }
+  @advance(seconds, [nose, tail], Room {})
 }
 
 fn Sheet.wait(edit self, seconds: F64) { @advance(seconds, [], Room {}) }
@@ -51,6 +54,11 @@ pub fn mean_strain(sheet: Sheet) -> F64 {
 // Puts each node where `pose` says, given its place on the flat sheet.
 pub fn arrange(edit sheet: Sheet, pose: fn(Vec2<F64>) -> Vec3<F64>) {
   sheet.positions = sheet.mesh.nodes.map(node => pose(node.home))
+}
+
+// A place on a patch's own paper, where a hand could hold it.
+pub fn hold_on(sheet: Sheet, patch: mesh.Patch) -> Anchor {
+  patch.anchor(sheet.paper.shards[patch.shards[0]].middle())
 }
 
 // Puts the paper where it comes to rest in still air.
@@ -86,10 +94,17 @@ test "a hold on a loose piece doesn't count as stretching the fish" {
 }
 
 test "uncut paper hardly stretches, however far its ends are pulled, and stays flat" {
+  distance = each(40.0, 400.0)
   var sheet = hang([])
-  pull_ends(edit sheet, each(40.0, 400.0))
+  pull_ends(edit sheet, distance)
   expect 229.0 < sheet.length() < 231.0
-  expect sheet.body_tilt() < 5.0
+
+  // It wobbles for a moment from being lifted off the glass.
+  sheet.hold_ends(distance, 0.4)
+  for _ in 0..10 {
+    sheet.hold_ends(distance, 0.1)
+    expect sheet.body_tilt() < 5.0
+  }
 }
 
 test "a net opens because its strips tilt, and not because the paper stretches" {

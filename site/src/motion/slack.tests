@@ -1,10 +1,10 @@
-// Paper only tilts where a load bends it, however it's been cut.
+// A piece that isn't pulled doesn't twist, however it's been cut.
 import random
 import vectors { vec2, vec3 }
 import ../paper/pattern { Cut, cut }
 import ../paper/stamps { Settings }
 import ../paper/tools { Tool }
-import ./sheet { Grip, Room, Sheet, float_flat, hang }
+import ./sheet { Grip, Room, Sheet, float_flat, hang, hold_on }
 
 // The tail is cut off, so there's always a loose piece.
 fn any_cuts(edit dice: random.Rng) -> List<Cut> {
@@ -21,8 +21,7 @@ fn any_cuts(edit dice: random.Rng) -> List<Cut> {
 fn any_grips(sheet: Sheet, reach: F64, edit dice: random.Rng) -> List<Grip> {
   hanging = sheet.mesh.patches.filter(patch => patch.piece == sheet.hanging_piece)
   List.filled_by(2 + dice.below(2), _ => {
-    patch = hanging[dice.below(hanging.size)]
-    anchor = patch.anchor(sheet.mesh.nodes[patch.corners[0]].home + 2.0)
+    anchor = hold_on(sheet, hanging[dice.below(hanging.size)])
     drag = vec3(dice.float() - 0.5, dice.float() - 0.5, 0.0) * reach
     Grip { anchor, hand: anchor.blend(sheet.positions) + drag }
   })
