@@ -38,6 +38,20 @@ test "the download has the cuts that were made and kept" {
   expect not tab.is_visible(role(:dialog))
 }
 
+test "a cut that's dragged far past the fish, in a wide window, is printed where it was drawn" {
+  set_time_limit(120s)
+  tab = open_uncut("Ruler")
+  tab.resize(1920, 450)
+  close(tab).drag([(-100.0, 0.0), (500.0, 60.0)])
+  tab.click("Print pattern")
+  tab.click("Download SVG")
+
+  // The drag falls by 1 in 10, so it crosses the tail's edge near (120, 22).
+  [printed] = cuts_in(tab.downloads()[0].text()) else panic("one cut")
+  (from, to) = (printed.points[0].mm(), printed.points[1].mm())
+  expect from.mix(to, (120.0 - from.x) / (to.x - from.x)).y.is_near(22.0, 0.7)
+}
+
 test "printing gives the same cuts at full size, with or without the dialog, and nothing else" {
   set_time_limit(120s)
   tab = open_uncut("Knife")
