@@ -1,3 +1,4 @@
+import random
 import vectors { vec2 }
 import ./pattern { cut }
 
@@ -24,4 +25,45 @@ test "a click with a blade, or a stroke that misses the fish, cuts nothing" {
   expect drag(tool, [(5.0, 5.0), (5.4, 5.0)]).is_empty()
   expect drag(tool, [(-140.0, -90.0), (140.0, -90.0)]).is_empty()
   expect drag(tool, [(0.0, -95.0), (0.0, 95.0)]).size == 1
+}
+
+fn distance_to_path(place: Vec2<F64>, path: [Vec2<F64>]) -> F64 {
+  var nearest = F64.infinity()
+  for i in 1..path.size {
+    (from, step) = (path[i - 1], path[i] - path[i - 1])
+    share = ((place - from).dot(step) / max(step.length_squared(), 1e-9)).clamp(0.0, 1.0)
+    nearest = min(nearest, (from + step * share - place).length())
+  }
+
+  nearest
+}
+
+// Wherever the first path is on the paper, the second is there too, but for rounding.
+fn expect_followed(path: [Vec2<F64>], other: [Vec2<F64>]) {
+  for i in 1..path.size {
+    steps = ((path[i] - path[i - 1]).length() / 5.0).to_int_clamped() + 1
+    for step in 0..=steps {
+      place = path[i - 1].mix(path[i], F64(step) / F64(steps))
+      if fish.covers(place) { expect distance_to_path(place, other) < 0.1 }
+    }
+  }
+}
+
+// These are 5 millimeters apart, so that the knife neither steadies a drag nor closes it.
+fn any_place(edit dice: random.Rng) -> Vec2<F64> {
+  steps = [20, 100, 500][dice.below(3)]
+  vec2(F64(dice.below(2 * steps) - steps), F64(dice.below(2 * steps) - steps)) * 5.0
+}
+
+test "a blade cuts just where it's dragged over the paper, however far off it goes" (seed: u64) {
+  var dice = random.new(seed)
+  path = List.filled_by(2 + dice.below(4), _ => any_place(edit dice))
+  ends: List<Vec2<F64>> = [path[0], path[path.size - 1]]
+  for (tool, drawn) in [(Tool.knife, path), (Tool.ruler, ends)] {
+    // A click cuts nothing.
+    if drawn.all(place => place == drawn[0]) { continue }
+    made = tool.cuts(path, Settings {}).flat_map(it => it.points.map(point => point.mm()))
+    expect_followed(drawn, made)
+    expect_followed(made, drawn)
+  }
 }
