@@ -31,13 +31,32 @@ pub Cut is Json
 // Returns none if the blade never leaves its first point.
 pub fn Cut.through(path: [Vec2<F64>]) -> Cut? {
   var points = List<Point>()
-  for place in path {
+  for place in broken_at_reach(path) {
     point = Point.nearest(place)
     if points.last() != point { points.push(point) }
   }
 
   if points.size < 2 { return none }
   Cut { points }
+}
+
+// A place that's out of reach is moved in, which would swing a step that leads to it. So each step
+// gets a stop wherever it passes out of reach or comes back, and only the part beyond is moved.
+fn broken_at_reach(path: [Vec2<F64>]) -> List<Vec2<F64>> {
+  limit = F64(reach) / units_per_mm
+  var stops = List<Vec2<F64>>()
+  for i, to in path {
+    from = path[max(i - 1, 0)]
+    var shares = List<F64>()
+    for (start, end) in [(from.x, to.x), (from.y, to.y), (-from.x, -to.x), (-from.y, -to.y)] {
+      if (start < limit) != (end < limit) { shares.push((limit - start) / (end - start)) }
+    }
+
+    for share in shares.sorted_by(it => it.ordered_bits()) { stops.push(from.mix(to, share)) }
+    stops.push(to)
+  }
+
+  stops
 }
 
 pub fn point_count(cuts: [Cut]) -> Int { cuts.sum(cut => cut.points.size) }

@@ -5,7 +5,7 @@ pub fn cut(points: [(Int, Int)]) -> Cut { Cut { points: points.map(((x, y)) => P
 
 test "a stroke is rounded to tenths of a millimeter, without repeats" {
   path = [vec2(1.04, -2.06), vec2(1.01, -2.09), vec2(30.0, 9000.0)]
-  expect Cut.through(path) == cut([(10, -21), (300, 4000)])
+  expect Cut.through(path) == cut([(10, -21), (23, 4000), (300, 4000)])
 }
 
 test "a blade that doesn't move makes no cut" {
