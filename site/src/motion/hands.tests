@@ -43,6 +43,14 @@ test "the cut edge of half a fish is an edge too" {
   expect hand.height == lift and thread.spot.home.x < -115.0
 }
 
+test "a slanting cut leaves an edge too, and its thread is across the fish from it" {
+  var it = rig([cut([(-600, -900), (600, 900)])])
+  pulls = it.follow([drag(1, -2.0, 2.0, 25.0, -17.0)])
+  expect pulls.size == 2 and pulls[0].height == lift
+  thread = pulls[1]
+  expect thread.spot.home.x < -50.0 and (thread.toward - thread.spot.home).length() > 25.0
+}
+
 test "a finger that misses the paper holds nothing, even once it's dragged over it" {
   var it = rig([])
   expect it.follow([drag(1, 160.0, 0.0, 0.0, 0.0)]).is_empty()
