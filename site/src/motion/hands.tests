@@ -1,3 +1,5 @@
+import math
+import random
 import ../paper/designs { Design }
 import ../paper/pattern { Cut, cut }
 import ./sheet { Room, arrange, hang }
@@ -49,6 +51,50 @@ test "a slanting cut leaves an edge too, and its thread is across the fish from 
   expect pulls.size == 2 and pulls[0].height == lift
   thread = pulls[1]
   expect thread.spot.home.x < -50.0 and (thread.toward - thread.spot.home).length() > 25.0
+}
+
+// A place in the body, and one on each side of it that's beyond the fish. The cut through them may
+// be straight, or as sharp as a right angle.
+fn any_bite(edit dice: random.Rng) -> List<Vec2<F64>> {
+  bend = vec2(dice.float() * 110.0 - 80.0, dice.float() * 50.0 - 25.0)
+  heading = dice.float() * math.tau
+  ends = [heading, heading + math.pi * (0.5 + dice.float())].map(
+    angle => bend + vec2(angle.cos(), angle.sin()) * 260.0
+  )
+  [ends[0], bend, ends[1]]
+}
+
+test "whatever is cut off, a pull on the new edge is answered from the other side" (seed: u64) {
+  set_time_limit(120s)
+  var dice = random.new(seed)
+  bite = any_bite(edit dice)
+  cuts = [Cut.through(bite) else panic("a bite has some length")]
+  paper = Paper(cuts)
+  var it = rig(cuts)
+  end = bite[dice.below(2) * 2]
+  across = (end - bite[1]).normalize_or_zero().perpendicular()
+  for id in 1..=20 {
+    // The edge has the fish on one side of it, and a loose piece on the other.
+    place = bite[1].mix(end, F64(id) / 40.0)
+    outward = [across, -across].first_where(way => {
+      it.sheet.mesh.anchor_at(place - way * 3.0, it.sheet.hanging_piece, paper) is not none
+        and it.sheet.mesh.anchor_at(place + way * 3.0, it.sheet.hanging_piece, paper) is none
+    })
+
+    way = outward else continue
+    if fish.distance_to_edge(place) < 10.0 { continue }
+    start = place - way * 3.0
+    pulls = it.follow([Finger { id, start, at: start + way * 30.0 }])
+    expect pulls.size == 2 and pulls[0].height == lift
+    (hand, thread) = (pulls[0], pulls[1])
+    expect (thread.spot.home - hand.spot.home).dot(way) < 0.0
+    expect (thread.toward - thread.spot.home).dot(way) < -5.0
+  }
+}
+
+test "a hole in the middle isn't an edge, so rings with no center are still drawn out" {
+  var it = rig([cut([(-230, -30), (-170, -30), (-170, 30), (-230, 30), (-230, -30)])])
+  expect it.follow([drag(1, -26.0, 0.0, 30.0, -40.0)])[0].height == lift + 75.0
 }
 
 test "a finger that misses the paper holds nothing, even once it's dragged over it" {
