@@ -1,8 +1,8 @@
 // Decides where the paper is held. One pointer can't stretch anything by itself, so threads take
 // the part of the player's other hand.
 import vectors { Vec2, vec2 }
-import ../paper/fish
 import ../paper/pieces { Paper }
+import ../paper/seams { Rim }
 import ../picture/light
 import ./mesh { Anchor, Mesh }
 import ./sheet { Grip, Sheet }
@@ -41,12 +41,12 @@ data Thread { spot: Spot, away: Vec2<F64> }
 // A hand or a thread, and the spot that it pulls toward `toward`. A thread runs off along `away`.
 pub data Pull { spot: Spot, toward: Vec2<F64>, height: F64 = lift, away: Vec2<F64>? = none }
 
-// The box around the hanging piece, as it lies flat.
-data Bounds { low: Vec2<F64>, high: Vec2<F64> }
-
 pub type Hands {
   spots: List<Spot>,
-  bounds: Bounds,
+
+  // These are of the hanging piece, whose edge isn't the fish's outline once it has lost a part.
+  middle: Vec2<F64>,
+  edge: List<Rim>,
   ends: List<Thread>,
 
   // A finger that missed the paper holds nothing.
@@ -60,26 +60,22 @@ pub fn Hands.new(paper: Paper, mesh: Mesh, hanging_piece: Size) -> Hands {
     Spot { anchor: patch.anchor(home), home, is_hanging: patch.piece == hanging_piece }
   }))
 
-  bounds = Bounds.around(spots)
-  ends = [vec2(-1.0, 0.0), vec2(1.0, 0.0)].map(away => tie(spots, bounds, away))
-  Hands { spots, bounds, ends }
+  middle = middle_of(spots.filter(spot => spot.is_hanging))
+  ends = [vec2(-1.0, 0.0), vec2(1.0, 0.0)].map(away => tie(spots, middle, away))
+  Hands { spots, middle, edge: paper.edge_of(hanging_piece), ends }
 }
 
-fn Bounds.around(spots: [Spot]) -> Bounds {
+// The middle of the box around some spots, as they lie flat.
+fn middle_of(spots: [Spot]) -> Vec2<F64> {
   var low = vec2(F64.infinity(), F64.infinity()), high = -low
-  for spot in spots {
-    if spot.is_hanging { (low, high) = (low.min(spot.home), high.max(spot.home)) }
-  }
-
-  Bounds { low, high }
+  for spot in spots { (low, high) = (low.min(spot.home), high.max(spot.home)) }
+  low.mix(high, 0.5)
 }
 
-fn Bounds.middle(self) -> Vec2<F64> { @low.mix(@high, 0.5) }
-
-// Ties a thread to the end of the hanging piece that lies this way from its middle.
-fn tie(spots: [Spot], bounds: Bounds, away: Vec2<F64>) -> Thread {
+// Ties a thread to the end of the hanging piece that lies this way from a place.
+fn tie(spots: [Spot], from: Vec2<F64>, away: Vec2<F64>) -> Thread {
   spot = spots.filter(it => it.is_hanging).max_by(it => {
-    offset = it.home - bounds.middle()
+    offset = it.home - from
     (offset.dot(away) - offset.cross(away).abs()).ordered_bits()
   })
 
@@ -124,14 +120,25 @@ fn Hands.catch_at(self, place: Vec2<F64>, sheet: Sheet) -> Hold? {
 fn Hands.kind_of(self, spot: Spot) -> Kind {
   if not spot.is_hanging { return :scrap }
 
-  // A fish that has lost a part has an edge that its outline doesn't.
-  margins = (spot.home - @bounds.low).min(@bounds.high - spot.home)
-  if min(min(margins.x, margins.y), fish.distance_to_edge(spot.home)) > inner_depth {
-    return :middle
+  rim = @edge.min_by(it => (it.from - spot.home).length_squared().ordered_bits())
+    else panic("every piece has an edge")
+  if (rim.from - spot.home).length() > inner_depth { return :middle }
+
+  // An edge that was cut may face any way, even toward the middle.
+  inward = if rim.beyond is none { @middle - spot.home } else { @inward_from(rim.from) }
+  away = inward.normalize() else return :middle
+  :edge(tie(@spots, spot.home, away))
+}
+
+// The way in which the nearby paper lies from a place on the edge.
+fn Hands.inward_from(self, place: Vec2<F64>) -> Vec2<F64> {
+  var total = Vec2<F64>.zero()
+  for spot in @spots {
+    offset = spot.home - place
+    if spot.is_hanging and offset.length() <= inner_depth { total += offset }
   }
 
-  away = (@bounds.middle() - spot.home).normalize() else return :middle
-  :edge(tie(@spots, @bounds, away))
+  total
 }
 
 fn Hold.dragged_by(self, drag: Vec2<F64>) -> Pull {

@@ -1,6 +1,7 @@
 import math
 import random
 import ../paper/designs { Design }
+import ../paper/fish
 import ../paper/pattern { Cut, cut }
 import ./sheet { Room, arrange, hang }
 
@@ -82,7 +83,7 @@ test "whatever is cut off, a pull on the new edge is answered from the other sid
     })
 
     way = outward else continue
-    if fish.distance_to_edge(place) < 10.0 { continue }
+    if fish.outline.any(point => (point.mm() - place).length() < 10.0) { continue }
     start = place - way * 3.0
     pulls = it.follow([Finger { id, start, at: start + way * 30.0 }])
     expect pulls.size == 2 and pulls[0].height == lift

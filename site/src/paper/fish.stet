@@ -70,13 +70,6 @@ pub fn covers(place: Vec2<F64>) -> Bool {
   is_inside
 }
 
-// This is only as close as the outline's points, which are a few millimeters apart.
-pub fn distance_to_edge(place: Vec2<F64>) -> F64 {
-  var nearest = F64.infinity()
-  for point in outline { nearest = min(nearest, (point.mm() - place).length()) }
-  nearest
-}
-
 // Whether any of a cut is on the paper.
 pub fn is_touched_by(cut: Cut) -> Bool { covers(cut.points[0].mm()) or edge_meetings(cut) > 0 }
 

@@ -1,6 +1,6 @@
 // Works out the pieces that a pattern of cuts leaves.
 import vectors { Vec2 }
-import ./groups { Groups }
+import ./groups { Groups, Link }
 import ./pattern { Cut }
 import ./seams { Rim, Seam }
 import ./shards { Shard }
@@ -56,6 +56,27 @@ pub fn Paper.new(cuts: [Cut]) -> Paper {
     seams: borders.seams,
     rims: borders.rims,
   }
+}
+
+// The rims around the outside of a piece, once the others have gone. Its slits and holes aren't
+// among them.
+pub fn Paper.edge_of(self, piece: Size) -> List<Rim> {
+  // What's around the fish counts as one more piece, and takes in those that it touches.
+  outside = @pieces.count()
+  sides = @rims.map(rim => Link {
+    first: @pieces.group_of[rim.shard],
+    second: rim.beyond.map(shard => @pieces.group_of[shard]) else outside,
+  })
+
+  gaps = groups.find(outside + 1, sides.filter(it => it.first != piece and it.second != piece))
+  var edge = List<Rim>()
+  for i, side in sides {
+    if side.first == piece and gaps.group_of[side.second] == gaps.group_of[outside] {
+      edge.push(@rims[i])
+    }
+  }
+
+  edge
 }
 
 pub fn Paper.measure_pieces(self) -> List<Piece> {

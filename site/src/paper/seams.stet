@@ -65,8 +65,9 @@ pub spec fn Seam.is_linked_in(self, seams: [Seam]) -> Bool {
   any seam in seams { seam.first == @first and seam.second == @second }
 }
 
-// A free edge of a shard, which is either a cut or part of the fish's outline.
-pub data Rim { shard: Size, from: Vec2<F64>, to: Vec2<F64> }
+// A free edge of a shard, which is either a cut or part of the fish's outline. `beyond` is the
+// shard across the cut, and the outline has none.
+pub data Rim { shard: Size, beyond: Size?, from: Vec2<F64>, to: Vec2<F64> }
 
 pub data Borders { seams: List<Seam> = [], rims: List<Rim> = [] }
 
@@ -131,11 +132,11 @@ fn borders_along(line: Line, spans: [Span]) -> Borders {
     }
 
     if stretch.left is some(shard) {
-      borders.rims.push(Rim { shard, from: from.mm(), to: to.mm() })
+      borders.rims.push(Rim { shard, beyond: stretch.right, from: from.mm(), to: to.mm() })
     }
 
     if stretch.right is some(shard) {
-      borders.rims.push(Rim { shard, from: from.mm(), to: to.mm() })
+      borders.rims.push(Rim { shard, beyond: stretch.left, from: from.mm(), to: to.mm() })
     }
   }
 
