@@ -94,6 +94,13 @@ test "on a phone the fish swims upward, two fingers stretch it, and only one cut
   expect (reading(tab, "cuts"), reading(tab, "loose")) == (before + 1, 1)
 }
 
+test "a small phone on its side has room for the button that stretches the fish" {
+  tab = open_page()
+  tab.resize(568, 320)
+  button = tab.bounding_box(css("footer .primary"))
+  expect button.x + button.width <= 568.0
+}
+
 test "saved text that can't be read gives the first fish" {
   tab = open_page()
   first = reading(tab, "cuts")
