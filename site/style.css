@@ -134,7 +134,7 @@
   .studio > footer > .primary { width: 6.5rem }
 }
 
-@media (max-width: 740px) {
+@media (max-width: 780px) {
   .studio { padding: 0 0.5rem }
   .studio > header { gap: 0.2rem }
   .studio h1 { font-size: 1.05rem; line-height: 1.1 }
@@ -155,11 +155,23 @@
 @media (max-height: 480px) {
   .studio > header, .studio > footer { padding: 0.25rem 0 }
   .studio h1 { font-size: 1.05rem }
+  .tools button, .tools button:first-child { padding: 0.2rem 0; font-size: 0.7rem }
+  .hint { top: 0; font-size: 0.85rem }
+  .settings { bottom: 0; padding-block: 0 }
+}
+
+@media (max-height: 480px) and (min-width: 521px) { .settings { display: flex } }
+
+@media (max-height: 480px) and (min-width: 661px) {
   .studio > footer { flex-wrap: nowrap }
   .tools { flex: none }
-  .tools button, .tools button:first-child { flex: none; width: 2.6rem; padding: 0.2rem 0; font-size: 0.7rem }
-  .hint { top: 0; font-size: 0.85rem }
-  .settings { display: flex; bottom: 0; padding-block: 0 }
+  .tools button, .tools button:first-child { flex: none; width: 2.6rem }
+}
+
+@media (max-height: 480px) and (max-width: 660px) {
+  .studio > footer { row-gap: 0.1rem }
+  .studio > footer > .primary { height: 2.25rem }
+  .settings input { width: 4.5rem }
 }
 
 dialog.printing { width: min(50rem, 100vw - 1.5rem); max-width: none }

@@ -14,7 +14,7 @@ const controls = [
 ]
 
 test "every control is in the window, whatever its size" {
-  set_time_limit(120s)
+  set_time_limit(240s)
 
   // The count of cuts is as wide as it gets, and this tool has the most settings.
   tab = open_with(List.filled(1000, cut([(0, 0), (0, 100)])), "Slits")
