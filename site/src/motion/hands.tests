@@ -3,6 +3,7 @@ import random
 import ../paper/designs { Design }
 import ../paper/fish
 import ../paper/pattern { Cut, cut }
+import ./elastic
 import ./sheet { Room, arrange, hang }
 
 data Rig { sheet: Sheet, hands: Hands }
@@ -144,4 +145,27 @@ test "the threads hold a net open, and can't do so with an uncut fish" {
   }
 
   expect least <= it.sheet.stretch() < most
+}
+
+// Has the threads hold the fish open in the breeze, as the page does, and then let it go.
+fn Rig.stretch_and_let_go(edit self, frames: Int) {
+  room = Room { breeze: 1.0 }
+  for _ in 0..frames {
+    pulls = @hands.hold_open(1.0 / 30.0, room.breeze)
+    @sheet.advance(1.0 / 30.0, pulls.map(pull => pull.grip()), room)
+  }
+
+  for _ in 0..180 { @sheet.advance(1.0 / 30.0, [], room) }
+}
+
+// How many patches are still on edge, or turned over.
+fn Rig.folded_patches(self) -> Size {
+  @sheet.mesh.patches.count(patch => elastic.shape_of(patch, @sheet.positions).normal().z < 0.5)
+}
+
+test "the carp's front fin comes back once it's let go" {
+  set_time_limit(120s)
+  var it = rig(Design.carp.pattern().cuts)
+  it.stretch_and_let_go(90)
+  expect it.folded_patches() == 0
 }
