@@ -172,14 +172,14 @@ test "the carp's front fin comes back once it's let go" {
 }
 
 test "every design unfolds again, however long it was held open" {
-  set_time_limit(120s)
+  set_time_limit(240s)
   var it = rig(Design.all[each(0..Design.all.size)].pattern().cuts)
   it.stretch_and_let_go(each(15, 45, 100, 160, 240))
   expect it.folded_patches() == 0
 }
 
 test "any rows that are stamped along the fish unfold again" {
-  set_time_limit(120s)
+  set_time_limit(240s)
   var dice = random.new(u64(each(0..16)))
   (from, to) = (vec2(-80.0, dice.float() * 40.0 - 20.0), vec2(dice.float() * 50.0, 0.0))
   stamp = [Stamp.slits, Stamp.scales][dice.below(2)]

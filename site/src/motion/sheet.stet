@@ -31,6 +31,12 @@ const gravity = 420.0
 // How far from the glass the paper floats.
 const hover = 7.0
 
+// A strip that turned against the glass would be folded under, and stay so. So a fish that's being
+// pulled may dip this far into the glass, and is eased back out at this speed once it's let go.
+// The depth is more than a coil swings, since glass that's met partway can fold that too.
+const most_leeway = 80.0
+const leeway_speed = 20.0
+
 // A point of the paper that's held, and where the hand is.
 pub data Grip { anchor: Anchor, hand: Vec3<F64> }
 
@@ -50,6 +56,7 @@ pub type Sheet {
   velocities: List<Vec3<F64>>,
   clock: F64 = 0.0,
   seconds_owed: F64 = 0.0,
+  leeway: F64 = 0.0,
 
   // The equations depend on where the paper is held, so they're factored again when that changes.
   factors: Factors,
@@ -125,10 +132,13 @@ fn Sheet.step(edit self, outside: [Vec3<F64>], tautness: [F64], grips: [Grip], r
 
   @factors.solve(edit moves)
 
+  eased = max(@leeway - leeway_speed * step_seconds, 0.0)
+  @leeway = if @spans.is_empty() { eased } else { most_leeway }
   for i, move in moves {
+    is_hanging = @mesh.nodes[i].piece == @hanging_piece
     var position = coasted[i] + move
-    position.z = max(position.z, 0.0)
-    if @mesh.nodes[i].piece != @hanging_piece { position += room.push_inside(position) }
+    position.z = max(position.z, if is_hanging { -@leeway } else { 0.0 })
+    if not is_hanging { position += room.push_inside(position) }
     @velocities[i] = (position - @positions[i]) * (1.0 / step_seconds - air_drag)
     @positions[i] = position
   }

@@ -28,6 +28,7 @@ test "each strip of an open net is as narrow and as bright as its computed tilt 
   pull_ends(edit sheet, 90.0)
   skins = skins_of(Paper(cuts), sheet.mesh)
   drawn = facets_of(sheet, skins)
+  normals = node_normals(sheet)
   for i, patch in sheet.mesh.patches {
     if patch.weight < 0.99 or skins[i].paper.size > 1 { continue }
     corners = patch.corners.map(node => sheet.positions[node])
@@ -45,7 +46,12 @@ test "each strip of an open net is as narrow and as bright as its computed tilt 
     steep_count += 1
     toward_lamp = normal.dot(vectors.vec3(-0.62, -0.42, 0.663))
     if toward_lamp > 0.93 { expect facet.shading.tone > 0.6 }
-    if toward_lamp < 0.3 and expected > 0.0 { expect facet.shading.tone < 0.45 }
+
+    // A patch in a tight bend may catch the glint at one corner, but it's still darker than flat.
+    glints = patch.corners.any(node => light.tone(normals[node]) > 0.9)
+    if toward_lamp < 0.3 and expected > 0.0 {
+      expect facet.shading.tone < (if glints { 0.5 } else { 0.45 })
+    }
   }
 
   expect steep_count > 100

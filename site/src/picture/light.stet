@@ -26,8 +26,9 @@ pub fn unproject(place: Vec2<F64>, height: F64) -> Vec3<F64> {
   Vec3.of(place, 0.0).mix(eye, height / eye.z)
 }
 
+// Paper that has dipped into the glass has its shadow right behind it.
 pub fn shadow_of(point: Vec3<F64>) -> Vec2<F64> {
-  point.xy() - to_lamp.xy() * (point.z / to_lamp.z)
+  point.xy() - to_lamp.xy() * (max(point.z, 0.0) / to_lamp.z)
 }
 
 expect tone(vec3(0.0, 0.0, 1.0)).is_near(0.5, 0.001)
