@@ -11,14 +11,14 @@ It's a web page that draws on a 2D canvas, written in Stet. Stet's pages are exp
 
 ## How to use it
 
-- **Pull** any edge, and a thread pulls back from the other side. Drag the middle to draw it out from the glass, which opens rings and spirals. Two fingers work too. **Stretch it** holds the fish open for you.
+- **Pull** any edge, including one that you've cut, and a thread pulls back from the other side. Drag the middle to draw it out from the glass, which opens rings and spirals. Slits and holes count as the middle. Two fingers work too. **Stretch it** holds the fish open for you.
 - The **Stretch** reading says how much farther apart the holds are than the uncut fish could reach. That's measured along the paper, so a hooked fin that only straightens doesn't count.
 - **Knife** and **Ruler** make one cut. **Slits**, **Scales**, **Rings** and **Spiral** stamp many from one drag. Slits open when they lie across the pull.
 - While you cut, the fish lies flat, and its loose pieces are pale and numbered. They fall to the sill once you go back to pulling.
-- **New fish** has an uncut one, and three designs. A first visit starts with the net.
+- **New fish** has an uncut one, and three designs. A first visit starts with the net. It replaces your cuts without asking, and Undo brings them back.
 - **Print pattern** prints it at full size on A4 or Letter paper, or downloads it as SVG.
 
-The keys 1 to 7 pick a tool, S stretches or lets go, Ctrl+Z and Ctrl+Shift+Z undo and redo, and Escape drops a stroke. Cutting needs a mouse, a pen or a finger. The pattern is saved in the browser.
+The keys 1 to 7 pick a tool, S stretches or lets go, Ctrl+Z and Ctrl+Shift+Z undo and redo, and Escape drops a stroke. Cutting needs a mouse, a pen or a finger. The pattern is saved in the browser. Undo goes back 100 steps, and forgets them at a reload, or when another tab changes the pattern.
 
 ## The rules that it keeps
 
@@ -27,20 +27,20 @@ The keys 1 to 7 pick a tool, S stretches or lets go, Ctrl+Z and Ctrl+Shift+Z und
 Every piece but the largest is loose, however small it is. Cuts are kept in whole tenths of a millimeter, and their crossings are worked out exactly. The fish is divided into small convex *shards* along them, and a *seam* is any length of side that two shards share and no cut runs along.
 
 - **Proved,** for any cuts: no cut runs through a shard. Every seam that's found is uncut, so nothing is held together across a cut. Any seam keeps its shards in one piece, however short it is. Two shards are in the same piece only if a chain of seams joins them, no piece is empty or counted twice, and the number of loose pieces is one less than the number of pieces.
-- **Where the proof stops:** it doesn't say that the shards fill the fish with no gap or overlap, or that their sides go clockwise. It also says nothing of a call that panics.
+- **Where the proof stops:** it doesn't say that the shards fill the fish with no gap or overlap, or that their sides go clockwise. If a shard went missing, the count could be wrong with every claim still true. It also says nothing of a call that panics.
 - **Checked on every call:** no two shards lie on the same side of one length of a line, and no sum overflows. Either would panic rather than miscount.
 - **Only tested:** that the shards do fill the fish. On random cuts, the count is compared with a flood fill, with Euler's formula, and with an exact count of the faces that the cuts and the outline make. That last test has bent cuts that cross the edge, end on it and run along it. Tests also check that the moving paper comes apart into just those pieces, that the largest stays up, that the page shows the count and numbers the pieces from 1, and that the limits below are exact.
 
 ### A strip tilts according to its computed bending
 
-The paper is simulated in three dimensions, as a sheet that's very hard to stretch and easy to bend. No tilt is drawn in or scripted, though a slight twist under tension picks which way the strips buckle. Each patch's outline, brightness and shadow come from where the simulation has put it.
+The paper is simulated in three dimensions, as a sheet that's very hard to stretch and easy to bend. No tilt is drawn in or scripted, though a piece that's being pulled gets a slight twist all over. That picks which way its strips buckle, and also raises its slack flaps. Each patch's outline, brightness and shadow come from where the simulation has put it.
 
 - **Proved:** nothing.
-- **Only tested:** a net grows by over 30% while its paper strains by under half a percent on average, and its strips tilt further as the pull grows. Patches are drawn as narrow as their tilt makes them, and steep ones are brighter or darker as they face the lamp or turn from it. The canvas's own pixels are compared with the computed light and shadow of an open net.
+- **Only tested:** a net grows by over 30% while its paper strains by under half a percent on average, and its strips tilt further as the pull grows. Paper that's held but not pulled stays flat, and a pull on the fish doesn't move its loose pieces. The designs, and stamped rows, unfold again after they've been held open. Patches are drawn as narrow as their tilt makes them, and steep ones are brighter or darker as they face the lamp or turn from it. The canvas's own pixels are compared with the computed light and shadow of an open net.
 
 ### An uncut fish stretches by less than half a percent
 
-That holds for a pull on any edge, in any direction, and by any number of fingers. The patches alone would give more, and stiffer ones would be too slow to twist open. So wherever no cut crosses the shortest way between two holds, stiff fibers along that way take the load.
+That holds for a pull on any edge, in any direction, and by any number of fingers that are at least 4 mm apart. The patches alone would give more, and stiffer ones would be too slow to twist open. So wherever no cut crosses the shortest way between two holds, stiff fibers along that way take the load.
 
 - **Proved:** nothing.
 - **Only tested:** the reading stays under half a percent while the fish is yanked by the tips of its fins, all around its edge, by its middle, at random, and by up to four fingers. With one finger, the paper between the hand and its thread is also traced over every bend, and grows by less than that too.
@@ -51,15 +51,15 @@ It has the outline and the cuts, including those of the design that the player s
 
 - **Proved:** adding cuts keeps the old ones and appends just the new ones, or changes nothing if there isn't room. The printout gets one list of points for each cut, in order, whose text reads back as exactly that cut's points.
 - **Where the proof stops:** at those lists. It says nothing of the markup and styles that draw them.
-- **Only tested:** turning a drag into cuts, undo and saving, and putting those lists in the page and the SVG file. site/test/printed.mjs looks at the ink in the preview, under the print styles and in the file: the whole outline and each cut show, and nothing else does but the caption. The sheet and the file are at full size, and the sheet takes one page of A4 or Letter.
+- **Only tested:** that a drag's cut lies where it was drawn, even if it runs far off the paper. So are undo, saving, and putting those lists in the page and the SVG file. site/test/printed.mjs looks at the ink in the preview, under the print styles and in the file: the whole outline and each cut show, and nothing else does but the caption. The sheet and the file are at full size, and the sheet takes one page of A4 or Letter.
 
 ## Limits
 
-- The paper doesn't collide with itself, crease or tear, so strips and fallen pieces can pass through each other.
-- The half percent is for the whole way between two holds. A single patch can give by a few percent, as at the root of a fin, and a way that a cut crosses has no fibers.
-- It moves on a 4 mm grid, so a slit shorter than about 8 mm counts and prints, but hardly opens.
+- The paper doesn't collide with itself, crease or tear, so strips and fallen pieces can pass through each other. While it's pulled, and for a few seconds after, it can dip into the glass too. A hard pull can leave a strip twisted, until you pick a cutting tool.
+- The half percent is for the whole way between two holds. A single patch can give by a few percent, as at the root of a fin or between holds under 4 mm apart. A way that any cut crosses has no fibers, so even a nick can let the reading show 1%, or 4% for a moment between close fingers.
+- It moves on a 4 mm grid, so short slits count and print, but are stiffer than in real paper. One under about 8 mm hardly opens, and nor may a net of slits under about 25 mm.
 - A cut is refused, with a message, if it would leave over 400 loose pieces or a pattern of over 12,000 points.
-- The knife closes a loop that ends within 3 mm of its start. A stamp of slits, scales or rings leaves out any cut that would cross the paper from edge to edge. Both show in the preview as you drag.
+- The knife closes a loop that's over 6 mm across, and ends within 3 mm of its start. A stamp of slits, scales or rings leaves out any cut that would cross the paper from edge to edge. Both show in the preview as you drag.
 
 ## The code
 
