@@ -2,6 +2,7 @@
 import json
 import test_tabs { BrowserTab, TestColor, css, open_blank_tab, wait }
 import ./paper/pattern { Cut, Pattern }
+import ./paper/printout { cuts_in }
 
 // A low frame rate makes a test quicker, and this one doesn't yet slow the paper down.
 pub fn open_page() -> BrowserTab {
@@ -58,11 +59,23 @@ pub fn reading(tab: BrowserTab, id: Str) -> Int {
   text[..text.skip(0, ascii_set("0123456789"))].to_int() else panic("{id} isn't a number")
 }
 
+pub fn pick_new_fish(tab: BrowserTab, label: Str) {
+  tab.click("New fish")
+  tab.click(label)
+}
+
+// The cuts that the browser's own Print command would print.
+pub fn printed_cuts(tab: BrowserTab) -> List<Cut> {
+  List.filled_by(tab.count(css("#on-paper polyline")), i => {
+    points = tab.attribute(css("#on-paper polyline:nth-child({i + 1})"), "points") else panic("no points")
+    cuts_in("<polyline points=\"{points}\"/>")[0]
+  })
+}
+
 // Opens the page, and gets an uncut fish ready for a tool.
 pub fn open_uncut(tool: Str) -> BrowserTab {
   tab = open_page()
-  tab.click("New fish")
-  tab.click("Uncut")
+  pick_new_fish(tab, "Uncut")
   tab.click(tool)
   wait(800ms)
   tab
