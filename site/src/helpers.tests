@@ -67,7 +67,8 @@ pub fn pick_new_fish(tab: BrowserTab, label: Str) {
 // The cuts that the browser's own Print command would print.
 pub fn printed_cuts(tab: BrowserTab) -> List<Cut> {
   List.filled_by(tab.count(css("#on-paper polyline")), i => {
-    points = tab.attribute(css("#on-paper polyline:nth-child({i + 1})"), "points") else panic("no points")
+    points =
+      tab.attribute(css("#on-paper polyline:nth-child({i + 1})"), "points") else panic("no points")
     cuts_in("<polyline points=\"{points}\"/>")[0]
   })
 }
@@ -81,12 +82,16 @@ pub fn open_uncut(tool: Str) -> BrowserTab {
   tab
 }
 
-// Opens the page as if these cuts had been made on an earlier visit, and picks a tool.
-pub fn open_with(cuts: [Cut], tool: Str) -> BrowserTab {
+pub fn save_from_another_tab(tab: BrowserTab, cuts: [Cut]) {
   var pattern = Pattern()
   expect pattern.add(cuts)
-  tab = open_page()
   tab.store(:local, "paper-fish", json.encode(pattern))
+}
+
+// Opens the page as if these cuts had been made on an earlier visit, and picks a tool.
+pub fn open_with(cuts: [Cut], tool: Str) -> BrowserTab {
+  tab = open_page()
+  save_from_another_tab(tab, cuts)
   tab.click(tool)
   wait(800ms)
   expect reading(tab, "cuts") == cuts.size
