@@ -15,7 +15,7 @@ It's a web page that draws on a 2D canvas, written in Stet. Stet's pages are exp
 - The **Stretch** reading says how much farther apart the holds are than the uncut fish could reach. That's measured along the paper, so a hooked fin that only straightens doesn't count.
 - **Knife** and **Ruler** make one cut. **Slits**, **Scales**, **Rings** and **Spiral** stamp many from one drag. Slits open when they lie across the pull.
 - While you cut, the fish lies flat, and its loose pieces are pale and numbered. They fall to the sill once you go back to pulling.
-- **New fish** has an uncut one, and three designs. A first visit starts with the net. It replaces your cuts without asking, and Undo brings them back.
+- **New fish** has an uncut one, and three designs. A first visit starts with the net. It asks first, unless your cuts are exactly those of one of the four, and one Undo brings back what it replaced.
 - **Print pattern** prints it at full size on A4 or Letter paper, or downloads it as SVG.
 
 The keys 1 to 7 pick a tool, S stretches or lets go, Ctrl+Z and Ctrl+Shift+Z undo and redo, and Escape drops a stroke. Cutting needs a mouse, a pen or a finger. The pattern is saved in the browser. Undo goes back 100 steps, and forgets them at a reload, or when another tab changes the pattern.
@@ -52,6 +52,13 @@ It has the outline and the cuts, including those of the design that the player s
 - **Proved:** adding cuts keeps the old ones and appends just the new ones, or changes nothing if there isn't room. The printout gets one list of points for each cut, in order, whose text reads back as exactly that cut's points.
 - **Where the proof stops:** at those lists. It says nothing of the markup and styles that draw them.
 - **Only tested:** that a drag's cut lies where it was drawn, even if it runs far off the paper. So are undo, saving, and putting those lists in the page and the SVG file. site/test/printed.mjs looks at the ink in the preview, under the print styles and in the file: the whole outline and each cut show, and nothing else does but the caption. The sheet and the file are at full size, and the sheet takes one page of A4 or Letter.
+
+### New fish never replaces your own cuts unless you agree
+
+Keep my fish, or Escape, leaves the cuts, the tool, Undo and Redo as they were. If another tab changes the pattern while the question is open, the answer is for the fish that now shows behind it.
+
+- **Checked by the compiler:** the page only saves a pattern by way of a cut, Undo, Redo, or the one function that New fish calls.
+- **Only tested:** that this function asks, and heeds the answer. Random cuts, picks, answers, undos, reloads and other tabs' saves are compared with a model that knows whose cuts they are.
 
 ## Limits
 

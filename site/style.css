@@ -193,7 +193,7 @@ dialog .printout svg { width: 100%; max-height: 58dvh; border: 1px solid var(--b
 @media print {
   :root, body { background: none }
   .studio { display: block; height: auto; padding: 0; background: none }
-  .studio > header, .studio > footer, .window { display: none }
+  .studio > header, .studio > footer, .window, .studio dialog:not(.printing) { display: none }
   #on-paper { display: block }
   dialog.printing { width: auto; padding: 0; background: none }
   dialog.printing :is(h2, footer) { display: none }

@@ -1,6 +1,7 @@
 // A red paper fish to slit, stretch and print.
 import icons { Icon }
 import site
+import widgets/dialog
 import widgets/menus
 import widgets/shortcuts
 import widgets/toasts
@@ -44,6 +45,7 @@ view Page() {
       // This is all that the browser's own Print command prints.
       <div id="on-paper"><Printout/></div>
     }
+    <dialog.ConfirmDialog/>
     <toasts.ToastList/>
     <tooltips.Tooltips/>
   </main>

@@ -36,8 +36,10 @@ pub fn run(request: Request) {
 }
 
 // There's little to pull on an uncut fish, so the player is handed a stamp.
-fn start_from(design: Design) {
-  cuts.start_from(design)
+action start_from(design: Design) {
+  skip if running
+
+  if not await cuts.start_from(design) { return }
   if design == :plain and not studio.is_cutting { studio.choose(:slits) }
 }
 

@@ -1,6 +1,7 @@
 // The player's pattern, which is saved as it changes, and its history.
 import storage
 import extra/undo
+import widgets/dialog
 import widgets/toasts
 import ./paper/designs { Design }
 import ./paper/pattern { Cut, Pattern }
@@ -31,7 +32,22 @@ pub fn add(cuts: [Cut]) {
   change_to(next)
 }
 
-pub fn start_from(design: Design) { change_to(design.pattern()) }
+// Returns false if the player would rather keep cuts of their own.
+pub fn start_from(design: Design) -> Bool {
+  if not designs.is_ready_made(@current) and not await agrees_to_replace() { return false }
+  change_to(design.pattern())
+  true
+}
+
+fn agrees_to_replace() -> Bool {
+  await dialog.confirm(
+    "Start a new fish?",
+    detail: "These cuts will be replaced.",
+    accept: "Replace",
+    decline: "Keep my fish",
+    is_destructive: true,
+  )
+}
 
 fn change_to(next: Pattern) {
   if next == @current { return }

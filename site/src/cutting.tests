@@ -104,6 +104,7 @@ test "the cuts outlast a reload, and another tab's cuts can't be undone from thi
   expect cuts_and_loose(other) == (1, 1)
   other.click("New fish")
   other.click("Whirlpool")
+  other.click("Replace")
   other.close()
   wait(100ms)
   expect reading(tab, "loose") == 0 and tab.is_disabled("Undo")

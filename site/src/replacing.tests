@@ -6,7 +6,7 @@ import ./helpers {
   save_from_another_tab,
 }
 import ./paper/designs { Design }
-import ./paper/pattern { Cut, Point }
+import ./paper/pattern { Cut, Point, cut }
 
 with test_tabs
 
@@ -147,4 +147,33 @@ test "whatever came before, my cuts go only if I agree, and keeping them changes
     expect tab.is_disabled("Undo") == model.earlier.is_empty()
     expect tab.is_disabled("Redo") == model.later.is_empty()
   }
+}
+
+test "the keys do nothing behind the question, and Enter keeps my fish" {
+  set_time_limit(120s)
+  tab = open_with_one_cut()
+  pick_new_fish(tab, "Carp")
+  for key in ["ctrl+z", "2", "s", "enter"] { tab.press(key) }
+  expect not is_asking(tab) and reading(tab, "cuts") == 1 and chosen_tool(tab) == "Ruler"
+}
+
+test "Undo brings back what another tab cut while the question was open" {
+  set_time_limit(120s)
+  tab = open_with_one_cut()
+  pick_new_fish(tab, "Carp")
+  newer = printed_cuts(tab) + [cut([(200, -100), (200, 100)])]
+  save_from_another_tab(tab, newer)
+  tab.click("Replace")
+  expect reading(tab, "cuts") == 47
+  tab.click("Undo")
+  expect printed_cuts(tab) == newer
+}
+
+test "the question isn't printed over the pattern" {
+  set_time_limit(120s)
+  tab = open_with_one_cut()
+  pick_new_fish(tab, "Carp")
+  expect is_asking(tab)
+  tab.set_printing(true)
+  expect not is_asking(tab) and tab.is_visible(css("#on-paper"))
 }

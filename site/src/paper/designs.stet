@@ -16,6 +16,9 @@ pub fn Design.pattern(self) -> Pattern {
   made
 }
 
+// Whether New fish could give this pattern again, so that nothing is lost by replacing it.
+pub fn is_ready_made(pattern: Pattern) -> Bool { Design.all.any(it => it.pattern() == pattern) }
+
 fn Design.cuts(self) -> List<Cut> {
   match self {
     :plain => []
