@@ -27,7 +27,7 @@ test "a click with a blade, or a stroke that misses the fish, cuts nothing" {
   expect drag(tool, [(0.0, -95.0), (0.0, 95.0)]).size == 1
 }
 
-fn distance_to_path(place: Vec2<F64>, path: [Vec2<F64>]) -> F64 {
+pub fn distance_to_path(place: Vec2<F64>, path: [Vec2<F64>]) -> F64 {
   var nearest = F64.infinity()
   for i in 1..path.size {
     (from, step) = (path[i - 1], path[i] - path[i - 1])
