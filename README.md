@@ -13,7 +13,7 @@ It's a web page that draws on a 2D canvas, written in Stet. Stet's pages are exp
 
 - **Pull** any edge, including one that you've cut, and a thread pulls back from the other side. Drag the middle to draw it out from the glass, which opens rings and spirals. Slits and holes count as the middle. Two fingers work too. **Stretch it** holds the fish open for you.
 - The **Stretch** reading says how much farther apart the holds are than the uncut fish could reach. That's measured along the paper, so a hooked fin that only straightens doesn't count.
-- **Knife** and **Ruler** make one cut. **Slits**, **Scales**, **Rings** and **Spiral** stamp many from one drag. Slits open when they lie across the pull.
+- **Knife** and **Ruler** make one cut. **Slits**, **Scales**, **Rings** and **Spiral** stamp many from a click or a drag. While a stamp's pointer is under 6 CSS pixels from where it was pressed, it counts as a click there. Slits open when they lie across the pull.
 - While you cut, the fish lies flat, and its loose pieces are pale and numbered. They fall to the sill once you go back to pulling.
 - **New fish** has an uncut one, and three designs. A first visit starts with the net. It asks first, unless your cuts are exactly those of one of the four, and one Undo brings back what it replaced.
 - **Print pattern** prints it at full size on A4 or Letter paper, or downloads it as SVG.
@@ -51,7 +51,7 @@ It has the outline and the cuts, including those of the design that the player s
 
 - **Proved:** adding cuts keeps the old ones and appends just the new ones, or changes nothing if there isn't room. The printout gets one list of points for each cut, in order, whose text reads back as exactly that cut's points.
 - **Where the proof stops:** at those lists. It says nothing of the markup and styles that draw them.
-- **Only tested:** that a drag's cut lies where it was drawn, even if it runs far off the paper. So are undo, saving, and putting those lists in the page and the SVG file. site/test/printed.mjs looks at the ink in the preview, under the print styles and in the file: the whole outline and each cut show, and nothing else does but the caption. The sheet and the file are at full size, and the sheet takes one page of A4 or Letter.
+- **Only tested:** that a drag's cut lies where it was drawn, even if it runs far off the paper, and that a stamp cuts just what its preview showed, whether or not the click slips. So are undo, saving, and putting those lists in the page and the SVG file. site/test/printed.mjs looks at the ink in the preview, under the print styles and in the file: the whole outline and each cut show, and nothing else does but the caption. The sheet and the file are at full size, and the sheet takes one page of A4 or Letter.
 
 ### New fish never replaces your own cuts unless you agree
 

@@ -22,14 +22,18 @@ pub view Stage() {
     class={if studio.is_cutting { "cutting" } else if studio.is_pressed { "holding" } else { "" }}
     role="img"
     aria-label="A red paper fish with {cuts.current.cuts.size.with_noun("cut", "cuts")}"
-    on.pointerdown={if event.button == 0 { studio.press(event.id, place_of(event)) }}
-    on.pointermove={studio.move(event.id, place_of(event))}
+    on.pointerdown={
+      if event.button == 0 { studio.press(event.id, place_of(event), pixel_of(event)) }
+    }
+    on.pointermove={studio.move(event.id, place_of(event), pixel_of(event))}
     on.pointerup={studio.lift(event.id)}
     on.pointercancel={studio.cancel(event.id)}
     on.pointerleave={studio.leave()}
     on.mount={await animate(element)}
   ></canvas>
 }
+
+fn pixel_of(event: PointerEvent) -> Vec2<F64> { vec2(event.client_x, event.client_y) }
 
 fn place_of(event: PointerEvent) -> Vec2<F64> {
   Camera { size: vec2(event.width, event.height), closeness: @closeness_wanted }.to_glass(

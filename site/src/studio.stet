@@ -6,8 +6,18 @@ import ./paper/stamps { Breadth, Settings, Spacing }
 import ./paper/tools { Tool }
 import ./toy { Handling }
 
-// A cut that's under way. It isn't made until its pointer is lifted.
-data Stroke { pointer: Int, path: List<Vec2<F64>> }
+// A click often slips a little, which would turn a stamp. So until a stamp's pointer is this many
+// CSS pixels from where it was pressed, it counts as a click there.
+const least_stamp_drag = 6.0
+
+// A cut that's under way. It isn't made until its pointer is lifted. The path is on the glass, and
+// the pixels are the window's.
+data Stroke { pointer: Int, path: List<Vec2<F64>>, first_pixel: Vec2<F64>, last_pixel: Vec2<F64> }
+
+fn Stroke.path_for(self, chosen: Tool) -> [Vec2<F64>] {
+  is_slip = (@last_pixel - @first_pixel).length() < least_stamp_drag
+  if is_slip and chosen.stamp is not none { @path[..1] } else { @path }
+}
 
 pub var tool = Tool.pull
 pub var settings = Settings {}
@@ -28,7 +38,7 @@ pub live handling: Handling = if @is_held_open { :held_open } else { :by_hand(@f
 
 // The cuts that lifting the pointer would make. A stamp also shows what a click would make.
 pub live draft = if @stroke is some(stroke) {
-  @tool.cuts(stroke.path, @settings)
+  @tool.cuts(stroke.path_for(@tool), @settings)
 } else if @hover is some(place) {
   @tool.cuts([place], @settings)
 } else {
@@ -52,20 +62,24 @@ pub fn toggle_stretch() {
   @is_held_open = not was_held_open
 }
 
-pub fn press(id: Int, place: Vec2<F64>) {
+pub fn press(id: Int, place: Vec2<F64>, pixel: Vec2<F64>) {
   @is_held_open = false
   cancel(id)
   if not @is_cutting {
     @presses += 1
     @fingers[id] = Finger { id: @presses, start: place, at: place }
   } else if @stroke is none {
-    @stroke = Stroke { pointer: id, path: [place] }
+    @stroke = Stroke { pointer: id, path: [place], first_pixel: pixel, last_pixel: pixel }
   }
 }
 
-pub fn move(id: Int, place: Vec2<F64>) {
+pub fn move(id: Int, place: Vec2<F64>, pixel: Vec2<F64>) {
   if edit @fingers.get(id) is some(finger) { finger.at = place }
-  if edit @stroke is some(stroke) and stroke.pointer == id { stroke.path.push(place) }
+  if edit @stroke is some(stroke) and stroke.pointer == id {
+    stroke.path.push(place)
+    stroke.last_pixel = pixel
+  }
+
   @hover = place
 }
 
