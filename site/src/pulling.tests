@@ -1,5 +1,5 @@
-import test_tabs { css, wait }
-import ./helpers { open_page, open_uncut, reading, wide }
+import test_tabs { css, open_blank_tab, wait }
+import ./helpers { open_page, open_uncut, pick_new_fish, reading, wide }
 import ./motion/sheet { Room }
 import ./paper/designs { Design }
 import ./toy
@@ -66,5 +66,34 @@ test "an uncut fish that's pulled by a hooked fin reads no stretch" {
     expect across.any(x => wide(tab).color_at(x, end.1 * 0.94).a > 100)
     tab.pointer_up()
     wait(1s)
+  }
+}
+
+test "an uncut fish reads no stretch in any frame, as close fingers are pulled quickly apart" {
+  set_time_limit(240s)
+  (x, y) = each((-80.0, -10.0), (-60.0, 20.0))
+  tab = open_blank_tab()
+  tab.add_touch_screen()
+  tab.resize(1280, 800)
+  tab.visit("/")
+  pick_new_fish(tab, "Uncut")
+  tab.click("Pull")
+  for gap in [5.0, 3.0, 5.0] {
+    wait(500ms)
+    for frame in 0..10 {
+      apart = gap + (160.0 - gap) * min(F64(frame) / 6.0, 1.0)
+      for (finger, side) in [(1, -0.5), (2, 0.5)] {
+        (across, down) = wide(tab).pixel(x + side * apart, y)
+        if frame == 0 { tab.finger_down(css("#stage"), across, down, finger: finger) }
+        tab.finger_move(css("#stage"), across, down, finger: finger)
+      }
+
+      wait(17ms)
+      expect reading(tab, "stretch") == 0
+    }
+
+    // The fingers have drawn the paper out from the glass, which shows that they caught it.
+    expect reading(tab, "tilt") > 15
+    tab.cancel_touch()
   }
 }

@@ -91,3 +91,29 @@ test "it doesn't stretch when its middle is drawn out from the glass" {
     yank([Finger { id: 1, start: vec2(each(-80.0, -20.0, 20.0), 0.0), at: vec2(0.0, 150.0) }])
   expect strain.reading < 0.005 and strain.paper < 0.005
 }
+
+// Two fingers land side by side, and are 160 millimeters apart a tenth of a second later.
+fn pinch_apart(center: Vec2<F64>, gap: F64, frame: Int) -> List<Finger> {
+  apart = gap + (160.0 - gap) * min(F64(frame) / 6.0, 1.0)
+  [-1, 1].map(side => Finger {
+    id: side,
+    start: center + vec2(F64(side) * gap / 2.0, 0.0),
+    at: center + vec2(F64(side) * apart / 2.0, 0.0),
+  })
+}
+
+test "it doesn't stretch between close fingers, whether or not it's been pulled before" {
+  set_time_limit(120s)
+  center = each(vec2(-80.0, -10.0), vec2(-60.0, 20.0), vec2(-20.0, 0.0))
+  gap = each(1.0, 2.0, 3.0, 5.0, 10.0)
+  var sheet = hang([])
+  var hands = Hands(Paper([]), sheet.mesh, sheet.hanging_piece)
+  for _ in 0..2 {
+    sheet.advance(1.5, hands.follow([], sheet).map(pull => pull.grip()), Room { breeze: 1.0 })
+    for frame in 0..15 {
+      grips = hands.follow(pinch_apart(center, gap, frame), sheet).map(pull => pull.grip())
+      sheet.advance(1.0 / 60.0, grips, Room { breeze: 1.0 })
+      expect grips.size == 2 and sheet.stretch() < 0.005
+    }
+  }
+}
