@@ -4,8 +4,9 @@ import vectors { Vec2, vec2 }
 import ../paper/fish
 import ../paper/pieces { Paper }
 import ../paper/ways
+import ../picture/light
 import ./hands { Finger, Hands }
-import ./sheet { Room, Sheet, hang, whereabouts }
+import ./sheet { Room, Sheet, hang, hold_on, whereabouts }
 
 // The most that the page's reading showed, and the most that the paper itself grew between a hand
 // and its thread. Both are fractions.
@@ -116,4 +117,70 @@ test "it doesn't stretch between close fingers, whether or not it's been pulled 
       expect grips.size == 2 and sheet.stretch() < 0.005
     }
   }
+}
+
+// A finger that lands after this many steps of the simulation, and is dragged at once.
+data Landing { step: Int, finger: Finger }
+
+// Looks after every step, at where the held spots really are as well as at the reading.
+fn expect_no_stretch(landings: [Landing], edit sheet: Sheet) {
+  var hands = Hands(Paper([]), sheet.mesh, sheet.hanging_piece)
+  for step in 0..100 {
+    fingers = landings.filter(it => it.step <= step).map(it => it.finger)
+    grips = hands.follow(fingers, sheet).map(pull => pull.grip())
+    sheet.advance(1.0 / 480.0, grips, Room { breeze: 1.0 })
+    expect sheet.stretch() < 0.005
+    for i, one in grips {
+      for other in grips[..i] {
+        way = ways.shortest(sheet.mesh.place_of(one.anchor), sheet.mesh.place_of(other.anchor))
+        apart = one.anchor.blend(sheet.positions) - other.anchor.blend(sheet.positions)
+        expect apart.length() <= ways.length_of(way) * 1.005
+      }
+    }
+  }
+}
+
+fn any_offset(spread: F64, edit dice: random.Rng) -> Vec2<F64> {
+  vec2(dice.float() - 0.5, dice.float() - 0.5) * spread
+}
+
+test "it doesn't stretch under a bunch of fingers, wherever and whenever they land" (seed: u64) {
+  set_time_limit(120s)
+  var dice = random.new(seed), sheet = hang([])
+
+  // The second bunch lands on paper that's still in motion from the first.
+  for _ in 0..2 {
+    spread = [2.0, 6.0, 12.0, 40.0][dice.below(4)]
+    is_at_edge = dice.below(2) == 0
+    patches = sheet.mesh.patches.filter(patch => (patch.weight < 0.99) == is_at_edge)
+    center = light.project(hold_on(sheet, patches[dice.below(patches.size)]).blend(sheet.positions))
+    landings = List.filled_by(2 + dice.below(9), id => {
+      start = center + any_offset(spread, edit dice)
+      finger = Finger { id, start, at: start + any_offset(500.0, edit dice) }
+      Landing { step: if id < 2 { 0 } else { dice.below(60) }, finger }
+    })
+
+    expect_no_stretch(landings, edit sheet)
+  }
+}
+
+test "it doesn't stretch between any two spots that are under a millimeter apart" {
+  set_time_limit(120s)
+  spots = Paper([]).shards.map(shard => shard.middle())
+  var pairs = 0
+  for i, one in spots {
+    for other in spots[..i] {
+      if (one - other).length() >= 1.0 { continue }
+      var sheet = hang([])
+      away = (one - other).normalize_or_zero() * 80.0
+      fingers = [
+        Finger { id: 1, start: one, at: one + away },
+        Finger { id: 2, start: other, at: other - away },
+      ]
+      expect_no_stretch(fingers.map(finger => Landing { step: 0, finger }), edit sheet)
+      pairs += 1
+    }
+  }
+
+  expect pairs > 10
 }
