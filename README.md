@@ -40,10 +40,10 @@ The paper is simulated in three dimensions, as a sheet that's very hard to stret
 
 ### An uncut fish stretches by less than half a percent
 
-That holds for a pull on any edge, in any direction, and by any number of fingers that are at least 4 mm apart. The patches alone would give more, and stiffer ones would be too slow to twist open. So wherever no cut crosses the shortest way between two holds, stiff fibers along that way take the load.
+That holds for a pull on any edge, in any direction, and by any number of fingers, however close they are. The patches alone would give more, and stiffer ones would be too slow to twist open. So wherever no cut crosses the shortest way between two holds, stiff fibers along that way take the load, and a step of the simulation that leaves them over 0.3% too long is corrected again.
 
 - **Proved:** nothing.
-- **Only tested:** the reading stays under half a percent while the fish is yanked by the tips of its fins, all around its edge, by its middle, at random, and by up to four fingers. With one finger, the paper between the hand and its thread is also traced over every bend, and grows by less than that too.
+- **Only tested:** the reading stays under half a percent while the fish is yanked by the tips of its fins, all around its edge, by its middle, at random, and by two fingers side by side. Under bunches of up to ten fingers, and between the closest spots that can be held, the held paper itself is measured after every step. With one finger, the paper between the hand and its thread is also traced over every bend, and grows by less than that too.
 
 ### The printed pattern has exactly the cuts that the player made
 
@@ -63,7 +63,7 @@ Keep my fish, or Escape, leaves the cuts, the tool, Undo and Redo as they were. 
 ## Limits
 
 - The paper doesn't collide with itself, crease or tear, so strips and fallen pieces can pass through each other. While it's pulled, and for a few seconds after, it can dip into the glass too. A hard pull can leave a strip twisted, until you pick a cutting tool.
-- The half percent is for the whole way between two holds. A single patch can give by a few percent, as at the root of a fin or between holds under 4 mm apart. A way that any cut crosses has no fibers, so even a nick can let the reading show 1%, or 4% for a moment between close fingers.
+- The half percent is for the whole way between two holds. A single patch can give by a few percent, as at the root of a fin. A way that any cut crosses has no fibers, so even a nick can let the reading show 1%, or 4% for a moment between close fingers.
 - It moves on a 4 mm grid, so short slits count and print, but are stiffer than in real paper. One under about 8 mm hardly opens, and nor may a net of slits under about 25 mm.
 - A cut is refused, with a message, if it would leave over 400 loose pieces or a pattern of over 12,000 points.
 - The knife closes a loop that's over 6 mm across, and ends within 3 mm of its start. A stamp of slits, scales or rings leaves out any cut that would cross the paper from edge to edge. Both show in the preview as you drag.

@@ -12,6 +12,10 @@ import ./spans { Span }
 
 const step_seconds = 1.0 / 480.0
 
+// This is only to be sure that a step ends. Two fingers seldom need more than one extra correction,
+// though a tight bunch has needed over a hundred.
+const most_extra_corrections = 1000
+
 // A hand pulls like a spring, but never hard enough to tear the paper.
 const grip_stiffness = 200_000.0
 const grip_slack = 14.0
@@ -122,25 +126,41 @@ pub fn Sheet.advance(edit self, seconds: F64, grips: [Grip], room: Room) {
 }
 
 fn Sheet.step(edit self, outside: [Vec3<F64>], tautness: [F64], grips: [Grip], room: Room) {
-  coasted = List.filled_by(@positions.size, i => @positions[i] + @velocities[i] * step_seconds)
-  var moves = List.filled_by(coasted.size, i => outside[i] + @settling_force(i, room))
-  elastic.add_forces(@mesh, coasted, tautness, edit moves)
-  for grip in grips { grip.add_force(coasted, edit moves) }
+  eased = max(@leeway - leeway_speed * step_seconds, 0.0)
+  @leeway = if @spans.is_empty() { eased } else { most_leeway }
+
+  var next = List.filled_by(@positions.size, i => @positions[i] + @velocities[i] * step_seconds)
+  var forces = List.filled_by(next.size, i => outside[i] + @settling_force(i, room))
+  elastic.add_forces(@mesh, next, tautness, edit forces)
+  for grip in grips { grip.add_force(next, edit forces) }
+  @correct(edit next, forces)
+
+  // After a jerk, close holds coast so far apart that one correction doesn't bring them back.
+  for _ in 0..most_extra_corrections {
+    if not @spans.any(span => span.is_overstrained(next)) { break }
+    @correct(edit next, List.filled(next.size, Vec3<F64>.zero()))
+  }
+
+  for i, edit position in next {
+    if @mesh.nodes[i].piece != @hanging_piece { position += room.push_inside(position) }
+    @velocities[i] = (position - @positions[i]) * (1.0 / step_seconds - air_drag)
+  }
+
+  @positions = next
+}
+
+// Moves the nodes for these forces and those of the fibers, as far as the glass lets them go.
+fn Sheet.correct(self, edit positions: List<Vec3<F64>>, take forces: List<Vec3<F64>>) {
+  var moves = forces
   for span in @spans {
-    for fiber in span.fibers { fiber.add_force(coasted, edit moves) }
+    for fiber in span.fibers { fiber.add_force(positions, edit moves) }
   }
 
   @factors.solve(edit moves)
-
-  eased = max(@leeway - leeway_speed * step_seconds, 0.0)
-  @leeway = if @spans.is_empty() { eased } else { most_leeway }
-  for i, move in moves {
+  for i, edit position in positions {
     is_hanging = @mesh.nodes[i].piece == @hanging_piece
-    var position = coasted[i] + move
+    position += moves[i]
     position.z = max(position.z, if is_hanging { -@leeway } else { 0.0 })
-    if not is_hanging { position += room.push_inside(position) }
-    @velocities[i] = (position - @positions[i]) * (1.0 / step_seconds - air_drag)
-    @positions[i] = position
   }
 }
 

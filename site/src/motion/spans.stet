@@ -2,6 +2,7 @@
 //
 // The patches are softer than real paper, since stiffer ones would be too slow to twist. That only
 // shows where a pull runs straight through uncut paper, so fibers along that way take the load.
+import math
 import vectors { Vec2, Vec3 }
 import ../paper/pieces { Paper }
 import ../paper/shards { cell_mm }
@@ -11,6 +12,9 @@ import ./mesh { Anchor, Mesh }
 
 // This is the force that would double a fiber's length. A hand's hardest pull adds 0.1%.
 const fiber_stiffness = 2_800_000_000.0
+
+// The fibers between two holds may grow by this fraction in all.
+const most_strain = 0.003
 
 // A straight line of uncut paper, which can buckle but hardly gets longer.
 pub data Fiber { from: Anchor, to: Anchor, length: F64 }
@@ -57,6 +61,15 @@ pub fn Span.stretch(self, positions: [Vec3<F64>]) -> F64 {
   (@to.blend(positions) - @from.blend(positions)).length() / max(@length, 1.0) - 1.0
 }
 
+// This follows the fibers over every bend, so it catches a way that's curled as well as stretched.
+pub fn Span.is_overstrained(self, positions: [Vec3<F64>]) -> Bool {
+  math.sum_of(@fibers, fiber => fiber.step(positions).length()) > @length * (1.0 + most_strain)
+}
+
+fn Fiber.step(self, positions: [Vec3<F64>]) -> Vec3<F64> {
+  @to.blend(positions) - @from.blend(positions)
+}
+
 fn Fiber.stiffness(self) -> F64 { fiber_stiffness / max(@length, 1.0) }
 
 // What each node adds to the step from one end to the other.
@@ -71,7 +84,7 @@ fn Fiber.shares(self) -> [(Size, F64); 8] {
 }
 
 pub fn Fiber.add_force(self, positions: [Vec3<F64>], edit forces: List<Vec3<F64>>) {
-  step = @to.blend(positions) - @from.blend(positions)
+  step = @step(positions)
   force = step.normalize_or_zero() * (max(step.length() - @length, 0.0) * @stiffness())
   for (node, share) in @shares() { forces[node] -= force * share }
 }

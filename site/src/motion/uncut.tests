@@ -144,8 +144,7 @@ fn any_offset(spread: F64, edit dice: random.Rng) -> Vec2<F64> {
   vec2(dice.float() - 0.5, dice.float() - 0.5) * spread
 }
 
-test "it doesn't stretch under a bunch of fingers, wherever and whenever they land" (seed: u64) {
-  set_time_limit(120s)
+fn expect_no_stretch_under_bunches(seed: u64) {
   var dice = random.new(seed), sheet = hang([])
 
   // The second bunch lands on paper that's still in motion from the first.
@@ -162,6 +161,15 @@ test "it doesn't stretch under a bunch of fingers, wherever and whenever they la
 
     expect_no_stretch(landings, edit sheet)
   }
+}
+
+test "it doesn't stretch under a bunch of fingers, wherever and whenever they land" (seed: u64) {
+  set_time_limit(120s)
+  expect_no_stretch_under_bunches(seed)
+}
+
+test "it doesn't stretch under tight bunches that take dozens of corrections in one step" {
+  expect_no_stretch_under_bunches(each(1102, 301_650, 301_733))
 }
 
 test "it doesn't stretch between any two spots that are under a millimeter apart" {
