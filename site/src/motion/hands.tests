@@ -5,7 +5,7 @@ import ../paper/fish
 import ../paper/pattern { Cut, cut }
 import ../paper/stamps { Settings, Stamp }
 import ./elastic
-import ./sheet { Room, arrange, hang }
+import ./sheet { Room, arrange, hang, throw_at_glass }
 
 data Rig { sheet: Sheet, hands: Hands }
 
@@ -149,14 +149,14 @@ test "the threads hold a net open, and can't do so with an uncut fish" {
 }
 
 // Has the threads hold the fish open in the breeze, as the page does, and then let it go.
-fn Rig.stretch_and_let_go(edit self, frames: Int) {
+fn Rig.stretch_and_let_go(edit self, frames: Int, frames_after: Int = 180) {
   room = Room { breeze: 1.0 }
   for _ in 0..frames {
     pulls = @hands.hold_open(1.0 / 30.0, room.breeze)
     @sheet.advance(1.0 / 30.0, pulls.map(pull => pull.grip()), room)
   }
 
-  for _ in 0..180 { @sheet.advance(1.0 / 30.0, [], room) }
+  for _ in 0..frames_after { @sheet.advance(1.0 / 30.0, [], room) }
 }
 
 // How many patches are still on edge, or turned over.
@@ -186,4 +186,12 @@ test "any rows that are stamped along the fish unfold again" {
   var it = rig(stamp.cuts(from, to, Settings { spacing: 6 + dice.below(9) }))
   it.stretch_and_let_go(30 + dice.below(120))
   expect it.folded_patches() == 0
+}
+
+test "five seconds after it's let go, the glass stops the carp as if it had never been pulled" {
+  set_time_limit(120s)
+  var it = rig(Design.carp.pattern().cuts)
+  if each(false, true) { it.stretch_and_let_go(90, frames_after: 150) }
+  expect it.sheet.positions.all(position => position.z >= 0.0)
+  expect throw_at_glass(edit it.sheet) == 0.0
 }

@@ -64,6 +64,18 @@ pub fn hold_on(sheet: Sheet, patch: mesh.Patch) -> Anchor {
 // Puts the paper where it comes to rest in still air.
 pub fn float_flat(edit sheet: Sheet) { arrange(edit sheet, home => Vec3.of(home, hover)) }
 
+// Sends the paper at the glass with no hand on it, and returns the least z that any of it reaches.
+pub fn throw_at_glass(edit sheet: Sheet) -> F64 {
+  sheet.velocities.fill(vec3(0.0, 0.0, -400.0))
+  var lowest = F64.infinity()
+  for _ in 0..240 {
+    sheet.wait(step_seconds)
+    for position in sheet.positions { lowest = min(lowest, position.z) }
+  }
+
+  lowest
+}
+
 test "the average tilt is the hanging piece's angle to the glass" {
   var sheet = hang([cut([(600, -900), (600, 900)])])
   arrange(edit sheet, home => vec3(home.x * 0.8, home.y, min(home.x, 60.0) * 0.6))
