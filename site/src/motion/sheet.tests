@@ -192,3 +192,13 @@ test "flattening puts every piece back in its place" {
   expect sheet.flatten(0.01)
   expect (sheet.place_of(100.0, 0.0) - vec3(100.0, 0.0, 0.0)).length() < 0.05
 }
+
+test "a fish that was pulled, and then laid flat to be cut, ripples against the glass" {
+  var sheet = hang(Design.net.pattern().cuts)
+  pull_ends(edit sheet, 90.0)
+  for _ in 0..300 { _ = sheet.flatten(1.0 / 60.0) }
+  for _ in 0..120 {
+    sheet.advance(1.0 / 60.0, [], Room { breeze: 1.0 })
+    expect sheet.positions.all(position => position.z >= 0.0)
+  }
+}
