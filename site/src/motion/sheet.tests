@@ -1,4 +1,5 @@
 import math
+import random
 import ../paper/designs { Design }
 import ../paper/pattern { Cut, cut }
 import ../paper/pieces { Paper }
@@ -201,4 +202,16 @@ test "a fish that was pulled, and then laid flat to be cut, ripples against the 
     sheet.advance(1.0 / 60.0, [], Room { breeze: 1.0 })
     expect sheet.positions.all(position => position.z >= 0.0)
   }
+}
+
+test "however the five seconds after a pull are spent, the glass then stops the fish" {
+  set_time_limit(120s)
+  var dice = random.new(u64(each(0..8)))
+  var sheet = hang(Design.all[dice.below(Design.all.size)].pattern().cuts)
+  pull_ends(edit sheet, dice.float() * 120.0)
+  for _ in 0..10 {
+    if dice.below(2) == 0 { sheet.wait(0.5) } else { _ = sheet.flatten(0.5) }
+  }
+
+  expect throw_at_glass(edit sheet) == 0.0
 }
