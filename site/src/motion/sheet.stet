@@ -126,9 +126,7 @@ pub fn Sheet.advance(edit self, seconds: F64, grips: [Grip], room: Room) {
 }
 
 fn Sheet.step(edit self, outside: [Vec3<F64>], tautness: [F64], grips: [Grip], room: Room) {
-  eased = max(@leeway - leeway_speed * step_seconds, 0.0)
-  @leeway = if @spans.is_empty() { eased } else { most_leeway }
-
+  @update_leeway(step_seconds)
   var next = List.filled_by(@positions.size, i => @positions[i] + @velocities[i] * step_seconds)
   var forces = List.filled_by(next.size, i => outside[i] + @settling_force(i, room))
   elastic.add_forces(@mesh, next, tautness, edit forces)
@@ -147,6 +145,10 @@ fn Sheet.step(edit self, outside: [Vec3<F64>], tautness: [F64], grips: [Grip], r
   }
 
   @positions = next
+}
+
+fn Sheet.update_leeway(edit self, seconds: F64) {
+  @leeway = if @spans.is_empty() { max(@leeway - leeway_speed * seconds, 0.0) } else { most_leeway }
 }
 
 // Moves the nodes for these forces and those of the fibers, as far as the glass lets them go.
@@ -218,6 +220,7 @@ fn Room.push_inside(self, position: Vec3<F64>) -> Vec3<F64> {
 // Eases every piece back to its place, flat on the glass. Returns true once they're all there.
 pub fn Sheet.flatten(edit self, seconds: F64) -> Bool {
   @hold([])
+  @update_leeway(seconds)
   share = 1.0 - (-14.0 * seconds).exp()
   var is_flat = true
   for i, node in @mesh.nodes {
