@@ -36,7 +36,7 @@ Every piece but the largest is loose, however small it is. Cuts are kept in whol
 The paper is simulated in three dimensions, as a sheet that's very hard to stretch and easy to bend. No tilt is drawn in or scripted, though a piece that's being pulled gets a slight twist all over. That picks which way its strips buckle, and also raises its slack flaps. Each patch's outline, brightness and shadow come from where the simulation has put it.
 
 - **Proved:** nothing.
-- **Only tested:** a net grows by over 30% while its paper strains by under half a percent on average, and its strips tilt further as the pull grows. Paper that's held but not pulled stays flat, and a pull on the fish doesn't move its loose pieces. The designs, and stamped rows, unfold again after they've been held open, and five seconds after a fish is let go, the glass stops it again. Patches are drawn as narrow as their tilt makes them, and steep ones are brighter or darker as they face the lamp or turn from it. The canvas's own pixels are compared with the computed light and shadow of an open net.
+- **Only tested:** a net grows by over 30% while its paper strains by under half a percent on average, and its strips tilt further as the pull grows. Paper that's held but not pulled stays flat, and a pull on the fish doesn't move its loose pieces. The designs, and stamped rows, unfold again after they've been held open, and five seconds after a fish is let go, the glass stops it again. Patches are drawn as narrow as their tilt makes them, and steep ones are brighter or darker as they face the lamp or turn from it. Each whole patch of an open net has exactly the mean tone of its corners, even if one glints. The canvas's own pixels are compared with the computed light and shadow of an open net.
 
 ### An uncut fish stretches by less than half a percent
 
