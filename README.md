@@ -18,7 +18,7 @@ It's a web page that draws on a 2D canvas, written in Stet. Stet's pages are exp
 - **New fish** has an uncut one, and three designs. A first visit starts with the net. It asks first, unless your cuts are exactly those of one of the four, and one Undo brings back what it replaced.
 - **Print pattern** prints it at full size on A4 or Letter paper, or downloads it as SVG.
 
-The keys 1 to 7 pick a tool, S stretches or lets go, Ctrl+Z and Ctrl+Shift+Z undo and redo, and Escape drops a stroke. Cutting needs a mouse, a pen or a finger. The pattern is saved in the browser. Undo goes back 100 steps, and forgets them at a reload, or when another tab changes the pattern.
+The keys 1 to 7 pick a tool, S stretches or lets go, Ctrl+Z and Ctrl+Shift+Z undo and redo, and Escape drops a stroke. The pattern is saved in the browser. Undo goes back 100 steps, and forgets them at a reload, or when another tab changes the pattern.
 
 ## The rules that it keeps
 
@@ -62,10 +62,11 @@ Keep my fish, or Escape, leaves the cuts, the tool, Undo and Redo as they were. 
 
 ## Limits
 
-- The paper doesn't collide with itself, crease or tear, so strips and fallen pieces can pass through each other. While it's pulled, and for a few seconds after, it can dip into the glass too. A hard pull can leave a strip twisted, until you pick a cutting tool.
-- The half percent is for the whole way between two holds. A single patch can give by a few percent, as at the root of a fin. A way that any cut crosses has no fibers, so even a nick can let the reading show 1%, or 4% for a moment between close fingers.
+- Cutting and pulling need a mouse, a pen or a finger. The keyboard can only pull by Stretch it.
+- The paper doesn't collide with itself, crease or tear, so strips and fallen pieces can pass through each other. While it's pulled, and for a few seconds after, it can dip into the glass too. A pull raises slack flaps, and a hard one can leave a strip twisted, until you pick a cutting tool.
+- The half percent is for the whole way between two holds. A single patch can give by a few percent, as at the root of a fin, or by more for an instant under a bunch of fingers. A way that any cut crosses has no fibers, so even a nick can let the reading show 1%, or 4% for a moment between close fingers.
 - It moves on a 4 mm grid, so short slits count and print, but are stiffer than in real paper. One under about 8 mm hardly opens, and nor may a net of slits under about 25 mm.
-- A cut is refused, with a message, if it would leave over 400 loose pieces or a pattern of over 12,000 points.
+- A cut is refused, with a message, if it would leave over 400 loose pieces or a pattern of over 12,000 points. A very long scribble in one spot can freeze the page before it's refused: 7,200 moves of the knife, in a spot about 13 mm across, took 12 seconds.
 - The knife closes a loop that's over 6 mm across, and ends within 3 mm of its start. A stamp of slits, scales or rings leaves out any cut that would cross the paper from edge to edge. Both show in the preview as you drag.
 
 ## The code
