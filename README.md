@@ -15,7 +15,7 @@ It's a web page that draws on a 2D canvas, written in Stet. Stet's pages are exp
 - The **Stretch** reading says how much farther apart the holds are than the uncut fish could reach. That's measured along the paper, so a hooked fin that only straightens doesn't count.
 - **Knife** and **Ruler** make one cut. **Slits**, **Scales**, **Rings** and **Spiral** stamp many from a click or a drag. While a stamp's pointer is under 6 CSS pixels from where it was pressed, it counts as a click there. Slits open when they lie across the pull.
 - While you cut, the fish lies flat, and its loose pieces are pale and numbered. They fall to the sill once you go back to pulling.
-- **New fish** has an uncut one, and three designs. A first visit starts with the net. It asks first, unless your cuts are exactly those of one of the four, and one Undo brings back what it replaced.
+- **New fish** has an uncut one, and three designs. It asks first, unless your cuts are exactly those of one of the four, and one Undo brings back what it replaced. A first visit starts with the net.
 - **Print pattern** prints it at full size on A4 or Letter paper, or downloads it as SVG.
 
 The keys 1 to 7 pick a tool, S stretches or lets go, Ctrl+Z and Ctrl+Shift+Z undo and redo, and Escape drops a stroke. The pattern is saved in the browser. Undo goes back 100 steps, and forgets them at a reload, or when another tab changes the pattern.
