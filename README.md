@@ -15,10 +15,12 @@ It's a web page that draws on a 2D canvas, written in Stet. Stet's pages are exp
 - The **Stretch** reading says how much farther apart the holds are than the uncut fish could reach. That's measured along the paper, so a hooked fin that only straightens doesn't count.
 - **Knife** and **Ruler** make one cut. **Slits**, **Scales**, **Rings** and **Spiral** stamp many from a click or a drag. While a stamp's pointer is under 6 CSS pixels from where it was pressed, it counts as a click there. Slits open when they lie across the pull.
 - While you cut, the fish lies flat, and its loose pieces are pale and numbered. They fall to the sill once you go back to pulling.
+- **Thinnest bridge** gives the width of the narrowest bridge under 2 mm, which real paper would tear at, or "OK". While you cut, each such bridge has a blue ring around it, and Print pattern warns of them.
+- **Tape** closes cuts again, within 2.5 mm of a click or a drag. **Widen bridges** closes just enough of them to mend every thin bridge that it can.
 - **New fish** has an uncut one, and three designs. It asks first, unless your cuts are exactly those of one of the four, and one Undo brings back what it replaced. A first visit starts with the net.
 - **Print pattern** prints it at full size on A4 or Letter paper, or downloads it as SVG.
 
-The keys 1 to 7 pick a tool, S stretches or lets go, Ctrl+Z and Ctrl+Shift+Z undo and redo, and Escape drops a stroke. The pattern is saved in the browser. Undo goes back 100 steps, and forgets them at a reload, or when another tab changes the pattern.
+The keys 1 to 8 pick a tool, S stretches or lets go, Ctrl+Z and Ctrl+Shift+Z undo and redo, and Escape drops a stroke. The pattern is saved in the browser. Undo goes back 100 steps, and forgets them at a reload, or when another tab changes the pattern.
 
 ## The rules that it keeps
 
@@ -52,6 +54,16 @@ It has the outline and the cuts, including those of the design that the player s
 - **Proved:** adding cuts keeps the old ones and appends just the new ones, or changes nothing if there isn't room. The printout gets one list of points for each cut, in order, whose text reads back as exactly that cut's points.
 - **Where the proof stops:** at those lists. It says nothing of the markup and styles that draw them.
 - **Only tested:** that a drag's cut lies where it was drawn, even if it runs far off the paper, and that a stamp cuts just what its preview showed, whether or not the click slips. So are undo, saving, and putting those lists in the page and the SVG file. site/test/printed.mjs looks at the ink in the preview, under the print styles and in the file: the whole outline and each cut show, and nothing else does but the caption. The sheet and the file are at full size, and the sheet takes one page of A4 or Letter.
+
+### Every thin bridge is marked and warned of, and nothing else is
+
+A bridge is a straight way across uncut paper, from a cut to a cut or to the edge, that gets no shorter when either end slides a little. It's thin if it's under 2 mm, and those inside loose pieces don't count. The sheet's caption warns of them too, but the marks are never printed or downloaded.
+
+### Tape and Widen bridges only close cuts
+
+Neither raises the number of loose pieces, and widening never lowers it. What's left of a cut keeps its place in the order, and moves by 0.1 mm at most. Leftovers under 1 mm long, or wholly off the paper, go too.
+
+Widening closes a cut only within 3 mm of whatever it's too near. Between two cuts the later gives way, if it can, and cuts with no thin bridge stay exactly as they were. A message says why any bridge is left, and a second press changes nothing.
 
 ### New fish never replaces your own cuts unless you agree
 
