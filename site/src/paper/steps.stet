@@ -1,0 +1,88 @@
+// Straight steps between the points of a pattern, and a grid for finding those near each other.
+import vectors { Vec2 }
+import ./fish
+import ./pattern { Point }
+import ./shards { cell_mm }
+
+pub data Step { from: Point, to: Point }
+
+// The steps of a path. A blade that stays where it is takes none.
+pub fn along(points: [Point]) -> List<Step> {
+  List
+    .filled_by(points.size - 1, i => Step { from: points[i], to: points[i + 1] })
+    .filter(step => step.from != step.to)
+}
+
+pub fn Step.across(self) -> Int { @to.x - @from.x }
+
+pub fn Step.down(self) -> Int { @to.y - @from.y }
+
+pub fn Step.reversed(self) -> Step { Step { from: @to, to: @from } }
+
+// Places on a step are told apart by whichever coordinate changes more along it.
+pub fn Step.is_steep(self) -> Bool { @down().abs() > @across().abs() }
+
+pub fn Step.stop_of(self, point: Point) -> Int { if @is_steep() { point.y } else { point.x } }
+
+// Whether the boxes around two steps are less than `gap` apart, both across and down.
+pub fn Step.may_be_within(self, gap: Int, other: Step) -> Bool {
+  min(@from.x, @to.x) - gap < max(other.from.x, other.to.x)
+    and min(other.from.x, other.to.x) - gap < max(@from.x, @to.x)
+    and min(@from.y, @to.y) - gap < max(other.from.y, other.to.y)
+    and min(other.from.y, other.to.y) - gap < max(@from.y, @to.y)
+}
+
+// Numbered steps, by the cells that they come near. It only covers the sheet, since nothing is cut
+// beyond that.
+pub type Grid { cells: List<List<Size>> }
+
+const half_columns = (fish.half_length / cell_mm).ceil().to_int_clamped()
+const half_rows = (fish.half_height / cell_mm).ceil().to_int_clamped()
+
+// The reach is in millimeters.
+pub fn Grid.new(steps: [Step], reach: F64) -> Grid {
+  var cells = List.filled(4 * half_columns * half_rows, List<Size>())
+  for number, step in steps {
+    for cell in cells_near(step.from.mm(), step.to.mm(), reach) { cells[cell].push(number) }
+  }
+
+  Grid { cells }
+}
+
+// In order, the numbers of all the steps that are within reach of the way from one place on the
+// sheet to another, and of some that are farther.
+pub fn Grid.near(self, from: Vec2<F64>, to: Vec2<F64>) -> List<Size> {
+  var found = List<Size>()
+  for cell in cells_near(from, to, 0.0) { found.extend(@cells[cell]) }
+  found.sort()
+  found.dedup()
+  found
+}
+
+fn cells_near(from: Vec2<F64>, to: Vec2<F64>, reach: F64) -> List<Int> {
+  var cells = List<Int>()
+  (low, high) = (from.min(to), from.max(to))
+  (first, last) = (cell_index(low.x - reach), cell_index(high.x + reach))
+  for column in max(first, -half_columns)..min(last + 1, half_columns) {
+    var top = low.y, bottom = high.y
+    if high.x > low.x {
+      (left, right) = (F64(column) * cell_mm - reach, F64(column + 1) * cell_mm + reach)
+      (one, other) = (height_at(left, from, to), height_at(right, from, to))
+      (top, bottom) = (min(one, other), max(one, other))
+    }
+
+    (upper, lower) = (cell_index(top - reach), cell_index(bottom + reach))
+    for row in max(upper, -half_rows)..min(lower + 1, half_rows) {
+      cells.push((column + half_columns) * 2 * half_rows + row + half_rows)
+    }
+  }
+
+  cells
+}
+
+fn cell_index(mm: F64) -> Int { (mm / cell_mm).floor().to_int_clamped() }
+
+// The y of the place between two others that's nearest to having this x.
+fn height_at(x: F64, from: Vec2<F64>, to: Vec2<F64>) -> F64 {
+  from.mix(to, ((x - from.x) / (to.x - from.x)).clamp(0.0, 1.0)).y
+}
