@@ -8,7 +8,7 @@ import ./pattern { Cut, Point, units_per_mm }
 part proofs/shards
 
 // The sheet is first ruled into square cells, and each shard lies within one of them.
-const cell_units = 40
+pub const cell_units = 40
 pub const cell_mm = F64(cell_units) / units_per_mm
 
 pub data Cell { column: Int, row: Int }

@@ -71,3 +71,15 @@ pub fn Tracks.near(self, from: Vec2<F64>, to: Vec2<F64>) -> List<Size> { @grid.n
 pub fn Tracks.neighbors_of(self, track: Size) -> List<Size> {
   @near(@all[track].step.from.mm(), @all[track].step.to.mm())
 }
+
+// Each two tracks that may be near each other, with the earlier first.
+pub fn Tracks.pairs(self) -> List<(Size, Size)> {
+  var pairs = List<(Size, Size)>()
+  for later in 0..@all.size {
+    for earlier in @neighbors_of(later) {
+      if earlier <= later { pairs.push((earlier, later)) }
+    }
+  }
+
+  pairs
+}
