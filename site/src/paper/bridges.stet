@@ -61,9 +61,16 @@ fn Bridge.fingerprint(self) -> List<(Int, Int)> {
 pub fn between(one: Size, other: Size, tracks: Tracks, body: Body) -> List<Bridge> {
   (first, second) = (tracks.all[one], tracks.all[other])
   if first.cuts.is_empty() and second.cuts.is_empty() { return [] }
-  if not first.step.may_be_within(sound_width, second.step) { return [] }
-  gap = narrowest_gap(first.step, second.step) else return []
-  gap.bridges(tracks, body)
+
+  var found = List<Bridge>()
+  for i, step in first.steps {
+    for facing in second.steps[if one == other { i + 1 } else { 0 }..] {
+      if not step.may_be_within(sound_width, facing) { continue }
+      if narrowest_gap(step, facing) is some(gap) { found.append(gap.bridges(tracks, body)) }
+    }
+  }
+
+  found
 }
 
 // The shortest ways between two steps, which all run along (x, y). Places are measured from
@@ -169,9 +176,11 @@ fn Gap.bridges(self, tracks: Tracks, body: Body) -> List<Bridge> {
   (first, last) = (Fraction { top: @low }, Fraction { top: @high })
   var spoiled = List<Sides>()
   for track in tracks.near(@place(0, first), @place(0, last)) {
-    sides = @spoiled_by(tracks.all[track].step) else continue
-    if not first.is_below(sides.low) and not sides.high.is_below(last) { return [] }
-    spoiled.push(sides)
+    for step in tracks.all[track].steps {
+      sides = @spoiled_by(step) else continue
+      if not first.is_below(sides.low) and not sides.high.is_below(last) { return [] }
+      spoiled.push(sides)
+    }
   }
 
   spoiled.sort_with((one, other) => one.low.is_below(other.low))

@@ -19,10 +19,24 @@ pub fn Step.down(self) -> Int { @to.y - @from.y }
 
 pub fn Step.reversed(self) -> Step { Step { from: @to, to: @from } }
 
-// Places on a step are told apart by whichever coordinate changes more along it.
+// A place on a step is known by its stop, which is whichever coordinate changes more along it.
 pub fn Step.is_steep(self) -> Bool { @down().abs() > @across().abs() }
 
 pub fn Step.stop_of(self, point: Point) -> Int { if @is_steep() { point.y } else { point.x } }
+
+// The sign says which side of the step's line a point is on.
+pub fn Step.turn_to(self, point: Point) -> Int {
+  @across() * (point.y - @from.y) - @down() * (point.x - @from.x)
+}
+
+// In millimeters.
+pub fn distance(place: Vec2<F64>, from: Vec2<F64>, to: Vec2<F64>) -> F64 {
+  if from == to { return (place - from).length() }
+  share = (place - from).dot(to - from) / (to - from).length_squared()
+  (place - from.mix(to, share.clamp(0.0, 1.0))).length()
+}
+
+pub fn Step.distance_to(self, place: Vec2<F64>) -> F64 { distance(place, @from.mm(), @to.mm()) }
 
 // Whether the boxes around two steps are less than `gap` apart, both across and down.
 pub fn Step.may_be_within(self, gap: Int, other: Step) -> Bool {

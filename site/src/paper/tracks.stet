@@ -10,28 +10,40 @@ import ./steps { Grid, Step }
 // and some more for how far both may have moved.
 const reach = 2.3
 
-// Its step runs toward higher stops. `cuts` has the numbers of those that run along it, and a track
-// of the edge has none.
-pub data Track { step: Step, cuts: List<Size> }
+// `whole` runs toward higher stops, and so do `steps`, which are the parts of it that are still
+// cut. `cuts` has the numbers of those that run along it, and a track of the edge has none.
+pub data Track { whole: Step, steps: List<Step>, cuts: List<Size> }
+
+// A cut's way along one track. It follows either a point of the cut's own, or a joint with another.
+data Leg { track: Size, is_backward: Bool, follows_own_point: Bool }
 
 // The edge's tracks come first, and then the others in the order that they were first cut.
-pub type Tracks { pub readonly all: List<Track>, grid: Grid }
+pub type Tracks { pub readonly all: List<Track>, routes: List<List<Leg>>, grid: Grid }
 
 pub fn Tracks.new(cuts: [Cut]) -> Tracks {
   joints = joints_of(cuts)
-  var cut_by = Map<Step, List<Size>>()
-  for number, cut in cuts {
+  var all = steps.along(fish.outline).map(step => track_along(step))
+  var numbers = Map<Step, Size>(), routes = List.filled(cuts.size, List<Leg>())
+  for cut_number, cut in cuts {
     for step in steps.along(cut.points) {
       for part in parts_of(step, joints) {
-        edit numbers = cut_by.get_or_insert(forward(part), [])
-        if numbers.last() != some(Size(number)) { numbers.push(number) }
+        track = numbers.get_or_insert(forward(part), all.size)
+        if track == all.size { all.push(track_along(part)) }
+        if all[track].cuts.last() != some(Size(cut_number)) { all[track].cuts.push(cut_number) }
+        routes[cut_number].push(Leg {
+          track,
+          is_backward: part != forward(part),
+          follows_own_point: part.from == step.from,
+        })
       }
     }
   }
 
-  all = steps.along(fish.outline).map(step => Track { step: forward(step), cuts: [] })
-    + cut_by.map((step, numbers) => Track { step, cuts: numbers })
-  Tracks { grid: Grid(all.map(track => track.step), reach), all }
+  Tracks { grid: Grid(all.map(track => track.whole), reach), all, routes }
+}
+
+fn track_along(step: Step) -> Track {
+  Track { whole: forward(step), steps: [forward(step)], cuts: [] }
 }
 
 fn forward(step: Step) -> Step {
@@ -69,7 +81,7 @@ fn parts_of(step: Step, joints: Map<Line, List<Point>>) -> List<Step> {
 pub fn Tracks.near(self, from: Vec2<F64>, to: Vec2<F64>) -> List<Size> { @grid.near(from, to) }
 
 pub fn Tracks.neighbors_of(self, track: Size) -> List<Size> {
-  @near(@all[track].step.from.mm(), @all[track].step.to.mm())
+  @near(@all[track].whole.from.mm(), @all[track].whole.to.mm())
 }
 
 // Each two tracks that may be near each other, with the earlier first.
@@ -82,4 +94,74 @@ pub fn Tracks.pairs(self) -> List<(Size, Size)> {
   }
 
   pairs
+}
+
+pub fn Tracks.set_steps(edit self, track: Size, take left: List<Step>) { @all[track].steps = left }
+
+// A part of a cut that's still open, and each of its steps as its track has it.
+pub data Leftover { points: List<Point>, steps: List<(Size, Step)> }
+
+// A leftover that's shorter than this, in tenths of a millimeter, isn't worth cutting.
+const least_leftover = 10.0
+
+pub fn Leftover.is_short(self) -> Bool {
+  var length = 0.0
+  for (_, step) in @steps {
+    length += F64(step.across().pow(2) + step.down().pow(2)).sqrt()
+  }
+
+  length < least_leftover
+}
+
+// In order, as the cut runs.
+pub fn Tracks.leftovers_of(self, cut: Size) -> List<Leftover> {
+  var found = List<Leftover>(), is_unbroken = false
+  for leg in @routes[cut] {
+    track = @all[leg.track]
+    whole = leg.directed(track.whole)
+    var end: Point? = if is_unbroken { whole.from } else { none }
+    for kept in if leg.is_backward { track.steps.reversed() } else { track.steps } {
+      step = leg.directed(kept)
+      if end != step.from { found.push(Leftover { points: [step.from], steps: [] }) }
+      edit leftover = found[found.size - 1]
+      leftover.go_on(step, keeps_point: leg.follows_own_point and step.from == whole.from)
+      leftover.steps.push((leg.track, kept))
+      end = step.to
+    }
+
+    is_unbroken = end == whole.to
+  }
+
+  found
+}
+
+fn Leg.directed(self, step: Step) -> Step {
+  if @is_backward { step.reversed() } else { step }
+}
+
+fn Leftover.go_on(edit self, step: Step, keeps_point: Bool = true) {
+  if not keeps_point and @points.size > 1 and step.turn_to(@points[@points.size - 2]) == 0 {
+    @points.pop()
+  }
+
+  @points.push(step.to)
+}
+
+// The cuts that these tracks were made from, with each that has been closed somewhere replaced by
+// those of its leftovers that are on the paper and worth keeping.
+pub fn Tracks.remains_of(self, cuts: [Cut], is_kept: fn(Leftover) -> Bool) -> List<Cut> {
+  var remains = List<Cut>()
+  for number, cut in cuts {
+    if @routes[number].all(leg => @all[leg.track].steps == [@all[leg.track].whole]) {
+      remains.push(cut)
+      continue
+    }
+
+    for leftover in @leftovers_of(number) {
+      part = Cut { points: leftover.points }
+      if is_kept(leftover) and fish.is_touched_by(part) { remains.push(part) }
+    }
+  }
+
+  remains
 }
