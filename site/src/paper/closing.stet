@@ -2,6 +2,7 @@
 // a slanting step by a hair. That could open a loop or close one, far from the stretch, so this
 // looks for a rounding that still meets just what the step met.
 import ./bridges { sound_width }
+import ./fish
 import ./pattern { Point, units_per_mm }
 import ./steps { Step }
 import ./tracks { Tracks }
@@ -86,6 +87,12 @@ fn Part.rounded(self, track: Size, tracks: Tracks) -> Rest {
   if @step.turn_to(starts[0]) == 0 and @step.turn_to(ends[0]) == 0 { return best }
 
   around = @surroundings(track, tracks)
+
+  // A step along the edge cuts nothing, and would shave off a sliver if it swung onto the paper.
+  if around.others.any(it => tracks.all[it.0].cuts.is_empty() and @runs_along(it.1)) {
+    return Rest { steps: [Step { from: outermost(starts), to: outermost(ends) }] }
+  }
+
   best.fit = :broken
   for is_bent in [false, true] {
     for bends in if is_bent { @bends() } else { [[]] } {
@@ -100,6 +107,12 @@ fn Part.rounded(self, track: Size, tracks: Tracks) -> Rest {
 
   best
 }
+
+fn Part.runs_along(self, other: Step) -> Bool {
+  stops_met(@step, other, @whole) is [low, high] and low < high
+}
+
+fn outermost(points: [Point]) -> Point { points.first_where(it => not fish.covers(it.mm())) else points[0] }
 
 // Ways to bend the part, so that more of it stays on its line. Points that are right on the line
 // are best, since they keep any cut that ends on it or crosses there.

@@ -1,0 +1,163 @@
+import random
+import vectors { vec2 }
+import ./bridges { reading_of, square }
+import ./faces { awkward_cuts, count_by_faces }
+import ./pattern { cut }
+import ./sliding { FewCuts, crowded_cuts, layered_cuts }
+import ./tools { distance_to_path }
+
+fn taped(cuts: [Cut], path: [(F64, F64)]) -> List<Cut> {
+  apply(cuts, path.map(((x, y)) => vec2(x, y))) else panic("the tape was refused")
+}
+
+test "a click splits a cut in its place in the order, and joins the tail back on" {
+  cuts = [cut([(620, -400), (620, 400)]), cut([(630, 0), (900, 0)])]
+  left = taped(cuts, [(62.0, 15.0)])
+  expect left == [cut([(620, -400), (620, 125)]), cut([(620, 175), (620, 400)]), cuts[1]]
+  expect count_by_faces(left) == 1 and reading_of(left) == "1.0 mm"
+}
+
+test "a quick drag closes all that it passes over, between its stops too" {
+  cuts = [cut([(0, -200), (0, 200)]), square(100, -50, 100)]
+  expect taped(cuts, [(-30.0, 0.0), (15.0, 0.0)]) == [
+    cut([(0, -200), (0, -25)]),
+    cut([(0, 25), (0, 200)]),
+    cut([(100, -50), (200, -50), (200, 50), (100, 50), (100, 25)]),
+    cut([(100, -25), (100, -50)]),
+  ]
+}
+
+test "a leftover goes if it's under a millimeter long, or off the paper" {
+  slit = [cut([(0, 0), (0, 100)])]
+  expect taped(slit, [(0.0, 3.5)]) == [cut([(0, 0), (0, 10)]), cut([(0, 60), (0, 100)])]
+  expect taped(slit, [(0.0, 3.4)]) == [cut([(0, 59), (0, 100)])]
+  expect taped([cut([(620, -400), (620, 0)])], [(62.0, -25.0), (62.0, 0.0)]).is_empty()
+}
+
+test "cuts that the tape misses stay as they were, even if they're short or off the paper" {
+  others = [cut([(300, 0), (300, 3)]), cut([(620, -400), (620, -300)]), cut([(26, -50), (26, 50)])]
+  expect taped(others[..] + [cut([(0, -20), (0, 20)])], [(0.0, 0.0)]) == others
+}
+
+test "tape that only covers a cut beyond the edge closes nothing" {
+  cuts = [cut([(620, -400), (620, 0)])]
+  expect taped(cuts, [(0.0, 0.0)]) == cuts and taped(cuts, [(62.0, -33.0)]) == cuts
+}
+
+test "tape closes a slanting cut however often it was made, and sets no sliver loose" {
+  slope = cut([(0, 0), (301, 100)])
+  crossing = [cut([(50, -100), (50, 100)]), cut([(100, -100), (100, 100)])]
+  cuts = [slope, Cut { points: slope.points.reversed() }, slope][..] + crossing
+  expect_taped(cuts, [vec2(20.0, 6.0)])
+}
+
+pub fn path_of(one: Cut) -> List<Vec2<F64>> { one.points.map(point => point.mm()) }
+
+// Places along a cut, at most a tenth of a millimeter apart.
+pub fn places_along(one: Cut) -> List<Vec2<F64>> {
+  path = path_of(one)
+  List.filled_by(path.size - 1, i => i).flat_map(i => {
+    count = ((path[i + 1] - path[i]).length() * 10.0).ceil().to_int_clamped(1, 20_000)
+    List.filled_by(count + 1, k => path[i].mix(path[i + 1], F64(k) / F64(count)))
+  })
+}
+
+// A cut that runs along the edge cuts nothing there.
+fn is_on_paper(place: Vec2<F64>) -> Bool {
+  fish.covers(place) and distance_to_path(place, path_of(Cut { points: fish.outline })) > 1e-6
+}
+
+fn length_of(path: [Vec2<F64>]) -> F64 {
+  var length = 0.0
+  for i in 1..path.size { length += (path[i] - path[i - 1]).length() }
+  length
+}
+
+// Each cut lies within a tenth of a millimeter of an old one, and they keep their order.
+pub fn expect_only_closed(before: [Cut], after: [Cut]) {
+  var origin = 0
+  for one in after {
+    places = places_along(one)
+    origin += before[origin..].find_where(it => {
+      path = path_of(it)
+      it == one or places.all(place => distance_to_path(place, path) < 0.1)
+    }) else panic("a cut was added, moved or put out of order")
+  }
+}
+
+// The places on the paper that were on an old cut and are on none now, but for those in leftovers
+// that were too short to keep. `is_closed` says where cuts were meant to be closed.
+pub fn lost_places(
+  before: [Cut],
+  after: [Cut],
+  is_closed: fn(Vec2<F64>) -> Bool,
+) -> List<Vec2<F64>> {
+  paths = after.map(it => path_of(it))
+  var lost = List<Vec2<F64>>()
+  for one in before.filter(it => not after.has(it)) {
+    for run in places_along(one).split_where(place => is_closed(place)) {
+      if length_of(run) < 1.0 { continue }
+      lost += run.filter(place => {
+        paths.all(path => distance_to_path(place, path) >= 0.1) and is_on_paper(place)
+      })
+    }
+  }
+
+  lost
+}
+
+fn expect_taped(cuts: [Cut], path: [Vec2<F64>]) {
+  left = apply(cuts, path) else panic("the tape was refused")
+  stroke = [path[0]][..] + path
+  expect_only_closed(cuts, left)
+  expect count_by_faces(left) <= count_by_faces(cuts)
+  expect lost_places(cuts, left, place => distance_to_path(place, stroke) < 2.62).is_empty()
+  for one in left {
+    places = places_along(one)
+    if length_of(places) == 0.0 { continue }
+    expect places.all(it => distance_to_path(it, stroke) > 2.38 or not is_on_paper(it))
+    expect cuts.has(one) or (length_of(places) > 0.9999 and fish.is_touched_by(one))
+  }
+}
+
+// A click or a drag, which starts near one of the cuts.
+pub fn any_stroke(cuts: [Cut], seed: u64) -> List<Vec2<F64>> {
+  var dice = random.new(seed), place = vec2(0.0, 0.0)
+  if not cuts.is_empty() {
+    places = places_along(cuts[dice.below(cuts.size)])
+    place = places[dice.below(places.size)]
+  }
+
+  List.filled_by(1 + dice.below(4), i => {
+    place += vec2(dice.float() - 0.5, dice.float() - 0.5) * if i == 0 { 6.0 } else { 20.0 }
+    place
+  })
+}
+
+test "tape closes just what it covers of crowded cuts, and sets nothing loose" (seed: u64) {
+  set_time_limit(120s)
+  cuts = each(crowded_cuts(seed), awkward_cuts(seed))
+  expect_taped(cuts, any_stroke(cuts, seed))
+}
+
+test "tape closes just what it covers of any few cuts" (cuts: FewCuts, seed: u64) {
+  set_time_limit(120s)
+  expect_taped(cuts, any_stroke(cuts, seed))
+}
+
+test "tape closes just what it covers of stamps on top of each other" {
+  set_time_limit(120s)
+  seed = u64(each(0..8))
+  expect_taped(layered_cuts(seed), any_stroke(layered_cuts(seed), seed))
+}
+
+test "a cut along the edge is taped without shaving a sliver off" {
+  seed = u64(each(627, 659, 945, 3999))
+  expect_taped(awkward_cuts(seed), any_stroke(awkward_cuts(seed), seed))
+}
+
+test "tape is refused if three cuts cross between the tenths, where any rounding frees a speck" {
+  star = [cut([(-100, -36), (101, 37)]), cut([(-40, 91), (41, -90)]), cut([(-70, -100), (71, 101)])]
+  expect apply(star, [vec2(10.0, 3.0)]) is none
+  expect_taped(star, [vec2(0.0, 0.0)])
+}
