@@ -1,8 +1,11 @@
 // Straight steps between the points of a pattern, and a grid for finding those near each other.
 import vectors { Vec2 }
 import ./fish
-import ./pattern { Point }
+import ./pattern { Point, units_per_mm }
 import ./shards { cell_mm }
+
+// Places that are nearer than this, in millimeters, are the same but for rounding.
+pub const hair = 1e-7
 
 pub data Step { from: Point, to: Point }
 
@@ -23,6 +26,13 @@ pub fn Step.reversed(self) -> Step { Step { from: @to, to: @from } }
 pub fn Step.is_steep(self) -> Bool { @down().abs() > @across().abs() }
 
 pub fn Step.stop_of(self, point: Point) -> Int { if @is_steep() { point.y } else { point.x } }
+
+// The nearest stops that have two places between them.
+pub fn Step.stops_around(self, from: Vec2<F64>, to: Vec2<F64>) -> (Int, Int) {
+  (one, other) = if @is_steep() { (from.y, to.y) } else { (from.x, to.x) }
+  (low, high) = (min(one, other) * units_per_mm, max(one, other) * units_per_mm)
+  ((low + hair).floor().to_int_clamped(), (high - hair).ceil().to_int_clamped())
+}
 
 // The sign says which side of the step's line a point is on.
 pub fn Step.turn_to(self, point: Point) -> Int {

@@ -1,0 +1,262 @@
+// Mends thin bridges by closing cuts, a bite at a time. A bite leaves new ends, and may uncover
+// ways that the cut was hiding, so a mend goes on until none of those is thin. If it can't, it's
+// undone.
+import vectors { Vec2 }
+import ./borders { Borders }
+import ./bridges { Bank, Body, Bridge, Width, sound_width }
+import ./closing
+import ./pattern { Cut, Point }
+import ./pieces { Paper }
+import ./steps { Step, hair }
+import ./tracks { Tracks }
+
+// What would have to be done to mend a bridge that's left.
+pub type Hindrance = joining_a_piece | changing_another_cut
+
+pub data Widened { cuts: List<Cut>, hindrances: List<Hindrance> }
+
+pub fn widen(cuts: [Cut]) -> Widened {
+  var now = cuts.list(), paper = Paper(cuts)
+
+  // It only ends when a fresh start changes nothing, as a second press would be.
+  loop {
+    widened = Mender(now, paper).mend_all(now, pieces_to_check: none)
+    if widened.cuts == now { return widened }
+
+    after = Paper(widened.cuts)
+    if after.pieces.count() == paper.pieces.count() {
+      (now, paper) = (widened.cuts, after)
+      continue
+    }
+
+    // Many roundings have added up to opening or closing a loop. Counting after each mend is slow.
+    careful = Mender(now, paper).mend_all(now, pieces_to_check: paper.pieces.count())
+    if careful.cuts == now { return careful }
+    (now, paper) = (careful.cuts, Paper(careful.cuts))
+  }
+}
+
+// How many stops past a bridge to close. Small bites close no more than they have to, and the last
+// leaves a tenth of a millimeter to spare.
+fn bite_size(width: Width) -> Int {
+  wanted = sound_width + 1 - width
+  if wanted <= 6 { wanted } else { 4 }
+}
+
+// Two tracks, with the earlier first.
+type Pair = (Size, Size)
+
+type Mender {
+  tracks: Tracks,
+  body: Body,
+
+  // The pairs that had a thin bridge to begin with, and may still have one.
+  thin_pairs: Set<Pair>,
+
+  // A track may only be closed if every cut along it had a thin bridge.
+  may_close: List<Bool>,
+  borders: Borders,
+
+  mend: Mend = Mend {},
+}
+
+// The mend that's under way.
+data Mend {
+  // What each track that it has changed had before.
+  before: Map<Size, List<Step>> = Map(),
+
+  // The ends that it has made or uncovered, from the oldest.
+  ends: Set<Point> = Set(),
+
+  // The pairs whose bridges may have changed since they were looked at.
+  unchecked: Set<Pair> = Set(),
+  has_met_border: Bool = false,
+}
+
+fn Mender.new(cuts: [Cut], paper: Paper) -> Mender {
+  (tracks, body) = (Tracks(cuts), Body(paper))
+  var thin_pairs = Set<Pair>(), thin_cuts = Set<Size>()
+  for pair in tracks.pairs() {
+    for bridge in bridges.between(pair.0, pair.1, tracks, body) {
+      thin_pairs.add(pair)
+      for track in tracks_at(bridge.one, tracks) + tracks_at(bridge.other, tracks) {
+        thin_cuts.extend(tracks.all[track].cuts)
+      }
+    }
+  }
+
+  may_close =
+    tracks.all.map(it => not it.cuts.is_empty() and it.cuts.all(cut => thin_cuts.has(cut)))
+  Mender { borders: Borders(tracks, paper), tracks, body, thin_pairs, may_close }
+}
+
+fn middle_of(bank: Bank) -> Vec2<F64> { bank.from.mix(bank.to, 0.5) }
+
+// In order, the tracks that are cut at the middle of a bank.
+fn tracks_at(bank: Bank, tracks: Tracks) -> List<Size> {
+  place = middle_of(bank)
+  tracks.near(place, place).filter(track => {
+    tracks.all[track].steps.any(step => step.distance_to(place) < hair)
+  })
+}
+
+// The cuts give way in the order that they were made, so none does for one that's gone already.
+// One mend can make way for another, so those that fail are tried again.
+fn Mender.mend_all(take self, cuts: [Cut], pieces_to_check: Size? = none) -> Widened {
+  loop {
+    var hindrances = List<Hindrance>(), has_mended = false
+    for pair in @thin_pairs.keys().sorted_by(it => (it.1, it.0)) {
+      var failures = 0
+      while @bridges_of(pair).get(failures) is some(bridge) {
+        if @try_to_mend(copy bridge, cuts, pieces_to_check) is some(hindrance) {
+          hindrances.push_unique(hindrance)
+          failures += 1
+        } else {
+          has_mended = true
+        }
+      }
+
+      if failures == 0 { @thin_pairs.swap_remove(pair) }
+    }
+
+    if not has_mended { return Widened { cuts: @remains_of(cuts), hindrances } }
+  }
+}
+
+// A short leftover has gone already, unless it's holding a piece apart.
+fn Mender.remains_of(self, cuts: [Cut]) -> List<Cut> { @tracks.remains_of(cuts, _ => true) }
+
+fn Mender.bridges_of(self, pair: Pair) -> List<Bridge> {
+  bridges.between(pair.0, pair.1, @tracks, @body)
+}
+
+// Returns none if it's mended, and otherwise changes nothing.
+fn Mender.try_to_mend(
+  edit self,
+  bridge: Bridge,
+  cuts: [Cut],
+  pieces_to_check: Size?,
+) -> Hindrance? {
+  @mend = Mend {}
+  for bank in @in_turn(bridge) {
+    if @bite(bank, bridge) and @follow_up(bridge) {
+      count = try pieces_to_check
+      if Paper(@remains_of(cuts)).pieces.count() == count { return none }
+    }
+
+    for track, before in @mend.before { @tracks.set_steps(track, before) }
+    @mend = Mend { has_met_border: @mend.has_met_border }
+  }
+
+  if @mend.has_met_border { :joining_a_piece } else { :changing_another_cut }
+}
+
+// A cut that's already giving way goes on doing so, and two ends of it take turns. Otherwise the
+// later goes first.
+fn Mender.in_turn(self, bridge: Bridge) -> List<Bank> {
+  [bridge.one, bridge.other].sorted_by(bank => {
+    here = tracks_at(bank, @tracks)
+    age = if here.size == 1 { @mend.ends.position(Point.nearest(bank.from)) } else { none }
+    (age is none, age else 0, -Int(here[0]))
+  })
+}
+
+// Mends each bridge that this mend has made, and what's left of the one that it began with.
+fn Mender.follow_up(edit self, first: Bridge) -> Bool {
+  while not @mend.unchecked.is_empty() {
+    pair = copy @mend.unchecked.key_at(@mend.unchecked.size - 1)
+    @mend.unchecked.swap_remove(pair)
+    while @bridges_of(pair).first_where(it => @is_own(it, pair, first)) is some(bridge) {
+      banks = @in_turn(bridge)
+      if not @bite(banks[0], bridge) and not @bite(banks[1], bridge) { return false }
+    }
+
+    if @mend.unchecked.is_empty() { @drop_short_leftovers() }
+  }
+
+  true
+}
+
+// Other bridges that were there before have their own turn, and needn't hold this mend up.
+fn Mender.is_own(self, bridge: Bridge, pair: Pair, first: Bridge) -> Bool {
+  not @thin_pairs.has(pair)
+    or [bridge.one, bridge.other].any(bank => @mend.ends.has(Point.nearest(bank.from)))
+    or steps.distance(middle_of(bridge.middle()), first.middle().from, first.middle().to) < 0.2
+}
+
+// Closes a little of everything that's cut at one bank of a bridge, or returns false and closes
+// none.
+fn Mender.bite(edit self, bank: Bank, bridge: Bridge) -> Bool {
+  here = tracks_at(bank, @tracks)
+  if not here.all(track => @may_close[track]) { return false }
+
+  before = here.map(track => copy @tracks.all[track].steps)
+  for track in here {
+    if @bite_track(track, bank, bite_size(bridge.width)) { continue }
+    for i, bitten in here { @tracks.set_steps(bitten, before[i]) }
+    return false
+  }
+
+  true
+}
+
+fn Mender.bite_track(edit self, track: Size, bank: Bank, size: Int) -> Bool {
+  (whole, place) = (copy @tracks.all[track].whole, middle_of(bank))
+  room = @borders.room_at(place, track, whole) else {
+    @mend.has_met_border = true
+    return false
+  }
+
+  here = @tracks.all[track].steps.filter(step => step.distance_to(place) < hair)
+  lowest = max(room.0, whole.stop_of(here[0].from))
+  highest = min(room.1, whole.stop_of(here[here.size - 1].to))
+
+  // If no rounding fits at one length of bite, it often does at another.
+  (start, end) = whole.stops_around(bank.from, bank.to)
+  for extra in [size, size + 1, size + 2, size - 1, 1] {
+    (low, high) = (max(start - extra, lowest), min(end + extra, highest))
+    rest = closing.without(low, high, track, @tracks)
+    if rest.fit.keeps_pieces() {
+      @close(track, rest.steps, closing.points_at(low, whole)[0], closing.points_at(high, whole)[0])
+      return true
+    }
+  }
+
+  false
+}
+
+fn Mender.drop_short_leftovers(edit self) {
+  for cut in Set.of(@mend.before.keys().flat_map(track => @tracks.all[track].cuts)) {
+    for leftover in @tracks.leftovers_of(cut) {
+      if not leftover.is_short() or leftover.steps.any(it => @is_needed(it.0, it.1)) { continue }
+      for (track, step) in leftover.steps {
+        @close(track, @tracks.all[track].steps.filter(it => it != step), step.from, step.to)
+      }
+    }
+  }
+}
+
+fn Mender.is_needed(self, track: Size, step: Step) -> Bool {
+  not @may_close[track] or @borders.run_along(step, track, @tracks.all[track].whole)
+}
+
+// Leaves a track with these steps, now that it's closed between two points.
+fn Mender.close(edit self, track: Size, take left: List<Step>, from: Point, to: Point) {
+  before = copy @tracks.all[track].steps
+  if not @mend.before.has(track) { @mend.before[track] = before }
+  (old_ends, new_ends) = (ends_of(before), ends_of(left))
+  @mend.ends.extend(old_ends.filter(it => not new_ends.has(it)))
+  @mend.ends.extend(new_ends.filter(it => not old_ends.has(it)))
+  @tracks.set_steps(track, left)
+
+  around = @tracks.near(from.mm(), to.mm())
+  for i, later in around {
+    for earlier in around[..i + 1] { @mend.unchecked.add((earlier, later)) }
+  }
+
+  for other in @tracks.neighbors_of(track) {
+    @mend.unchecked.add((min(track, other), max(track, other)))
+  }
+}
+
+fn ends_of(all: [Step]) -> List<Point> { all.flat_map(step => [step.from, step.to]) }

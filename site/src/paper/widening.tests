@@ -1,0 +1,129 @@
+import ./bridges { bridges_of, old_carp, reading_of, square }
+import ./faces { awkward_cuts, count_by_faces }
+import ./fish
+import ./pattern { cut }
+import ./sliding { FewCuts, crowded_cuts, layered_cuts }
+import ./tape { expect_only_closed, lost_places, path_of, places_along }
+import ./tools { distance_to_path }
+
+fn comes_within(gap: F64, place: Vec2<F64>, one: Cut) -> Bool {
+  distance_to_path(place, path_of(one)) < gap
+}
+
+// The rules that hold for any cuts. Returns the widened ones.
+pub fn checked_widening(cuts: [Cut]) -> List<Cut> {
+  Widened { cuts: left, hindrances } = widen(cuts)
+  (before, after) = (bridges_of(cuts), bridges_of(left))
+  expect_only_closed(cuts, left)
+  expect count_by_faces(left) == count_by_faces(cuts)
+  expect widen(left) == Widened { cuts: left, hindrances }
+  expect hindrances.is_empty() == after.is_empty()
+  if count_by_faces(cuts) == 1 { expect not hindrances.has(:joining_a_piece) }
+
+  banks = before.flat_map(it => [it.one, it.other]).map(bank => bank.from.mix(bank.to, 0.5))
+  sound = cuts.filter(one => not banks.any(place => comes_within(1e-6, place, one)))
+  expect sound.all(one => left.has(one))
+  left
+}
+
+// Everything that's closed was within 3 millimeters of `obstacle`.
+fn expect_mended_near(obstacle: Cut, cuts: [Cut]) -> List<Cut> {
+  left = checked_widening(cuts)
+  expect reading_of(left) == "OK"
+  expect lost_places(cuts, left, place => comes_within(3.0, place, obstacle)).is_empty()
+  left
+}
+
+test "the later of two cuts gives way, by a little" {
+  (upper, lower) = (cut([(620, -400), (620, 0)]), cut([(620, 15), (620, 400)]))
+  expect checked_widening([upper, lower]) == [upper, cut([(620, 21), (620, 400)])]
+  expect checked_widening([lower, upper]) == [lower, cut([(620, -400), (620, -6)])]
+}
+
+test "a cut that passes a notch in the edge becomes two" {
+  left = expect_mended_near(Cut { points: fish.outline }, [cut([(350, 200), (350, 550)])])
+  [upper, lower] = left else panic("two cuts")
+  expect upper.points[0].y == 200 and upper.points[1].y >= 340
+  expect lower.points[0].y <= 450 and lower.points[1].y == 550
+}
+
+test "a later cut that's split leaves a sound bridge between its own halves" {
+  tip = cut([(-200, 0), (-each(1, 10, 19), 0)])
+  left = expect_mended_near(tip, [tip, cut([(-each(0, 70), -200), (0, 0), (0, 200)])])
+  expect left.size == 3 and left[0] == tip
+}
+
+test "a thin strip is closed all along, and no farther" {
+  long = cut([(0, -200), (0, 200)])
+  short = cut([(12, -100), (each(12, 13), 100)])
+  expect checked_widening([long, short]) == [long]
+  expect expect_mended_near(short, [short, long]).size == 3
+}
+
+test "of many close cuts, one stays if those that it was too near have gone" {
+  hatch = List.filled_by(5, i => cut([(i * 12, -100), (i * 12, 100)]))
+  expect checked_widening(hatch) == [hatch[0], hatch[2], hatch[4]]
+}
+
+test "a cut that's too near itself gives way at its later end" {
+  corners = [(-400, 0), (0, 0), (0, 200), (-200, 200)]
+  expect checked_widening([cut(corners[..] + [(-200, 8)])]) == [cut(corners[..] + [(-200, 21)])]
+}
+
+test "a bridge between two loose pieces stays, and so do the tails of their cuts" {
+  other = square(-190, -100, 200)
+  cuts = [
+    each(square(-400, -100, 200), cut([(-195, 0), (-400, 0), (-205, 50), (-205, -50)])),
+    other,
+  ]
+  expect widen(cuts) == Widened { cuts: cuts.list(), hindrances: [:joining_a_piece] }
+}
+
+test "the earlier cut gives way to a loose piece" {
+  loop_cut = square(-400, -100, 200)
+  expect checked_widening([cut([(-600, 0), (-410, 0)]), loop_cut])
+    == [cut([(-600, 0), (-421, 0)]), loop_cut]
+}
+
+test "a tail is shortened right up to its loose piece, if that's enough" {
+  fixed = square(0, -100, 200)
+  left =
+    expect_mended_near(fixed, [fixed, cut([(-5, 0), (-300, 0), (-21, 0), (-100, 80), (-300, 0)])])
+  expect left[0] == fixed and left[1].points[0].x == -21
+}
+
+test "a cut that was made twice gives way both times" {
+  (tip, slope) = (cut([(-200, 0), (-10, 0)]), cut([(-31, -200), (30, 200)]))
+  expect expect_mended_near(tip, [tip, slope, slope]).size == 5
+  expect expect_mended_near(slope, [slope, tip, slope]).size == 3
+}
+
+test "a cut that backs away past a sound one keeps clear of that too" {
+  (first, sound) = (cut([(0, -200), (0, 200)]), cut([(-100, -100), (100, 100)]))
+  left = checked_widening([first, cut([(5, 15), (150, 15)]), sound])
+  expect left == [first, cut([(45, 15), (150, 15)]), sound] and reading_of(left) == "OK"
+}
+
+test "a bridge stays if mending it would change a cut that has none" {
+  cuts = [cut([(620, 0), (620, 235)]), cut([(620, 0), (620, 230)])]
+  expect widen(cuts) == Widened { cuts: cuts.list(), hindrances: [:changing_another_cut] }
+}
+
+test "one widening mends the old carp, close to its edge" {
+  expect count_by_faces(expect_mended_near(Cut { points: fish.outline }, old_carp())) == 1
+}
+
+test "widening keeps its rules for crowded cuts" (seed: u64) {
+  set_time_limit(240s)
+  _ = checked_widening(each(crowded_cuts(seed), awkward_cuts(seed)))
+}
+
+test "widening keeps its rules for any few cuts" (cuts: FewCuts) {
+  set_time_limit(240s)
+  _ = checked_widening(cuts)
+}
+
+test "widening keeps its rules for stamps on top of each other" {
+  set_time_limit(240s)
+  _ = checked_widening(layered_cuts(u64(each(0..8))))
+}
