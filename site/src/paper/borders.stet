@@ -1,5 +1,6 @@
 // The stretches of tracks that part one piece from another. Closing any of one would join them.
 import vectors { Vec2 }
+import ./closing
 import ./pieces { Paper }
 import ./steps { Step, hair }
 import ./tracks { Tracks }
@@ -38,4 +39,30 @@ pub fn Borders.room_at(self, place: Vec2<F64>, track: Size, whole: Step) -> (Int
 
 pub fn Borders.run_along(self, step: Step, track: Size, whole: Step) -> Bool {
   @by_track[track].any(((low, high)) => low < whole.stop_of(step.to) and whole.stop_of(step.from) < high)
+}
+
+// Call this once a track's steps have changed from `before`. Swinging a step by a hair can move a
+// shallow crossing by millimeters, and a border that ends there grows to reach it.
+pub fn Borders.follow(edit self, track: Size, before: [Step], tracks: Tracks) {
+  swung = tracks.all[track]
+  for number in tracks.neighbors_of(track) {
+    if number == track or (@by_track[track].is_empty() and @by_track[number].is_empty()) { continue }
+    other = tracks.all[number]
+    @grow(track, stops_met(before, other.steps, swung.whole), stops_met(swung.steps, other.steps, swung.whole))
+    @grow(number, stops_met(other.steps, before, other.whole), stops_met(other.steps, swung.steps, other.whole))
+  }
+}
+
+fn stops_met(own: [Step], others: [Step], whole: Step) -> List<F64> {
+  own.flat_map(step => others.flat_map(other => closing.stops_met(step, other, whole)))
+}
+
+fn Borders.grow(edit self, track: Size, old_stops: [F64], new_stops: [F64]) {
+  for stop in old_stops {
+    moved = new_stops.min_by(it => (it - stop).abs().ordered_bits()) else return
+    if moved != stop and @by_track[track].any(((low, high)) => F64(low) <= stop <= F64(high)) {
+      (low, high) = (min(stop, moved).floor(), max(stop, moved).ceil())
+      @by_track[track].push_unique((low.to_int_clamped(), high.to_int_clamped()))
+    }
+  }
 }

@@ -201,7 +201,7 @@ fn order_of(found: [Meeting]) -> List<(Size, Bool)> {
 
 // The stop at which another step meets one of a track's, or those between which it runs along it.
 // Each is one division of whole numbers, so it comes out the same for all that meet at one place.
-fn stops_met(step: Step, other: Step, whole: Step) -> List<F64> {
+pub fn stops_met(step: Step, other: Step, whole: Step) -> List<F64> {
   (start, end) = (whole.stop_of(step.from), whole.stop_of(step.to))
   (before, after) = (other.turn_to(step.from), other.turn_to(step.to))
   if before * after > 0 or step.turn_to(other.from) * step.turn_to(other.to) > 0 { return [] }

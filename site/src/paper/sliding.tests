@@ -123,6 +123,20 @@ pub fn layered_cuts(seed: u64) -> List<Cut> {
   cuts
 }
 
+// One stamp, made again a few times at nearly the same place. Its cuts cross at shallow angles.
+pub fn restamped_cuts(seed: u64) -> List<Cut> {
+  var dice = random.new(seed), cuts = List<Cut>()
+  tool = [Tool.slits, :scales, :rings, :spiral][dice.below(4)]
+  start = vec2(if tool is :slits | :scales { -90.0 } else { -20.0 }, 0.0)
+  for _ in 0..2 + dice.below(3) {
+    slip = vec2(dice.float() - 0.5, dice.float() - 0.5) * 10.0
+    path = [start + slip, vec2(60.0, dice.float() * 10.0) + slip]
+    cuts += tool.cuts(path, Settings { spacing: 6 + dice.below(4) })
+  }
+
+  cuts
+}
+
 test "crowded cuts have just the thin bridges that sliding finds" (seed: u64) {
   set_time_limit(120s)
   expect_same_bridges(crowded_cuts(seed))

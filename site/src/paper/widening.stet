@@ -248,6 +248,7 @@ fn Mender.close(edit self, track: Size, take left: List<Step>, from: Point, to: 
   @mend.ends.extend(old_ends.filter(it => not new_ends.has(it)))
   @mend.ends.extend(new_ends.filter(it => not old_ends.has(it)))
   @tracks.set_steps(track, left)
+  @borders.follow(track, before, @tracks)
 
   around = @tracks.near(from.mm(), to.mm())
   for i, later in around {

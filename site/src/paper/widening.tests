@@ -2,7 +2,7 @@ import ./bridges { bridges_of, old_carp, reading_of, square }
 import ./faces { awkward_cuts, count_by_faces }
 import ./fish
 import ./pattern { cut }
-import ./sliding { FewCuts, crowded_cuts, layered_cuts }
+import ./sliding { FewCuts, crowded_cuts, layered_cuts, restamped_cuts }
 import ./tape { expect_only_closed, lost_places, path_of, places_along }
 import ./tools { distance_to_path }
 
@@ -126,4 +126,13 @@ test "widening keeps its rules for any few cuts" (cuts: FewCuts) {
 test "widening keeps its rules for stamps on top of each other" {
   set_time_limit(240s)
   _ = checked_widening(layered_cuts(u64(each(0..8))))
+}
+
+// What one pass gives, with no count of the pieces to fall back on.
+pub fn once(cuts: [Cut]) -> Widened { Mender(cuts, Paper(cuts)).mend_all(cuts) }
+
+test "borders follow the shallow crossings of a stamp that's made again, so one pass joins nothing" {
+  set_time_limit(240s)
+  cuts = restamped_cuts(u64(each(15, 39, 63, 91)))
+  expect Paper(once(cuts).cuts).pieces.count() == Paper(cuts).pieces.count()
 }
