@@ -177,11 +177,27 @@ fn Mender.follow_up(edit self, first: Bridge) -> Bool {
   true
 }
 
-// Other bridges that were there before have their own turn, and needn't hold this mend up.
+// Other bridges that were there before have their own turn, and needn't hold this mend up. Nor does
+// one that no bite can reach, unless it's just the first one again, moved back a little.
 fn Mender.is_own(self, bridge: Bridge, pair: Pair, first: Bridge) -> Bool {
+  (place, banks) = (middle_of(bridge.middle()), [bridge.one, bridge.other])
+  if (place - middle_of(first.middle())).length() > 1.0
+      and (bridge.width >= first.width or @thin_pairs.has(pair))
+      and banks.all(bank => @is_pinned(bank)) {
+    return false
+  }
+
   not @thin_pairs.has(pair)
-    or [bridge.one, bridge.other].any(bank => @mend.ends.has(Point.nearest(bank.from)))
-    or steps.distance(middle_of(bridge.middle()), first.middle().from, first.middle().to) < 0.2
+    or banks.any(bank => @mend.ends.has(Point.nearest(bank.from)))
+    or steps.distance(place, first.middle().from, first.middle().to) < 0.2
+}
+
+// Whether a bank is on the edge or on a border.
+fn Mender.is_pinned(self, bank: Bank) -> Bool {
+  tracks_at(bank, @tracks).any(number => {
+    track = @tracks.all[number]
+    track.cuts.is_empty() or @borders.room_at(middle_of(bank), number, track.whole) is none
+  })
 }
 
 // Closes a little of everything that's cut at one bank of a bridge, or returns false and closes

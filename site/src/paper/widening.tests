@@ -72,11 +72,16 @@ test "a cut that's too near itself gives way at its later end" {
 
 test "a bridge between two loose pieces stays, and so do the tails of their cuts" {
   other = square(-190, -100, 200)
-  cuts = [
-    each(square(-400, -100, 200), cut([(-195, 0), (-400, 0), (-205, 50), (-205, -50)])),
-    other,
-  ]
+  cuts = [each(square(-400, -100, 200), cut([(-195, 0), (-400, 0), (-300, 50), (-205, 0)])), other]
   expect widen(cuts) == Widened { cuts: cuts.list(), hindrances: [:joining_a_piece] }
+}
+
+test "a strip is mended as far as the two loose pieces that it leads between" {
+  left_piece = cut([(0, -300), (0, 100), (-100, 100), (-100, 0), (0, 0)])
+  right_piece = cut([(10, -300), (10, 100), (110, 100), (110, 0), (10, 0)])
+  left = checked_widening([left_piece, right_piece])
+  expect not bridges_of(left).is_empty()
+  expect bridges_of(left).all(it => min(it.one.from.y, it.one.to.y) >= 0.0)
 }
 
 test "the earlier cut gives way to a loose piece" {
