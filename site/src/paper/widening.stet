@@ -53,6 +53,9 @@ type Mender {
   // The pairs that had a thin bridge to begin with, and may still have one.
   thin_pairs: Set<Pair>,
 
+  // Each two cuts that met at one of those bridges, both ways round.
+  partners: Set<(Int, Int)>,
+
   // A track may only be closed if every cut along it had a thin bridge.
   may_close: List<Bool>,
   borders: Borders,
@@ -75,19 +78,28 @@ data Mend {
 
 fn Mender.new(cuts: [Cut], paper: Paper) -> Mender {
   (tracks, body) = (Tracks(cuts), Body(paper))
-  var thin_pairs = Set<Pair>(), thin_cuts = Set<Size>()
+  var thin_pairs = Set<Pair>(), thin_cuts = Set<Size>(), partners = Set<(Int, Int)>()
   for pair in tracks.pairs() {
     for bridge in bridges.between(pair.0, pair.1, tracks, body) {
       thin_pairs.add(pair)
-      for track in tracks_at(bridge.one, tracks) + tracks_at(bridge.other, tracks) {
+      here = tracks_at(bridge.one, tracks) + tracks_at(bridge.other, tracks)
+      for track in here {
         thin_cuts.extend(tracks.all[track].cuts)
+        for other in here {
+          partners.add((first_cut_of(track, tracks), first_cut_of(other, tracks)))
+        }
       }
     }
   }
 
   may_close =
     tracks.all.map(it => not it.cuts.is_empty() and it.cuts.all(cut => thin_cuts.has(cut)))
-  Mender { borders: Borders(tracks, paper), tracks, body, thin_pairs, may_close }
+  Mender { borders: Borders(tracks, paper), tracks, body, thin_pairs, partners, may_close }
+}
+
+// The edge counts as cut -1.
+fn first_cut_of(track: Size, tracks: Tracks) -> Int {
+  tracks.all[track].cuts.first().map(it => Int(it)) else -1
 }
 
 fn middle_of(bank: Bank) -> Vec2<F64> { bank.from.mix(bank.to, 0.5) }
@@ -138,8 +150,16 @@ fn Mender.try_to_mend(
   pieces_to_check: Size?,
 ) -> Hindrance? {
   @mend = Mend {}
-  for bank in @in_turn(bridge) {
-    if @bite(bank, bridge) and @follow_up(bridge) {
+  banks = @in_turn(bridge)
+
+  // Backing away from a third cut as well can close a long stretch, so that's the last resort.
+  for (bank, may_spread) in [
+    (banks[0], false),
+    (banks[1], false),
+    (banks[0], true),
+    (banks[1], true),
+  ] {
+    if @bite(bank, bridge) and @follow_up(bridge, may_spread) {
       count = try pieces_to_check
       if Paper(@remains_of(cuts)).pieces.count() == count { return none }
     }
@@ -162,11 +182,14 @@ fn Mender.in_turn(self, bridge: Bridge) -> List<Bank> {
 }
 
 // Mends each bridge that this mend has made, and what's left of the one that it began with.
-fn Mender.follow_up(edit self, first: Bridge) -> Bool {
+fn Mender.follow_up(edit self, first: Bridge, may_spread: Bool) -> Bool {
   while not @mend.unchecked.is_empty() {
     pair = copy @mend.unchecked.key_at(@mend.unchecked.size - 1)
     @mend.unchecked.swap_remove(pair)
     while @bridges_of(pair).first_where(it => @is_own(it, pair, first)) is some(bridge) {
+      cut_pair = (first_cut_of(pair.0, @tracks), first_cut_of(pair.1, @tracks))
+      if not may_spread and not @partners.has(cut_pair) { return false }
+
       banks = @in_turn(bridge)
       if not @bite(banks[0], bridge) and not @bite(banks[1], bridge) { return false }
     }

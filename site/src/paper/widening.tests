@@ -103,10 +103,14 @@ test "a cut that was made twice gives way both times" {
   expect expect_mended_near(slope, [slope, tip, slope]).size == 3
 }
 
-test "a cut that backs away past a sound one keeps clear of that too" {
-  (first, sound) = (cut([(0, -200), (0, 200)]), cut([(-100, -100), (100, 100)]))
-  left = checked_widening([first, cut([(5, 15), (150, 15)]), sound])
-  expect left == [first, cut([(45, 15), (150, 15)]), sound] and reading_of(left) == "OK"
+test "the later cut only backs away past a third if the earlier can't give way" {
+  (later, sound) = (cut([(5, 15), (150, 15)]), cut([(-100, -100), (100, 100)]))
+  piece = cut([(0, -200), (0, 200), (-300, 200), (-300, -200), (0, -200)])
+  expect checked_widening([piece, later, sound]) == [piece, cut([(45, 15), (150, 15)]), sound]
+
+  (earlier, slant) = (cut([(0, -200), (0, 200)]), cut([(-100, -400), (40, 100)]))
+  left = expect_mended_near(later, [earlier, later, slant])
+  expect left.ends_with([later, slant])
 }
 
 test "a bridge stays if mending it would change a cut that has none" {
