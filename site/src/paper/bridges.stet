@@ -10,6 +10,7 @@ import ./tracks { Tracks }
 
 // A bridge is thin if it's narrower than this many tenths of a millimeter.
 pub const sound_width = 20
+pub const sound_mm = F64(sound_width) / units_per_mm
 
 // It's in tenths of a millimeter, rounded down.
 pub type Width = Int where 0 <= it < sound_width

@@ -1,10 +1,10 @@
 // Closes a stretch of a track. What's left has to end on whole tenths of a millimeter, which swings
 // a slanting step by a hair. That could open a loop or close one, far from the stretch, so this
 // looks for a rounding that still meets just what the step met.
-import ./bridges { sound_width }
+import ./bridges { sound_mm, sound_width }
 import ./fish
-import ./pattern { Point, units_per_mm }
-import ./steps { Step }
+import ./pattern { Point }
+import ./steps { Step, hair }
 import ./tracks { Tracks }
 
 // How well a rounding stands in for the real thing, from best to worst. One that's `nearer` meets
@@ -173,11 +173,10 @@ fn Surroundings.fit_of(self, path: [Step]) -> Fit {
   }
 }
 
-// The margin lets a gap that's exactly wide enough pass, however it's rounded.
+// The hair lets a gap that's exactly wide enough pass, however it's rounded.
 fn is_too_near(one: Step, other: Step) -> Bool {
-  limit = F64(sound_width) / units_per_mm - 1e-9
   [(one.from, other), (one.to, other), (other.from, one), (other.to, one)].any(((end, step)) => {
-    step.distance_to(end.mm()) < limit
+    step.distance_to(end.mm()) < sound_mm - hair
   })
 }
 

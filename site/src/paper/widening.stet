@@ -3,7 +3,7 @@
 // undone.
 import vectors { Vec2 }
 import ./borders { Borders }
-import ./bridges { Bank, Body, Bridge, Width, sound_width }
+import ./bridges { Bank, Body, Bridge, Width, sound_mm, sound_width }
 import ./closing
 import ./pattern { Cut, Point }
 import ./pieces { Paper }
@@ -250,18 +250,29 @@ fn Mender.bite_track(edit self, track: Size, bank: Bank, size: Int) -> Bool {
   lowest = max(room.0, whole.stop_of(here[0].from))
   highest = min(room.1, whole.stop_of(here[here.size - 1].to))
 
-  // If no rounding fits at one length of bite, it often does at another.
+  // If no rounding fits at one length of bite, it often does at another. Beside a cut that it
+  // crosses at a shallow angle, that can take a long one.
   (start, end) = whole.stops_around(bank.from, bank.to)
-  for extra in [size, size + 1, size + 2, size - 1, 1] {
+  for extra in [size, size + 1, size + 2, size - 1, 1, 10, 14, 20, 28, 40] {
     (low, high) = (max(start - extra, lowest), min(end + extra, highest))
+    (from, to) = (closing.points_at(low, whole)[0], closing.points_at(high, whole)[0])
+    if extra > size + 2 and not (@is_crowded(from, track) and @is_crowded(to, track)) { break }
     rest = closing.without(low, high, track, @tracks)
     if rest.fit.keeps_pieces() {
-      @close(track, rest.steps, closing.points_at(low, whole)[0], closing.points_at(high, whole)[0])
+      @close(track, rest.steps, from, to)
       return true
     }
   }
 
   false
+}
+
+// Whether a point on a track is too near any other.
+fn Mender.is_crowded(self, point: Point, track: Size) -> Bool {
+  @tracks.near(point.mm(), point.mm()).any(other => {
+    other != track
+      and @tracks.all[other].steps.any(step => step.distance_to(point.mm()) <= sound_mm)
+  })
 }
 
 fn Mender.drop_short_leftovers(edit self) {

@@ -145,3 +145,8 @@ test "borders follow the shallow crossings of a stamp that's made again, so one 
   cuts = restamped_cuts(u64(each(15, 39, 63, 91)))
   expect Paper(once(cuts).cuts).pieces.count() == Paper(cuts).pieces.count()
 }
+
+test "a cut gives way even where it hugs one that it crosses" {
+  set_time_limit(240s)
+  expect not widen(restamped_cuts(u64(each(57, 101, 201)))).hindrances.has(:changing_another_cut)
+}
