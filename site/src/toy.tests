@@ -1,6 +1,7 @@
 import random
 import vectors { vec2 }
 import ./motion/sheet { mean_strain, whereabouts }
+import ./paper/designs { Design }
 import ./paper/pattern { cut }
 import ./paper/stamps { Settings }
 import ./paper/tools { Tool }
@@ -42,4 +43,18 @@ test "the largest piece stays up, whichever end it's at, and just the numbered o
   play(edit toy, 2.0, :by_hand([]), Room {})
   expect whereabouts(toy.sheet, loose.spot).y > 40.0
   expect whereabouts(toy.sheet, vec2(0.0, 0.0)).xy().length() < 1.0
+}
+
+test "the net sways between 26% and 32%, and the carp opens by 20%, as they always have" {
+  set_time_limit(120s)
+  (design, least, most) = each((Design.net, 0.26, 0.32), (Design.carp, 0.2, 0.2))
+  var toy = cut_out(design.pattern().cuts), low = 1.0, high = 0.0
+  for frame in 0..240 {
+    play(edit toy, 1.0 / 30.0, :held_open, Room { breeze: 1.0 })
+    if frame >= 90 {
+      (low, high) = (min(low, toy.sheet.stretch()), max(high, toy.sheet.stretch()))
+    }
+  }
+
+  expect low.is_near(least, 0.015) and high.is_near(most, 0.015)
 }

@@ -2,6 +2,7 @@
 import vectors { vec2 }
 import ./pattern { Cut, Pattern }
 import ./stamps { Settings, Stamp }
+import ./tape
 
 pub table Design | label: Str {
   plain          | "Uncut"
@@ -22,10 +23,24 @@ pub fn is_ready_made(pattern: Pattern) -> Bool { Design.all.any(it => it.pattern
 fn Design.cuts(self) -> List<Cut> {
   match self {
     :plain => []
-    :net => Stamp.slits.cuts(vec2(-70.0, 0.0), vec2(45.0, 0.0), Settings {})
-    :carp => Stamp.scales.cuts(vec2(-72.0, 0.0), vec2(42.0, 0.0), Settings {})
+    :net => net_cuts
+    :carp => carp_cuts
     :whirlpool => whirlpool()
   }
+}
+
+const net_cuts = taped(Stamp.slits.cuts(vec2(-70.0, 0.0), vec2(45.0, 0.0), Settings {}), [
+  (35.0, 40.0), (35.0, 37.5),
+])
+
+const carp_cuts = taped(Stamp.scales.cuts(vec2(-72.0, 0.0), vec2(42.0, 0.0), Settings {}), [
+  (-34.6, 58.0), (-27.5, 81.5), (-9.0, -81.0), (20.5, -56.8), (18.5, 60.0), (28.0, -40.5),
+])
+
+// Stamped rows come too near the edge here and there, and a click of tape mends each such place.
+fn taped(take cuts: List<Cut>, clicks: [(F64, F64)]) -> List<Cut> {
+  for (x, y) in clicks { cuts = tape.leftovers(cuts, [vec2(x, y)]) }
+  cuts
 }
 
 // Each arm of the spiral is cut through to the edge, so that the head and tail hang by its coil.

@@ -13,6 +13,11 @@ pub const half_width = 2.5
 // The cuts that a stroke of tape leaves. Returns none in the rare case that they can't be rounded
 // without setting a speck loose.
 pub fn apply(cuts: [Cut], path: [Vec2<F64>]) -> List<Cut>? {
+  left = leftovers(cuts, path)
+  if left != cuts and Paper(left).pieces.count() > Paper(cuts).pieces.count() { none } else { left }
+}
+
+pub fn leftovers(cuts: [Cut], path: [Vec2<F64>]) -> List<Cut> {
   var tracks = Tracks(cuts), closes_paper = false
   for number in 0..tracks.all.size {
     if tracks.all[number].cuts.is_empty() { continue }
@@ -26,9 +31,7 @@ pub fn apply(cuts: [Cut], path: [Vec2<F64>]) -> List<Cut>? {
 
   // A stroke that runs on past the edge cuts nothing there, so there's nothing to close.
   if not closes_paper { return cuts.list() }
-
-  left = tracks.remains_of(cuts, leftover => not leftover.is_short())
-  if Paper(left).pieces.count() > Paper(cuts).pieces.count() { none } else { left }
+  tracks.remains_of(cuts, leftover => not leftover.is_short())
 }
 
 // The stretches of a track that are under the tape, in order and apart.

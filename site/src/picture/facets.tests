@@ -1,7 +1,7 @@
 import math
 import ../motion/sheet { hang, pull_ends }
-import ../paper/designs { Design }
 import ../paper/pattern { cut }
+import ../paper/stamps { Settings, Stamp }
 
 fn area(polygon: Polygon) -> F64 {
   corners = polygon.corners
@@ -40,7 +40,7 @@ fn corner_tones(patch: Patch, sheet: Sheet, side: F64) -> List<F64> {
 }
 
 test "each strip of an open net is as narrow and as bright as its computed tilt makes it" {
-  cuts = Design.net.pattern().cuts
+  cuts = Stamp.slits.cuts(vec2(-70.0, 0.0), vec2(45.0, 0.0), Settings {})
   var sheet = hang(cuts), steep_count = 0, glinting_count = 0
   pull_ends(edit sheet, 90.0)
   skins = skins_of(Paper(cuts), sheet.mesh)
