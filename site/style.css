@@ -119,7 +119,13 @@
 .readings dt { color: var(--faded); font-size: 0.75rem; white-space: nowrap }
 .readings dd { margin: 0; font: 1.35rem var(--font-heading); font-variant-numeric: lining-nums tabular-nums }
 
+.readings .thin { color: #7fd0ff }
+
+/* It keeps the room for its widest reading, so that the others don't move. */
+#bridge { min-width: 4.1em; white-space: nowrap }
+
 .studio > footer > .primary {
+  flex: none;
   width: 8.5rem;
   height: 3rem;
   background: #d31e25;
@@ -127,11 +133,22 @@
   font-size: 1.05rem;
 }
 
-@media (max-width: 1000px) {
-  .studio hgroup p { display: none }
+@media (max-width: 1240px) {
   .readings { gap: 0.75rem }
   .tools button { width: 3rem }
   .studio > footer > .primary { width: 6.5rem }
+}
+
+@media (max-width: 1000px) { .studio hgroup p { display: none } }
+
+/* The readings' names take two lines, to leave room for all five. */
+@media (max-width: 980px) {
+  .tools { gap: 0 }
+  .tools button { width: 2.7rem }
+  .readings { justify-content: space-around; align-items: end; gap: 0.25rem }
+  .readings dt { width: min-content; margin: auto; font-size: 0.68rem; line-height: 1.1; white-space: normal }
+  .readings dd { font-size: 1.1rem; line-height: 1.3 }
+  .studio > footer > .primary { width: 5.5rem; padding: 0 }
 }
 
 @media (max-width: 780px) {
@@ -141,14 +158,17 @@
   .studio > footer { flex-wrap: wrap }
   .tools { flex: 1 0 100% }
   .tools button, .tools button:first-child { flex: 1; width: auto; margin: 0 }
-  .readings { justify-content: space-around; gap: 0.5rem }
-  .readings dt { font-size: 0.68rem }
-  .readings dd { font-size: 1.1rem }
   .hint { font-size: 0.95rem }
   .settings { display: grid; grid-template-columns: auto auto auto }
 
   /* The buttons keep their names for screen readers. */
   .word { position: absolute; width: 1px; height: 1px; overflow: hidden; clip-path: inset(50%) }
+}
+
+@media (max-width: 359px) {
+  .readings dt { font-size: 0.6rem }
+  .readings dd { font-size: 0.9rem }
+  .studio > footer > .primary { width: 4.75rem; font-size: 0.95rem }
 }
 
 /* A phone on its side has no height to spare. */
@@ -165,12 +185,14 @@
 @media (max-height: 480px) and (min-width: 661px) {
   .studio > footer { flex-wrap: nowrap }
   .tools { flex: none }
-  .tools button, .tools button:first-child { flex: none; width: 2.6rem }
+  .tools button, .tools button:first-child { flex: none; width: 2.3rem }
+  .studio > footer > .primary { width: 5rem }
 }
 
 @media (max-height: 480px) and (max-width: 660px) {
   .studio > footer { row-gap: 0.1rem }
   .studio > footer > .primary { height: 2.25rem }
+  .readings dd { line-height: 1 }
   .settings input { width: 4.5rem }
 }
 

@@ -3,6 +3,7 @@ import storage
 import extra/undo
 import widgets/dialog
 import widgets/toasts
+import ./paper/bridges
 import ./paper/designs { Design }
 import ./paper/pattern { Cut, Pattern }
 import ./toy
@@ -18,7 +19,12 @@ var history = undo.History<Pattern>.new(max_steps: 100)
 live saved = storage.slot("paper-fish", first_pattern, on.outside_change: @history.clear())
 
 pub live current = @saved.value
-pub live loose_pieces = toy.loose_pieces(@current.cuts)
+live survey = toy.survey(@current.cuts)
+pub live loose_pieces = @survey.loose_pieces
+pub live thin_bridges = @survey.thin_bridges
+
+// The width of the thinnest, in words, if any bridge is thin.
+pub live thinnest_bridge = bridges.thinnest(@thin_bridges).map(width => bridges.width_text(width))
 pub live can_undo = @history.can_undo()
 pub live can_redo = @history.can_redo()
 

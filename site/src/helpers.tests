@@ -59,6 +59,14 @@ pub fn reading(tab: BrowserTab, id: Str) -> Int {
   text[..text.skip(0, ascii_set("0123456789"))].to_int() else panic("{id} isn't a number")
 }
 
+pub fn thinnest_bridge(tab: BrowserTab) -> Text { tab.texts(css("#bridge")).join("") }
+
+// Only the marks on thin bridges have more blue in them than this, and little red.
+pub fn Shot.is_marked_at(self, x: F64, y: F64) -> Bool {
+  color = @color_at(x, y)
+  color.a > 50 and color.b > 100 and color.r < 190
+}
+
 pub fn pick_new_fish(tab: BrowserTab, label: Str) {
   tab.click("New fish")
   tab.click(label)

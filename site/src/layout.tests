@@ -1,6 +1,6 @@
 // The page fits its window, from a small phone to a desktop.
 import test_tabs { css }
-import ./helpers { open_with }
+import ./helpers { open_with, thinnest_bridge }
 import ./paper/pattern { cut }
 
 with test_tabs
@@ -16,8 +16,10 @@ const controls = [
 test "every control is in the window, whatever its size" {
   set_time_limit(240s)
 
-  // The count of cuts is as wide as it gets, and this tool has the most settings.
-  tab = open_with(List.filled(1000, cut([(0, 0), (0, 100)])), "Slits")
+  // The readings are as wide as they get, and this tool has the most settings.
+  hair = [cut([(100, -300), (500, 0)]), cut([(301, -149), (200, 100)])]
+  tab = open_with(List.filled(1000, cut([(0, 0), (0, 100)])) + hair, "Slits")
+  expect thinnest_bridge(tab) == "<0.1 mm"
   tab.set_frame_rate(1)
   for height in [320, 480, 481, 900] {
     for step in 0..=36 {
@@ -25,6 +27,7 @@ test "every control is in the window, whatever its size" {
       width = 321 + step * 20
       tab.resize(width, height)
       expect not tab.overflows_horizontally(css("html"))
+      expect not tab.overflows_horizontally(css(".readings"))
       for control in controls {
         box = tab.bounding_box(css(control))
         expect 0.0 <= box.x and box.x + box.width <= F64(width)

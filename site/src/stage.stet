@@ -92,6 +92,7 @@ fn show(scene: Scene, brush: Brush, camera: Camera) {
   marks.paint_clips(brush, scene.clips)
   if studio.is_cutting {
     marks.paint_numbers(brush, cuts.loose_pieces, camera)
+    marks.paint_bridges(brush, cuts.thin_bridges, camera)
     marks.paint_draft(brush, studio.draft)
   }
 

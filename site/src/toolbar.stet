@@ -78,6 +78,12 @@ pub view Readings() {
       <dt>"Loose pieces"</dt>
       <dd id="loose">"{cuts.loose_pieces.size}"</dd>
     </div>
+    <div aria-live="polite" aria-atomic="true">
+      <dt>"Thinnest bridge"</dt>
+      <dd id="bridge" class.thin={cuts.thinnest_bridge is not none}>
+        {cuts.thinnest_bridge else "OK"}
+      </dd>
+    </div>
     <div><dt>"Stretch"</dt><dd id="stretch">"{stage.stretch_percent}%"</dd></div>
     <div><dt>"Average tilt"</dt><dd id="tilt">"{stage.tilt_degrees}°"</dd></div>
   </dl>

@@ -3,8 +3,10 @@ import vectors { Vec2 }
 import ./motion/hands { Finger, Hands, Pull }
 import ./motion/mesh { Mesh }
 import ./motion/sheet { Room, Sheet }
+import ./paper/bridges { Bridge }
 import ./paper/pattern { Cut }
 import ./paper/pieces { Paper, Piece }
+import ./paper/tracks { Tracks }
 import ./picture/facets { Facet, Skin }
 import ./picture/shadow
 
@@ -20,6 +22,14 @@ pub data Clip { on_paper: Vec2<F64>, toward: Vec2<F64>, away: Vec2<F64>? }
 pub data Scene { facets: List<Facet>, shadow: List<u8>, clips: List<Clip>, stretch: F64, tilt: F64 }
 
 export fn loose_pieces(cuts: [Cut]) -> List<Piece> { Paper(cuts).loose_pieces() }
+
+// What's found in a pattern each time that it changes.
+pub data Survey { loose_pieces: List<Piece>, thin_bridges: List<Bridge> }
+
+export fn survey(cuts: [Cut]) -> Survey {
+  paper = Paper(cuts)
+  Survey { loose_pieces: paper.loose_pieces(), thin_bridges: bridges.find(Tracks(cuts), paper) }
+}
 
 export fn cut_out(cuts: [Cut]) -> Toy {
   paper = Paper(cuts)

@@ -2,6 +2,7 @@
 import browser
 import math { tau }
 import vectors { Vec2 }
+import ../paper/bridges { Bank, Bridge }
 import ../paper/pattern { Cut }
 import ../paper/pieces { Piece }
 import ../toy { Clip }
@@ -43,6 +44,39 @@ pub fn paint_draft(brush: Brush, draft: [Cut]) {
   pen.stroke_style = "white"
   pen.line_width = 0.6
   pen.stroke()
+}
+
+// A ring is this many millimeters from the middle of its bridge, or this many pixels if that's more.
+const ring_mm = 3.0
+const ring_pixels = 7.0
+
+// Bridges whose middles start and end in the same squares of this size share a ring.
+const crowd_mm = 1.5
+
+// Draws a ring around each thin bridge, or along it if it's a strip. Nothing else on the fish is blue.
+pub fn paint_bridges(brush: Brush, thin: [Bridge], camera: Camera) {
+  (pen, radius) = (brush.pen, max(ring_mm, ring_pixels / camera.scale()))
+  var ringed = Set<List<Int>>()
+  pen.begin_path()
+  for bridge in thin {
+    Bank { from, to } = bridge.middle()
+    squares = [from.x, from.y, to.x, to.y].map(it => (it / crowd_mm).floor().to_int_clamped())
+    if not ringed.add(squares) { continue }
+
+    turn = (to.y - from.y).atan2(to.x - from.x) + tau / 4.0
+    pen.move_to(from.x + radius * turn.cos(), from.y + radius * turn.sin())
+    pen.arc(from.x, from.y, radius, turn, turn + tau / 2.0)
+    pen.arc(to.x, to.y, radius, turn + tau / 2.0, turn + tau)
+    pen.close_path()
+  }
+
+  pen.fill_style = "rgb(60 190 255 / 0.4)"
+  pen.fill()
+  for (color, pixels) in [("white", 4.0), ("#0a62e0", 2.0)] {
+    pen.stroke_style = color
+    pen.line_width = pixels / camera.scale()
+    pen.stroke()
+  }
 }
 
 // Numbers the loose pieces, so that even a speck can be found.
