@@ -206,6 +206,7 @@ dialog.printing footer { display: flex; flex-wrap: wrap; justify-content: end; g
 .printout .outline { stroke-width: 6 }
 .printout figcaption { margin-top: 0.5rem; color: #4a3a33; font-size: 0.9rem }
 .printout .tally { font-weight: 600 }
+.printout .caution { display: block }
 
 dialog .printout svg { width: 100%; max-height: 58dvh; border: 1px solid var(--border); background: white }
 #on-paper { display: none }
@@ -218,6 +219,6 @@ dialog .printout svg { width: 100%; max-height: 58dvh; border: 1px solid var(--b
   .studio > header, .studio > footer, .window, .studio dialog:not(.printing) { display: none }
   #on-paper { display: block }
   dialog.printing { width: auto; padding: 0; background: none }
-  dialog.printing :is(h2, footer) { display: none }
+  dialog.printing :is(h2, .alert, footer) { display: none }
   .studio .printout svg { width: 264mm; max-width: none; height: 176mm; max-height: none; border: 0 }
 }

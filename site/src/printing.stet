@@ -8,6 +8,14 @@ import ./paper/printout
 pub view PrintDialog(on.close) {
   <dialog.Dialog class="printing light" aria-label="Your pattern" on.close={on.close()}>
     <h2>"Your pattern"</h2>
+    if cuts.thinnest_bridge is some(width) {
+      <div class="alert warning" role="alert">
+        <Icon name={icons.triangle_alert}/>
+        <p>
+          "This pattern has thin bridges, which may tear in real paper. The thinnest is {width}."
+        </p>
+      </div>
+    }
     <Printout/>
     <footer>
       <button class="ghost" on.click={on.close()}>"Close"</button>
@@ -41,6 +49,9 @@ pub view Printout() {
         "{cuts.current.cuts.size.with_noun("cut", "cuts")}, {@loose.with_noun("loose piece", "loose pieces")}."
       </span>
       " Print it sideways on red paper. Cut the thin lines first, and then the outline."
+      if cuts.thinnest_bridge is some(width) {
+        <strong class="caution">"Thin bridges may tear. The thinnest is {width}."</strong>
+      }
     </figcaption>
   </figure>
 }

@@ -97,3 +97,28 @@ test "the printed sheet shows the outline, and each cut as far as the edge of th
     expect [-0.15, 0.0, 0.15].all(aside => lines_at(tab, x + aside, y + aside) == 0)
   }
 }
+
+test "the dialog and the caption warn of a thin bridge, however it's printed, and of nothing else" {
+  set_time_limit(120s)
+  (y, is_thin) = each((15, true), (20, false))
+  cuts = [cut([(620, -400), (620, 0)]), cut([(620, y), (620, 400)])]
+  tab = open_with(cuts, "Pull")
+  tab.set_printing(true)
+  expect tab.is_visible(css("#on-paper .caution")) == is_thin
+  expect tab.has_text(css("#on-paper figcaption"), "The thinnest is 1.5 mm.") == is_thin
+
+  tab.set_printing(false)
+  tab.click("Print pattern")
+  expect tab.is_visible(css("dialog .alert")) == is_thin
+  if is_thin {
+    expect tab.has_text(css("dialog .alert"), "The thinnest is 1.5 mm.")
+  }
+
+  expect not tab.is_disabled("Print")
+  tab.click("Download SVG")
+  expect tab.downloads()[0].text() == printout.svg_file(cuts)
+
+  tab.set_printing(true)
+  expect tab.is_visible(css("dialog .caution")) == is_thin and not tab.is_visible(css(".alert"))
+  expect tab.count(css(".printout svg > *")) == 3 and tab.count(css(".printout polyline")) == 2
+}

@@ -8,11 +8,13 @@ import { extname, join } from "node:path";
 import { pathToFileURL } from "node:url";
 import { until, withTab } from "./support/chromium.mjs";
 
-// All of these are in millimeters. The last two cuts run on past the edge.
+// All of these are in millimeters. The last two cuts run on past the edge, and the one before them
+// leaves a thin bridge, whose mark mustn't show.
 const bent = [[-60, -30], [-20, 5], [-60, 35]];
 const loop = [[0, -20], [25, -20], [25, 10], [0, -20]];
-const cuts = [bent, loop, [[62, -80], [62, 80]], [[100, 0], [400, 0]]];
-const cutsOnPaper = [bent, loop, [[62, -24], [62, 24]], [[100, 0], [129, 0]]];
+const tooNear = [[-18.5, 5], [-5, 5]];
+const cuts = [bent, loop, tooNear, [[62, -80], [62, 80]], [[100, 0], [400, 0]]];
+const cutsOnPaper = [bent, loop, tooNear, [[62, -24], [62, 24]], [[100, 0], [129, 0]]];
 const tips = [[-128, -6], [4, -81], [127, -67], [127, 67], [49, 62], [-18, 82]];
 
 // CSS has 96 pixels to the inch. The pictures are taken with two for each of those.
@@ -103,12 +105,13 @@ await withTab(async tab => {
   const saved = { cuts: cuts.map(line => ({ points: line.map(([x, y]) => ({ x: x * 10, y: y * 10 })) })) };
   await tab.run(text => localStorage.setItem("paper-fish", text), JSON.stringify(saved));
   await tab.call("Page.reload");
-  await tab.waitFor("#stage[aria-label$='with 4 cuts']");
+  await tab.waitFor("#stage[aria-label$='with 5 cuts']");
 
   // The fish lies still under the knife, which leaves the browser free to take pictures.
   await tab.click("Knife");
   await tab.click("Print pattern");
   await tab.waitFor("dialog[open]");
+  await tab.waitFor("dialog .caution");
   await tab.click("Download SVG");
   const file = join(tab.downloads, "paper-fish.svg");
   await until("the download", () => existsSync(file));
