@@ -1,5 +1,6 @@
 // The player's pattern, which is saved as it changes, and its history.
 import storage
+import vectors { Vec2 }
 import extra/undo
 import widgets/dialog
 import widgets/toasts
@@ -10,6 +11,8 @@ import ./toy
 
 // Beyond this the fish is confetti, and too slow to move.
 const max_loose_pieces = 400
+
+const refusal = "The paper can't take that many cuts. Undo some, or start a new fish."
 
 const first_pattern = Design.net.pattern()
 
@@ -31,11 +34,25 @@ pub live can_redo = @history.can_redo()
 pub fn add(cuts: [Cut]) {
   var next = copy @current
   if not next.add(cuts) or toy.loose_pieces(next.cuts).size > max_loose_pieces {
-    toasts.show("The paper can't take that many cuts. Undo some, or start a new fish.")
+    toasts.show(refusal)
     return
   }
 
   change_to(next)
+}
+
+pub fn tape_over(path: [Vec2<F64>]) {
+  if toy.taped(@current.cuts, path) is some(left) {
+    close_to(left)
+  } else {
+    toasts.show("Tape there would set a speck of paper loose. Try covering more of the cut.")
+  }
+}
+
+// Closing the middle of a cut can add points, so there may not be room for what's left.
+fn close_to(left: [Cut]) {
+  var next = Pattern()
+  if next.add(left) { change_to(next) } else { toasts.show(refusal) }
 }
 
 // Returns false if the player would rather keep cuts of their own.

@@ -42,7 +42,7 @@ fn place_of(event: PointerEvent) -> Vec2<F64> {
 }
 
 // All that a flat fish's picture depends on. It isn't painted again until this changes.
-data Still { camera: Camera, draft: List<Cut> }
+data Still { camera: Camera, draft: List<Cut>, tape_path: List<Vec2<F64>> }
 
 fn animate(canvas: HTMLCanvasElement) {
   brush = Brush(canvas.get_context("2d") else return)
@@ -76,7 +76,8 @@ fn advance(edit fish: Toy, edit camera: Camera, seconds: F64) -> Still? {
   glide = if studio.is_pressed or is_calm { 1.0 } else { seconds }
   camera.glide_to(@closeness_wanted, glide)
   if studio.is_cutting {
-    return if toy.flatten(edit fish, glide) { Still { camera, draft: studio.draft } } else { none }
+    if not toy.flatten(edit fish, glide) { return none }
+    return Still { camera, draft: studio.draft, tape_path: studio.tape_path }
   }
 
   frame = Camera { size: camera.size }.frame()
@@ -94,6 +95,7 @@ fn show(scene: Scene, brush: Brush, camera: Camera) {
     marks.paint_numbers(brush, cuts.loose_pieces, camera)
     marks.paint_bridges(brush, cuts.thin_bridges, camera)
     marks.paint_draft(brush, studio.draft)
+    marks.paint_tape(brush, studio.tape_path)
   }
 
   @stretch_percent = (scene.stretch * 100.0).round().to_int_clamped()

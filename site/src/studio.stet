@@ -10,7 +10,7 @@ import ./toy { Handling }
 // CSS pixels from where it was pressed, it counts as a click there.
 const least_stamp_drag = 6.0
 
-// A cut that's under way. It isn't made until its pointer is lifted. The path is on the glass, and
+// A cut or a stroke of tape that's under way. It isn't made until its pointer is lifted. The path is on the glass, and
 // the pixels are the window's.
 data Stroke { pointer: Int, path: List<Vec2<F64>>, first_pixel: Vec2<F64>, last_pixel: Vec2<F64> }
 
@@ -41,6 +41,17 @@ pub live draft = if @stroke is some(stroke) {
   @tool.cuts(stroke.path_for(@tool), @settings)
 } else if @hover is some(place) {
   @tool.cuts([place], @settings)
+} else {
+  []
+}
+
+// The path that lifting the pointer would tape over, or that a click would.
+pub live tape_path: List<Vec2<F64>> = if @tool != :tape {
+  []
+} else if @stroke is some(stroke) {
+  stroke.path
+} else if @hover is some(place) {
+  [place]
 } else {
   []
 }
@@ -84,7 +95,10 @@ pub fn move(id: Int, place: Vec2<F64>, pixel: Vec2<F64>) {
 }
 
 pub fn lift(id: Int) {
-  if @stroke?.pointer == id { cuts.add(@draft) }
+  if @stroke?.pointer == id {
+    if @tool == :tape { cuts.tape_over(@tape_path) } else { cuts.add(@draft) }
+  }
+
   cancel(id)
 }
 

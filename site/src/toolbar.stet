@@ -32,6 +32,7 @@ view ToolIcon(tool: Tool) {
     :scales => <Sketch path="M3 2q8 4.5 0 9M3 13q8 4.5 0 9M10 7.5q8 4.5 0 9M17 2q8 4.5 0 9M17 13q8 4.5 0 9"/>
     :rings => <Sketch path="M2.3 9.5a10 10 0 0 1 19.4 0m0 5a10 10 0 0 1-19.4 0M10 7.4a5 5 0 0 0 0 9.2m4 0a5 5 0 0 0 0-9.2"/>
     :spiral => <Icon name={icons.shell}/>
+    :tape => <Icon name={icons.bandage}/>
   }
 }
 

@@ -6,6 +6,7 @@ import ./motion/sheet { Room, Sheet }
 import ./paper/bridges { Bridge }
 import ./paper/pattern { Cut }
 import ./paper/pieces { Paper, Piece }
+import ./paper/tape
 import ./paper/tracks { Tracks }
 import ./picture/facets { Facet, Skin }
 import ./picture/shadow
@@ -30,6 +31,8 @@ export fn survey(cuts: [Cut]) -> Survey {
   paper = Paper(cuts)
   Survey { loose_pieces: paper.loose_pieces(), thin_bridges: bridges.find(Tracks(cuts), paper) }
 }
+
+export fn taped(cuts: [Cut], path: [Vec2<F64>]) -> List<Cut>? { tape.apply(cuts, path) }
 
 export fn cut_out(cuts: [Cut]) -> Toy {
   paper = Paper(cuts)

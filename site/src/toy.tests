@@ -4,7 +4,7 @@ import ./motion/sheet { mean_strain, whereabouts }
 import ./paper/designs { Design }
 import ./paper/pattern { cut }
 import ./paper/stamps { Settings }
-import ./paper/tools { Tool }
+import ./paper/tools { all_but_tape }
 
 fn place(edit dice: random.Rng, spread: F64) -> Vec2<F64> {
   vec2(dice.float() - 0.5, (dice.float() - 0.5) * 0.6) * spread
@@ -15,7 +15,7 @@ test "however it's cut and yanked, the paper stays whole and comes back to the w
   var dice = random.new(u64(each(0..12))), cuts = List<Cut>()
   for _ in 0..3 {
     path = List.filled_by(dice.below(6) + 2, _ => place(edit dice, 280.0))
-    cuts += Tool.all[dice.below(Tool.all.size)].cuts(path, Settings {})
+    cuts += all_but_tape[dice.below(all_but_tape.size)].cuts(path, Settings {})
   }
 
   var toy = cut_out(cuts)

@@ -3,7 +3,7 @@ import random
 import vectors { vec2, vec3 }
 import ../paper/pattern { Cut, cut }
 import ../paper/stamps { Settings }
-import ../paper/tools { Tool }
+import ../paper/tools { all_but_tape }
 import ./sheet { Grip, Room, Sheet, float_flat, hang, hold_on }
 
 // The tail is cut off, so there's always a loose piece.
@@ -11,7 +11,7 @@ fn any_cuts(edit dice: random.Rng) -> List<Cut> {
   var cuts: List<Cut> = [cut([(620, -900), (620, 900)])]
   for _ in 0..2 {
     path = List.filled_by(4, _ => vec2(dice.float() - 0.5, (dice.float() - 0.5) * 0.6) * 240.0)
-    cuts += Tool.all[dice.below(Tool.all.size)].cuts(path, Settings {})
+    cuts += all_but_tape[dice.below(all_but_tape.size)].cuts(path, Settings {})
   }
 
   cuts

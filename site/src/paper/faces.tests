@@ -6,7 +6,7 @@ import ./fish
 import ./pattern { Cut, Point, cut }
 import ./pieces { Paper }
 import ./stamps { Settings }
-import ./tools { Tool }
+import ./tools { all_but_tape }
 
 // The place (x / scale, y / scale), in lowest terms.
 type Vertex = (Int, Int, Int)
@@ -183,7 +183,7 @@ test "stamps and strokes on top of each other leave as many pieces as there are 
   var dice = random.new(u64(each(0..12))), cuts = List<Cut>()
   for _ in 0..3 {
     path = List.filled_by(5, _ => vec2(dice.float() - 0.5, (dice.float() - 0.5) * 0.6) * 280.0)
-    cuts += Tool.all[dice.below(Tool.all.size - 1) + 1].cuts(path, Settings {})
+    cuts += all_but_tape[dice.below(all_but_tape.size - 1) + 1].cuts(path, Settings {})
   }
 
   expect Paper(cuts).pieces.count() == count_by_faces(cuts)

@@ -12,6 +12,7 @@ pub table Tool | label: Str | stamp: Stamp? | hint: Str {
   scales       | "Scales"   | some(:scales) | "Drag from the head toward the tail."
   rings        | "Rings"    | some(:rings)  | "Drag outward from a center. Later, pull that center."
   spiral       | "Spiral"   | some(:spiral) | "Drag outward from a center. Later, pull that center."
+  tape         | "Tape"     | none          | "Click or drag over a cut to close it again."
 }
 
 // The knife ignores wobbles smaller than this, in millimeters.

@@ -2,6 +2,9 @@ import random
 import vectors { vec2 }
 import ./pattern { cut }
 
+// Tape makes no cuts, so tests that pick a tool at random to get some leave it out.
+pub const all_but_tape = Tool.all.filter(it => it != :tape)
+
 fn drag(tool: Tool, path: [(F64, F64)]) -> List<Cut> {
   tool.cuts(path.map(((x, y)) => vec2(x, y)), Settings {})
 }
@@ -10,7 +13,7 @@ test "the knife follows the drag, and the ruler goes straight to its end" {
   path = [(0.0, 0.0), (0.3, 0.1), (10.0, 5.0), (20.0, 0.0), (20.5, 0.0)]
   expect drag(:knife, path) == [cut([(0, 0), (100, 50), (200, 0), (205, 0)])]
   expect drag(:ruler, path) == [cut([(0, 0), (205, 0)])]
-  expect drag(:pull, path).is_empty()
+  expect drag(:pull, path).is_empty() and drag(:tape, path).is_empty()
 }
 
 test "the knife closes a loop that's nearly closed, and no other" {

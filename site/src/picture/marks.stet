@@ -5,6 +5,7 @@ import vectors { Vec2 }
 import ../paper/bridges { Bank, Bridge }
 import ../paper/pattern { Cut }
 import ../paper/pieces { Piece }
+import ../paper/tape
 import ../toy { Clip }
 import ./camera { Camera }
 import ./paint { Brush }
@@ -43,6 +44,22 @@ pub fn paint_draft(brush: Brush, draft: [Cut]) {
   pen.stroke()
   pen.stroke_style = "white"
   pen.line_width = 0.6
+  pen.stroke()
+}
+
+// Tape is as wide as what it closes, and the cuts show through it.
+pub fn paint_tape(brush: Brush, path: [Vec2<F64>]) {
+  start = path.first() else return
+  (pen, color) = (brush.pen, "rgb(255 240 170 / 0.7)")
+  if path.all(place => place == start) {
+    disc(pen, start, tape.half_width, color)
+    return
+  }
+
+  pen.begin_path()
+  brush.trace(path)
+  pen.stroke_style = color
+  pen.line_width = 2.0 * tape.half_width
   pen.stroke()
 }
 
