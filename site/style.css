@@ -64,14 +64,26 @@
 .window canvas.holding { cursor: grabbing }
 .window canvas.cutting { cursor: crosshair }
 
-.hint {
+/* The hint stays in the middle, with or without the button beside it. */
+.advice {
   position: absolute;
-  inset: 0.6rem min(90px, 12vmin) auto;
-  margin: 0;
+  inset: 0.6rem 0.6rem auto;
+  display: grid;
+  grid-template-columns: 1fr auto 1fr;
+  align-items: start;
+  pointer-events: none;
+}
+
+.widen { background: #0a62e0; color: white; white-space: nowrap }
+.widen:hover { background: #084fb6 }
+.advice .widen { justify-self: end; pointer-events: auto }
+
+.hint {
+  grid-column: 2;
+  margin: 0 min(80px, 10vmin);
   font: italic 1.1rem var(--font-heading);
   text-align: center;
   text-wrap: balance;
-  pointer-events: none;
   transition: opacity 0.3s;
 }
 
@@ -176,7 +188,9 @@
   .studio > header, .studio > footer { padding: 0.25rem 0 }
   .studio h1 { font-size: 1.05rem }
   .tools button, .tools button:first-child { padding: 0.2rem 0; font-size: 0.7rem }
-  .hint { top: 0; font-size: 0.85rem }
+  .advice { top: 0 }
+  .advice .widen { margin-top: 0.25rem }
+  .hint { font-size: 0.85rem }
   .settings { bottom: 0; padding-block: 0 }
 }
 
@@ -198,6 +212,9 @@
 
 dialog.printing { width: min(50rem, 100vw - 1.5rem); max-width: none }
 dialog.printing footer { display: flex; flex-wrap: wrap; justify-content: end; gap: 0.5rem }
+
+dialog.printing .alert { display: flex; flex-wrap: wrap; align-items: center; gap: 0.5rem 0.75rem }
+dialog.printing .alert p { flex: 1 1 12rem; margin: 0 }
 
 @media (max-width: 420px) { dialog.printing footer button { flex: auto } }
 

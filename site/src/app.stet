@@ -17,7 +17,7 @@ import ./toolbar { Readings, StampSettings, Tools }
 const config = site.Config { base: "./", wasm: ["site/src/toy"] }
 
 // Nothing else saves a pattern, so no handler can go around the question that `start_from` asks.
-claim never uses Storage.set except [cuts.add, cuts.tape_over, cuts.start_from, cuts.go_back, cuts.go_forward]
+claim never uses Storage.set except [cuts.add, cuts.tape_over, cuts.widen_bridges, cuts.start_from, cuts.go_back, cuts.go_forward]
 
 view Page() {
   var keys = shortcuts.Listener()
@@ -29,7 +29,12 @@ view Page() {
     <Header/>
     <div class="window light">
       <Stage/>
-      <p class="hint" class.faded={studio.is_pressed}>{studio.tool.hint}</p>
+      <div class="advice">
+        <p class="hint" class.faded={studio.is_pressed}>{studio.tool.hint}</p>
+        if studio.is_cutting and cuts.thinnest_bridge is not none {
+          <button class="widen" on.click={run(:widen)}>"Widen bridges"</button>
+        }
+      </div>
       <StampSettings/>
     </div>
     <footer>

@@ -5,7 +5,7 @@ import ./paper/designs { Design }
 import ./paper/tools { Tool }
 import ./studio
 
-pub type Request = choose(Tool) | stretch | undo | redo | start_from(Design) | show_pattern | cancel
+pub type Request = choose(Tool) | stretch | widen | undo | redo | start_from(Design) | show_pattern | cancel
 
 pub var shows_pattern = false
 
@@ -27,6 +27,7 @@ pub fn run(request: Request) {
   match request {
     :choose(tool) => studio.choose(tool)
     :stretch => studio.toggle_stretch()
+    :widen => cuts.widen_bridges()
     :undo => cuts.go_back()
     :redo => cuts.go_forward()
     :start_from(design) => start_from(design)

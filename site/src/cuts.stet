@@ -43,16 +43,30 @@ pub fn add(cuts: [Cut]) {
 
 pub fn tape_over(path: [Vec2<F64>]) {
   if toy.taped(@current.cuts, path) is some(left) {
-    close_to(left)
+    _ = close_to(left)
   } else {
     toasts.show("Tape there would set a speck of paper loose. Try covering more of the cut.")
   }
 }
 
-// Closing the middle of a cut can add points, so there may not be room for what's left.
-fn close_to(left: [Cut]) {
+pub fn widen_bridges() {
+  widened = toy.widened(@current.cuts)
+  if not close_to(widened.cuts) or widened.hindrances.is_empty() { return }
+
+  costs = widened.hindrances.map(it => "{it.cost}").join(", or ")
+  toasts.show("Some bridges are still thin, since widening them would {costs}.", duration: 8s)
+}
+
+// Closing the middle of a cut can add points, so this returns false if there's no room for them.
+fn close_to(left: [Cut]) -> Bool {
   var next = Pattern()
-  if next.add(left) { change_to(next) } else { toasts.show(refusal) }
+  if not next.add(left) {
+    toasts.show(refusal)
+    return false
+  }
+
+  change_to(next)
+  true
 }
 
 // Returns false if the player would rather keep cuts of their own.

@@ -10,6 +10,7 @@ const controls = [
   ".readings",
   "footer .primary",
   ".settings",
+  ".widen",
   "header > button:last-child",
 ]
 

@@ -14,18 +14,25 @@ pub view PrintDialog(on.close) {
         <p>
           "This pattern has thin bridges, which may tear in real paper. The thinnest is {width}."
         </p>
+        <button class="widen" on.click={widen()}>"Widen bridges"</button>
       </div>
     }
     <Printout/>
     <footer>
       <button class="ghost" on.click={on.close()}>"Close"</button>
       <button on.click={download()}><Icon name={icons.download}/>"Download SVG"</button>
-      <button class="primary" autofocus on.click={Window.print()}>
+      <button id="print" class="primary" autofocus on.click={Window.print()}>
         <Icon name={icons.printer}/>
         "Print"
       </button>
     </footer>
   </dialog.Dialog>
+}
+
+// The button goes once there's nothing left to widen, so it hands the focus on.
+fn widen() {
+  cuts.widen_bridges()
+  Window.focus("print")
 }
 
 fn download() {

@@ -8,6 +8,7 @@ import ./paper/pattern { Cut }
 import ./paper/pieces { Paper, Piece }
 import ./paper/tape
 import ./paper/tracks { Tracks }
+import ./paper/widening { Widened }
 import ./picture/facets { Facet, Skin }
 import ./picture/shadow
 
@@ -33,6 +34,8 @@ export fn survey(cuts: [Cut]) -> Survey {
 }
 
 export fn taped(cuts: [Cut], path: [Vec2<F64>]) -> List<Cut>? { tape.apply(cuts, path) }
+
+export fn widened(cuts: [Cut]) -> Widened { widening.widen(cuts) }
 
 export fn cut_out(cuts: [Cut]) -> Toy {
   paper = Paper(cuts)

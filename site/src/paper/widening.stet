@@ -11,7 +11,10 @@ import ./steps { Step, hair }
 import ./tracks { Tracks }
 
 // What would have to be done to mend a bridge that's left.
-pub type Hindrance = joining_a_piece | changing_another_cut
+pub table Hindrance | cost: Str {
+  joining_a_piece | "join a loose piece back on"
+  changing_another_cut | "disturb another cut"
+}
 
 pub data Widened { cuts: List<Cut>, hindrances: List<Hindrance> }
 
