@@ -183,6 +183,31 @@
   .studio > footer > .primary { width: 4.75rem; font-size: 0.95rem }
 }
 
+/* On a tall stage the fish hangs by a thread from above, so the hint moves up into the frame. Its
+   height is fixed, or the fish would jump whenever the hint or the button changed. */
+@media (orientation: portrait) {
+  .window { --lintel: 2.75rem; border-top: 0 }
+  .window::before { top: var(--lintel) }
+  .window canvas { top: var(--lintel); height: calc(100% - var(--lintel)) }
+
+  .advice {
+    inset: 0 0 auto;
+    display: flex;
+    align-items: center;
+    gap: 0.25rem;
+    height: var(--lintel);
+    background: var(--frame);
+    color: var(--cream);
+  }
+
+  .hint { flex: 1; margin: 0; line-height: 1.15 }
+}
+
+@media (orientation: portrait) and (max-width: 480px) {
+  .hint:not(:last-child) { font-size: 0.8rem; line-height: 1.1 }
+  .advice .widen { padding: 0 0.5rem; font-size: 0.8rem }
+}
+
 /* A phone on its side has no height to spare. */
 @media (max-height: 480px) {
   .studio > header, .studio > footer { padding: 0.25rem 0 }

@@ -2,6 +2,7 @@
 import test_tabs { css }
 import ./helpers { open_with, thinnest_bridge }
 import ./paper/pattern { cut }
+import ./paper/tools { Tool }
 
 with test_tabs
 
@@ -35,5 +36,25 @@ test "every control is in the window, whatever its size" {
         expect 0.0 <= box.y and box.y + box.height <= F64(height)
       }
     }
+  }
+}
+
+test "on a phone, every hint fits above the stage, where no thread reaches and nothing jumps" {
+  set_time_limit(120s)
+  tab = open_with([cut([(0, 0), (0, 100)]), cut([(10, 0), (10, 100)])], "Pull")
+  tab.set_frame_rate(1)
+  (width, height) = each((360, 640), (321, 568), (768, 1024))
+  tab.resize(width, height)
+  (stage, frame) = (tab.bounding_box(css("#stage")), tab.bounding_box(css(".window")))
+  expect stage.height > stage.width
+  for tool in Tool.all {
+    tab.click(tool.label)
+    hint = tab.bounding_box(css(".hint"))
+    expect frame.y <= hint.y and hint.y + hint.height <= stage.y
+    expect tab.bounding_box(css("#stage")) == stage
+    if tool == :pull { continue }
+
+    button = tab.bounding_box(css(".widen"))
+    expect hint.x + hint.width <= button.x and button.y + button.height <= stage.y
   }
 }
