@@ -248,10 +248,12 @@ dialog.printing .alert p { flex: 1 1 12rem; margin: 0 }
 .printout .outline { stroke-width: 6 }
 .printout figcaption { margin-top: 0.5rem; color: #4a3a33; font-size: 0.9rem }
 .printout .tally { font-weight: 600 }
-.printout .caution { display: block }
+.printout .caution { display: block; text-wrap: balance }
 
 dialog .printout svg { width: 100%; max-height: 58dvh; border: 1px solid var(--border); background: white }
 #on-paper { display: none }
+
+@media screen { dialog .alert + .printout svg { max-height: 48dvh } }
 
 @page { size: landscape; margin: 6mm }
 

@@ -31,7 +31,7 @@ view Page() {
       <Stage/>
       <div class="advice">
         <p class="hint" class.faded={studio.is_pressed}>{studio.tool.hint}</p>
-        if studio.is_cutting and cuts.thinnest_bridge is not none {
+        if studio.is_cutting and cuts.thinnest_bridge is not none and not commands.shows_pattern {
           <button class="widen" on.click={run(:widen)}>"Widen bridges"</button>
         }
       </div>

@@ -46,7 +46,7 @@ test "a bridge between two loose pieces stays, with a message that isn't printed
   expect reading(tab, "loose") == 2 and thinnest_bridge(tab) == "1.0 mm"
   is_in_dialog = each(false, true)
   if is_in_dialog { tab.click("Print pattern") }
-  tab.click(css(if is_in_dialog { "dialog .widen" } else { ".widen" }))
+  tab.click("Widen bridges")
   expect tab.is_visible(excuse)
   tab.set_printing(true)
   expect not tab.is_visible(excuse)

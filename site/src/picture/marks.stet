@@ -63,23 +63,20 @@ pub fn paint_tape(brush: Brush, path: [Vec2<F64>]) {
   pen.stroke()
 }
 
-// A ring is this many millimeters from the middle of its bridge, or this many pixels if that's more.
+// A ring is this many millimeters from the middle of its bridge, or this many pixels if that's
+// more.
 const ring_mm = 3.0
 const ring_pixels = 7.0
 
 // Bridges whose middles start and end in the same squares of this size share a ring.
 const crowd_mm = 1.5
 
-// Draws a ring around each thin bridge, or along it if it's a strip. Nothing else on the fish is blue.
+// Draws a ring around each thin bridge, or along it if it's a strip. Nothing else on the fish is
+// blue.
 pub fn paint_bridges(brush: Brush, thin: [Bridge], camera: Camera) {
   (pen, radius) = (brush.pen, max(ring_mm, ring_pixels / camera.scale()))
-  var ringed = Set<List<Int>>()
   pen.begin_path()
-  for bridge in thin {
-    Bank { from, to } = bridge.middle()
-    squares = [from.x, from.y, to.x, to.y].map(it => (it / crowd_mm).floor().to_int_clamped())
-    if not ringed.add(squares) { continue }
-
+  for Bank { from, to } in ring_middles(thin) {
     turn = (to.y - from.y).atan2(to.x - from.x) + tau / 4.0
     pen.move_to(from.x + radius * turn.cos(), from.y + radius * turn.sin())
     pen.arc(from.x, from.y, radius, turn, turn + tau / 2.0)
@@ -94,6 +91,22 @@ pub fn paint_bridges(brush: Brush, thin: [Bridge], camera: Camera) {
     pen.line_width = pixels / camera.scale()
     pen.stroke()
   }
+}
+
+// Strips go first, since a strip's ring does for the bridges at its ends too.
+fn ring_middles(thin: [Bridge]) -> List<Bank> {
+  var ringed = Set<((Int, Int), (Int, Int))>(), middles = List<Bank>()
+  for middle in thin.map(it => it.middle()).sorted_by(it => it.from == it.to) {
+    (start, end) = (square_at(middle.from), square_at(middle.to))
+    if ringed.add((start, end)) { middles.push(middle) }
+    ringed.extend([(start, start), (end, end)])
+  }
+
+  middles
+}
+
+fn square_at(place: Vec2<F64>) -> (Int, Int) {
+  ((place.x / crowd_mm).floor().to_int_clamped(), (place.y / crowd_mm).floor().to_int_clamped())
 }
 
 // Numbers the loose pieces, so that even a speck can be found.
