@@ -13,6 +13,8 @@ pub const half_width = 2.5
 // The cuts that a stroke of tape leaves. Returns none in the rare case that they can't be rounded
 // without setting a speck loose.
 pub fn apply(cuts: [Cut], path: [Vec2<F64>]) -> List<Cut>? {
+  claim if result is some(left) { Paper(left).pieces.count() <= Paper(cuts).pieces.count() }
+
   left = leftovers(cuts, path)
   if left != cuts and Paper(left).pieces.count() > Paper(cuts).pieces.count() { none } else { left }
 }

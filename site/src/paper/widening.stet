@@ -11,31 +11,37 @@ import ./steps { Step, hair }
 import ./tracks { Tracks }
 
 // What would have to be done to mend a bridge that's left.
-pub table Hindrance | cost: Str {
-  joining_a_piece | "join a loose piece back on"
+pub table Hindrance    | cost: Str {
+  joining_a_piece      | "join a loose piece back on"
   changing_another_cut | "disturb another cut"
 }
 
 pub data Widened { cuts: List<Cut>, hindrances: List<Hindrance> }
 
 pub fn widen(cuts: [Cut]) -> Widened {
+  // No piece is joined back on, or set loose.
+  claim Paper(result.cuts).pieces.count() == Paper(cuts).pieces.count()
+
   var now = cuts.list(), paper = Paper(cuts)
+  count = paper.pieces.count()
 
   // It only ends when a fresh start changes nothing, as a second press would be.
   loop {
-    widened = Mender(now, paper).mend_all(now, pieces_to_check: none)
+    invariant Paper(now).pieces.count() == count
+
+    var widened = Mender(now, paper).mend_all(now)
     if widened.cuts == now { return widened }
 
-    after = Paper(widened.cuts)
-    if after.pieces.count() == paper.pieces.count() {
-      (now, paper) = (widened.cuts, after)
-      continue
+    // Roundings can add up to opening a loop. That's rare, and counting after each mend is slow.
+    var after = Paper(widened.cuts)
+    if after.pieces.count() != count {
+      widened = Mender(now, paper).mend_all(now, pieces_to_check: count)
+      if widened.cuts == now { return widened }
+      after = Paper(widened.cuts)
+      if after.pieces.count() != count { panic("the pieces were counted after the last mend") }
     }
 
-    // Many roundings have added up to opening or closing a loop. Counting after each mend is slow.
-    careful = Mender(now, paper).mend_all(now, pieces_to_check: paper.pieces.count())
-    if careful.cuts == now { return careful }
-    (now, paper) = (careful.cuts, Paper(careful.cuts))
+    (now, paper) = (widened.cuts, after)
   }
 }
 

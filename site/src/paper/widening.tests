@@ -1,8 +1,11 @@
+import random
+import vectors { vec2 }
 import ./bridges { bridges_of, old_carp, reading_of, square }
 import ./faces { awkward_cuts, count_by_faces }
 import ./fish
 import ./pattern { cut }
 import ./sliding { FewCuts, crowded_cuts, layered_cuts, restamped_cuts }
+import ./stamps { Settings, Stamp }
 import ./tape { expect_only_closed, lost_places, path_of, places_along }
 import ./tools { distance_to_path }
 
@@ -120,6 +123,37 @@ test "a bridge stays if mending it would change a cut that has none" {
 
 test "one widening mends the old carp, close to its edge" {
   expect count_by_faces(expect_mended_near(Cut { points: fish.outline }, old_carp())) == 1
+}
+
+test "of any two straight cuts the later gives way, and only near the earlier" (seed: u64) {
+  set_time_limit(240s)
+  var dice = random.new(seed)
+  reach = [20, 60, 200][dice.below(3)]
+  cuts = List.filled_by(2, _ => {
+    cut(List.filled_by(2, _ => (dice.below(2 * reach) - reach, dice.below(80) - 40)))
+  })
+
+  expect expect_mended_near(cuts[0], cuts)[0] == cuts[0]
+}
+
+test "one widening mends any one stamp, and only near the edge or its other cuts" {
+  set_time_limit(240s)
+  var dice = random.new(u64(each(0..24)))
+  (from, to) = (vec2(-80.0, dice.float() * 40.0 - 20.0), vec2(dice.float() * 60.0, 0.0))
+  cuts = Stamp.all[dice.below(3)].cuts(from, to, Settings { spacing: 6 + dice.below(9) })
+  left = checked_widening(cuts)
+  expect reading_of(left) == "OK"
+  for one in cuts {
+    others = cuts.filter(it => it != one) + [Cut { points: fish.outline }]
+    expect lost_places([one], left, place => others.any(it => comes_within(3.0, place, it)))
+      .is_empty()
+  }
+}
+
+test "a mend that's counted is kept only if it leaves as many pieces as there were" {
+  cuts = old_carp()
+  expect Mender(cuts, Paper(cuts)).mend_all(cuts, pieces_to_check: 1) == widen(cuts)
+  expect Mender(cuts, Paper(cuts)).mend_all(cuts, pieces_to_check: 2).cuts == cuts
 }
 
 test "widening keeps its rules for crowded cuts" (seed: u64) {
