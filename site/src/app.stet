@@ -17,7 +17,14 @@ import ./toolbar { Readings, StampSettings, Tools }
 const config = site.Config { base: "./", wasm: ["site/src/toy"] }
 
 // Nothing else saves a pattern, so no handler can go around the question that `start_from` asks.
-claim never uses Storage.set except [cuts.add, cuts.tape_over, cuts.widen_bridges, cuts.start_from, cuts.go_back, cuts.go_forward]
+claim never uses Storage.set except [
+  cuts.add,
+  cuts.tape_over,
+  cuts.widen_bridges,
+  cuts.start_from,
+  cuts.go_back,
+  cuts.go_forward,
+]
 
 view Page() {
   var keys = shortcuts.Listener()

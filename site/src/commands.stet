@@ -5,7 +5,15 @@ import ./paper/designs { Design }
 import ./paper/tools { Tool }
 import ./studio
 
-pub type Request = choose(Tool) | stretch | widen | undo | redo | start_from(Design) | show_pattern | cancel
+pub type Request =
+  | choose(Tool)
+  | stretch
+  | widen
+  | undo
+  | redo
+  | start_from(Design)
+  | show_pattern
+  | cancel
 
 pub var shows_pattern = false
 

@@ -10,8 +10,8 @@ import ./toy { Handling }
 // CSS pixels from where it was pressed, it counts as a click there.
 const least_stamp_drag = 6.0
 
-// A cut or a stroke of tape that's under way. It isn't made until its pointer is lifted. The path is on the glass, and
-// the pixels are the window's.
+// A cut or a stroke of tape that's under way. It isn't made until its pointer is lifted. The path
+// is on the glass, and the pixels are the window's.
 data Stroke { pointer: Int, path: List<Vec2<F64>>, first_pixel: Vec2<F64>, last_pixel: Vec2<F64> }
 
 fn Stroke.path_for(self, chosen: Tool) -> [Vec2<F64>] {

@@ -38,18 +38,31 @@ pub fn Borders.room_at(self, place: Vec2<F64>, track: Size, whole: Step) -> (Int
 }
 
 pub fn Borders.run_along(self, step: Step, track: Size, whole: Step) -> Bool {
-  @by_track[track].any(((low, high)) => low < whole.stop_of(step.to) and whole.stop_of(step.from) < high)
+  @by_track[track].any(
+    ((low, high)) => low < whole.stop_of(step.to) and whole.stop_of(step.from) < high
+  )
 }
 
 // Call this once a track's steps have changed from `before`. Swinging a step by a hair can move a
 // shallow crossing by millimeters, and a border that ends there grows to reach it.
 pub fn Borders.follow(edit self, track: Size, before: [Step], tracks: Tracks) {
   swung = tracks.all[track]
-  for number in tracks.neighbors_of(track) {
-    if number == track or (@by_track[track].is_empty() and @by_track[number].is_empty()) { continue }
+  for number in tracks.within(2, swung.whole) {
+    if number == track or (@by_track[track].is_empty() and @by_track[number].is_empty()) {
+      continue
+    }
+
     other = tracks.all[number]
-    @grow(track, stops_met(before, other.steps, swung.whole), stops_met(swung.steps, other.steps, swung.whole))
-    @grow(number, stops_met(other.steps, before, other.whole), stops_met(other.steps, swung.steps, other.whole))
+    @grow(
+      track,
+      stops_met(before, other.steps, swung.whole),
+      stops_met(swung.steps, other.steps, swung.whole),
+    )
+    @grow(
+      number,
+      stops_met(other.steps, before, other.whole),
+      stops_met(other.steps, swung.steps, other.whole),
+    )
   }
 }
 

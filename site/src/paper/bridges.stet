@@ -43,7 +43,7 @@ pub fn width_text(width: Width) -> Text {
 pub fn find(tracks: Tracks, paper: Paper) -> List<Bridge> {
   body = Body(paper)
   var found = List<Bridge>(), seen = Set<List<(Int, Int)>>()
-  for (one, other) in tracks.pairs() {
+  for (one, other) in tracks.pairs(sound_width) {
     for bridge in between(one, other, tracks, body) {
       // A bridge that ends at a bend is found from the tracks on both sides of it.
       if seen.add(bridge.fingerprint()) { found.push(bridge) }
@@ -176,7 +176,9 @@ fn Gap.spoiled_by(self, step: Step) -> Sides? {
 fn Gap.bridges(self, tracks: Tracks, body: Body) -> List<Bridge> {
   (first, last) = (Fraction { top: @low }, Fraction { top: @high })
   var spoiled = List<Sides>()
-  for track in tracks.near(@place(0, first), @place(0, last)) {
+  (start, end) = (@place(0, first), @place(0, last))
+  half = (@place(@depth, first) - start) / 2.0
+  for track in tracks.near(start + half, end + half, reach: half.length()) {
     for step in tracks.all[track].steps {
       sides = @spoiled_by(step) else continue
       if not first.is_below(sides.low) and not sides.high.is_below(last) { return [] }

@@ -112,7 +112,9 @@ fn Part.runs_along(self, other: Step) -> Bool {
   stops_met(@step, other, @whole) is [low, high] and low < high
 }
 
-fn outermost(points: [Point]) -> Point { points.first_where(it => not fish.covers(it.mm())) else points[0] }
+fn outermost(points: [Point]) -> Point {
+  points.first_where(it => not fish.covers(it.mm())) else points[0]
+}
 
 // Ways to bend the part, so that more of it stays on its line. Points that are right on the line
 // are best, since they keep any cut that ends on it or crosses there.
@@ -139,7 +141,7 @@ data Surroundings {
 
 fn Part.surroundings(self, track: Size, tracks: Tracks) -> Surroundings {
   var others = List<(Size, Step)>()
-  for other in tracks.near(@step.from.mm(), @step.to.mm()) {
+  for other in tracks.within(sound_width + 2, @step) {
     for step in tracks.all[other].steps {
       if other != track and step.may_be_within(sound_width + 2, @step) {
         others.push((other, step))

@@ -2,7 +2,6 @@
 import vectors { Vec2 }
 import ./fish
 import ./pattern { Point, units_per_mm }
-import ./shards { cell_mm }
 
 // Places that are nearer than this, in millimeters, are the same but for rounding.
 pub const hair = 1e-7
@@ -25,7 +24,9 @@ pub fn Step.reversed(self) -> Step { Step { from: @to, to: @from } }
 // A place on a step is known by its stop, which is whichever coordinate changes more along it.
 pub fn Step.is_steep(self) -> Bool { @down().abs() > @across().abs() }
 
-pub fn Step.stop_of(self, point: Point) -> Int { if @is_steep() { point.y } else { point.x } }
+pub fn Step.stop_of(self, point: Point) -> Int {
+  if @is_steep() { point.y } else { point.x }
+}
 
 // The nearest stops that have two places between them.
 pub fn Step.stops_around(self, from: Vec2<F64>, to: Vec2<F64>) -> (Int, Int) {
@@ -60,24 +61,27 @@ pub fn Step.may_be_within(self, gap: Int, other: Step) -> Bool {
 // beyond that.
 pub type Grid { cells: List<List<Size>> }
 
+const cell_mm = 2.0
 const half_columns = (fish.half_length / cell_mm).ceil().to_int_clamped()
 const half_rows = (fish.half_height / cell_mm).ceil().to_int_clamped()
 
-// The reach is in millimeters.
-pub fn Grid.new(steps: [Step], reach: F64) -> Grid {
+// A step is still found if it has since moved by this many millimeters.
+const play = 0.11
+
+pub fn Grid.new(steps: [Step]) -> Grid {
   var cells = List.filled(4 * half_columns * half_rows, List<Size>())
   for number, step in steps {
-    for cell in cells_near(step.from.mm(), step.to.mm(), reach) { cells[cell].push(number) }
+    for cell in cells_near(step.from.mm(), step.to.mm(), play) { cells[cell].push(number) }
   }
 
   Grid { cells }
 }
 
-// In order, the numbers of all the steps that are within reach of the way from one place on the
-// sheet to another, and of some that are farther.
-pub fn Grid.near(self, from: Vec2<F64>, to: Vec2<F64>) -> List<Size> {
+// In order, the numbers of all the steps that are within `reach` millimeters of the way from one
+// place on the sheet to another, and of some that are farther.
+pub fn Grid.near(self, from: Vec2<F64>, to: Vec2<F64>, reach: F64) -> List<Size> {
   var found = List<Size>()
-  for cell in cells_near(from, to, 0.0) { found.extend(@cells[cell]) }
+  for cell in cells_near(from, to, reach) { found.extend(@cells[cell]) }
   found.sort()
   found.dedup()
   found

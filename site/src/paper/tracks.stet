@@ -3,12 +3,8 @@
 import vectors { Vec2 }
 import ./fish
 import ./lines { Line }
-import ./pattern { Cut, Point }
+import ./pattern { Cut, Point, units_per_mm }
 import ./steps { Grid, Step }
-
-// A track finds any other that's within this many millimeters. That's the width of a sound bridge,
-// and some more for how far both may have moved.
-const reach = 2.3
 
 // `whole` runs toward higher stops, and so do `steps`, which are the parts of it that are still
 // cut. `cuts` has the numbers of those that run along it, and a track of the edge has none.
@@ -39,7 +35,7 @@ pub fn Tracks.new(cuts: [Cut]) -> Tracks {
     }
   }
 
-  Tracks { grid: Grid(all.map(track => track.whole), reach), all, routes }
+  Tracks { grid: Grid(all.map(track => track.whole)), all, routes }
 }
 
 fn track_along(step: Step) -> Track {
@@ -77,18 +73,22 @@ fn parts_of(step: Step, joints: Map<Line, List<Point>>) -> List<Step> {
   )
 }
 
-// The tracks that are near the way from one place to another, and some that aren't.
-pub fn Tracks.near(self, from: Vec2<F64>, to: Vec2<F64>) -> List<Size> { @grid.near(from, to) }
-
-pub fn Tracks.neighbors_of(self, track: Size) -> List<Size> {
-  @near(@all[track].whole.from.mm(), @all[track].whole.to.mm())
+// The tracks within `reach` millimeters of the way from one place to another, and some others.
+pub fn Tracks.near(self, from: Vec2<F64>, to: Vec2<F64>, reach: F64 = 0.0) -> List<Size> {
+  @grid.near(from, to, reach)
 }
 
-// Each two tracks that may be near each other, with the earlier first.
-pub fn Tracks.pairs(self) -> List<(Size, Size)> {
+// The tracks that are still cut somewhere that may be under `gap` tenths from a step.
+pub fn Tracks.within(self, gap: Int, step: Step) -> List<Size> {
+  @near(step.from.mm(), step.to.mm(), reach: F64(gap) / units_per_mm)
+    .filter(track => { @all[track].steps.any(it => it.may_be_within(gap, step)) })
+}
+
+// Each two tracks that may be under `gap` apart, with the earlier first.
+pub fn Tracks.pairs(self, gap: Int) -> List<(Size, Size)> {
   var pairs = List<(Size, Size)>()
   for later in 0..@all.size {
-    for earlier in @neighbors_of(later) {
+    for earlier in @within(gap, @all[later].whole) {
       if earlier <= later { pairs.push((earlier, later)) }
     }
   }

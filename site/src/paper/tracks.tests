@@ -26,7 +26,8 @@ test "every track within reach of a place on the sheet is found" (cuts: List<Cut
     place = step.from.mm().mix(step.to.mm(), dice.float()) + aside
     if place.x.abs() > fish.half_length or place.y.abs() > fish.half_height { continue }
 
-    near = tracks.near(place, place)
+    reach = dice.float() * 2.5
+    near = tracks.near(place, place, reach: reach)
     for number, track in tracks.all {
       gap = distance_to_path(place, [track.whole.from.mm(), track.whole.to.mm()])
       if gap < reach { expect near.has(number) }

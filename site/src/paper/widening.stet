@@ -55,6 +55,9 @@ fn bite_size(width: Width) -> Int {
 // Two tracks, with the earlier first.
 type Pair = (Size, Size)
 
+// The cuts give way in the order that they were made, so that few do for one that then goes itself.
+fn in_order(pairs: Set<Pair>) -> List<Pair> { pairs.keys().sorted_by(it => (it.1, it.0)) }
+
 type Mender {
   tracks: Tracks,
   body: Body,
@@ -88,7 +91,7 @@ data Mend {
 fn Mender.new(cuts: [Cut], paper: Paper) -> Mender {
   (tracks, body) = (Tracks(cuts), Body(paper))
   var thin_pairs = Set<Pair>(), thin_cuts = Set<Size>(), partners = Set<(Int, Int)>()
-  for pair in tracks.pairs() {
+  for pair in tracks.pairs(sound_width) {
     for bridge in bridges.between(pair.0, pair.1, tracks, body) {
       thin_pairs.add(pair)
       here = tracks_at(bridge.one, tracks) + tracks_at(bridge.other, tracks)
@@ -121,12 +124,11 @@ fn tracks_at(bank: Bank, tracks: Tracks) -> List<Size> {
   })
 }
 
-// The cuts give way in the order that they were made, so none does for one that's gone already.
 // One mend can make way for another, so those that fail are tried again.
 fn Mender.mend_all(take self, cuts: [Cut], pieces_to_check: Size? = none) -> Widened {
   loop {
     var hindrances = List<Hindrance>(), has_mended = false
-    for pair in @thin_pairs.keys().sorted_by(it => (it.1, it.0)) {
+    for pair in in_order(@thin_pairs) {
       var failures = 0
       while @bridges_of(pair).get(failures) is some(bridge) {
         if @try_to_mend(copy bridge, cuts, pieces_to_check) is some(hindrance) {
@@ -193,14 +195,16 @@ fn Mender.in_turn(self, bridge: Bridge) -> List<Bank> {
 // Mends each bridge that this mend has made, and what's left of the one that it began with.
 fn Mender.follow_up(edit self, first: Bridge, may_spread: Bool) -> Bool {
   while not @mend.unchecked.is_empty() {
-    pair = copy @mend.unchecked.key_at(@mend.unchecked.size - 1)
-    @mend.unchecked.swap_remove(pair)
-    while @bridges_of(pair).first_where(it => @is_own(it, pair, first)) is some(bridge) {
-      cut_pair = (first_cut_of(pair.0, @tracks), first_cut_of(pair.1, @tracks))
-      if not may_spread and not @partners.has(cut_pair) { return false }
+    for pair in in_order(@mend.unchecked) {
+      while @bridges_of(pair).first_where(it => @is_own(it, pair, first)) is some(bridge) {
+        cut_pair = (first_cut_of(pair.0, @tracks), first_cut_of(pair.1, @tracks))
+        if not may_spread and not @partners.has(cut_pair) { return false }
 
-      banks = @in_turn(bridge)
-      if not @bite(banks[0], bridge) and not @bite(banks[1], bridge) { return false }
+        banks = @in_turn(bridge)
+        if not @bite(banks[0], bridge) and not @bite(banks[1], bridge) { return false }
+      }
+
+      @mend.unchecked.swap_remove(pair)
     }
 
     if @mend.unchecked.is_empty() { @drop_short_leftovers() }
@@ -278,7 +282,7 @@ fn Mender.bite_track(edit self, track: Size, bank: Bank, size: Int) -> Bool {
 
 // Whether a point on a track is too near any other.
 fn Mender.is_crowded(self, point: Point, track: Size) -> Bool {
-  @tracks.near(point.mm(), point.mm()).any(other => {
+  @tracks.near(point.mm(), point.mm(), reach: sound_mm).any(other => {
     other != track
       and @tracks.all[other].steps.any(step => step.distance_to(point.mm()) <= sound_mm)
   })
@@ -309,12 +313,13 @@ fn Mender.close(edit self, track: Size, take left: List<Step>, from: Point, to: 
   @tracks.set_steps(track, left)
   @borders.follow(track, before, @tracks)
 
-  around = @tracks.near(from.mm(), to.mm())
+  // Ways across what's closed are no longer cut, and what's left may have swung a little.
+  around = @tracks.within(sound_width + 2, Step { from, to })
   for i, later in around {
     for earlier in around[..i + 1] { @mend.unchecked.add((earlier, later)) }
   }
 
-  for other in @tracks.neighbors_of(track) {
+  for other in @tracks.within(sound_width + 1, @tracks.all[track].whole) {
     @mend.unchecked.add((min(track, other), max(track, other)))
   }
 }
