@@ -3,10 +3,10 @@
 // show the whole outline, each cut as far as it's on the paper, and nothing else.
 import assert from "node:assert/strict";
 import { existsSync, readFileSync } from "node:fs";
-import { createServer } from "node:http";
-import { extname, join } from "node:path";
+import { join } from "node:path";
 import { pathToFileURL } from "node:url";
 import { until, withTab } from "./support/chromium.mjs";
+import { serveSite } from "./support/site.mjs";
 
 // All of these are in millimeters. The last two cuts run on past the edge, and the one before them
 // leaves a thin bridge, whose mark mustn't show.
@@ -81,17 +81,6 @@ async function checkPrint(name, tab, lines) {
 function outlineIn(file) {
   const points = readFileSync(file, "utf8").match(/<polygon[^>]* points="([^"]*)"/)[1];
   return points.split(" ").map(pair => pair.split(",").map(it => it / 10));
-}
-
-function serveSite() {
-  const types = { ".css": "text/css", ".js": "text/javascript", ".svg": "image/svg+xml", ".wasm": "application/wasm" };
-  const server = createServer((request, response) => {
-    const path = new URL(request.url, "http://site").pathname;
-    const file = join(process.env.SITE, path === "/" ? "index.html" : path);
-    if (!existsSync(file)) return response.writeHead(404).end();
-    response.writeHead(200, { "content-type": types[extname(file)] ?? "text/html" }).end(readFileSync(file));
-  });
-  return new Promise(resolve => server.unref().listen(0, "127.0.0.1", () => resolve(server.address().port)));
 }
 
 // With this the dialog doesn't fade in, so a picture can be taken at once.
