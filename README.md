@@ -17,7 +17,7 @@ It's a web page that draws on a 2D canvas, written in Stet. Stet's pages are exp
 - While you cut, the fish lies flat, and its loose pieces are pale and numbered. They fall to the sill once you go back to pulling.
 - **Thinnest bridge** gives the width of the narrowest bridge under 2 mm, which real paper would tear at, or "OK". While you cut, each such bridge has a blue ring around it, and Print pattern warns of them.
 - **Tape** closes cuts again, within 2.5 mm of a click or a drag. **Widen bridges** closes just enough of them to mend every thin bridge that it can.
-- **New fish** has an uncut one, and three designs. It asks first, unless your cuts are exactly those of one of the four, and one Undo brings back what it replaced. A first visit starts with the net.
+- **New fish** has an uncut one, and three designs, with no thin bridges. It asks first, unless your cuts are exactly those of one of the four, and one Undo brings back what it replaced. A first visit starts with the net.
 - **Print pattern** prints it at full size on A4 or Letter paper, or downloads it as SVG.
 
 The keys 1 to 8 pick a tool, S stretches or lets go, Ctrl+Z and Ctrl+Shift+Z undo and redo, and Escape drops a stroke. The pattern is saved in the browser. Undo goes back 100 steps, and forgets them at a reload, or when another tab changes the pattern.
@@ -57,19 +57,26 @@ It has the outline and the cuts, including those of the design that the player s
 
 ### Every thin bridge is marked and warned of, and nothing else is
 
-A bridge is a straight way across uncut paper, from a cut to a cut or to the edge, that gets no shorter when either end slides a little. It's thin if it's under 2 mm, and those inside loose pieces don't count. The sheet's caption warns of them too, but the marks are never printed or downloaded.
+A bridge is a straight way across uncut paper, from a cut to a cut or to the edge, that gets no shorter when either end slides a little. It's thin if it's under 2 mm, and those inside loose pieces don't count. Bridges and their widths are worked out exactly. The sheet's caption warns of them too, but the marks are never printed or downloaded.
+
+- **Proved:** of the bridges that are found, the reading takes the thinnest, and there's a width to warn of just when there's a bridge. A width is rounded down exactly.
+- **Only tested:** finding them. On crowded cuts, cuts that touch the edge and stamps on top of each other, they're compared with a model that tries ways across the paper and slides their ends. Tests also check that each is inside a ring, read the rings back from the canvas, and read the warnings in the dialog and under the print styles.
 
 ### Tape and Widen bridges only close cuts
 
-Neither raises the number of loose pieces, and widening never lowers it. What's left of a cut keeps its place in the order, and moves by 0.1 mm at most. Leftovers under 1 mm long, or wholly off the paper, go too.
+Neither raises the number of loose pieces, and widening never lowers it. What's left of a cut keeps its place in the order, and moves by 0.1 mm at most. Its new end is rounded so that it still meets just what it met, which can take a slight bend. Leftovers under 1 mm long, or wholly off the paper, go too, except that widening keeps one that holds a loose piece apart. Tape that only covers cuts beyond the edge closes nothing.
 
-Widening closes a cut only within 3 mm of whatever it's too near. Between two cuts the later gives way, if it can, and cuts with no thin bridge stay exactly as they were. A message says why any bridge is left, and a second press changes nothing.
+Widening closes a cut only within 3 mm of whatever it's too near, and cuts with no thin bridge stay exactly as they were. Between two cuts the later gives way, if it can. If it would then have to back away from a third cut as well, the earlier is tried first. A bridge stays if mending it would join a loose piece back on, or would uncover another thin bridge that only a cut with none could mend. A message says which, and a second press changes nothing.
+
+- **Checked on every call:** the number of loose pieces, before and after. Tape that would raise it is refused, and a mend that would change it is left out. It's proved that no result gets past that check.
+- **Proved:** a new end or bend is rounded to under 0.1 mm from the step that it's on. Putting it in the cut is only tested.
+- **Only tested:** all the rest. On random cuts, what's left lies along the old cuts and in their order, the pieces are counted again as faces, tape closes just what it covers, widening leaves sound cuts alone, and a second press changes nothing. The 3 mm is tested for any two straight cuts, for single stamps and for chosen cases, but not in crowds. site/test/largest.mjs tapes and widens patterns of nearly 12,000 points in a browser.
 
 ### New fish never replaces your own cuts unless you agree
 
 Keep my fish, or Escape, leaves the cuts, the tool, Undo and Redo as they were. If another tab changes the pattern while the question is open, the answer is for the fish that now shows behind it.
 
-- **Checked by the compiler:** the page only saves a pattern by way of a cut, Undo, Redo, or the one function that New fish calls.
+- **Checked by the compiler:** the page only saves a pattern by way of a cut, tape, a widening, Undo, Redo, or the one function that New fish calls.
 - **Only tested:** that this function asks, and heeds the answer. Random cuts, picks, answers, undos, reloads and other tabs' saves are compared with a model that knows whose cuts they are.
 
 ## Limits
@@ -78,14 +85,17 @@ Keep my fish, or Escape, leaves the cuts, the tool, Undo and Redo as they were. 
 - The paper doesn't collide with itself, crease or tear, so strips and fallen pieces can pass through each other. While it's pulled, and for a few seconds after, it can dip into the glass too. A pull raises slack flaps, and a hard one can leave a strip twisted, until you pick a cutting tool.
 - The half percent is for the whole way between two holds. A single patch can give by a few percent, as at the root of a fin, or by more for an instant under a bunch of fingers. A way that any cut crosses has no fibers, so even a nick can let the reading show 1%, or 4% for a moment between close fingers.
 - It moves on a 4 mm grid, so short slits count and print, but are stiffer than in real paper. One under about 8 mm hardly opens, and nor may a net of slits under about 25 mm.
-- A cut is refused, with a message, if it would leave over 400 loose pieces or a pattern of over 12,000 points. A very long scribble in one spot can freeze the page before it's refused: 7,200 moves of the knife, in a spot about 13 mm across, took 12 seconds.
+- A cut is refused, with a message, if it would leave over 400 loose pieces or a pattern of over 12,000 points. So is tape or a widening that would pass 12,000 points. A very long scribble in one spot can freeze the page before it's refused: 7,200 moves of the knife, in a spot about 13 mm across, took 12 seconds.
+- Tape is refused, with a message, if no rounding of what's left avoids setting a speck loose. That takes something like three slanting cuts that cross at exactly one place, between the tenths of a millimeter.
+- Where cuts are packed under 2 mm apart in every direction, widening may close most of them. On 12,000 points like that it takes a few seconds.
+- A Net or a Carp that was saved before they lost their thin bridges opens unchanged, so New fish counts it as your own.
 - The knife closes a loop that's over 6 mm across, and ends within 3 mm of its start. A stamp of slits, scales or rings leaves out any cut that would cross the paper from edge to edge. Both show in the preview as you drag.
 
 ## The code
 
 | In site/src | Has |
 |-|-|
-| paper/ | The pattern, the tools, the exact geometry, the count of pieces and the printout |
+| paper/ | The pattern, the tools, the exact geometry, the count of pieces, the thin bridges, tape, widening and the printout |
 | paper/proofs/ | The lemmas about lines, shards and seams. The claims that they add up to are on `Paper`, in paper/pieces.stet |
 | motion/ | The mesh, the elastic forces, the fibers, the solver, and the hands that hold the paper |
 | picture/ | Light, shadow and painting |

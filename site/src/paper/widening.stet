@@ -1,6 +1,5 @@
 // Mends thin bridges by closing cuts, a bite at a time. A bite leaves new ends, and may uncover
-// ways that the cut was hiding, so a mend goes on until none of those is thin. If it can't, it's
-// undone.
+// bridges that the cut was hiding. A mend goes on until none of those is thin, or else is undone.
 import vectors { Vec2 }
 import ./borders { Borders }
 import ./bridges { Bank, Body, Bridge, Width, sound_mm, sound_width }
@@ -164,12 +163,7 @@ fn Mender.try_to_mend(
   banks = @in_turn(bridge)
 
   // Backing away from a third cut as well can close a long stretch, so that's the last resort.
-  for (bank, may_spread) in [
-    (banks[0], false),
-    (banks[1], false),
-    (banks[0], true),
-    (banks[1], true),
-  ] {
+  for (bank, may_spread) in banks.map(it => (it, false)) + banks.map(it => (it, true)) {
     if @bite(bank, bridge) and @follow_up(bridge, may_spread) {
       count = try pieces_to_check
       if Paper(@remains_of(cuts)).pieces.count() == count { return none }
@@ -236,8 +230,7 @@ fn Mender.is_pinned(self, bank: Bank) -> Bool {
   })
 }
 
-// Closes a little of everything that's cut at one bank of a bridge, or returns false and closes
-// none.
+// Closes a little of all that's cut at one bank of a bridge, or returns false and closes none.
 fn Mender.bite(edit self, bank: Bank, bridge: Bridge) -> Bool {
   here = tracks_at(bank, @tracks)
   if not here.all(track => @may_close[track]) { return false }

@@ -63,16 +63,14 @@ pub fn paint_tape(brush: Brush, path: [Vec2<F64>]) {
   pen.stroke()
 }
 
-// A ring is this many millimeters from the middle of its bridge, or this many pixels if that's
-// more.
+// A ring is at least this many millimeters, and this many pixels, from the middle of its bridge.
 const ring_mm = 3.0
 const ring_pixels = 7.0
 
 // Bridges whose middles start and end in the same squares of this size share a ring.
 const crowd_mm = 1.5
 
-// Draws a ring around each thin bridge, or along it if it's a strip. Nothing else on the fish is
-// blue.
+// Draws a ring around each thin bridge, or along it if it's a strip. Nothing else here is blue.
 pub fn paint_bridges(brush: Brush, thin: [Bridge], camera: Camera) {
   (pen, radius) = (brush.pen, max(ring_mm, ring_pixels / camera.scale()))
   pen.begin_path()
