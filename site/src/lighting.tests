@@ -4,6 +4,7 @@ import vectors { Vec2, vec2 }
 import ./helpers { open_page, wide }
 import ./motion/sheet { Room }
 import ./paper/designs { Design }
+import ./paper/steps
 import ./picture/colors
 import ./picture/facets { Facet, Shading }
 import ./picture/polygons { Polygon }
@@ -57,6 +58,9 @@ fn samples_of(scene: Scene) -> List<Sample> {
     for corner in polygon.corners {
       place = polygon.middle().mix(corner, 0.4)
       if not facet.skin.gold.is_empty() or not is_well_inside(polygon, place) { continue }
+
+      // The polygon overlaps its neighbors, so a pale rim is drawn a little inside it.
+      if facet.skin.rims.any(((from, to)) => steps.distance(place, from, to) < margin) { continue }
       if scene.facets[i + 1..].any(nearer => comes_near(nearer, place)) { continue }
       if scene.clips.any(clip => (clip.on_paper - place).length() < 15.0) { continue }
       tone = shading.tone + shading.slope.dot(place - shading.middle)
