@@ -13,12 +13,14 @@ It's a web page that draws on a 2D canvas, written in Stet. Stet's pages are exp
 
 - **Pull** any edge, including one that you've cut, and a thread pulls back from the other side. Drag the middle to draw it out from the glass, which opens rings and spirals. Slits and holes count as the middle. Two fingers work too. **Stretch it** holds the fish open for you.
 - The **Stretch** reading says how much farther apart the holds are than the uncut fish could reach. That's measured along the paper, so a hooked fin that only straightens doesn't count.
-- **Knife** and **Ruler** make one cut. **Slits**, **Scales**, **Rings** and **Spiral** stamp many from a click or a drag. While a stamp's pointer is under 6 CSS pixels from where it was pressed, it counts as a click there. Slits open when they lie across the pull.
+- **Knife** and **Ruler** make one cut. **Slits**, **Scales**, **Rings** and **Spiral** stamp many from a click or a drag. While a stamp's pointer is under 6 CSS pixels from where it was pressed, it counts as a click there. Slits open when they lie across the pull. On a phone, the stamps' sliders sit on the sill, clear of the fish and its marks.
 - While you cut, the fish lies flat, and its loose pieces are pale and numbered. They fall to the sill once you go back to pulling.
 - **Thinnest bridge** gives the width of the narrowest bridge under 2 mm, which real paper would tear at, or "OK". While you cut, each such bridge has a blue ring around it, and Print pattern warns of them.
 - **Tape** closes cuts again, within 2.5 mm of a click or a drag. **Widen bridges** closes just enough of them to mend every thin bridge that it can.
-- **New fish** has an uncut one, and three designs, with no thin bridges. It asks first, unless your cuts are exactly those of one of the four, and one Undo brings back what it replaced. A first visit starts with the net.
-- **Print pattern** prints it at full size on A4 or Letter paper, or downloads it as SVG.
+- **New fish** has an uncut one, and three designs, with no thin bridges at 100%. It asks first, unless your cuts are exactly those of one of the four, and one Undo brings back what it replaced. A first visit starts with the net.
+- **Print pattern** prints it on one page of A4 or Letter paper, or downloads it as SVG.
+- **Size,** in Print pattern, is 100%, 75% or 50%, for a fish that's 257, 192.75 or 128.5 mm long. The lines and the caption's letters don't shrink. Below 100%, the caption and the file's name give the size. It holds for the browser's own Print too, and until a reload. Choosing it changes no cut, isn't a step of Undo, and leaves the fish in the window as large as it was.
+- **Bridges are measured as they'll be printed.** One that's 3 mm wide at 100% is 1.5 mm at 50%, and would tear. So the rings, the reading, the warnings and Widen bridges all go by the chosen size, and the reading names it if it's below 100%.
 
 The keys 1 to 8 pick a tool, S stretches or lets go, Ctrl+Z and Ctrl+Shift+Z undo and redo, and Escape drops a stroke. The pattern is saved in the browser. Undo goes back 100 steps, and forgets them at a reload, or when another tab changes the pattern.
 
@@ -49,7 +51,7 @@ That holds for a pull on any edge, in any direction, and by any number of finger
 
 ### The printed pattern has exactly the cuts that the player made
 
-It has the outline and the cuts, including those of the design that the player started from. The gold is only paint, and isn't printed. Any part of a stroke that's off the paper is clipped.
+It has the outline and the cuts, including those of the design that the player started from, all at the one size that was chosen. The gold is only paint, and isn't printed. Any part of a stroke that's off the paper is clipped.
 
 - **Proved:** adding cuts keeps the old ones and appends just the new ones, or changes nothing if there isn't room. The printout gets one list of points for each cut, in order, whose text reads back as exactly that cut's points.
 - **Where the proof stops:** at those lists. It says nothing of the markup and styles that draw them.
@@ -57,7 +59,7 @@ It has the outline and the cuts, including those of the design that the player s
 
 ### Every thin bridge is marked and warned of, and nothing else is
 
-A bridge is a straight way across uncut paper, from a cut to a cut or to the edge, that gets no shorter when either end slides a little. It's thin if it's under 2 mm, and those inside loose pieces don't count. Bridges and their widths are worked out exactly. The sheet's caption warns of them too, but the marks are never printed or downloaded.
+A bridge is a straight way across uncut paper, from a cut to a cut or to the edge, that gets no shorter when either end slides a little. It's thin if it's under 2 mm at the chosen size, and those inside loose pieces don't count. Bridges and their widths are worked out exactly. The sheet's caption warns of them too, but the marks are never printed or downloaded.
 
 - **Proved:** of the bridges that are found, the reading takes the thinnest, and there's a width to warn of just when there's a bridge. A width is rounded down exactly.
 - **Only tested:** finding them. On crowded cuts, cuts that touch the edge and stamps on top of each other, they're compared with a model that tries ways across the paper and slides their ends. Tests also check that each is inside a ring, read the rings back from the canvas, and read the warnings in the dialog and under the print styles.
@@ -66,7 +68,7 @@ A bridge is a straight way across uncut paper, from a cut to a cut or to the edg
 
 Neither raises the number of loose pieces, and widening never lowers it. What's left of a cut keeps its place in the order, and moves by 0.1 mm at most. Its new end is rounded so that it still meets just what it met, which can take a slight bend. Leftovers under 1 mm long, or wholly off the paper, go too, except that widening keeps one that holds a loose piece apart. Tape that only covers cuts beyond the edge closes nothing.
 
-Widening closes a cut only within 3 mm of whatever it's too near, and cuts with no thin bridge stay exactly as they were. Between two cuts the later gives way, if it can. If it would then have to back away from a third cut as well, the earlier is tried first. A bridge stays if mending it would join a loose piece back on, or would uncover another thin bridge that only a cut with none could mend. A message says which, and a second press changes nothing.
+Widening closes a cut only within 3 mm, as printed, of whatever it's too near. Cuts with no thin bridge stay exactly as they were, and never give way to an outer one. Between two cuts the later gives way, if it can. If it would then have to back away from a third cut as well, the earlier is tried first. A bridge stays if mending it would join a loose piece back on, or would uncover another thin bridge that only a cut with none could mend. A message says which, and a second press changes nothing.
 
 - **Checked on every call:** the number of loose pieces, before and after. Tape that would raise it is refused, and a mend that would change it is left out. It's proved that no result gets past that check.
 - **Proved:** a new end or bend is rounded to under 0.1 mm from the step that it's on. Putting it in the cut is only tested.
