@@ -38,10 +38,10 @@
 .studio > header > button:not(.ghost):hover { background: #5f2d1e }
 
 .window {
+  --sill: 12px;
   position: relative;
-  overflow: hidden;
   border: 7px solid var(--frame);
-  border-bottom: 12px solid #5a2c1b;
+  border-bottom: var(--sill) solid #5a2c1b;
   border-radius: 6px;
   background:
     url(./garden.svg) 8% center / cover,
@@ -171,7 +171,23 @@
   .tools { flex: 1 0 100% }
   .tools button, .tools button:first-child { flex: 1; width: auto; margin: 0 }
   .hint { font-size: 0.95rem }
-  .settings { display: grid; grid-template-columns: auto auto auto }
+
+  /* Each slider is under its words, and they sit on the sill, to keep clear of the tail. */
+  .settings {
+    bottom: calc(-1 * var(--sill) - 0.25rem);
+    display: grid;
+    grid-auto-flow: column;
+    gap: 0 0.4rem;
+    padding: 0.2rem 0.75rem 0;
+    border-radius: 0.6rem;
+    background: #fffcf5;
+    font-size: 0.8rem;
+    line-height: 1;
+  }
+
+  .settings label, .settings output { font: inherit }
+  .settings input { grid-area: 2 / span 2 }
+  .settings output { width: 3.5rem }
 
   /* The buttons keep their names for screen readers. */
   .word { position: absolute; width: 1px; height: 1px; overflow: hidden; clip-path: inset(50%) }
@@ -216,7 +232,7 @@
   .advice { top: 0 }
   .advice .widen { margin-top: 0.25rem }
   .hint { font-size: 0.85rem }
-  .settings { bottom: 0; padding-block: 0 }
+  .settings { bottom: calc(-1 * var(--sill) - 0.25rem); padding-block: 0; background: #fffcf5 }
 }
 
 @media (max-height: 480px) and (min-width: 521px) { .settings { display: flex } }
@@ -232,8 +248,9 @@
   .studio > footer { row-gap: 0.1rem }
   .studio > footer > .primary { height: 2.25rem }
   .readings dd { line-height: 1 }
-  .settings input { width: 4.5rem }
 }
+
+@media (max-height: 480px) and (521px <= width <= 660px) { .settings input { width: 4.5rem } }
 
 dialog.printing { width: min(50rem, 100vw - 1.5rem); max-width: none }
 dialog.printing footer { display: flex; flex-wrap: wrap; justify-content: end; gap: 0.5rem }

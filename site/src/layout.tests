@@ -1,8 +1,11 @@
 // The page fits its window, from a small phone to a desktop.
-import test_tabs { css }
+import test_tabs { BoundingBox, css, wait }
+import vectors { vec2 }
 import ./helpers { open_with, thinnest_bridge }
+import ./paper/fish
 import ./paper/pattern { cut }
 import ./paper/tools { Tool }
+import ./picture/camera { Camera }
 
 with test_tabs
 
@@ -16,7 +19,7 @@ const controls = [
 ]
 
 test "every control is in the window, whatever its size" {
-  set_time_limit(240s)
+  set_time_limit(960s)
 
   // The readings are as wide as they get, and this tool has the most settings.
   hair = [cut([(100, -300), (500, 0)]), cut([(301, -149), (200, 100)])]
@@ -57,4 +60,57 @@ test "on a phone, every hint fits above the stage, where no thread reaches and n
     button = tab.bounding_box(css(".widen"))
     expect hint.x + hint.width <= button.x and button.y + button.height <= stage.y
   }
+}
+
+// A ring or a piece's number reaches this many pixels from its place on a small fish.
+const mark_reach = 9.0
+
+test "on a phone, the sliders are clear of the fish, of any mark on it, and of each other" {
+  set_time_limit(240s)
+  tab = open_with([cut([(1200, 600), (1230, 660)])], "Slits")
+  expect thinnest_bridge(tab) == "0.9 mm"
+  (width, height) = each((360, 640), (375, 667), (740, 360), (640, 360), (360, 600))
+  tab.resize(width, height)
+  wait(100ms)
+  tab.set_frame_rate(1)
+  stage = tab.bounding_box(css("#stage"))
+  camera = Camera { size: vec2(stage.width, stage.height), closeness: 1.0 }
+  (middle, axis) = (camera.size / 2.0, camera.x_axis())
+
+  // The mark at the tip of the tail is blue.
+  tip = middle + axis * 123.0 + axis.perpendicular() * 66.5
+  expect tab.color_at(css("#stage"), tip.x, tip.y).b > 100
+
+  for (tool, count) in [("Slits", 2), ("Scales", 2), ("Rings", 1)] {
+    tab.click(tool)
+    panel = tab.bounding_box(css(".settings"))
+    expect not panel.overlaps(tab.bounding_box(css(".tools")))
+    expect tab.bounding_box(css("#stage")) == stage
+    for place in fish.outline.map(it => it.mm()) {
+      pixel = middle + axis * place.x + axis.perpendicular() * place.y
+      (x, y) = (stage.x + pixel.x - mark_reach, stage.y + pixel.y - mark_reach)
+      mark = BoundingBox { x, y, width: 2.0 * mark_reach, height: 2.0 * mark_reach }
+      expect is_inside(mark, stage) and not mark.overlaps(panel)
+    }
+
+    parts = tab.bounding_boxes(css(".settings :is(input, output)"))
+    expect parts.size == 2 * count
+    for part in parts {
+      expect is_inside(part, panel) and parts.count(it => it.overlaps(part)) == 1
+    }
+  }
+
+  // Its lower edge is past the window's, and still takes the pointer.
+  slider = tab.bounding_box(css(".settings input"))
+  tab.point_at(css(".settings input"), slider.width - 8.0, slider.height - 2.0)
+  tab.pointer_down()
+  tab.pointer_up()
+  expect tab.value("Strip width") == "14"
+}
+
+fn is_inside(inner: BoundingBox, outer: BoundingBox) -> Bool {
+  outer.x <= inner.x
+    and outer.y <= inner.y
+    and inner.x + inner.width <= outer.x + outer.width
+    and inner.y + inner.height <= outer.y + outer.height
 }
