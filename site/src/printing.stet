@@ -36,7 +36,7 @@ fn widen() {
 }
 
 fn download() {
-  file = File([printout.svg_file(cuts.current.cuts)], "paper-fish.svg", type: "image/svg+xml")
+  file = File([printout.svg_file(cuts.current.cuts, :full)], "paper-fish.svg", type: "image/svg+xml")
   Files.download(file)
 }
 

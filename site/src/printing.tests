@@ -116,7 +116,7 @@ test "the dialog and the caption warn of a thin bridge, however it's printed, an
 
   expect not tab.is_disabled("Print")
   tab.click("Download SVG")
-  expect tab.downloads()[0].text() == printout.svg_file(cuts)
+  expect tab.downloads()[0].text() == printout.svg_file(cuts, :full)
 
   tab.set_printing(true)
   expect tab.is_visible(css("dialog .caution")) == is_thin and not tab.is_visible(css(".alert"))
