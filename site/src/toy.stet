@@ -30,7 +30,7 @@ pub data Survey { loose_pieces: List<Piece>, thin_bridges: List<Bridge> }
 
 export fn survey(cuts: [Cut]) -> Survey {
   paper = Paper(cuts)
-  Survey { loose_pieces: paper.loose_pieces(), thin_bridges: bridges.find(Tracks(cuts), paper) }
+  Survey { loose_pieces: paper.loose_pieces(), thin_bridges: bridges.find(Tracks(cuts), paper, :full) }
 }
 
 export fn taped(cuts: [Cut], path: [Vec2<F64>]) -> List<Cut>? { tape.apply(cuts, path) }

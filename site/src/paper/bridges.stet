@@ -5,14 +5,15 @@ import ./lines { Corner }
 import ./pattern { Point, units_per_mm }
 import ./pieces { Paper }
 import ./shards { Cell, Shard }
+import ./sizes { PrintSize }
 import ./steps { Step }
 import ./tracks { Tracks }
 
-// A bridge is thin if it's narrower than this many tenths of a millimeter.
+// A bridge is thin if it's printed narrower than this many tenths of a millimeter.
 pub const sound_width = 20
 pub const sound_mm = F64(sound_width) / units_per_mm
 
-// It's in tenths of a millimeter, rounded down.
+// It's in tenths of a millimeter as printed, rounded down.
 pub type Width = Int where 0 <= it < sound_width
 
 // Where a bridge meets a cut or the edge. That's a single place, unless its banks are parallel.
@@ -40,11 +41,11 @@ pub fn width_text(width: Width) -> Text {
 }
 
 // Every thin bridge in the piece that stays up. `paper` is what these tracks leave.
-pub fn find(tracks: Tracks, paper: Paper) -> List<Bridge> {
+pub fn find(tracks: Tracks, paper: Paper, size: PrintSize) -> List<Bridge> {
   body = Body(paper)
   var found = List<Bridge>(), seen = Set<List<(Int, Int)>>()
-  for (one, other) in tracks.pairs(sound_width) {
-    for bridge in between(one, other, tracks, body) {
+  for (one, other) in tracks.pairs(size.on_fish(sound_width)) {
+    for bridge in between(one, other, tracks, body, size) {
       // A bridge that ends at a bend is found from the tracks on both sides of it.
       if seen.add(bridge.fingerprint()) { found.push(bridge) }
     }
@@ -59,15 +60,23 @@ fn Bridge.fingerprint(self) -> List<(Int, Int)> {
 }
 
 // The thin bridges that go from one track to another.
-pub fn between(one: Size, other: Size, tracks: Tracks, body: Body) -> List<Bridge> {
+pub fn between(
+  one: Size,
+  other: Size,
+  tracks: Tracks,
+  body: Body,
+  size: PrintSize,
+) -> List<Bridge> {
   (first, second) = (tracks.all[one], tracks.all[other])
   if first.cuts.is_empty() and second.cuts.is_empty() { return [] }
 
+  reach = size.on_fish(sound_width)
   var found = List<Bridge>()
   for i, step in first.steps {
     for facing in second.steps[if one == other { i + 1 } else { 0 }..] {
-      if not step.may_be_within(sound_width, facing) { continue }
-      if narrowest_gap(step, facing) is some(gap) { found.append(gap.bridges(tracks, body)) }
+      if not step.may_be_within(reach, facing) { continue }
+      gap = narrowest_gap(step, facing, size) else continue
+      found.append(gap.bridges(tracks, body, size))
     }
   }
 
@@ -90,12 +99,12 @@ fn Gap.side_of(self, point: Point) -> Int {
 fn Gap.scale(self) -> Int { @x * @x + @y * @y }
 
 // Returns none unless it's thin. Steps that cross get a gap too, which `bridges` then rules out.
-fn narrowest_gap(one: Step, other: Step) -> Gap? {
+fn narrowest_gap(one: Step, other: Step, size: PrintSize) -> Gap? {
   var narrowest: Gap? = none
   for (point, step) in [(one.from, other), (one.to, other), (other.from, one), (other.to, one)] {
     gap = gap_from(point, step)
     if gap.depth == 0 { return none }
-    if gap.depth * gap.depth >= sound_width * sound_width * gap.scale() { continue }
+    if prints_as_wide_as(sound_width, gap.depth, gap.scale(), size) { continue }
     if narrowest is some(best) and not gap.is_narrower_than(best) { continue }
     narrowest = gap
   }
@@ -173,7 +182,7 @@ fn Gap.spoiled_by(self, step: Step) -> Sides? {
 }
 
 // Each stretch of the gap that no step spoils is a bridge, if it's in the body.
-fn Gap.bridges(self, tracks: Tracks, body: Body) -> List<Bridge> {
+fn Gap.bridges(self, tracks: Tracks, body: Body, size: PrintSize) -> List<Bridge> {
   (first, last) = (Fraction { top: @low }, Fraction { top: @high })
   var spoiled = List<Sides>()
   (start, end) = (@place(0, first), @place(0, last))
@@ -195,19 +204,27 @@ fn Gap.bridges(self, tracks: Tracks, body: Body) -> List<Bridge> {
 
   if spoiled.is_empty() or low.is_below(last) { clear.push(Sides { low, high: last }) }
   clear.filter(sides => body.has(@spot_within(sides))).map(sides => Bridge {
-    width: rounded_width(@depth, @scale()),
+    width: rounded_width(@depth, @scale(), size),
     one: Bank { from: @place(0, sides.low), to: @place(0, sides.high) },
     other: Bank { from: @place(@depth, sides.low), to: @place(@depth, sides.high) },
   })
 }
 
-// The width is depth / √scale.
-fn rounded_width(depth: Int, scale: Int) -> Width {
-  require scale > 0 and depth * depth < sound_width * sound_width * scale
-  claim result * result * scale <= depth * depth < (result + 1) * (result + 1) * scale
+// Whether a gap that's depth / √scale wide on the fish is printed at least this wide.
+fn prints_as_wide_as(width: Int, depth: Int, scale: Int, size: PrintSize) -> Bool {
+  claim result
+    == (width * width * scale * 100 * 100 <= depth * depth * size.percent() * size.percent())
+
+  width * width * scale * 16 <= depth * depth * size.quarters * size.quarters
+}
+
+fn rounded_width(depth: Int, scale: Int, size: PrintSize) -> Width {
+  require scale > 0 and not prints_as_wide_as(sound_width, depth, scale, size)
+  claim prints_as_wide_as(result, depth, scale, size)
+  claim not prints_as_wide_as(result + 1, depth, scale, size)
 
   var width: Width = 0
-  while (width + 1) * (width + 1) * scale <= depth * depth { width += 1 }
+  while prints_as_wide_as(width + 1, depth, scale, size) { width += 1 }
   width
 }
 

@@ -1,10 +1,12 @@
 import ./pattern { Cut, cut }
 import ./stamps { Settings, Stamp }
 
-pub fn bridges_of(cuts: [Cut]) -> List<Bridge> { find(Tracks(cuts), Paper(cuts)) }
+pub fn bridges_of(cuts: [Cut], size: PrintSize = :full) -> List<Bridge> {
+  find(Tracks(cuts), Paper(cuts), size)
+}
 
-pub fn reading_of(cuts: [Cut]) -> Text {
-  thinnest(bridges_of(cuts)).map(width => width_text(width)) else "OK"
+pub fn reading_of(cuts: [Cut], size: PrintSize = :full) -> Text {
+  thinnest(bridges_of(cuts, size: size)).map(width => width_text(width)) else "OK"
 }
 
 pub fn square(left: Int, top: Int, size: Int) -> Cut {
@@ -47,6 +49,30 @@ test "a width is exact, and is rounded down" {
   slope = cut([(-400, -300), (400, 300)])
   expect [(-12, 16), (-13, 15), (1, 1)].map(end => reading_of([slope, cut([end, (-120, 160)])]))
     == ["OK", "1.9 mm", "<0.1 mm"]
+}
+
+test "a bridge is measured as it's printed, and exactly" {
+  (end, readings) = each(
+    ((0, 1), ["0.1 mm", "<0.1 mm", "<0.1 mm"]),
+    ((0, 20), ["OK", "1.5 mm", "1.0 mm"]),
+    ((0, 30), ["OK", "OK", "1.5 mm"]),
+    ((0, 39), ["OK", "OK", "1.9 mm"]),
+    ((24, 32), ["OK", "OK", "OK"]),
+
+    // These are 2.663 and 2.668 millimeters, on either side of what 75% prints as 2.
+    ((15, 22), ["OK", "1.9 mm", "1.3 mm"]),
+    ((6, 26), ["OK", "OK", "1.3 mm"]),
+
+    // This is 1.487 millimeters. If it were rounded first, 75% of it would read as 1.0.
+    ((10, 11), ["1.4 mm", "1.1 mm", "0.7 mm"]),
+  )
+
+  cuts = [cut([(0, -200), (0, 0)]), cut([end, (200, 200)])]
+  expect PrintSize.all.map(size => reading_of(cuts, size: size)) == readings.map(it => Text(it))
+}
+
+test "an uncut fish has no thin bridge at any size" {
+  expect reading_of([], size: each(PrintSize.all)) == "OK"
 }
 
 test "the strip between parallel cuts is a bridge all along, but for where it's cut" {

@@ -7,6 +7,7 @@ import ./faces { awkward_cuts }
 import ./fish
 import ./pattern { Cut, Point, cut }
 import ./pieces { Paper }
+import ./sizes { PrintSize }
 import ./stamps { Settings }
 import ./tools { Tool, distance_to_path }
 
@@ -45,16 +46,23 @@ fn ways_along(points: [Point]) -> List<Way> {
     .filter(way => way.from != way.to)
 }
 
-data Model { cuts: List<Way>, lines: List<Way>, paper: Paper, hanging_piece: Size }
+// A way is printed `scale` times as long as it is on the fish.
+data Model { cuts: List<Way>, lines: List<Way>, paper: Paper, hanging_piece: Size, scale: F64 }
 
-fn model_of(cuts: [Cut]) -> Model {
+pub table scale_of(size: PrintSize) -> F64 {
+  :full           => 1.0
+  :three_quarters => 0.75
+  :half           => 0.5
+}
+
+fn model_of(cuts: [Cut], scale: F64) -> Model {
   (ways, paper) = (cuts.flat_map(it => ways_along(it.points)), Paper(cuts))
   hanging_piece = pieces.largest(paper.measure_pieces())
-  Model { cuts: ways, lines: ways + ways_along(fish.outline), paper, hanging_piece }
+  Model { cuts: ways, lines: ways + ways_along(fish.outline), paper, hanging_piece, scale }
 }
 
 fn Model.is_thin_bridge(self, way: Way) -> Bool {
-  if not (hair < way.length() < 2.0 - hair) { return false }
+  if not (hair < way.length() * @scale < 2.0 - hair) { return false }
   if not @cuts.any(it => it.has(way.from) or it.has(way.to)) { return false }
   for (end, other_end) in [(way.from, way.to), (way.to, way.from)] {
     here = @lines.filter(line => line.has(end))
@@ -81,13 +89,17 @@ fn Model.thin_bridges(self) -> List<Way> {
 }
 
 fn expect_same_bridges(cuts: [Cut]) {
-  (model, found) = (model_of(cuts), bridges_of(cuts))
+  for size in PrintSize.all { expect_same_bridges_at(size, cuts) }
+}
+
+fn expect_same_bridges_at(size: PrintSize, cuts: [Cut]) {
+  (model, found) = (model_of(cuts, scale_of(size)), bridges_of(cuts, size: size))
   for bridge in found {
     for share in [0.0137, 0.5123, 0.9871] {
       from = bridge.one.from.mix(bridge.one.to, share)
       way = Way { from, to: bridge.other.from.mix(bridge.other.to, share) }
       expect model.is_thin_bridge(way)
-      expect F64(bridge.width) == (way.length() * 10.0 + hair).floor()
+      expect F64(bridge.width) == (way.length() * model.scale * 10.0 + hair).floor()
     }
   }
 

@@ -91,7 +91,7 @@ fn Mender.new(cuts: [Cut], paper: Paper) -> Mender {
   (tracks, body) = (Tracks(cuts), Body(paper))
   var thin_pairs = Set<Pair>(), thin_cuts = Set<Size>(), partners = Set<(Int, Int)>()
   for pair in tracks.pairs(sound_width) {
-    for bridge in bridges.between(pair.0, pair.1, tracks, body) {
+    for bridge in bridges.between(pair.0, pair.1, tracks, body, :full) {
       thin_pairs.add(pair)
       here = tracks_at(bridge.one, tracks) + tracks_at(bridge.other, tracks)
       for track in here {
@@ -149,7 +149,7 @@ fn Mender.mend_all(take self, cuts: [Cut], pieces_to_check: Size? = none) -> Wid
 fn Mender.remains_of(self, cuts: [Cut]) -> List<Cut> { @tracks.remains_of(cuts, _ => true) }
 
 fn Mender.bridges_of(self, pair: Pair) -> List<Bridge> {
-  bridges.between(pair.0, pair.1, @tracks, @body)
+  bridges.between(pair.0, pair.1, @tracks, @body, :full)
 }
 
 // Returns none if it's mended, and otherwise changes nothing.

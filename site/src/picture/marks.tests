@@ -1,4 +1,5 @@
 import ../paper/bridges { bridges_of, square }
+import ../paper/sizes { PrintSize }
 import ../paper/sliding { crowded_cuts }
 import ../paper/steps
 
@@ -7,7 +8,7 @@ test "a strip has one ring, corners and all" {
 }
 
 test "all of every thin bridge is inside a ring, however crowded they are" (seed: u64) {
-  thin = bridges_of(crowded_cuts(seed))
+  thin = bridges_of(crowded_cuts(seed), size: each(PrintSize.all))
   middles = ring_middles(thin)
   for bridge in thin {
     ends = [bridge.middle().from, bridge.middle().to]
