@@ -35,7 +35,7 @@ export fn survey(cuts: [Cut]) -> Survey {
 
 export fn taped(cuts: [Cut], path: [Vec2<F64>]) -> List<Cut>? { tape.apply(cuts, path) }
 
-export fn widened(cuts: [Cut]) -> Widened { widening.widen(cuts) }
+export fn widened(cuts: [Cut]) -> Widened { widening.widen(cuts, :full) }
 
 export fn cut_out(cuts: [Cut]) -> Toy {
   paper = Paper(cuts)

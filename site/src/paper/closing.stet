@@ -4,11 +4,13 @@
 import ./bridges { sound_mm, sound_width }
 import ./fish
 import ./pattern { Point }
+import ./sizes { PrintSize }
 import ./steps { Step, hair }
 import ./tracks { Tracks }
 
 // How well a rounding stands in for the real thing, from best to worst. One that's `nearer` meets
-// the same tracks in the same order, but comes too near one that the step was clear of.
+// the same tracks in the same order, but comes too near one that the step was clear of, at
+// the size that it's printed.
 pub type Fit = faithful | nearer | reordered | broken
 
 pub fn Fit.keeps_pieces(self) -> Bool { self is :faithful | :nearer }
@@ -20,7 +22,7 @@ pub data Rest { steps: List<Step>, fit: Fit = :faithful }
 const bends_tried = 8
 
 // What would be left of a track, once it's closed between two stops.
-pub fn without(low: Int, high: Int, track: Size, tracks: Tracks) -> Rest {
+pub fn without(low: Int, high: Int, track: Size, tracks: Tracks, size: PrintSize) -> Rest {
   whole = tracks.all[track].whole
   var rest = Rest { steps: [] }
   for step in tracks.all[track].steps {
@@ -32,7 +34,7 @@ pub fn without(low: Int, high: Int, track: Size, tracks: Tracks) -> Rest {
 
     for (first, last) in [(start, low), (high, end)] {
       if first >= last { continue }
-      part = Part { whole, step, first, last }.rounded(track, tracks)
+      part = Part { whole, step, first, last }.rounded(track, tracks, size)
       rest.steps.extend(part.steps)
       if Int(part.fit) > Int(rest.fit) { rest.fit = part.fit }
     }
@@ -81,12 +83,12 @@ fn Part.ends_at(self, stop: Int, end: Point) -> List<Point> {
   if stop == @whole.stop_of(end) { [end] } else { points_at(stop, @whole) }
 }
 
-fn Part.rounded(self, track: Size, tracks: Tracks) -> Rest {
+fn Part.rounded(self, track: Size, tracks: Tracks, size: PrintSize) -> Rest {
   (starts, ends) = (@ends_at(@first, @step.from), @ends_at(@last, @step.to))
   var best = Rest { steps: [Step { from: starts[0], to: ends[0] }] }
   if @step.turn_to(starts[0]) == 0 and @step.turn_to(ends[0]) == 0 { return best }
 
-  around = @surroundings(track, tracks)
+  around = @surroundings(track, tracks, size)
 
   // A step along the edge cuts nothing, and would shave off a sliver if it swung onto the paper.
   if around.others.any(it => tracks.all[it.0].cuts.is_empty() and @runs_along(it.1)) {
@@ -134,27 +136,28 @@ type Meeting = (u64, Size)
 // The other tracks' steps around a part: those that it's clear of, and how it meets the others.
 data Surroundings {
   whole: Step,
+  size: PrintSize,
   others: List<(Size, Step)>,
   clear: List<Step>,
   order: List<(Size, Bool)>,
 }
 
-fn Part.surroundings(self, track: Size, tracks: Tracks) -> Surroundings {
+fn Part.surroundings(self, track: Size, tracks: Tracks, size: PrintSize) -> Surroundings {
+  reach = size.on_fish(sound_width) + 2
   var others = List<(Size, Step)>()
-  for other in tracks.within(sound_width + 2, @step) {
+  for other in tracks.within(reach, @step) {
     for step in tracks.all[other].steps {
-      if other != track and step.may_be_within(sound_width + 2, @step) {
-        others.push((other, step))
-      }
+      if other != track and step.may_be_within(reach, @step) { others.push((other, step)) }
     }
   }
 
   (low, high) = (F64(@first).ordered_bits(), F64(@last).ordered_bits())
   Surroundings {
     whole: @whole,
+    size,
     clear: others
       .map(it => it.1)
-      .filter(it => not is_too_near(it, @step) and stops_met(@step, it, @whole).is_empty()),
+      .filter(it => not is_too_near(it, @step, size) and stops_met(@step, it, @whole).is_empty()),
     order: order_of(meetings([@step], others, @whole).filter(it => low <= it.0 <= high)),
     others,
   }
@@ -163,7 +166,7 @@ fn Part.surroundings(self, track: Size, tracks: Tracks) -> Surroundings {
 fn Surroundings.fit_of(self, path: [Step]) -> Fit {
   order = order_of(meetings(path, @others, @whole))
   if order == @order {
-    if path.any(step => @clear.any(other => is_too_near(step, other))) {
+    if path.any(step => @clear.any(other => is_too_near(step, other, @size))) {
       :nearer
     } else {
       :faithful
@@ -176,9 +179,9 @@ fn Surroundings.fit_of(self, path: [Step]) -> Fit {
 }
 
 // The hair lets a gap that's exactly wide enough pass, however it's rounded.
-fn is_too_near(one: Step, other: Step) -> Bool {
+fn is_too_near(one: Step, other: Step, size: PrintSize) -> Bool {
   [(one.from, other), (one.to, other), (other.from, one), (other.to, one)].any(((end, step)) => {
-    step.distance_to(end.mm()) < sound_mm - hair
+    step.distance_to(end.mm()) * size.scale() < sound_mm - hair
   })
 }
 

@@ -2,10 +2,10 @@ import ./pattern { Cut, cut }
 import ./pieces { Paper }
 
 // Closes the first step of the first cut between two stops, and gives all the cuts that are left.
-fn close(cuts: [Cut], low: Int, high: Int) -> List<Cut> {
+fn close(cuts: [Cut], low: Int, high: Int, size: PrintSize = :full) -> List<Cut> {
   var tracks = Tracks(cuts)
   track = tracks.all.find_where(it => it.cuts.has(0)) else panic("no cut")
-  rest = without(low, high, track, tracks)
+  rest = without(low, high, track, tracks, size)
   expect rest.fit == :faithful
   tracks.set_steps(track, rest.steps)
   tracks.remains_of(cuts, _ => true)
@@ -40,4 +40,12 @@ test "a cut that's just clear of another isn't swung any nearer" {
   cuts = [cut([(0, 0), (400, 300)]), cut([(188, 166), (100, 280)])]
   expect bridges.bridges_of(cuts).is_empty()
   for stop in 300..304 { expect bridges.bridges_of(close(cuts, stop, 400)).is_empty() }
+}
+
+test "nor is one that's just clear at half size" {
+  cuts = [cut([(-400, 0), (0, 300)]), cut([(-224, 182), (-300, 280)])]
+  expect bridges.bridges_of(cuts, size: :half).is_empty()
+  for stop in -100..-96 {
+    expect bridges.bridges_of(close(cuts, stop, 0, size: :half), size: :half).is_empty()
+  }
 }

@@ -14,6 +14,8 @@ pub fn PrintSize.label(self) -> Text { "{@percent()}%" }
 // How long a length on the fish is once it's printed, rounded down.
 pub fn PrintSize.printed(self, length: Int) -> Int { length * @quarters / 4 }
 
+pub fn PrintSize.scale(self) -> F64 { F64(@quarters) / 4.0 }
+
 // The length on the fish that's printed this long, rounded up.
 pub fn PrintSize.on_fish(self, length: Int) -> Int { (length * 4).ceil_div(@quarters) }
 

@@ -25,7 +25,8 @@ pub fn leftovers(cuts: [Cut], path: [Vec2<F64>]) -> List<Cut> {
     if tracks.all[number].cuts.is_empty() { continue }
     whole = copy tracks.all[number].whole
     for (low, high) in covered_stops(whole, path) {
-      tracks.set_steps(number, closing.without(low, high, number, tracks).steps)
+      // Tape leaves the same cuts, whatever size they'll be printed at.
+      tracks.set_steps(number, closing.without(low, high, number, tracks, :full).steps)
       ends = [low, high].map(stop => closing.points_at(stop, whole)[0])
       closes_paper = closes_paper or fish.is_touched_by(Cut { points: ends })
     }

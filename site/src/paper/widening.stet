@@ -6,6 +6,7 @@ import ./bridges { Bank, Body, Bridge, Width, sound_mm, sound_width }
 import ./closing
 import ./pattern { Cut, Point }
 import ./pieces { Paper }
+import ./sizes { PrintSize }
 import ./steps { Step, hair }
 import ./tracks { Tracks }
 
@@ -17,7 +18,7 @@ pub table Hindrance    | cost: Str {
 
 pub data Widened { cuts: List<Cut>, hindrances: List<Hindrance> }
 
-pub fn widen(cuts: [Cut]) -> Widened {
+pub fn widen(cuts: [Cut], size: PrintSize) -> Widened {
   // No piece is joined back on, or set loose.
   claim Paper(result.cuts).pieces.count() == Paper(cuts).pieces.count()
 
@@ -28,13 +29,13 @@ pub fn widen(cuts: [Cut]) -> Widened {
   loop {
     invariant Paper(now).pieces.count() == count
 
-    var widened = Mender(now, paper).mend_all(now)
+    var widened = Mender(now, paper, size).mend_all(now)
     if widened.cuts == now { return widened }
 
     // Roundings can add up to opening a loop. That's rare, and counting after each mend is slow.
     var after = Paper(widened.cuts)
     if after.pieces.count() != count {
-      widened = Mender(now, paper).mend_all(now, pieces_to_check: count)
+      widened = Mender(now, paper, size).mend_all(now, pieces_to_check: count)
       if widened.cuts == now { return widened }
       after = Paper(widened.cuts)
       if after.pieces.count() != count { panic("the pieces were counted after the last mend") }
@@ -46,8 +47,8 @@ pub fn widen(cuts: [Cut]) -> Widened {
 
 // How many stops past a bridge to close. Small bites close no more than they have to, and the last
 // leaves a tenth of a millimeter to spare.
-fn bite_size(width: Width) -> Int {
-  wanted = sound_width + 1 - width
+fn bite_size(width: Width, size: PrintSize) -> Int {
+  wanted = size.on_fish(sound_width - width) + 1
   if wanted <= 6 { wanted } else { 4 }
 }
 
@@ -60,6 +61,7 @@ fn in_order(pairs: Set<Pair>) -> List<Pair> { pairs.keys().sorted_by(it => (it.1
 type Mender {
   tracks: Tracks,
   body: Body,
+  size: PrintSize,
 
   // The pairs that had a thin bridge to begin with, and may still have one.
   thin_pairs: Set<Pair>,
@@ -87,11 +89,11 @@ data Mend {
   has_met_border: Bool = false,
 }
 
-fn Mender.new(cuts: [Cut], paper: Paper) -> Mender {
+fn Mender.new(cuts: [Cut], paper: Paper, size: PrintSize) -> Mender {
   (tracks, body) = (Tracks(cuts), Body(paper))
   var thin_pairs = Set<Pair>(), thin_cuts = Set<Size>(), partners = Set<(Int, Int)>()
-  for pair in tracks.pairs(sound_width) {
-    for bridge in bridges.between(pair.0, pair.1, tracks, body, :full) {
+  for pair in tracks.pairs(size.on_fish(sound_width)) {
+    for bridge in bridges.between(pair.0, pair.1, tracks, body, size) {
       thin_pairs.add(pair)
       here = tracks_at(bridge.one, tracks) + tracks_at(bridge.other, tracks)
       for track in here {
@@ -105,7 +107,7 @@ fn Mender.new(cuts: [Cut], paper: Paper) -> Mender {
 
   may_close =
     tracks.all.map(it => not it.cuts.is_empty() and it.cuts.all(cut => thin_cuts.has(cut)))
-  Mender { borders: Borders(tracks, paper), tracks, body, thin_pairs, partners, may_close }
+  Mender { borders: Borders(tracks, paper), tracks, body, size, thin_pairs, partners, may_close }
 }
 
 // The edge counts as cut -1.
@@ -149,7 +151,7 @@ fn Mender.mend_all(take self, cuts: [Cut], pieces_to_check: Size? = none) -> Wid
 fn Mender.remains_of(self, cuts: [Cut]) -> List<Cut> { @tracks.remains_of(cuts, _ => true) }
 
 fn Mender.bridges_of(self, pair: Pair) -> List<Bridge> {
-  bridges.between(pair.0, pair.1, @tracks, @body, :full)
+  bridges.between(pair.0, pair.1, @tracks, @body, @size)
 }
 
 // Returns none if it's mended, and otherwise changes nothing.
@@ -237,7 +239,7 @@ fn Mender.bite(edit self, bank: Bank, bridge: Bridge) -> Bool {
 
   before = here.map(track => copy @tracks.all[track].steps)
   for track in here {
-    if @bite_track(track, bank, bite_size(bridge.width)) { continue }
+    if @bite_track(track, bank, bite_size(bridge.width, @size)) { continue }
     for i, bitten in here { @tracks.set_steps(bitten, before[i]) }
     return false
   }
@@ -245,7 +247,7 @@ fn Mender.bite(edit self, bank: Bank, bridge: Bridge) -> Bool {
   true
 }
 
-fn Mender.bite_track(edit self, track: Size, bank: Bank, size: Int) -> Bool {
+fn Mender.bite_track(edit self, track: Size, bank: Bank, stops: Int) -> Bool {
   (whole, place) = (copy @tracks.all[track].whole, middle_of(bank))
   room = @borders.room_at(place, track, whole) else {
     @mend.has_met_border = true
@@ -259,11 +261,11 @@ fn Mender.bite_track(edit self, track: Size, bank: Bank, size: Int) -> Bool {
   // If no rounding fits at one length of bite, it often does at another. Beside a cut that it
   // crosses at a shallow angle, that can take a long one.
   (start, end) = whole.stops_around(bank.from, bank.to)
-  for extra in [size, size + 1, size + 2, size - 1, 1, 10, 14, 20, 28, 40] {
+  for extra in [stops, stops + 1, stops + 2, stops - 1, 1, 10, 14, 20, 28, 40] {
     (low, high) = (max(start - extra, lowest), min(end + extra, highest))
     (from, to) = (closing.points_at(low, whole)[0], closing.points_at(high, whole)[0])
-    if extra > size + 2 and not (@is_crowded(from, track) and @is_crowded(to, track)) { break }
-    rest = closing.without(low, high, track, @tracks)
+    if extra > stops + 2 and not (@is_crowded(from, track) and @is_crowded(to, track)) { break }
+    rest = closing.without(low, high, track, @tracks, @size)
     if rest.fit.keeps_pieces() {
       @close(track, rest.steps, from, to)
       return true
@@ -275,9 +277,9 @@ fn Mender.bite_track(edit self, track: Size, bank: Bank, size: Int) -> Bool {
 
 // Whether a point on a track is too near any other.
 fn Mender.is_crowded(self, point: Point, track: Size) -> Bool {
-  @tracks.near(point.mm(), point.mm(), reach: sound_mm).any(other => {
-    other != track
-      and @tracks.all[other].steps.any(step => step.distance_to(point.mm()) <= sound_mm)
+  reach = sound_mm / @size.scale()
+  @tracks.near(point.mm(), point.mm(), reach: reach).any(other => {
+    other != track and @tracks.all[other].steps.any(step => step.distance_to(point.mm()) <= reach)
   })
 }
 
@@ -307,12 +309,13 @@ fn Mender.close(edit self, track: Size, take left: List<Step>, from: Point, to: 
   @borders.follow(track, before, @tracks)
 
   // Ways across what's closed are no longer cut, and what's left may have swung a little.
-  around = @tracks.within(sound_width + 2, Step { from, to })
+  reach = @size.on_fish(sound_width)
+  around = @tracks.within(reach + 2, Step { from, to })
   for i, later in around {
     for earlier in around[..i + 1] { @mend.unchecked.add((earlier, later)) }
   }
 
-  for other in @tracks.within(sound_width + 1, @tracks.all[track].whole) {
+  for other in @tracks.within(reach + 1, @tracks.all[track].whole) {
     @mend.unchecked.add((min(track, other), max(track, other)))
   }
 }

@@ -1,10 +1,11 @@
 import random
 import vectors { vec2 }
 import ./bridges { bridges_of, old_carp, reading_of, square }
+import ./designs { Design }
 import ./faces { awkward_cuts, count_by_faces }
 import ./fish
 import ./pattern { cut }
-import ./sliding { FewCuts, crowded_cuts, layered_cuts, restamped_cuts }
+import ./sliding { FewCuts, crowded_cuts, layered_cuts, restamped_cuts, scale_of }
 import ./stamps { Settings, Stamp }
 import ./tape { expect_only_closed, lost_places, path_of, places_along }
 import ./tools { distance_to_path }
@@ -14,12 +15,12 @@ fn comes_within(gap: F64, place: Vec2<F64>, one: Cut) -> Bool {
 }
 
 // The rules that hold for any cuts. Returns the widened ones.
-pub fn checked_widening(cuts: [Cut]) -> List<Cut> {
-  Widened { cuts: left, hindrances } = widen(cuts)
-  (before, after) = (bridges_of(cuts), bridges_of(left))
+pub fn checked_widening(cuts: [Cut], size: PrintSize = :full) -> List<Cut> {
+  Widened { cuts: left, hindrances } = widen(cuts, size)
+  (before, after) = (bridges_of(cuts, size: size), bridges_of(left, size: size))
   expect_only_closed(cuts, left)
   expect count_by_faces(left) == count_by_faces(cuts)
-  expect widen(left) == Widened { cuts: left, hindrances }
+  expect widen(left, size) == Widened { cuts: left, hindrances }
   expect hindrances.is_empty() == after.is_empty()
   if count_by_faces(cuts) == 1 { expect not hindrances.has(:joining_a_piece) }
 
@@ -29,11 +30,11 @@ pub fn checked_widening(cuts: [Cut]) -> List<Cut> {
   left
 }
 
-// Everything that's closed was within 3 millimeters of `obstacle`.
-fn expect_mended_near(obstacle: Cut, cuts: [Cut]) -> List<Cut> {
-  left = checked_widening(cuts)
-  expect reading_of(left) == "OK"
-  expect lost_places(cuts, left, place => comes_within(3.0, place, obstacle)).is_empty()
+// Everything that's closed was within 3 millimeters of `obstacle`, as printed.
+fn expect_mended_near(obstacle: Cut, cuts: [Cut], size: PrintSize = :full) -> List<Cut> {
+  (left, reach) = (checked_widening(cuts, size: size), 3.0 / scale_of(size))
+  expect reading_of(left, size: size) == "OK"
+  expect lost_places(cuts, left, place => comes_within(reach, place, obstacle)).is_empty()
   left
 }
 
@@ -41,6 +42,19 @@ test "the later of two cuts gives way, by a little" {
   (upper, lower) = (cut([(620, -400), (620, 0)]), cut([(620, 15), (620, 400)]))
   expect checked_widening([upper, lower]) == [upper, cut([(620, 21), (620, 400)])]
   expect checked_widening([lower, upper]) == [lower, cut([(620, -400), (620, -6)])]
+}
+
+test "a bridge is widened to what's sound at the size that it's printed, and little more" {
+  (upper, lower) = (cut([(620, -400), (620, 0)]), cut([(620, 25), (620, 400)]))
+  (size, start) = each((PrintSize.full, 25), (PrintSize.three_quarters, 29), (PrintSize.half, 42))
+  expect checked_widening([upper, lower], size: size) == [upper, cut([(620, start), (620, 400)])]
+}
+
+test "one widening makes any design sound at any size" {
+  set_time_limit(240s)
+  size = each(PrintSize.all)
+  left = checked_widening(each(Design.all).pattern().cuts, size: size)
+  expect reading_of(left, size: size) == "OK"
 }
 
 test "a cut that passes a notch in the edge becomes two" {
@@ -76,7 +90,7 @@ test "a cut that's too near itself gives way at its later end" {
 test "a bridge between two loose pieces stays, and so do the tails of their cuts" {
   other = square(-190, -100, 200)
   cuts = [each(square(-400, -100, 200), cut([(-195, 0), (-400, 0), (-300, 50), (-205, 0)])), other]
-  expect widen(cuts) == Widened { cuts: cuts.list(), hindrances: [:joining_a_piece] }
+  expect widen(cuts, :full) == Widened { cuts: cuts.list(), hindrances: [:joining_a_piece] }
 }
 
 test "a strip is mended as far as the two loose pieces that it leads between" {
@@ -118,7 +132,7 @@ test "the later cut only backs away past a third if the earlier can't give way" 
 
 test "a bridge stays if mending it would change a cut that has none" {
   cuts = [cut([(620, 0), (620, 235)]), cut([(620, 0), (620, 230)])]
-  expect widen(cuts) == Widened { cuts: cuts.list(), hindrances: [:changing_another_cut] }
+  expect widen(cuts, :full) == Widened { cuts: cuts.list(), hindrances: [:changing_another_cut] }
 }
 
 test "one widening mends the old carp, close to its edge" {
@@ -133,7 +147,7 @@ test "of any two straight cuts the later gives way, and only near the earlier" (
     cut(List.filled_by(2, _ => (dice.below(2 * reach) - reach, dice.below(80) - 40)))
   })
 
-  expect expect_mended_near(cuts[0], cuts)[0] == cuts[0]
+  expect expect_mended_near(cuts[0], cuts, size: each(PrintSize.all))[0] == cuts[0]
 }
 
 test "one widening mends any one stamp, and only near the edge or its other cuts" {
@@ -141,38 +155,39 @@ test "one widening mends any one stamp, and only near the edge or its other cuts
   var dice = random.new(u64(each(0..24)))
   (from, to) = (vec2(-80.0, dice.float() * 40.0 - 20.0), vec2(dice.float() * 60.0, 0.0))
   cuts = Stamp.all[dice.below(3)].cuts(from, to, Settings { spacing: 6 + dice.below(9) })
-  left = checked_widening(cuts)
-  expect reading_of(left) == "OK"
+  size = each(PrintSize.all)
+  (left, reach) = (checked_widening(cuts, size: size), 3.0 / scale_of(size))
+  expect reading_of(left, size: size) == "OK"
   for one in cuts {
     others = cuts.filter(it => it != one) + [Cut { points: fish.outline }]
-    expect lost_places([one], left, place => others.any(it => comes_within(3.0, place, it)))
+    expect lost_places([one], left, place => others.any(it => comes_within(reach, place, it)))
       .is_empty()
   }
 }
 
 test "a mend that's counted is kept only if it leaves as many pieces as there were" {
   cuts = old_carp()
-  expect Mender(cuts, Paper(cuts)).mend_all(cuts, pieces_to_check: 1) == widen(cuts)
-  expect Mender(cuts, Paper(cuts)).mend_all(cuts, pieces_to_check: 2).cuts == cuts
+  expect Mender(cuts, Paper(cuts), :full).mend_all(cuts, pieces_to_check: 1) == widen(cuts, :full)
+  expect Mender(cuts, Paper(cuts), :full).mend_all(cuts, pieces_to_check: 2).cuts == cuts
 }
 
 test "widening keeps its rules for crowded cuts" (seed: u64) {
   set_time_limit(240s)
-  _ = checked_widening(each(crowded_cuts(seed), awkward_cuts(seed)))
+  _ = checked_widening(each(crowded_cuts(seed), awkward_cuts(seed)), size: each(PrintSize.all))
 }
 
 test "widening keeps its rules for any few cuts" (cuts: FewCuts) {
   set_time_limit(240s)
-  _ = checked_widening(cuts)
+  _ = checked_widening(cuts, size: each(PrintSize.all))
 }
 
 test "widening keeps its rules for stamps on top of each other" {
   set_time_limit(240s)
-  _ = checked_widening(layered_cuts(u64(each(0..8))))
+  _ = checked_widening(layered_cuts(u64(each(0..8))), size: each(PrintSize.all))
 }
 
 // What one pass gives, with no count of the pieces to fall back on.
-pub fn once(cuts: [Cut]) -> Widened { Mender(cuts, Paper(cuts)).mend_all(cuts) }
+pub fn once(cuts: [Cut]) -> Widened { Mender(cuts, Paper(cuts), :full).mend_all(cuts) }
 
 test "borders follow the shallow crossings of a stamp that's made again, so one pass joins nothing" {
   set_time_limit(240s)
@@ -182,5 +197,6 @@ test "borders follow the shallow crossings of a stamp that's made again, so one 
 
 test "a cut gives way even where it hugs one that it crosses" {
   set_time_limit(240s)
-  expect not widen(restamped_cuts(u64(each(57, 101, 201)))).hindrances.has(:changing_another_cut)
+  expect not widen(restamped_cuts(u64(each(57, 101, 201))), :full).hindrances
+    .has(:changing_another_cut)
 }
