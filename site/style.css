@@ -131,6 +131,7 @@
 .readings dt { color: var(--faded); font-size: 0.75rem; white-space: nowrap }
 .readings dd { margin: 0; font: 1.35rem var(--font-heading); font-variant-numeric: lining-nums tabular-nums }
 
+.readings .unbroken { white-space: nowrap }
 .readings .thin { color: #7fd0ff }
 
 /* It keeps the room for its widest reading, so that the others don't move. */
@@ -253,24 +254,46 @@
 @media (max-height: 480px) and (521px <= width <= 660px) { .settings input { width: 4.5rem } }
 
 dialog.printing { width: min(50rem, 100vw - 1.5rem); max-width: none }
+dialog.printing header { display: flex; flex-wrap: wrap; align-items: center; justify-content: space-between; gap: 0.25rem; margin: 0 }
+dialog.printing h2 { margin: 0 }
 dialog.printing footer { display: flex; flex-wrap: wrap; justify-content: end; gap: 0.5rem }
 
-dialog.printing .alert { display: flex; flex-wrap: wrap; align-items: center; gap: 0.5rem 0.75rem }
+dialog.printing .alert { display: flex; flex-wrap: wrap; align-items: center; gap: 0.5rem 0.75rem; margin-top: 0.75rem }
 dialog.printing .alert p { flex: 1 1 12rem; margin: 0 }
 
-@media (max-width: 420px) { dialog.printing footer button { flex: auto } }
+.sizes { display: flex; align-items: center; gap: 0.5rem }
+.sizes [aria-pressed="true"] { background: var(--gold); color: var(--wood) }
 
 .printout { margin: 0; text-align: center }
-.printout svg { display: block; margin: auto; fill: none; stroke: black; stroke-width: 3; stroke-linejoin: round }
-.printout .outline { stroke-width: 6 }
+.printout svg { display: block; margin: auto; fill: none; stroke: black; stroke-linejoin: round }
 .printout figcaption { margin-top: 0.5rem; color: #4a3a33; font-size: 0.9rem }
 .printout .tally { font-weight: 600 }
 .printout .caution { display: block; text-wrap: balance }
 
-dialog .printout svg { width: 100%; max-height: 58dvh; border: 1px solid var(--border); background: white }
 #on-paper { display: none }
 
-@media screen { dialog .alert + .printout svg { max-height: 48dvh } }
+/* A change of size can add a warning or a line of the caption. So that Size and the preview's frame
+   stay still, the dialog grows downward, and the frame always leaves room. */
+@media screen {
+  dialog.printing { margin-top: max(1rem, 50dvh - 24rem); padding-top: 0 }
+  dialog.printing header { position: sticky; top: 0; z-index: 1; padding: 1rem 0 0.75rem; background: inherit }
+  .printout .frame { border: 1px solid var(--border); background: white }
+  .printout svg { width: 100%; height: auto; max-height: clamp(48dvh, 100dvh - 20rem, 58dvh); scale: var(--size) }
+}
+
+@media screen and (max-width: 420px) {
+  dialog.printing { padding: 0 1rem 1rem }
+  dialog.printing footer button { flex: auto }
+  .sizes button { padding: 0 0.5rem }
+}
+
+/* On a phone on its side, the warning and the buttons go beside the preview. */
+@media screen and (max-height: 480px) and (min-width: 600px) {
+  dialog.printing { display: grid; grid-template: auto auto 1fr / minmax(0, 1fr) 19rem; align-items: start; column-gap: 1rem }
+  dialog.printing header { grid-column: span 2 }
+  dialog.printing .printout { grid-row: span 2 }
+  dialog.printing :is(.alert, footer) { margin: 0 0 0.75rem }
+}
 
 @page { size: landscape; margin: 6mm }
 
@@ -280,6 +303,6 @@ dialog .printout svg { width: 100%; max-height: 58dvh; border: 1px solid var(--b
   .studio > header, .studio > footer, .window, .studio dialog:not(.printing) { display: none }
   #on-paper { display: block }
   dialog.printing { width: auto; padding: 0; background: none }
-  dialog.printing :is(h2, .alert, footer) { display: none }
-  .studio .printout svg { width: 264mm; max-width: none; height: 176mm; max-height: none; border: 0 }
+  dialog.printing :is(header, .alert, footer) { display: none }
+  .studio .printout svg { max-width: none }
 }

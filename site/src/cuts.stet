@@ -1,4 +1,4 @@
-// The player's pattern, which is saved as it changes, and its history.
+// The player's pattern, which is saved as it changes, its history, and the size to print it at.
 import storage
 import vectors { Vec2 }
 import extra/undo
@@ -7,6 +7,7 @@ import widgets/toasts
 import ./paper/bridges
 import ./paper/designs { Design }
 import ./paper/pattern { Cut, Pattern }
+import ./paper/sizes { PrintSize }
 import ./toy
 
 // Beyond this the fish is confetti, and too slow to move.
@@ -21,15 +22,20 @@ var history = undo.History<Pattern>.new(max_steps: 100)
 // Undo would otherwise erase what another tab has cut.
 live saved = storage.slot("paper-fish", first_pattern, on.outside_change: @history.clear())
 
+// It's no part of the pattern, so it's neither saved nor undone. It decides which bridges are thin.
+pub var print_size = PrintSize.full
+
 pub live current = @saved.value
-live survey = toy.survey(@current.cuts)
+live survey = toy.survey(@current.cuts, @print_size)
 pub live loose_pieces = @survey.loose_pieces
 pub live thin_bridges = @survey.thin_bridges
 
-// The width of the thinnest, in words, if any bridge is thin.
+// The printed width of the thinnest, in words, if any bridge is thin.
 pub live thinnest_bridge = bridges.thinnest(@thin_bridges).map(width => bridges.width_text(width))
 pub live can_undo = @history.can_undo()
 pub live can_redo = @history.can_redo()
+
+pub fn choose_size(size: PrintSize) { @print_size = size }
 
 pub fn add(cuts: [Cut]) {
   var next = copy @current
@@ -50,7 +56,7 @@ pub fn tape_over(path: [Vec2<F64>]) {
 }
 
 pub fn widen_bridges() {
-  widened = toy.widened(@current.cuts)
+  widened = toy.widened(@current.cuts, @print_size)
   if not close_to(widened.cuts) or widened.hindrances.is_empty() { return }
 
   costs = widened.hindrances.map(it => "{it.cost}").join(", or ")

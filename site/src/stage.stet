@@ -4,6 +4,7 @@ import vectors { Vec2, vec2 }
 import ./cuts
 import ./motion/sheet { Room }
 import ./paper/pattern { Cut, Pattern }
+import ./paper/sizes { PrintSize }
 import ./picture/camera { Camera }
 import ./picture/marks
 import ./picture/paint { Brush }
@@ -42,7 +43,7 @@ fn place_of(event: PointerEvent) -> Vec2<F64> {
 }
 
 // All that a flat fish's picture depends on. It isn't painted again until this changes.
-data Still { camera: Camera, draft: List<Cut>, tape_path: List<Vec2<F64>> }
+data Still { camera: Camera, draft: List<Cut>, tape_path: List<Vec2<F64>>, print_size: PrintSize }
 
 fn animate(canvas: HTMLCanvasElement) {
   brush = Brush(canvas.get_context("2d") else return)
@@ -77,7 +78,12 @@ fn advance(edit fish: Toy, edit camera: Camera, seconds: F64) -> Still? {
   camera.glide_to(@closeness_wanted, glide)
   if studio.is_cutting {
     if not toy.flatten(edit fish, glide) { return none }
-    return Still { camera, draft: studio.draft, tape_path: studio.tape_path }
+    return Still {
+      camera,
+      draft: studio.draft,
+      tape_path: studio.tape_path,
+      print_size: cuts.print_size,
+    }
   }
 
   frame = Camera { size: camera.size }.frame()

@@ -80,7 +80,13 @@ pub view Readings() {
       <dd id="loose">"{cuts.loose_pieces.size}"</dd>
     </div>
     <div aria-live="polite" aria-atomic="true">
-      <dt>"Thinnest bridge"</dt>
+      <dt>
+        "Thinnest "
+        <span class="unbroken">
+          "bridge"
+          if cuts.print_size != :full { " at {cuts.print_size.label()}" }
+        </span>
+      </dt>
       <dd id="bridge" class.thin={cuts.thinnest_bridge is not none}>
         {cuts.thinnest_bridge else "OK"}
       </dd>

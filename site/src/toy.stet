@@ -6,6 +6,7 @@ import ./motion/sheet { Room, Sheet }
 import ./paper/bridges { Bridge }
 import ./paper/pattern { Cut }
 import ./paper/pieces { Paper, Piece }
+import ./paper/sizes { PrintSize }
 import ./paper/tape
 import ./paper/tracks { Tracks }
 import ./paper/widening { Widened }
@@ -25,17 +26,20 @@ pub data Scene { facets: List<Facet>, shadow: List<u8>, clips: List<Clip>, stret
 
 export fn loose_pieces(cuts: [Cut]) -> List<Piece> { Paper(cuts).loose_pieces() }
 
-// What's found in a pattern each time that it changes.
+// What's found in a pattern each time that it changes, or its size does.
 pub data Survey { loose_pieces: List<Piece>, thin_bridges: List<Bridge> }
 
-export fn survey(cuts: [Cut]) -> Survey {
+export fn survey(cuts: [Cut], size: PrintSize) -> Survey {
   paper = Paper(cuts)
-  Survey { loose_pieces: paper.loose_pieces(), thin_bridges: bridges.find(Tracks(cuts), paper, :full) }
+  Survey {
+    loose_pieces: paper.loose_pieces(),
+    thin_bridges: bridges.find(Tracks(cuts), paper, size),
+  }
 }
 
 export fn taped(cuts: [Cut], path: [Vec2<F64>]) -> List<Cut>? { tape.apply(cuts, path) }
 
-export fn widened(cuts: [Cut]) -> Widened { widening.widen(cuts, :full) }
+export fn widened(cuts: [Cut], size: PrintSize) -> Widened { widening.widen(cuts, size) }
 
 export fn cut_out(cuts: [Cut]) -> Toy {
   paper = Paper(cuts)
