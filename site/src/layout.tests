@@ -18,11 +18,12 @@ const controls = [
   "header > button:last-child",
 ]
 
+const hair = [cut([(100, -300), (500, 0)]), cut([(301, -149), (200, 100)])]
+
 test "every control is in the window, whatever its size" {
   set_time_limit(960s)
 
   // The readings are as wide as they get, and this tool has the most settings.
-  hair = [cut([(100, -300), (500, 0)]), cut([(301, -149), (200, 100)])]
   tab = open_with(List.filled(1000, cut([(0, 0), (0, 100)])) + hair, "Slits")
   expect thinnest_bridge(tab) == "<0.1 mm"
   tab.set_frame_rate(1)
@@ -40,6 +41,27 @@ test "every control is in the window, whatever its size" {
       }
     }
   }
+}
+
+test "the reading has room to name the size, so that choosing one doesn't resize the stage" {
+  set_time_limit(240s)
+  tab = open_with(List.filled(1000, cut([(0, 0), (0, 100)])) + hair, "Slits")
+  tab.set_frame_rate(1)
+
+  // These are where the readings have the least room.
+  windows = [(321, 568), (360, 640), (661, 360), (781, 900), (981, 900), (1241, 900)]
+  var stages = List<BoundingBox>()
+  for size in ["100%", "50%"] {
+    for label in ["Print pattern", size, "Close"] { tab.click(label) }
+    for (width, height) in windows {
+      tab.resize(width, height)
+      expect not tab.overflows_horizontally(css("html"))
+      expect not tab.overflows_horizontally(css(".readings"))
+      stages.push(tab.bounding_box(css("#stage")))
+    }
+  }
+
+  expect stages[..windows.size] == stages[windows.size..]
 }
 
 test "on a phone, every hint fits above the stage, where no thread reaches and nothing jumps" {
