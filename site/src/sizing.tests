@@ -188,7 +188,7 @@ test "Widen bridges mends for the size that's chosen, as one step of Undo" {
   tab.click("Widen bridges")
   expect tab.count(css(".alert, .caution")) == 0 and thinnest_bridge(tab) == "OK"
   if is_in_dialog { tab.click("Close") }
-  expect printed_cuts(tab) == [gap[0], cut([(620, 41), (620, 400)])]
+  expect printed_cuts(tab) == [gap[0], cut([(620, 42), (620, 400)])]
   tab.click("Undo")
   expect printed_cuts(tab) == gap and thinnest_bridge(tab) == "1.5 mm"
 }

@@ -1,5 +1,6 @@
 #!/usr/bin/env node
 // Opens patterns of nearly 12,000 points that are all thin bridges, and tapes and widens each.
+// It does that at 100%, and at 50%, where the most bridges are thin.
 import assert from "node:assert/strict";
 import { until, withTab } from "./support/chromium.mjs";
 import { serveSite } from "./support/site.mjs";
@@ -45,8 +46,9 @@ await withTab(async tab => {
   await tab.waitFor("#stage");
   await tab.click("Tape");
 
-  for (const [name, lines] of Object.entries(patterns)) {
-    console.log(name);
+  const trials = Object.entries(patterns).flatMap(it => [[...it, "100%"], [...it, "50%"]]);
+  for (const [name, lines, size] of trials) {
+    console.log(`${name}, at ${size}`);
     const text = JSON.stringify({ cuts: lines.map(line => ({ points: line.map(([x, y]) => ({ x, y })) })) });
     await tab.run(it => localStorage.setItem("paper-fish", it), text);
     await timed(tab, "open", async () => {
@@ -54,6 +56,12 @@ await withTab(async tab => {
       await tab.waitFor(`#stage[aria-label*='with ${lines.length.toLocaleString("en")} cut']`);
       await tab.click("Tape");
     });
+    await tab.click("Print pattern");
+    await tab.waitFor("dialog[open]");
+    await timed(tab, "choose the size", () => tab.click(size));
+    assert.equal(await tab.run(() => document.querySelectorAll("dialog polyline").length), lines.length);
+    await tab.click("Close");
+    await tab.waitFor("#on-paper");
     assert.notEqual(await textOf(tab, "#bridge"), "OK");
 
     await timed(tab, "tape", () => dragAcrossMiddle(tab));

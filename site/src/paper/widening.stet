@@ -46,11 +46,15 @@ pub fn widen(cuts: [Cut], size: PrintSize) -> Widened {
 }
 
 // How many stops past a bridge to close. Small bites close no more than they have to, and the last
-// leaves a tenth of a millimeter to spare.
+// leaves a tenth of a millimeter to spare, as printed.
 fn bite_size(width: Width, size: PrintSize) -> Int {
-  wanted = size.on_fish(sound_width - width) + 1
-  if wanted <= 6 { wanted } else { 4 }
+  wanted = sound_width + 1 - width
+  size.on_fish(if wanted <= 6 { wanted } else { 4 })
 }
+
+// In a dense crowd, much the same long mend can be tried and undone for one bridge after another,
+// which takes minutes. So once this many tracks have been put back, mends may spread at once.
+const most_undone = 20_000
 
 // Two tracks, with the earlier first.
 type Pair = (Size, Size)
@@ -74,6 +78,7 @@ type Mender {
   borders: Borders,
 
   mend: Mend = Mend {},
+  tracks_undone: Int = 0,
 }
 
 // The mend that's under way.
@@ -166,12 +171,14 @@ fn Mender.try_to_mend(
 
   // Backing away from a third cut as well can close a long stretch, so that's the last resort.
   for (bank, may_spread) in banks.map(it => (it, false)) + banks.map(it => (it, true)) {
+    if not may_spread and @tracks_undone > most_undone { continue }
     if @bite(bank, bridge) and @follow_up(bridge, may_spread) {
       count = try pieces_to_check
       if Paper(@remains_of(cuts)).pieces.count() == count { return none }
     }
 
     for track, before in @mend.before { @tracks.set_steps(track, before) }
+    @tracks_undone += @mend.before.size
     @mend = Mend { has_met_border: @mend.has_met_border }
   }
 

@@ -46,7 +46,7 @@ test "the later of two cuts gives way, by a little" {
 
 test "a bridge is widened to what's sound at the size that it's printed, and little more" {
   (upper, lower) = (cut([(620, -400), (620, 0)]), cut([(620, 25), (620, 400)]))
-  (size, start) = each((PrintSize.full, 25), (PrintSize.three_quarters, 29), (PrintSize.half, 42))
+  (size, start) = each((PrintSize.full, 25), (PrintSize.three_quarters, 29), (PrintSize.half, 43))
   expect checked_widening([upper, lower], size: size) == [upper, cut([(620, start), (620, 400)])]
 }
 
@@ -128,6 +128,15 @@ test "the later cut only backs away past a third if the earlier can't give way" 
   (earlier, slant) = (cut([(0, -200), (0, 200)]), cut([(-100, -400), (40, 100)]))
   left = expect_mended_near(later, [earlier, later, slant])
   expect left.ends_with([later, slant])
+}
+
+test "after too much has been undone, the later cut backs away past a third at once" {
+  cuts = [cut([(0, -200), (0, 200)]), cut([(5, 15), (150, 15)]), cut([(-100, -400), (40, 100)])]
+  var mender = Mender(cuts, Paper(cuts), :full)
+  mender.tracks_undone = most_undone + 1
+  left = mender.mend_all(cuts).cuts
+  expect reading_of(left) == "OK" and count_by_faces(left) == count_by_faces(cuts)
+  expect left.size == 3 and left[0] == cuts[0] and left[2] == cuts[2]
 }
 
 test "a bridge stays if mending it would change a cut that has none" {

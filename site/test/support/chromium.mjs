@@ -22,7 +22,7 @@ export async function withTab(steps) {
 
   const browser = spawn(findChromium(), [...flags, "--disable-background-networking"], {
     stdio: ["ignore", "ignore", "ignore", "pipe", "pipe"],
-    timeout: 240_000,
+    timeout: 480_000,
   });
   const ended = new Promise(resolve => browser.on("close", resolve));
   const call = connect(browser, ended);
