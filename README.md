@@ -53,26 +53,26 @@ That holds for a pull on any edge, in any direction, and by any number of finger
 
 It has the outline and the cuts, including those of the design that the player started from, all at the one size that was chosen. The gold is only paint, and isn't printed. Any part of a stroke that's off the paper is clipped.
 
-- **Proved:** adding cuts keeps the old ones and appends just the new ones, or changes nothing if there isn't room. The printout gets one list of points for each cut, in order, whose text reads back as exactly that cut's points.
-- **Where the proof stops:** at those lists. It says nothing of the markup and styles that draw them.
-- **Only tested:** that a drag's cut lies where it was drawn, even if it runs far off the paper, and that a stamp cuts just what its preview showed, whether or not the click slips. So are undo, saving, and putting those lists in the page and the SVG file. site/test/printed.mjs looks at the ink in the preview, under the print styles and in the file: the whole outline and each cut show, and nothing else does but the caption. The sheet and the file are at full size, and the sheet takes one page of A4 or Letter.
+- **Proved:** adding cuts keeps the old ones and appends just the new ones, or changes nothing if there isn't room. The printout gets one list of points for each cut, in order, whose text reads back as exactly that cut's points. At each size, the drawing's measures are exactly that share of 264 by 176 mm, and its strokes come to 0.3 and 0.6 mm.
+- **Where the proof stops:** at those lists and numbers. It says nothing of the markup and styles that draw them.
+- **Only tested:** that a drag's cut lies where it was drawn, even if it runs far off the paper, and that a stamp cuts just what its preview showed, whether or not the click slips. So are undo, saving, how long a size stays chosen, and putting those lists and numbers in the page and the SVG file. At each size, site/test/printed.mjs looks at the ink in the preview, under the print styles and in the file: the whole outline and each cut show at that scale, and nothing else does but the caption. It measures the lines on the sheet and in the file, and checks that the sheet is centered and takes one page of A4 or Letter.
 
 ### Every thin bridge is marked and warned of, and nothing else is
 
 A bridge is a straight way across uncut paper, from a cut to a cut or to the edge, that gets no shorter when either end slides a little. It's thin if it's under 2 mm at the chosen size, and those inside loose pieces don't count. Bridges and their widths are worked out exactly. The sheet's caption warns of them too, but the marks are never printed or downloaded.
 
-- **Proved:** of the bridges that are found, the reading takes the thinnest, and there's a width to warn of just when there's a bridge. A width is rounded down exactly.
-- **Only tested:** finding them. On crowded cuts, cuts that touch the edge and stamps on top of each other, they're compared with a model that tries ways across the paper and slides their ends. Tests also check that each is inside a ring, read the rings back from the canvas, and read the warnings in the dialog and under the print styles.
+- **Proved:** of the bridges that are found, the reading takes the thinnest, and there's a width to warn of just when there's a bridge. A gap is scaled to the chosen size exactly, and only then rounded down.
+- **Only tested:** finding them. On crowded cuts, cuts that touch the edge and stamps on top of each other, they're compared at each size with a model that tries ways across the paper and slides their ends. Tests also check that each is inside a ring, read the rings back from the canvas, and read the warnings in the dialog and under the print styles, as the size changes too.
 
 ### Tape and Widen bridges only close cuts
 
-Neither raises the number of loose pieces, and widening never lowers it. What's left of a cut keeps its place in the order, and moves by 0.1 mm at most. Its new end is rounded so that it still meets just what it met, which can take a slight bend. Leftovers under 1 mm long, or wholly off the paper, go too, except that widening keeps one that holds a loose piece apart. Tape that only covers cuts beyond the edge closes nothing.
+Neither raises the number of loose pieces, and widening never lowers it. What's left of a cut keeps its place in the order, and moves by 0.1 mm at most. Its new end is rounded so that it still meets just what it met, which can take a slight bend. Leftovers under 1 mm long, or wholly off the paper, go too, except that widening keeps one that holds a loose piece apart. Tape that only covers cuts beyond the edge closes nothing. These lengths, and the tape's width, are those of the full-size fish.
 
-Widening closes a cut only within 3 mm, as printed, of whatever it's too near. Cuts with no thin bridge stay exactly as they were, and never give way to an outer one. Between two cuts the later gives way, if it can. If it would then have to back away from a third cut as well, the earlier is tried first. A bridge stays if mending it would join a loose piece back on, or would uncover another thin bridge that only a cut with none could mend. A message says which, and a second press changes nothing.
+Widening closes a cut only within 3 mm, as printed, of whatever it's too near. Cuts with no thin bridge stay exactly as they were, and never give way to an outer one. Between two cuts the later gives way, if it can. If it would then have to back away from a third cut as well, the earlier is tried first, except in a crowd so dense that a great many mends have already been tried and undone. A bridge stays if mending it would join a loose piece back on, or would uncover another thin bridge that only a cut with none could mend. A message says which, and a second press changes nothing.
 
 - **Checked on every call:** the number of loose pieces, before and after. Tape that would raise it is refused, and a mend that would change it is left out. It's proved that no result gets past that check.
 - **Proved:** a new end or bend is rounded to under 0.1 mm from the step that it's on. Putting it in the cut is only tested.
-- **Only tested:** all the rest. On random cuts, what's left lies along the old cuts and in their order, the pieces are counted again as faces, tape closes just what it covers, widening leaves sound cuts alone, and a second press changes nothing. The 3 mm is tested for any two straight cuts, for single stamps and for chosen cases, but not in crowds. site/test/largest.mjs tapes and widens patterns of nearly 12,000 points in a browser.
+- **Only tested:** all the rest. On random cuts, what's left lies along the old cuts and in their order, the pieces are counted again as faces, tape closes just what it covers, widening leaves sound cuts alone, and a second press changes nothing. The 3 mm is tested for any two straight cuts, for single stamps and for chosen cases, but not in crowds. The random widenings are tried at each size. site/test/largest.mjs tapes and widens patterns of nearly 12,000 points in a browser, at 100% and 50%.
 
 ### New fish never replaces your own cuts unless you agree
 
@@ -89,7 +89,8 @@ Keep my fish, or Escape, leaves the cuts, the tool, Undo and Redo as they were. 
 - It moves on a 4 mm grid, so short slits count and print, but are stiffer than in real paper. One under about 8 mm hardly opens, and nor may a net of slits under about 25 mm.
 - A cut is refused, with a message, if it would leave over 400 loose pieces or a pattern of over 12,000 points. So is tape or a widening that would pass 12,000 points. A very long scribble in one spot can freeze the page before it's refused: 7,200 moves of the knife, in a spot about 13 mm across, took 12 seconds.
 - Tape is refused, with a message, if no rounding of what's left avoids setting a speck loose. That takes something like three slanting cuts that cross at exactly one place, between the tenths of a millimeter.
-- Where cuts are packed under 2 mm apart in every direction, widening may close most of them. On 12,000 points like that it takes a few seconds.
+- Where cuts are packed under 2 mm apart in every direction, widening may close most of them. On 12,000 points like that it takes a few seconds, and took up to 18 at 50%.
+- At 75% and 50%, the Net and the Carp have thin bridges. One widening mends them, and New fish then counts the cuts as your own.
 - A Net or a Carp that was saved before they lost their thin bridges opens unchanged, so New fish counts it as your own.
 - The knife closes a loop that's over 6 mm across, and ends within 3 mm of its start. A stamp of slits, scales or rings leaves out any cut that would cross the paper from edge to edge. Both show in the preview as you drag.
 
@@ -97,7 +98,7 @@ Keep my fish, or Escape, leaves the cuts, the tool, Undo and Redo as they were. 
 
 | In site/src | Has |
 |-|-|
-| paper/ | The pattern, the tools, the exact geometry, the count of pieces, the thin bridges, tape, widening and the printout |
+| paper/ | The pattern, the tools, the exact geometry, the count of pieces, the thin bridges, tape, widening, the sizes and the printout |
 | paper/proofs/ | The lemmas about lines, shards and seams. The claims that they add up to are on `Paper`, in paper/pieces.stet |
 | motion/ | The mesh, the elastic forces, the fibers, the solver, and the hands that hold the paper |
 | picture/ | Light, shadow and painting |
