@@ -30,7 +30,7 @@ The keys 1 to 8 pick a tool, S stretches or lets go, Ctrl+Z and Ctrl+Shift+Z und
 
 Every piece but the largest is loose, however small it is. Cuts are kept in whole tenths of a millimeter, and their crossings are worked out exactly. The fish is divided into small convex *shards* along them, and a *seam* is any length of side that two shards share and no cut runs along.
 
-- **Proved,** for any cuts: no cut runs through a shard. Every seam that's found is uncut, so nothing is held together across a cut. Any seam keeps its shards in one piece, however short it is. Two shards are in the same piece only if a chain of seams joins them, no piece is empty or counted twice, and the number of loose pieces is one less than the number of pieces.
+- **Proved,** for any cuts: nothing is held together across a cut, and any seam holds its two shards together, however short it is. So two shards are in the same piece just when a chain of seams joins them. No piece is empty or counted twice, and all but one are counted as loose.
 - **Where the proof stops:** it doesn't say that the shards fill the fish with no gap or overlap, or that their sides go clockwise. If a shard went missing, the count could be wrong with every claim still true. It also says nothing of a call that panics.
 - **Checked on every call:** no two shards lie on the same side of one length of a line, and no sum overflows. Either would panic rather than miscount.
 - **Only tested:** that the shards do fill the fish. On random cuts, the count is compared with a flood fill, with Euler's formula, and with an exact count of the faces that the cuts and the outline make. That last test has bent cuts that cross the edge, end on it and run along it. Tests also check that the moving paper comes apart into just those pieces, that the largest stays up, that the page shows the count and numbers the pieces from 1, and that the limits below are exact.
@@ -53,16 +53,16 @@ That holds for a pull on any edge, in any direction, and by any number of finger
 
 It has the outline and the cuts, including those of the design that the player started from, all at the one size that was chosen. The gold is only paint, and isn't printed. Any part of a stroke that's off the paper is clipped.
 
-- **Proved:** adding cuts keeps the old ones and appends just the new ones, or changes nothing if there isn't room. The printout gets one list of points for each cut, in order, whose text reads back as exactly that cut's points. At each size, the drawing's measures are exactly that share of 264 by 176 mm, and its strokes come to 0.3 and 0.6 mm.
-- **Where the proof stops:** at those lists and numbers. It says nothing of the markup and styles that draw them.
-- **Only tested:** that a drag's cut lies where it was drawn, even if it runs far off the paper, and that a stamp cuts just what its preview showed, whether or not the click slips. So are undo, saving, how long a size stays chosen, and putting those lists and numbers in the page and the SVG file. At each size, site/test/printed.mjs looks at the ink in the preview, under the print styles and in the file: the whole outline and each cut show at that scale, and nothing else does but the caption. It measures the lines on the sheet and in the file, and checks that the sheet is centered and takes one page of A4 or Letter.
+- **Proved:** adding cuts keeps the old ones and adds just the new ones, or changes nothing if that would pass 12,000 points. Every cut is written out for printing with exactly its own points, in order, and none is added or left out. The drawing's width and height come to exactly 100%, 75% or 50% of 264 by 176 mm, and its lines to 0.3 mm for a cut and 0.6 mm for the outline.
+- **Where the proof stops:** at those points and measures. It doesn't say that the preview, the sheet or the file draws them at the size you chose, or that they show at all.
+- **Only tested:** that a drag's cut lies where it was drawn, even if it runs far off the paper, and that a stamp cuts just what its preview showed, whether or not the click slips. So are undo, saving, how long a size stays chosen, and putting those points and measures in the page and the SVG file. At each size, site/test/printed.mjs looks at the ink in the preview, under the print styles and in the file: the whole outline and each cut show at that scale, and nothing else does but the caption. It measures the lines on the sheet and in the file, and checks that the sheet is centered and takes one page of A4 or Letter.
 
 ### Every thin bridge is marked and warned of, and nothing else is
 
 A bridge is a straight way across uncut paper, from a cut to a cut or to the edge, that gets no shorter when either end slides a little. It's thin if it's under 2 mm at the chosen size, and those inside loose pieces don't count. Bridges and their widths are worked out exactly. The sheet's caption warns of them too, but the marks are never printed or downloaded.
 
-- **Proved:** of the bridges that are found, the reading takes the thinnest, and there's a width to warn of just when there's a bridge. A gap is scaled to the chosen size exactly, and only then rounded down.
-- **Only tested:** finding them. On crowded cuts, cuts that touch the edge and stamps on top of each other, they're compared at each size with a model that tries ways across the paper and slides their ends. Tests also check that each is inside a ring, read the rings back from the canvas, and read the warnings in the dialog and under the print styles, as the size changes too.
+- **Proved:** two small steps. A measured gap is scaled to a size exactly, and only then rounded down to a tenth of a millimeter. Of the thin bridges that were found, the thinnest is the one that's picked for the reading and the warnings.
+- **Only tested:** the rule itself, which takes finding every thin bridge, measuring it at the size you chose, and showing its ring and the warnings. On crowded cuts, cuts that touch the edge and stamps on top of each other, the bridges are compared at each size with a model that tries ways across the paper and slides their ends. Tests also check that each is inside a ring, read the rings back from the canvas, and read the warnings in the dialog and under the print styles, as the size changes too.
 
 ### Tape and Widen bridges only close cuts
 
@@ -70,8 +70,8 @@ Neither raises the number of loose pieces, and widening never lowers it. What's 
 
 Widening closes a cut only within 3 mm, as printed, of whatever it's too near. Cuts with no thin bridge stay exactly as they were, and never give way to an outer one. Between two cuts the later gives way, if it can. If it would then have to back away from a third cut as well, the earlier is tried first, except in a crowd so dense that a great many mends have already been tried and undone. A bridge stays if mending it would join a loose piece back on, or would uncover another thin bridge that only a cut with none could mend. A message says which, and a second press changes nothing.
 
-- **Checked on every call:** the number of loose pieces, before and after. Tape that would raise it is refused, and a mend that would change it is left out. It's proved that no result gets past that check.
-- **Proved:** a new end or bend is rounded to under 0.1 mm from the step that it's on. Putting it in the cut is only tested.
+- **Checked on every call:** the number of loose pieces, before and after. Tape that would raise it is refused, and a mend that would change it is left out. It's proved that this check can't be skipped. It only compares the number, and not which pieces are loose.
+- **Proved:** one rounding puts a new end or bend under 0.1 mm from the cut as it then lies. That the whole cut stays within 0.1 mm is only tested, and only for one stroke or one widening. Over repeated strokes of tape, the roundings can add up to more (see REVIEWS.md).
 - **Only tested:** all the rest. On random cuts, what's left lies along the old cuts and in their order, the pieces are counted again as faces, tape closes just what it covers, widening leaves sound cuts alone, and a second press changes nothing. The 3 mm is tested for any two straight cuts, for single stamps and for chosen cases, but not in crowds. The random widenings are tried at each size. site/test/largest.mjs tapes and widens patterns of nearly 12,000 points in a browser, at 100% and 50%.
 
 ### New fish never replaces your own cuts unless you agree
