@@ -1,13 +1,17 @@
 // A fish that's let go hangs upright and unfolded again, and gets there by moving as paper does.
 import math
+import random
 import vectors { Vec2, vec2 }
 import ../paper/designs { Design }
 import ../paper/pattern { Cut }
 import ../paper/pieces { Paper }
 import ../paper/shards { cell_mm }
+import ../paper/stamps { Settings }
+import ../paper/tools { all_but_tape }
+import ../picture/light
 import ./elastic { Shape }
 import ./hands { Finger, Hands }
-import ./sheet { Room, Sheet, hang }
+import ./sheet { Room, Sheet, hang, hold_on }
 
 const frame_rate = 30
 const frame_seconds = 1.0 / F64(frame_rate)
@@ -115,4 +119,48 @@ test "so does each design, and the net then opens as wide as ever" {
   }
 
   expect 0.25 < it.sheet.stretch() < 0.33
+}
+
+fn any_path(edit dice: random.Rng, spread: F64) -> List<Vec2<F64>> {
+  List.filled_by(2 + dice.below(6), _ => {
+    vec2(dice.float() - 0.5, (dice.float() - 0.5) * 0.6) * spread
+  })
+}
+
+// Up to three fingers catch the fish wherever it is, and wander all over the window.
+fn Rig.tangle(edit self, edit dice: random.Rng) {
+  hanging = @sheet.mesh.patches.filter(patch => patch.piece == @sheet.hanging_piece)
+  paths = List.filled_by(1 + dice.below(3), _ => {
+    caught = hold_on(@sheet, hanging[dice.below(hanging.size)]).blend(@sheet.positions)
+    [light.project(caught)][..] + any_path(edit dice, 500.0)
+  })
+
+  @pull(paths, 2 + dice.below(45), dice.below(20))
+}
+
+// The second pull may catch the fish at any stage of coming back from the first.
+fn expect_to_outlast_two_pulls(cuts: [Cut], edit dice: random.Rng) {
+  var it = rig(cuts, breeze: if dice.below(4) == 0 { 0.0 } else { 1.0 })
+  it.tangle(edit dice)
+  for _ in 0..dice.below(5 * frame_rate) { it.play([]) }
+  it.tangle(edit dice)
+  it.expect_to_unfold()
+}
+
+test "every design comes back from any pulls, in a breeze or in still air" {
+  set_time_limit(600s)
+  seed = each(0..12)
+  var dice = random.new(u64(seed))
+  expect_to_outlast_two_pulls(Design.all[seed % Design.all.size].pattern().cuts, edit dice)
+}
+
+test "so does a fish with any cuts" {
+  set_time_limit(600s)
+  var dice = random.new(u64(each(100..110))), cuts = List<Cut>()
+  for _ in 0..=dice.below(3) {
+    tool = all_but_tape[dice.below(all_but_tape.size)]
+    cuts += tool.cuts(any_path(edit dice, 280.0), Settings { spacing: 6 + dice.below(9) })
+  }
+
+  expect_to_outlast_two_pulls(cuts, edit dice)
 }
