@@ -42,6 +42,13 @@ The paper is simulated in three dimensions, as a sheet that's very hard to stret
 - **Proved:** nothing.
 - **Only tested:** a net grows by over 30% while its paper strains by under half a percent on average, and its strips tilt further as the pull grows. Paper that's held but not pulled stays flat, and a pull on the fish doesn't move its loose pieces. The designs, and stamped rows, unfold again after they've been held open, and five seconds after a fish is let go, the glass stops it again. Patches are drawn as narrow as their tilt makes them, and steep ones are brighter or darker as they face the lamp or turn from it. Each whole patch of an open net has exactly the mean tone of its corners, even if one glints. The canvas's own pixels are compared with the computed light and shadow of an open net.
 
+### A fish that's let go hangs upright and unfolded again
+
+That takes under ten seconds, after any pull. A fish that only bounces is left to itself. If some of it is still turned over after a second and a half, it's drawn to its place harder and harder, which turns it back and rolls its folds out. If a kink outlasts that, the paper gathers until the kink slips, though it stays as hard to stretch. These are only forces, so the simulation still works out every move and every tilt.
+
+- **Proved:** nothing.
+- **Only tested:** the designs and random cuts are pulled all over the window by up to three fingers, and caught again on their way back. Ten seconds later, every patch faces the room, at its full size and near its place, and still ripples in a breeze. On the way, the paper grows by under half a percent on average, and after the first second and a half, none of it moves at over 600 mm a second.
+
 ### An uncut fish stretches by less than half a percent
 
 That holds for a pull on any edge, in any direction, and by any number of fingers, however close they are. The patches alone would give more, and stiffer ones would be too slow to twist open. So wherever no cut crosses the shortest way between two holds, stiff fibers along that way take the load, and a step of the simulation that leaves them over 0.3% too long is corrected again.
@@ -84,7 +91,8 @@ Keep my fish, or Escape, leaves the cuts, the tool, Undo and Redo as they were. 
 ## Limits
 
 - Cutting and pulling need a mouse, a pen or a finger. The keyboard can only pull by Stretch it.
-- The paper doesn't collide with itself, crease or tear, so strips and fallen pieces can pass through each other. While it's pulled, and for a few seconds after, it can dip into the glass too. A pull raises slack flaps, and a hard one can leave a strip twisted, until you pick a cutting tool.
+- The paper doesn't collide with itself, crease or tear, so strips and fallen pieces can pass through each other. While it's pulled, and for a few seconds after, it can dip into the glass too. A pull raises slack flaps. A narrow strip of your own may stay twisted, until you pick a cutting tool, though none has in the tests.
+- The ten seconds are the paper's own. Below 30 frames a second it moves in slow motion, and takes longer.
 - The half percent is for the whole way between two holds. A single patch can give by a few percent, as at the root of a fin, or by more for an instant under a bunch of fingers. A way that any cut crosses has no fibers, so even a nick can let the reading show 1%, or 4% for a moment between close fingers.
 - It moves on a 4 mm grid, so short slits count and print, but are stiffer than in real paper. One under about 8 mm hardly opens, and nor may a net of slits under about 25 mm.
 - A cut is refused, with a message, if it would leave over 400 loose pieces or a pattern of over 12,000 points. So is tape or a widening that would pass 12,000 points. A very long scribble in one spot can freeze the page before it's refused: 7,200 moves of the knife, in a spot about 13 mm across, took 12 seconds.
@@ -100,7 +108,7 @@ Keep my fish, or Escape, leaves the cuts, the tool, Undo and Redo as they were. 
 |-|-|
 | paper/ | The pattern, the tools, the exact geometry, the count of pieces, the thin bridges, tape, widening, the sizes and the printout |
 | paper/proofs/ | The lemmas about lines, shards and seams. The claims that they add up to are on `Paper`, in paper/pieces.stet |
-| motion/ | The mesh, the elastic forces, the fibers, the solver, and the hands that hold the paper |
+| motion/ | The mesh, the elastic forces, the fibers, the solver, the hands that hold the paper, and what rights it afterward |
 | picture/ | Light, shadow and painting |
 | toy.stet | The calls that run as Wasm |
 | cuts.stet, studio.stet, commands.stet | The page's state, and what changes it |

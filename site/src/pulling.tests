@@ -51,6 +51,36 @@ test "dragging the tail stretches the fish until the pointer is lifted" {
   expect reading(tab, "stretch") == 0
 }
 
+test "a fish that's been turned over shows its whole outline again, the right way up" {
+  set_time_limit(300s)
+  tab = open_page()
+  tab.click("Let go")
+  pick_new_fish(tab, "Carp")
+  wait(100ms)
+  wide(tab).press_along([(111.0, 64.0)])
+  wait(100ms)
+  for step in 1..=10 {
+    wide(tab).point_at(111.0 - 25.1 * F64(step), 64.0 - 16.4 * F64(step))
+    wait(50ms)
+  }
+
+  wait(300ms)
+  expect not wide(tab).has_paper_at(110.0, 52.0)
+  tab.pointer_up()
+  wait(10s)
+
+  // The head, the back fin, the front fin and both tips of the tail, and then the gaps by them.
+  for (x, y) in [(-105.0, -15.0), (-15.0, -68.0), (-42.0, 68.0), (110.0, -52.0), (110.0, 52.0)] {
+    expect wide(tab).has_paper_at(x, y)
+  }
+
+  for (x, y) in [(-110.0, -52.0), (-8.0, 74.0), (62.0, -42.0), (66.0, 42.0)] {
+    expect not wide(tab).has_paper_at(x, y)
+  }
+
+  expect reading(tab, "tilt") < 12 and reading(tab, "cuts") == 47
+}
+
 test "an uncut fish that's pulled by a hooked fin reads no stretch" {
   set_time_limit(120s)
   tab = open_uncut("Pull")

@@ -52,16 +52,38 @@ fn Shape.unstretched(self) -> Shape {
   }
 }
 
-// Each piece has a tautness, from 0 if it's slack to 1 if it's pulled.
+// The patch's unstretched square, shrunk by a share of however much the patch is squeezed. It's
+// never any longer, in any direction, so paper that gives is as hard to stretch as ever.
+fn Shape.gathered(self, square: Shape, give: F64) -> Shape {
+  area = cell_mm * cell_mm
+  (wide, tall) = (square.across.dot(@across) / area, square.down.dot(@down) / area)
+  (strain, lean) = ((wide + tall) / 2.0 - 1.0, (wide - tall) / 2.0)
+  skew = square.across.dot(@down) / area
+
+  // The principal strains are this far to each side of their mean.
+  spread = max((lean * lean + skew * skew).sqrt(), 1e-12)
+  (greater, lesser) = (min(strain + spread, 0.0) * give, min(strain - spread, 0.0) * give)
+  (even, uneven) = (1.0 + (greater + lesser) / 2.0, (greater - lesser) / (2.0 * spread))
+  Shape {
+    across: square.across * (even + uneven * lean) + square.down * (uneven * skew),
+    down: square.down * (even - uneven * lean) + square.across * (uneven * skew),
+    warp: square.warp.mix(@warp, give),
+  }
+}
+
+// Each piece has a tautness, from 0 if it's slack to 1 if it's pulled. It also has a give, from 0
+// if it's as hard to squeeze as to stretch, to 1 if it gathers freely.
 pub fn add_forces(
   mesh: Mesh,
   positions: [Vec3<F64>],
   tautness: [F64],
+  give: [F64],
   edit forces: List<Vec3<F64>>,
 ) {
   for patch in mesh.patches {
     shape = shape_of(patch, positions)
-    goal = shape.unstretched()
+    var goal = shape.unstretched()
+    if give[patch.piece] > 0.0 { goal = shape.gathered(goal, give[patch.piece]) }
     twist = vec3(0.0, 0.0, burr_twist * tautness[patch.piece])
     across = (goal.across - shape.across) * stretch_stiffness + twist
     down = (goal.down - shape.down) * stretch_stiffness

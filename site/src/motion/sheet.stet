@@ -8,6 +8,7 @@ import ../paper/shards { cell_mm }
 import ./elastic
 import ./equations { Factors, Matrix }
 import ./mesh { Anchor, Mesh, Node }
+import ./righting { Help, Righting }
 import ./spans { Span }
 
 const step_seconds = 1.0 / 480.0
@@ -61,6 +62,7 @@ pub type Sheet {
   clock: F64 = 0.0,
   seconds_owed: F64 = 0.0,
   leeway: F64 = 0.0,
+  righting: Righting = Righting(),
 
   // The equations depend on where the paper is held, so they're factored again when that changes.
   factors: Factors,
@@ -127,9 +129,14 @@ pub fn Sheet.advance(edit self, seconds: F64, grips: [Grip], room: Room) {
 
 fn Sheet.step(edit self, outside: [Vec3<F64>], tautness: [F64], grips: [Grip], room: Room) {
   @update_leeway(step_seconds)
+  @update_righting()
+  help = @righting.help()
+  var give = List.filled(tautness.size, 0.0)
+  give[@hanging_piece] = help.give
+
   var next = List.filled_by(@positions.size, i => @positions[i] + @velocities[i] * step_seconds)
-  var forces = List.filled_by(next.size, i => outside[i] + @settling_force(i, room))
-  elastic.add_forces(@mesh, next, tautness, edit forces)
+  var forces = List.filled_by(next.size, i => outside[i] + @settling_force(i, help, room))
+  elastic.add_forces(@mesh, next, tautness, give, edit forces)
   for grip in grips { grip.add_force(next, edit forces) }
   @correct(edit next, forces)
 
@@ -149,6 +156,19 @@ fn Sheet.step(edit self, outside: [Vec3<F64>], tautness: [F64], grips: [Grip], r
 
 fn Sheet.update_leeway(edit self, seconds: F64) {
   @leeway = if @spans.is_empty() { max(@leeway - leeway_speed * seconds, 0.0) } else { most_leeway }
+}
+
+fn Sheet.update_righting(edit self) {
+  if not @spans.is_empty() {
+    @righting = Righting()
+    return
+  }
+
+  is_astray = @mesh.patches.any(patch => {
+    patch.piece == @hanging_piece and righting.is_astray(elastic.shape_of(patch, @positions))
+  })
+
+  @righting.advance(step_seconds, is_astray)
 }
 
 // Moves the nodes for these forces and those of the fibers, as far as the glass lets them go.
@@ -194,10 +214,12 @@ fn Sheet.outside_force(self, node: Node, room: Room) -> Vec3<F64> {
 
 // The hanging piece drifts back to its place, and all paper clings to the glass. It clings hard by
 // the sill, or a fallen piece would topple edge-on and couldn't be seen.
-fn Sheet.settling_force(self, i: Size, room: Room) -> Vec3<F64> {
+fn Sheet.settling_force(self, i: Size, help: Help, room: Room) -> Vec3<F64> {
   (node, position) = (@mesh.nodes[i], @positions[i])
   if node.piece == @hanging_piece {
-    return Vec3.of((node.home - position.xy()) * homing, (hover - position.z) * cling) * node.mass
+    gap = Vec3.of(node.home, hover) - position
+    drift = Vec3.of(gap.xy() * homing, gap.z * cling)
+    return (drift + help.acceleration(gap, @velocities[i])) * node.mass
   }
 
   is_by_sill = (room.frame - position.xy()).dot(room.down) < 35.0
@@ -221,6 +243,7 @@ fn Room.push_inside(self, position: Vec3<F64>) -> Vec3<F64> {
 pub fn Sheet.flatten(edit self, seconds: F64) -> Bool {
   @hold([])
   @update_leeway(seconds)
+  @righting = Righting()
   share = 1.0 - (-14.0 * seconds).exp()
   var is_flat = true
   for i, node in @mesh.nodes {

@@ -16,16 +16,18 @@ import ./sheet { Room, Sheet, hang, hold_on }
 const frame_rate = 30
 const frame_seconds = 1.0 / F64(frame_rate)
 
-data Rig { sheet: Sheet, hands: Hands, room: Room }
+data Rig { sheet: Sheet, hands: Hands, room: Room, is_uncut: Bool }
 
 fn rig(cuts: [Cut], breeze: F64 = 1.0) -> Rig {
   sheet = hang(cuts)
-  Rig { hands: Hands(Paper(cuts), sheet.mesh, sheet.hanging_piece), sheet, room: Room { breeze } }
+  hands = Hands(Paper(cuts), sheet.mesh, sheet.hanging_piece)
+  Rig { sheet, hands, room: Room { breeze }, is_uncut: cuts.is_empty() }
 }
 
 fn Rig.play(edit self, fingers: [Finger]) {
   grips = @hands.follow(fingers, @sheet).map(pull => pull.grip())
   @sheet.advance(frame_seconds, grips, @room)
+  if @is_uncut { expect @sheet.stretch() < 0.005 }
 }
 
 // Each path has a finger, which goes along it in `frames`, and stays at its end for `frames_held`.
