@@ -4,6 +4,7 @@ import ./helpers {
   close, open_uncut, open_with, pick_new_fish, printed_cuts, reading, thinnest_bridge, wide,
 }
 import ./paper/pattern { cut }
+import ./paper/tape { expect_only_closed }
 
 with test_tabs
 
@@ -35,6 +36,29 @@ test "a click of tape joins the tail back on, and is undone, saved and printed l
   expect printed_cuts(tab) == taped
   pick_new_fish(tab, "Net")
   expect tab.is_visible("Keep my fish")
+}
+
+test "clicks of tape leave a cut on its line, across a reload, and Undo brings it back exactly" {
+  set_time_limit(240s)
+  (rise, reloads) = each((18, true), (50, false))
+  ruled = [cut([(-1000, 0), (500, rise)])]
+  tab = open_with(ruled, "Tape")
+  for click in 0..20 {
+    if reloads and click == 10 {
+      tab.reload()
+      tab.click("Tape")
+    }
+
+    close(tab).drag([(-100.0 + F64(click) * 2.5, F64(click * rise) / 600.0)])
+    expect_only_closed(ruled, printed_cuts(tab))
+  }
+
+  [left] = printed_cuts(tab) else panic("one cut")
+  expect left.points[0].mm().x.is_near(-50.0, 0.4) and left.points[1..] == ruled[0].points[1..]
+  if reloads { return }
+
+  for _ in 0..20 { tab.click("Undo") }
+  expect printed_cuts(tab) == ruled and tab.is_disabled("Undo")
 }
 
 // Tape is pale yellow, and the paper under it has hardly any green.

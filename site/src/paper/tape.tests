@@ -51,6 +51,18 @@ test "tape closes a slanting cut however often it was made, and sets no sliver l
   expect_taped(cuts, [vec2(20.0, 6.0)])
 }
 
+test "twenty clicks along a slanting cut leave the rest of it on its line" {
+  (rise, start) = each((18, 6), (50, 17))
+  ruled = [cut([(-1000, 0), (500, rise)])]
+  var left = ruled.list()
+  for click in 0..20 {
+    left = taped(left, [(-100.0 + F64(click) * 2.5, F64(click * rise) / 600.0)])
+    expect_only_closed(ruled, left)
+  }
+
+  expect left.map(it => it.points) == [cut([(-500, start), (500, rise)]).points]
+}
+
 pub fn path_of(one: Cut) -> List<Vec2<F64>> { one.points.map(point => point.mm()) }
 
 // Places along a cut, at most a tenth of a millimeter apart.
