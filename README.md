@@ -73,12 +73,13 @@ A bridge is a straight way across uncut paper, from a cut to a cut or to the edg
 
 ### Tape and Widen bridges only close cuts
 
-Neither raises the number of loose pieces, and widening never lowers it. What's left of a cut keeps its place in the order, and moves by 0.1 mm at most. Its new end is rounded so that it still meets just what it met, which can take a slight bend. Leftovers under 1 mm long, or wholly off the paper, go too, except that widening keeps one that holds a loose piece apart. Tape that only covers cuts beyond the edge closes nothing. These lengths, and the tape's width, are those of the full-size fish.
+Neither raises the number of loose pieces, and widening never lowers it. What's left of a cut keeps its place in the order, and however often you tape or widen, it lies within 0.1 mm of where it was first cut. For that, a step that rounding has swung is saved with the step that it came from. A design, or a pattern that was saved without those, counts as first cut just as it opens. A new end is rounded so that it still meets just what it met, which can take a slight bend. Leftovers under 1 mm long, or wholly off the paper, go too, except that widening keeps one that holds a loose piece apart. Tape that only covers cuts beyond the edge closes nothing. These lengths, and the tape's width, are those of the full-size fish.
 
 Widening closes a cut only within 3 mm, as printed, of whatever it's too near. Cuts with no thin bridge stay exactly as they were, and never give way to an outer one. Between two cuts the later gives way, if it can. If it would then have to back away from a third cut as well, the earlier is tried first, except in a crowd so dense that a great many mends have already been tried and undone. A bridge stays if mending it would join a loose piece back on, or would uncover another thin bridge that only a cut with none could mend. A message says which, and a second press changes nothing.
 
 - **Checked on every call:** the number of loose pieces, before and after. Tape that would raise it is refused, and a mend that would change it is left out. It's proved that this check can't be skipped. It only compares the number, and not which pieces are loose.
-- **Proved:** one rounding puts a new end or bend under 0.1 mm from the cut as it then lies. That the whole cut stays within 0.1 mm is only tested, and only for one stroke or one widening. Over repeated strokes of tape, the roundings can add up to more (see REVIEWS.md).
+- **Checked whenever a cut is made or read:** each swung step is under 0.1 mm from the step that's saved with it. That this is the step that was first cut, and that no swung step lacks one, is only tested, on random sessions of tape, widening, cutting again and reloading.
+- **Proved:** one rounding puts a new end or bend under 0.1 mm from the cut as it then lies.
 - **Only tested:** all the rest. On random cuts, what's left lies along the old cuts and in their order, the pieces are counted again as faces, tape closes just what it covers, widening leaves sound cuts alone, and a second press changes nothing. The 3 mm is tested for any two straight cuts, for single stamps and for chosen cases, but not in crowds. The random widenings are tried at each size. site/test/largest.mjs tapes and widens patterns of nearly 12,000 points in a browser, at 100% and 50%.
 
 ### New fish never replaces your own cuts unless you agree
@@ -96,7 +97,7 @@ Keep my fish, or Escape, leaves the cuts, the tool, Undo and Redo as they were. 
 - The half percent is for the whole way between two holds. A single patch can give by a few percent, as at the root of a fin, or by more for an instant under a bunch of fingers. A way that any cut crosses has no fibers, so even a nick can let the reading show 1%, or 4% for a moment between close fingers.
 - It moves on a 4 mm grid, so short slits count and print, but are stiffer than in real paper. One under about 8 mm hardly opens, and nor may a net of slits under about 25 mm.
 - A cut is refused, with a message, if it would leave over 400 loose pieces or a pattern of over 12,000 points. So is tape or a widening that would pass 12,000 points. A very long scribble in one spot can freeze the page before it's refused: 7,200 moves of the knife, in a spot about 13 mm across, took 12 seconds.
-- Tape is refused, with a message, if no rounding of what's left avoids setting a speck loose. That takes something like three slanting cuts that cross at exactly one place, between the tenths of a millimeter.
+- Tape is refused, with a message, if no rounding of what's left avoids setting a speck loose. That takes something like three slanting cuts that cross at exactly one place, between the tenths of a millimeter. It's also refused where two cuts that were made 0.1 mm or more apart have been rounded onto one line, and no new end would be near to both.
 - Where cuts are packed under 2 mm apart in every direction, widening may close most of them. On 12,000 points like that it takes a few seconds, and took up to 18 at 50%.
 - At 75% and 50%, the Net and the Carp have thin bridges. One widening mends them, and New fish then counts the cuts as your own.
 - A Net or a Carp that was saved before they lost their thin bridges opens unchanged, so New fish counts it as your own.

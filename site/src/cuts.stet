@@ -51,7 +51,7 @@ pub fn tape_over(path: [Vec2<F64>]) {
   if toy.taped(@current.cuts, path) is some(left) {
     _ = close_to(left)
   } else {
-    toasts.show("Tape there would set a speck of paper loose. Try covering more of the cut.")
+    toasts.show("Tape there would set a speck of paper loose, or move a cut. Try covering more.")
   }
 }
 

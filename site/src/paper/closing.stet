@@ -1,6 +1,7 @@
 // Closes a stretch of a track. What's left has to end on whole tenths of a millimeter, which swings
 // a slanting step by a hair. That could open a loop or close one, far from the stretch, so this
-// looks for a rounding that still meets just what the step met.
+// looks for a rounding that still meets just what the step met. It only tries points that are near
+// to where the step was first cut, so the swings of many closings don't add up.
 import ./bridges { sound_mm, sound_width }
 import ./fish
 import ./pattern { Point }
@@ -21,9 +22,10 @@ pub data Rest { steps: List<Step>, fit: Fit = :faithful }
 // This many of the points that are nearest to a track are tried as bends.
 const bends_tried = 8
 
-// What would be left of a track, once it's closed between two stops.
-pub fn without(low: Int, high: Int, track: Size, tracks: Tracks, size: PrintSize) -> Rest {
-  whole = tracks.all[track].whole
+// What would be left of a track, once it's closed between two stops. Returns none if cuts that
+// have been swung onto it were first made so far apart that no new end is near to them all.
+pub fn without(low: Int, high: Int, track: Size, tracks: Tracks, size: PrintSize) -> Rest? {
+  (whole, origins) = (tracks.all[track].whole, tracks.all[track].origins)
   var rest = Rest { steps: [] }
   for step in tracks.all[track].steps {
     (start, end) = (whole.stop_of(step.from), whole.stop_of(step.to))
@@ -34,7 +36,7 @@ pub fn without(low: Int, high: Int, track: Size, tracks: Tracks, size: PrintSize
 
     for (first, last) in [(start, low), (high, end)] {
       if first >= last { continue }
-      part = Part { whole, step, first, last }.rounded(track, tracks, size)
+      part = try Part { whole, origins, step, first, last }.rounded(track, tracks, size)
       rest.steps.extend(part.steps)
       if Int(part.fit) > Int(rest.fit) { rest.fit = part.fit }
     }
@@ -77,15 +79,24 @@ fn offsets_at(distance: Int, run: Int, rise: Int) -> List<Int> {
 }
 
 // The part of one of a track's steps that's between two stops.
-data Part { whole: Step, step: Step, first: Int, last: Int }
+data Part { whole: Step, origins: [Step], step: Step, first: Int, last: Int }
 
 fn Part.ends_at(self, stop: Int, end: Point) -> List<Point> {
-  if stop == @whole.stop_of(end) { [end] } else { points_at(stop, @whole) }
+  if stop == @whole.stop_of(end) { [end] } else { @choices_at(stop) }
 }
 
-fn Part.rounded(self, track: Size, tracks: Tracks, size: PrintSize) -> Rest {
+fn Part.is_allowed(self, point: Point) -> Bool { @origins.all(origin => origin.is_near(point)) }
+
+// The points that may be an end at this stop, from the nearest to where it was first cut.
+fn Part.choices_at(self, stop: Int) -> List<Point> {
+  points_at(stop, @whole)
+    .filter(point => @is_allowed(point))
+    .sorted_by(point => @origins.map(it => it.distance_to(point.mm()).ordered_bits()).max() else 0)
+}
+
+fn Part.rounded(self, track: Size, tracks: Tracks, size: PrintSize) -> Rest? {
   (starts, ends) = (@ends_at(@first, @step.from), @ends_at(@last, @step.to))
-  var best = Rest { steps: [Step { from: starts[0], to: ends[0] }] }
+  var best = Rest { steps: [Step { from: try starts.first(), to: try ends.first() }] }
   if @step.turn_to(starts[0]) == 0 and @step.turn_to(ends[0]) == 0 { return best }
 
   around = @surroundings(track, tracks, size)
@@ -121,7 +132,9 @@ fn outermost(points: [Point]) -> Point {
 // Ways to bend the part, so that more of it stays on its line. Points that are right on the line
 // are best, since they keep any cut that ends on it or crosses there.
 fn Part.bends(self) -> List<List<Point>> {
-  between = List.filled_by(@last - @first - 1, i => points_at(@first + 1 + i, @whole)[0])
+  between = List
+    .filled_by(@last - @first - 1, i => points_at(@first + 1 + i, @whole)[0])
+    .filter(point => @is_allowed(point))
   exact = between.filter(point => @whole.turn_to(point) == 0)
   var ways = List<List<Point>>()
   if exact.last() is some(last) { ways = [[last], [exact[0]], [exact[0], last]] }

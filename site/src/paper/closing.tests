@@ -5,15 +5,18 @@ import ./pieces { Paper }
 fn close(cuts: [Cut], low: Int, high: Int, size: PrintSize = :full) -> List<Cut> {
   var tracks = Tracks(cuts)
   track = tracks.all.find_where(it => it.cuts.has(0)) else panic("no cut")
-  rest = without(low, high, track, tracks, size)
+  rest = without(low, high, track, tracks, size) else panic("no rounding")
   expect rest.fit == :faithful
   tracks.set_steps(track, rest.steps)
   tracks.remains_of(cuts, _ => true)
 }
 
 test "a slanting cut that's closed in the middle becomes two straight ones, running as it did" {
-  expect close([cut([(300, 100), (0, 0), (0, 50)])], 100, 200)
-    == [cut([(300, 100), (200, 67)]), cut([(100, 33), (0, 0), (0, 50)])]
+  origins = Map.of(steps.along(cut([(300, 100), (0, 0)]).points), step => (Size(0), step))
+  expect close([cut([(300, 100), (0, 0), (0, 50)])], 100, 200) == [
+    Cut { ..cut([(300, 100), (200, 67)]), origins },
+    Cut { ..cut([(100, 33), (0, 0), (0, 50)]), origins },
+  ]
 }
 
 test "a cut keeps its own points, and gains none where another ran along it" {

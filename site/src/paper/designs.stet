@@ -18,7 +18,9 @@ pub fn Design.pattern(self) -> Pattern {
 }
 
 // Whether New fish could give this pattern again, so that nothing is lost by replacing it.
-pub fn is_ready_made(pattern: Pattern) -> Bool { Design.all.any(it => it.pattern() == pattern) }
+pub fn is_ready_made(pattern: Pattern) -> Bool {
+  Design.all.any(it => it.cuts().map(cut => cut.points) == pattern.cuts.map(cut => cut.points))
+}
 
 fn Design.cuts(self) -> List<Cut> {
   match self {
@@ -33,14 +35,21 @@ const net_cuts = taped(Stamp.slits.cuts(vec2(-70.0, 0.0), vec2(45.0, 0.0), Setti
   (35.0, 40.0), (35.0, 37.5),
 ])
 
-const carp_cuts = taped(Stamp.scales.cuts(vec2(-72.0, 0.0), vec2(42.0, 0.0), Settings {}), [
+const carp_cuts =
+  taped(Stamp.scales.cuts(vec2(-72.0, 0.0), vec2(42.0, 0.0), Settings {}), carp_clicks)
+
+const carp_clicks = [
   (-34.6, 58.0), (-27.5, 81.5), (-9.0, -81.0), (20.5, -56.8), (18.5, 60.0), (28.0, -40.5),
-])
+]
 
 // Stamped rows come too near the edge here and there, and a click of tape mends each such place.
 fn taped(take cuts: List<Cut>, clicks: [(F64, F64)]) -> List<Cut> {
-  for (x, y) in clicks { cuts = tape.leftovers(cuts, [vec2(x, y)]) }
-  cuts
+  for (x, y) in clicks {
+    cuts = tape.leftovers(cuts, [vec2(x, y)]) else panic("no two stamped cuts share a track")
+  }
+
+  // For the player, a design is first cut just as it's given.
+  cuts.map(cut => Cut { ..cut, origins: Map() })
 }
 
 // Each arm of the spiral is cut through to the edge, so that the head and tail hang by its coil.

@@ -54,7 +54,8 @@ fn expect_no_drift(first_cuts: [Cut], seed: u64) {
   }
 }
 
-test "no mix of tape, widening, cutting again and reloading moves a cut" (seed: u64) {
+test "no mix of tape, widening, cutting again and reloading moves a cut" {
   set_time_limit(600s)
+  seed = u64(each(0..30))
   expect_no_drift(each(long_cuts(seed), crowded_cuts(seed), awkward_cuts(seed)), seed)
 }

@@ -1,6 +1,7 @@
 // The cuts that the player has made. The pieces, the motion and the printout all come from these.
 import json { Json }
 import vectors { Vec2, vec2 }
+import ./steps { Step }
 
 // Cuts are kept in whole tenths of a millimeter, so that it's never in doubt whether two touch.
 pub const units_per_mm = 10.0
@@ -25,8 +26,20 @@ pub fn Point.nearest(mm: Vec2<F64>) -> Point {
 pub fn Point.mm(self) -> Vec2<F64> { vec2(F64(@x), F64(@y)) / units_per_mm }
 
 // One stroke of the blade, which goes straight from each point to the next.
-pub data Cut { points: List<Point> } where points.size >= 2
+//
+// Closing part of a step rounds its new end, which can swing it off its line by a hair. So that the
+// roundings never add up, `origins` has each such step as it was first cut, under the number of the
+// point that it now starts from.
+pub data Cut { points: List<Point>, origins: Map<Size, Step> = Map() }
+  where points.size >= 2 and keeps_to(origins, points)
+
 pub Cut is Json
+
+fn keeps_to(origins: Map<Size, Step>, points: [Point]) -> Bool {
+  origins.all((i, origin) => {
+    i + 1 < points.size and origin.is_near(points[i]) and origin.is_near(points[i + 1])
+  })
+}
 
 // Returns none if the blade never leaves its first point.
 pub fn Cut.through(path: [Vec2<F64>]) -> Cut? {

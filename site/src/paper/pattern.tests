@@ -28,6 +28,19 @@ test "a saved pattern reads back the same" (cuts: List<Cut>) {
   expect json.try_decode<Pattern>(json.encode(pattern)) == pattern
 }
 
+test "a pattern that was saved before cuts had origins opens as it was" {
+  saved = json.try_decode<Pattern>(`{"cuts":[{"points":[{"x":-500,"y":0},{"x":500,"y":18}]}]}`)
+  expect saved?.cuts == [cut([(-500, 0), (500, 18)])]
+}
+
+test "no cut can be a tenth of a millimeter from where it was first cut" {
+  (y, is_near) = each((-1, false), (0, true), (1, true), (2, false))
+  origins = `[[0,{"from":{"x":-1000,"y":0},"to":{"x":500,"y":18}}]]`
+  points = json.encode(cut([(-950, y), (500, 18)]).points)
+  text = "\{\"points\":{points},\"origins\":{origins}}"
+  expect (json.try_decode<Cut>(text) is not none) == is_near
+}
+
 test "saved text with a cut that can't be made is refused" {
   expect json.try_decode<Pattern>(`{"cuts":[{"points":[{"x":0,"y":0}]}]}`) is none
   expect json.try_decode<Pattern>(`{"cuts":[{"points":[{"x":0,"y":0},{"x":4001,"y":0}]}]}`) is none

@@ -13,7 +13,7 @@ pub fn cuts_in(file: Str) -> List<Cut> {
 
 test "the file has each cut and no other, in order" (cuts: List<Cut>, size: PrintSize) {
   file = svg_file(cuts, size)
-  expect cuts_in(file) == cuts
+  expect cuts_in(file).map(it => it.points) == cuts.map(it => it.points)
   expect file.split_text("<polyline").list().size == cuts.size + 1
 }
 

@@ -1,4 +1,5 @@
 // Straight steps between the points of a pattern, and a grid for finding those near each other.
+import json { Json }
 import vectors { Vec2 }
 import ./fish
 import ./pattern { Point, units_per_mm }
@@ -7,6 +8,7 @@ import ./pattern { Point, units_per_mm }
 pub const hair = 1e-7
 
 pub data Step { from: Point, to: Point }
+pub Step is Json
 
 // The steps of a path. A blade that stays where it is takes none.
 pub fn along(points: [Point]) -> List<Step> {
@@ -38,6 +40,13 @@ pub fn Step.stops_around(self, from: Vec2<F64>, to: Vec2<F64>) -> (Int, Int) {
 // The sign says which side of the step's line a point is on.
 pub fn Step.turn_to(self, point: Point) -> Int {
   @across() * (point.y - @from.y) - @down() * (point.x - @from.x)
+}
+
+// Whether a point is under a tenth of a millimeter from the step. None that's past an end can be.
+pub fn Step.is_near(self, point: Point) -> Bool {
+  length_squared = @across() * @across() + @down() * @down()
+  progress = @across() * (point.x - @from.x) + @down() * (point.y - @from.y)
+  0 <= progress <= length_squared and @turn_to(point) * @turn_to(point) < length_squared
 }
 
 // In millimeters.

@@ -11,22 +11,23 @@ import ./tracks { Tracks }
 pub const half_width = 2.5
 
 // The cuts that a stroke of tape leaves. Returns none in the rare case that they can't be rounded
-// without setting a speck loose.
+// without setting a speck loose, or moving one from where it was first cut.
 pub fn apply(cuts: [Cut], path: [Vec2<F64>]) -> List<Cut>? {
   claim if result is some(left) { Paper(left).pieces.count() <= Paper(cuts).pieces.count() }
 
-  left = leftovers(cuts, path)
+  left = try leftovers(cuts, path)
   if left != cuts and Paper(left).pieces.count() > Paper(cuts).pieces.count() { none } else { left }
 }
 
-pub fn leftovers(cuts: [Cut], path: [Vec2<F64>]) -> List<Cut> {
+pub fn leftovers(cuts: [Cut], path: [Vec2<F64>]) -> List<Cut>? {
   var tracks = Tracks(cuts), closes_paper = false
   for number in 0..tracks.all.size {
     if tracks.all[number].cuts.is_empty() { continue }
     whole = copy tracks.all[number].whole
     for (low, high) in covered_stops(whole, path) {
       // Tape leaves the same cuts, whatever size they'll be printed at.
-      tracks.set_steps(number, closing.without(low, high, number, tracks, :full).steps)
+      rest = try closing.without(low, high, number, tracks, :full)
+      tracks.set_steps(number, rest.steps)
       ends = [low, high].map(stop => closing.points_at(stop, whole)[0])
       closes_paper = closes_paper or fish.is_touched_by(Cut { points: ends })
     }

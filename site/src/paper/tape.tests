@@ -168,6 +168,30 @@ test "a cut along the edge is taped without shaving a sliver off" {
   expect_taped(awkward_cuts(seed), any_stroke(awkward_cuts(seed), seed))
 }
 
+test "two cuts that have been rounded onto one line both keep to where they were first cut" {
+  (upper, lower) = (cut([(0, 0), (1000, 9)]), cut([(0, 0), (1000, 10)]))
+  var left = [upper, lower].list()
+  for click in 0..30 {
+    left = taped(left, [(100.0 - F64(click) * 2.5, 1.0)])
+    expect_only_closed([upper], left[..1])
+    expect_only_closed([lower], left[1..])
+  }
+
+  expect left[0].points == left[1].points
+}
+
+test "tape is refused if no new end would be near to both of them" {
+  points = cut([(0, 0), (100, 1)]).points
+  cuts = [cut([(-100, 0), (900, 9)]), cut([(-900, -9), (200, 1)])].map(first => {
+    origin = Step { from: first.points[0], to: first.points[1] }
+    Cut { points, origins: Map.of([origin], it => (Size(0), it)) }
+  })
+
+  // At 5 mm along, those lie at 0.135 and -0.036 mm.
+  expect apply(cuts, [vec2(2.5, 0.0)]) is none
+  expect taped(cuts, [(0.0, 0.0), (10.0, 0.0)]).is_empty()
+}
+
 test "tape is refused if three cuts cross between the tenths, where any rounding frees a speck" {
   star = [cut([(-100, -36), (101, 37)]), cut([(-40, 91), (41, -90)]), cut([(-70, -100), (71, 101)])]
   expect apply(star, [vec2(10.0, 3.0)]) is none

@@ -8,10 +8,12 @@ import ./steps { Grid, Step }
 
 // `whole` runs toward higher stops, and so do `steps`, which are the parts of it that are still
 // cut. `cuts` has the numbers of those that run along it, and a track of the edge has none.
-pub data Track { whole: Step, steps: List<Step>, cuts: List<Size> }
+// `origins` has the steps that were first cut, for any of those that have been swung onto it.
+pub data Track { whole: Step, steps: List<Step>, cuts: List<Size>, origins: List<Step> = [] }
 
 // A cut's way along one track. It follows either a point of the cut's own, or a joint with another.
-data Leg { track: Size, is_backward: Bool, follows_own_point: Bool }
+// It's what is left of `origin`.
+data Leg { track: Size, is_backward: Bool, follows_own_point: Bool, origin: Step }
 
 // The edge's tracks come first, and then the others in the order that they were first cut.
 pub type Tracks { pub readonly all: List<Track>, routes: List<List<Leg>>, grid: Grid }
@@ -21,15 +23,21 @@ pub fn Tracks.new(cuts: [Cut]) -> Tracks {
   var all = steps.along(fish.outline).map(step => track_along(step))
   var numbers = Map<Step, Size>(), routes = List.filled(cuts.size, List<Leg>())
   for cut_number, cut in cuts {
-    for step in steps.along(cut.points) {
+    for i, from in cut.points[..cut.points.size - 1] {
+      step = Step { from, to: cut.points[i + 1] }
+      if step.from == step.to { continue }
+
+      origin = cut.origins.get(i) else step
       for part in parts_of(step, joints) {
         track = numbers.get_or_insert(forward(part), all.size)
         if track == all.size { all.push(track_along(part)) }
         if all[track].cuts.last() != some(Size(cut_number)) { all[track].cuts.push(cut_number) }
+        if origin != step { all[track].origins.push_unique(origin) }
         routes[cut_number].push(Leg {
           track,
           is_backward: part != forward(part),
           follows_own_point: part.from == step.from,
+          origin,
         })
       }
     }
@@ -99,7 +107,11 @@ pub fn Tracks.pairs(self, gap: Int) -> List<(Size, Size)> {
 pub fn Tracks.set_steps(edit self, track: Size, take left: List<Step>) { @all[track].steps = left }
 
 // A part of a cut that's still open, and each of its steps as its track has it.
-pub data Leftover { points: List<Point>, steps: List<(Size, Step)> }
+pub data Leftover {
+  points: List<Point>,
+  origins: Map<Size, Step> = Map(),
+  steps: List<(Size, Step)>,
+}
 
 // A leftover that's shorter than this, in tenths of a millimeter, isn't worth cutting.
 const least_leftover = 10.0
@@ -125,6 +137,10 @@ pub fn Tracks.leftovers_of(self, cut: Size) -> List<Leftover> {
       if end != step.from { found.push(Leftover { points: [step.from], steps: [] }) }
       edit leftover = found[found.size - 1]
       leftover.go_on(step, keeps_point: leg.follows_own_point and step.from == whole.from)
+      if leg.origin.turn_to(step.from) != 0 or leg.origin.turn_to(step.to) != 0 {
+        leftover.origins[leftover.points.size - 2] = leg.origin
+      }
+
       leftover.steps.push((leg.track, kept))
       end = step.to
     }
@@ -158,7 +174,7 @@ pub fn Tracks.remains_of(self, cuts: [Cut], is_kept: fn(Leftover) -> Bool) -> Li
     }
 
     for leftover in @leftovers_of(number) {
-      part = Cut { points: leftover.points }
+      part = Cut { points: leftover.points, origins: leftover.origins }
       if is_kept(leftover) and fish.is_touched_by(part) { remains.push(part) }
     }
   }

@@ -272,7 +272,7 @@ fn Mender.bite_track(edit self, track: Size, bank: Bank, stops: Int) -> Bool {
     (low, high) = (max(start - extra, lowest), min(end + extra, highest))
     (from, to) = (closing.points_at(low, whole)[0], closing.points_at(high, whole)[0])
     if extra > stops + 2 and not (@is_crowded(from, track) and @is_crowded(to, track)) { break }
-    rest = closing.without(low, high, track, @tracks, @size)
+    rest = closing.without(low, high, track, @tracks, @size) else continue
     if rest.fit.keeps_pieces() {
       @close(track, rest.steps, from, to)
       return true
