@@ -1,6 +1,8 @@
 // A stroke is dropped if the window turns or changes size while it's under way.
-import test_tabs { BrowserTab, css }
+import test_tabs { BrowserTab, css, wait }
 import ./helpers { close, open_with, printed_cuts, reading }
+import ./paper/pattern { cut }
+import ./paper/tools { Tool }
 
 with test_tabs
 
@@ -37,4 +39,57 @@ test "a turn of the screen drops the knife's stroke, and the next one cuts where
   [made] = printed_cuts(tab) else panic("one cut")
   [from, to] = made.points else panic("one step")
   expect from.mm().length() < 0.5 and to.mm().x.is_near(40.0, 0.5) and to.mm().y.abs() < 0.5
+}
+
+// Each list is the sizes that the window takes during one stroke. The last two change nothing on
+// the stage: one comes back at once, and the other is below the page's least height.
+const changes: List<List<(Int, Int)>> = [
+  [(640, 360), (360, 640)],
+  [(360, 640), (640, 360)],
+  [(700, 500), (701, 500)],
+  [(700, 500), (700, 499)],
+  [(700, 500), (500, 700), (700, 500)],
+  [(700, 300), (700, 310)],
+]
+
+test "no tool changes the pattern if the window changes at all during its stroke" {
+  set_time_limit(600s)
+  slit = [cut([(0, -200), (0, 200)])]
+  tab = open_with(slit, "Knife")
+  tab.set_frame_rate(5)
+  for tool in Tool.all.filter(it => it != :pull) {
+    tab.click(tool.label)
+    for i, sizes in changes {
+      tab.resize(sizes[0].0, sizes[0].1)
+      stage = tab.bounding_box(css("#stage"))
+      (x, y) = (stage.x + stage.width / 2.0, stage.y + stage.height / 2.0)
+      point_in_window(tab, x, y)
+      tab.pointer_down()
+      point_in_window(tab, x + 20.0, y)
+      for (width, height) in sizes[1..] { tab.resize(width, height) }
+
+      // Half of the strokes go on, and the others are lifted at once.
+      if (i + Int(tool)) % 2 == 0 { point_in_window(tab, x + 26.0, y) }
+      tab.pointer_up()
+      expect printed_cuts(tab) == slit and tab.is_disabled("Undo")
+    }
+
+    // The same stroke does count in a window that stays as it is.
+    close(tab).drag([(0.0, 0.0), (30.0, 0.0)])
+    expect printed_cuts(tab) != slit
+    tab.click("Undo")
+  }
+}
+
+test "a dropped stroke stops showing before the pointer is lifted" {
+  set_time_limit(240s)
+  tab = open_with([], "Tape")
+  close(tab).press_along([(0.0, 0.0), (40.0, 0.0)])
+  wait(100ms)
+
+  // Tape is pale yellow, and the paper under it has hardly any green.
+  expect close(tab).color_at(20.0, 0.0).g > 140
+  tab.resize(1000, 660)
+  wait(100ms)
+  expect close(tab).color_at(20.0, 0.0).g < 140
 }
