@@ -22,7 +22,7 @@ It's a web page that draws on a 2D canvas, written in Stet. Stet's pages are exp
 - **Size,** in Print pattern, is 100%, 75% or 50%, for a fish that's 257, 192.75 or 128.5 mm long. The lines and the caption's letters don't shrink. Below 100%, the caption and the file's name give the size. It holds for the browser's own Print too, and until a reload. Choosing it changes no cut, isn't a step of Undo, and leaves the fish in the window as large as it was.
 - **Bridges are measured as they'll be printed.** One that's 3 mm wide at 100% is 1.5 mm at 50%, and would tear. So the rings, the reading, the warnings and Widen bridges all go by the chosen size, and the reading names it if it's below 100%.
 
-The keys 1 to 8 pick a tool, S stretches or lets go, Ctrl+Z and Ctrl+Shift+Z undo and redo, and Escape drops a stroke. The pattern is saved in the browser. Undo goes back 100 steps, and forgets them at a reload, or when another tab changes the pattern.
+The keys 1 to 8 pick a tool, S stretches or lets go, Ctrl+Z and Ctrl+Shift+Z undo and redo, and Escape drops a stroke. So does a turn of the screen, or any change in the window's size. The pattern is saved in the browser. Undo goes back 100 steps, and forgets them at a reload, or when another tab changes the pattern.
 
 ## The rules that it keeps
 
@@ -62,7 +62,7 @@ It has the outline and the cuts, including those of the design that the player s
 
 - **Proved:** adding cuts keeps the old ones and adds just the new ones, or changes nothing if that would pass 12,000 points. Every cut is written out for printing with exactly its own points, in order, and none is added or left out. The drawing's width and height come to exactly 100%, 75% or 50% of 264 by 176 mm, and its lines to 0.3 mm for a cut and 0.6 mm for the outline.
 - **Where the proof stops:** at those points and measures. It doesn't say that the preview, the sheet or the file draws them at the size you chose, or that they show at all.
-- **Only tested:** that a drag's cut lies where it was drawn, even if it runs far off the paper, and that a stamp cuts just what its preview showed, whether or not the click slips. So are undo, saving, how long a size stays chosen, and putting those points and measures in the page and the SVG file. At each size, site/test/printed.mjs looks at the ink in the preview, under the print styles and in the file: the whole outline and each cut show at that scale, and nothing else does but the caption. It measures the lines on the sheet and in the file, and checks that the sheet is centered and takes one page of A4 or Letter.
+- **Only tested:** that a drag's cut lies where it was drawn, even if it runs far off the paper, and that a stamp cuts just what its preview showed, whether or not the click slips. So are dropping a stroke when the window changes, undo, saving, how long a size stays chosen, and putting those points and measures in the page and the SVG file. At each size, site/test/printed.mjs looks at the ink in the preview, under the print styles and in the file: the whole outline and each cut show at that scale, and nothing else does but the caption. It measures the lines on the sheet and in the file, and checks that the sheet is centered and takes one page of A4 or Letter.
 
 ### Every thin bridge is marked and warned of, and nothing else is
 

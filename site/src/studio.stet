@@ -12,7 +12,13 @@ const least_stamp_drag = 6.0
 
 // A cut or a stroke of tape that's under way. It isn't made until its pointer is lifted. The path
 // is on the glass, and the pixels are the window's.
-data Stroke { pointer: Int, path: List<Vec2<F64>>, first_pixel: Vec2<F64>, last_pixel: Vec2<F64> }
+data Stroke {
+  pointer: Int,
+  path: List<Vec2<F64>>,
+  first_pixel: Vec2<F64>,
+  last_pixel: Vec2<F64>,
+  window_size: (Int, Int),
+}
 
 fn Stroke.path_for(self, chosen: Tool) -> [Vec2<F64>] {
   is_slip = (@last_pixel - @first_pixel).length() < least_stamp_drag
@@ -80,7 +86,13 @@ pub fn press(id: Int, place: Vec2<F64>, pixel: Vec2<F64>) {
     @presses += 1
     @fingers[id] = Finger { id: @presses, start: place, at: place }
   } else if @stroke is none {
-    @stroke = Stroke { pointer: id, path: [place], first_pixel: pixel, last_pixel: pixel }
+    @stroke = Stroke {
+      pointer: id,
+      path: [place],
+      first_pixel: pixel,
+      last_pixel: pixel,
+      window_size: Window.size(),
+    }
   }
 }
 
@@ -95,7 +107,8 @@ pub fn move(id: Int, place: Vec2<F64>, pixel: Vec2<F64>) {
 }
 
 pub fn lift(id: Int) {
-  if @stroke?.pointer == id {
+  // The window only reports a new size at its next frame, and the pointer may be lifted first.
+  if @stroke is some(stroke) and stroke.pointer == id and stroke.window_size == Window.size() {
     if @tool == :tape { cuts.tape_over(@tape_path) } else { cuts.add(@draft) }
   }
 
@@ -121,5 +134,13 @@ task drop_on_blur {
   loop {
     await Window.wait_for(["blur"])
     drop_all()
+  }
+}
+
+// The glass moves under the pointer when the window changes, so a stroke would stray.
+task drop_stroke_on_resize {
+  loop {
+    await Window.wait_for(["resize"])
+    if @stroke is some(stroke) { cancel(stroke.pointer) }
   }
 }
