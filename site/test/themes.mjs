@@ -7,7 +7,9 @@ import { until, withTab } from "./support/chromium.mjs";
 import { serveSite } from "./support/site.mjs";
 
 const light = { "forced-colors": "none", "prefers-color-scheme": "light" };
-const themes = [{ "forced-colors": "active", "prefers-color-scheme": "dark" }];
+const themes = ["none", "active"].flatMap(forced => ["light", "dark"].flatMap(scheme =>
+  ["no-preference", "more"].map(contrast =>
+    ({ "forced-colors": forced, "prefers-color-scheme": scheme, "prefers-contrast": contrast }))));
 
 // With reduced motion, the dialog doesn't fade in.
 function useTheme(tab, theme) {
