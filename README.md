@@ -62,7 +62,7 @@ It has the outline and the cuts, including those of the design that the player s
 
 - **Proved:** adding cuts keeps the old ones and adds just the new ones, or changes nothing if that would pass 12,000 points. Every cut is written out for printing with exactly its own points, in order, and none is added or left out. The drawing's width and height come to exactly 100%, 75% or 50% of 264 by 176 mm, and its lines to 0.3 mm for a cut and 0.6 mm for the outline.
 - **Where the proof stops:** at those points and measures. It doesn't say that the preview, the sheet or the file draws them at the size you chose, or that they show at all.
-- **Only tested:** that a drag's cut lies where it was drawn, even if it runs far off the paper, and that a stamp cuts just what its preview showed, whether or not the click slips. So are dropping a stroke when the window changes, undo, saving, how long a size stays chosen, and putting those points and measures in the page and the SVG file. At each size, site/test/printed.mjs looks at the ink in the preview, under the print styles and in the file: the whole outline and each cut show at that scale, and nothing else does but the caption. It measures the lines on the sheet and in the file, and checks that the sheet is centered and takes one page of A4 or Letter.
+- **Only tested:** that a drag's cut lies where it was drawn, even if it runs far off the paper, and that a stamp cuts just what its preview showed, whether or not the click slips. So are dropping a stroke when the window changes, undo, saving, how long a size stays chosen, and putting those points and measures in the page and the SVG file. At each size, site/test/printed.mjs looks at the ink in the preview, under the print styles and in the file: the whole outline and each cut show at that scale, and nothing else does but the caption. It measures the lines on the sheet and in the file, and checks that the sheet is centered and takes one page of A4 or Letter. site/test/themes.mjs checks that the preview is the same in dark and high-contrast themes, and that the sheet is then still black lines on an unfilled page, with backgrounds printed.
 
 ### Every thin bridge is marked and warned of, and nothing else is
 

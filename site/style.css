@@ -277,7 +277,9 @@ dialog.printing .alert p { flex: 1 1 12rem; margin: 0 }
 @media screen {
   dialog.printing { margin-top: max(1rem, 50dvh - 24rem); padding-top: 0 }
   dialog.printing header { position: sticky; top: 0; z-index: 1; padding: 1rem 0 0.75rem; background: inherit }
-  .printout .frame { border: 1px solid var(--border); background: white }
+
+  /* A high-contrast theme would replace the white, and leave the lines black. */
+  .printout .frame { border: 1px solid var(--border); background: white; forced-color-adjust: none }
   .printout svg { width: 100%; height: auto; max-height: clamp(48dvh, 100dvh - 20rem, 58dvh); scale: var(--size) }
 }
 
@@ -295,9 +297,11 @@ dialog.printing .alert p { flex: 1 1 12rem; margin: 0 }
   dialog.printing :is(.alert, footer) { margin: 0 0 0.75rem }
 }
 
-@page { size: landscape; margin: 6mm }
+/* Paper has no theme. White takes no ink, and a page with no background would get the theme's. */
+@page { size: landscape; margin: 6mm; background: white }
 
 @media print {
+  :root { forced-color-adjust: none }
   :root, body { background: none }
   .studio { display: block; height: auto; padding: 0; background: none }
   .studio > header, .studio > footer, .window, .studio dialog:not(.printing) { display: none }
