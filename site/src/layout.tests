@@ -1,6 +1,6 @@
 // The page fits its window, from a small phone to a desktop.
-import test_tabs { BoundingBox, css, wait }
-import vectors { vec2 }
+import test_tabs { BoundingBox, BrowserTab, css, wait }
+import vectors { Vec2, vec2 }
 import ./helpers { open_with, thinnest_bridge }
 import ./paper/fish
 import ./paper/pattern { cut }
@@ -84,8 +84,49 @@ test "on a phone, every hint fits above the stage, where no thread reaches and n
   }
 }
 
-// A ring or a piece's number reaches this many pixels from its place on a small fish.
-const mark_reach = 9.0
+// Where a place on the flat fish is, in pixels from the corner of the stage.
+fn pixel_of(place: Vec2<F64>, stage: BoundingBox) -> Vec2<F64> {
+  camera = Camera { size: vec2(stage.width, stage.height), closeness: 1.0 }
+  camera.size / 2.0 + camera.x_axis() * place.x + camera.x_axis().perpendicular() * place.y
+}
+
+// A mark anywhere on the fish's edge would be wholly on the stage, and not under the sliders.
+fn expect_room_for_marks(tab: BrowserTab) {
+  (stage, panel) = (tab.bounding_box(css("#stage")), tab.bounding_box(css(".settings")))
+
+  // A ring's outer edge is 2 pixels past 3 millimeters. No ring or number reaches under 9 pixels.
+  ring = (pixel_of(vec2(3.0, 0.0), stage) - pixel_of(vec2(0.0, 0.0), stage)).length() + 2.0
+  reach = max(ring, 9.0)
+  for point in fish.outline {
+    pixel = pixel_of(point.mm(), stage)
+    (x, y) = (stage.x + pixel.x - reach, stage.y + pixel.y - reach)
+    mark = BoundingBox { x, y, width: 2.0 * reach, height: 2.0 * reach }
+    expect is_inside(mark, stage) and not mark.overlaps(panel)
+  }
+}
+
+test "in a short window, the fin's ring and both sliders show, clear of each other" {
+  set_time_limit(300s)
+  tab = open_with([cut([(-220, 780), (-200, 810)])], "Slits")
+  expect thinnest_bridge(tab) == "1.1 mm"
+  windows = [
+    (1024, 500), (1280, 560), (1366, 625), (960, 540), (500, 500), (568, 320), (480, 320),
+    (360, 640), (375, 667), (740, 360),
+  ]
+
+  for (width, height) in windows {
+    tab.resize(width, height)
+    wait(100ms)
+    expect_room_for_marks(tab)
+    middle = pixel_of(vec2(-20.0, 81.6), tab.bounding_box(css("#stage")))
+    expect tab.color_at(css("#stage"), middle.x, middle.y + 3.0).b > 100
+
+    window = BoundingBox { x: 0.0, y: 0.0, width: F64(width), height: F64(height) }
+    sliders = tab.bounding_boxes(css(".settings input"))
+    expect sliders.size == 2 and sliders.all(slider => is_inside(slider, window))
+    expect not tab.bounding_box(css(".settings")).overlaps(tab.bounding_box(css(".tools")))
+  }
+}
 
 test "on a phone, the sliders are clear of the fish, of any mark on it, and of each other" {
   set_time_limit(240s)
@@ -96,11 +137,9 @@ test "on a phone, the sliders are clear of the fish, of any mark on it, and of e
   wait(100ms)
   tab.set_frame_rate(1)
   stage = tab.bounding_box(css("#stage"))
-  camera = Camera { size: vec2(stage.width, stage.height), closeness: 1.0 }
-  (middle, axis) = (camera.size / 2.0, camera.x_axis())
 
   // The mark at the tip of the tail is blue.
-  tip = middle + axis * 123.0 + axis.perpendicular() * 66.5
+  tip = pixel_of(vec2(123.0, 66.5), stage)
   expect tab.color_at(css("#stage"), tip.x, tip.y).b > 100
 
   for (tool, count) in [("Slits", 2), ("Scales", 2), ("Rings", 1)] {
@@ -108,12 +147,7 @@ test "on a phone, the sliders are clear of the fish, of any mark on it, and of e
     panel = tab.bounding_box(css(".settings"))
     expect not panel.overlaps(tab.bounding_box(css(".tools")))
     expect tab.bounding_box(css("#stage")) == stage
-    for place in fish.outline.map(it => it.mm()) {
-      pixel = middle + axis * place.x + axis.perpendicular() * place.y
-      (x, y) = (stage.x + pixel.x - mark_reach, stage.y + pixel.y - mark_reach)
-      mark = BoundingBox { x, y, width: 2.0 * mark_reach, height: 2.0 * mark_reach }
-      expect is_inside(mark, stage) and not mark.overlaps(panel)
-    }
+    expect_room_for_marks(tab)
 
     parts = tab.bounding_boxes(css(".settings :is(input, output)"))
     expect parts.size == 2 * count
