@@ -1,4 +1,5 @@
 // The page fits its window, from a small phone to a desktop.
+import random
 import test_tabs { BoundingBox, BrowserTab, css, wait }
 import vectors { Vec2, vec2 }
 import ./helpers { open_with, thinnest_bridge }
@@ -125,6 +126,24 @@ test "in a short window, the fin's ring and both sliders show, clear of each oth
     sliders = tab.bounding_boxes(css(".settings input"))
     expect sliders.size == 2 and sliders.all(slider => is_inside(slider, window))
     expect not tab.bounding_box(css(".settings")).overlaps(tab.bounding_box(css(".tools")))
+  }
+}
+
+test "the sliders are clear of every mark in any window of at least 320 by 480, either way round" {
+  set_time_limit(960s)
+  tab = open_with([], "Slits")
+  tab.set_frame_rate(1)
+
+  // Styles change at round sizes, so these are at them or just past them. The others are anywhere.
+  var dice = random.new(5), windows = List<(Int, Int)>()
+  for width in [320, 360, 480, 520, 521, 660, 661, 781, 981, 1920] {
+    for height in [320, 361, 480, 481, 561, 621, 741, 1081] { windows.push((width, height)) }
+  }
+
+  windows += List.filled_by(60, _ => (320 + dice.below(800), 320 + dice.below(500)))
+  for (width, height) in windows.filter(it => max(it.0, it.1) >= 480) {
+    tab.resize(width, height)
+    expect_room_for_marks(tab)
   }
 }
 
