@@ -13,7 +13,7 @@ It's a web page that draws on a 2D canvas, written in Stet. Stet's pages are exp
 
 - **Pull** any edge, including one that you've cut, and a thread pulls back from the other side. Drag the middle to draw it out from the glass, which opens rings and spirals. Slits and holes count as the middle. Two fingers work too. **Stretch it** holds the fish open for you.
 - The **Stretch** reading says how much farther apart the holds are than the uncut fish could reach. That's measured along the paper, so a hooked fin that only straightens doesn't count.
-- **Knife** and **Ruler** make one cut. **Slits**, **Scales**, **Rings** and **Spiral** stamp many from a click or a drag. While a stamp's pointer is under 6 CSS pixels from where it was pressed, it counts as a click there. Slits open when they lie across the pull. On a phone, the stamps' sliders sit on the sill, clear of the fish and its marks.
+- **Knife** and **Ruler** make one cut. **Slits**, **Scales**, **Rings** and **Spiral** stamp many from a click or a drag. While a stamp's pointer is under 6 CSS pixels from where it was pressed, it counts as a click there. Slits open when they lie across the pull. The stamps' sliders are clear of the fish and its marks in any window of at least 320 by 480, either way round. In a narrow or short one, they sit on the sill.
 - While you cut, the fish lies flat, and its loose pieces are pale and numbered. They fall to the sill once you go back to pulling.
 - **Thinnest bridge** gives the width of the narrowest bridge under 2 mm, which real paper would tear at, or "OK". While you cut, each such bridge has a blue ring around it, and Print pattern warns of them.
 - **Tape** closes cuts again, within 2.5 mm of a click or a drag. **Widen bridges** closes just enough of them to mend every thin bridge that it can.

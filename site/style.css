@@ -225,6 +225,17 @@
   .advice .widen { padding: 0 0.5rem; font-size: 0.8rem }
 }
 
+/* A short window leaves too little glass below the front fin, so the sliders sit on the sill, in
+   one row if they fit. In the smallest, the sill grows to hold them. */
+@media (max-height: 740px) {
+  .settings { bottom: calc(-1 * var(--sill) - 0.25rem); background: #fffcf5 }
+}
+
+@media (max-height: 740px) and (min-width: 521px) { .settings { display: flex; padding-block: 0 } }
+@media (max-height: 740px) and (521px <= width <= 660px) { .settings input { width: 4.5rem } }
+@media (max-height: 360px) and (521px <= width <= 660px) { .window { --sill: 1.25rem } }
+@media (max-height: 560px) and (max-width: 520px) { .window { --sill: 2rem } }
+
 /* A phone on its side has no height to spare. */
 @media (max-height: 480px) {
   .studio > header, .studio > footer { padding: 0.25rem 0 }
@@ -233,10 +244,8 @@
   .advice { top: 0 }
   .advice .widen { margin-top: 0.25rem }
   .hint { font-size: 0.85rem }
-  .settings { bottom: calc(-1 * var(--sill) - 0.25rem); padding-block: 0; background: #fffcf5 }
+  .settings { padding-block: 0 }
 }
-
-@media (max-height: 480px) and (min-width: 521px) { .settings { display: flex } }
 
 @media (max-height: 480px) and (min-width: 661px) {
   .studio > footer { flex-wrap: nowrap }
@@ -250,8 +259,6 @@
   .studio > footer > .primary { height: 2.25rem }
   .readings dd { line-height: 1 }
 }
-
-@media (max-height: 480px) and (521px <= width <= 660px) { .settings input { width: 4.5rem } }
 
 dialog.printing { width: min(50rem, 100vw - 1.5rem); max-width: none }
 dialog.printing header { display: flex; flex-wrap: wrap; align-items: center; justify-content: space-between; gap: 0.25rem; margin: 0 }
