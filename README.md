@@ -69,7 +69,7 @@ It has the outline and the cuts, including those of the design that the player s
 A bridge is a straight way across uncut paper, from a cut to a cut or to the edge, that gets no shorter when either end slides a little. It's thin if it's under 2 mm at the chosen size, and those inside loose pieces don't count. Bridges and their widths are worked out exactly. The sheet's caption warns of them too, but the marks are never printed or downloaded.
 
 - **Proved:** two small steps. A measured gap is scaled to a size exactly, and only then rounded down to a tenth of a millimeter. Of the thin bridges that were found, the thinnest is the one that's picked for the reading and the warnings.
-- **Only tested:** the rule itself, which takes finding every thin bridge, measuring it at the size you chose, and showing its ring and the warnings. On crowded cuts, cuts that touch the edge and stamps on top of each other, the bridges are compared at each size with a model that tries ways across the paper and slides their ends. Tests also check that each is inside a ring, read the rings back from the canvas, and read the warnings in the dialog and under the print styles, as the size changes too.
+- **Only tested:** the rule itself, which takes finding every thin bridge, measuring it at the size you chose, and showing its ring and the warnings. On crowded cuts, cuts that touch the edge and stamps on top of each other, the bridges are compared at each size with a model that tries ways across the paper and slides their ends. Tests also check that each is inside a ring, read the rings back from the canvas, check that no slider covers one in over a hundred sizes of window, and read the warnings in the dialog and under the print styles, as the size changes too.
 
 ### Tape and Widen bridges only close cuts
 
@@ -94,14 +94,19 @@ Keep my fish, or Escape, leaves the cuts, the tool, Undo and Redo as they were. 
 - Cutting and pulling need a mouse, a pen or a finger. The keyboard can only pull by Stretch it.
 - The paper doesn't collide with itself, crease or tear, so strips and fallen pieces can pass through each other. While it's pulled, and for a few seconds after, it can dip into the glass too. A pull raises slack flaps. A narrow strip of your own may stay twisted, until you pick a cutting tool, though none has in the tests.
 - The ten seconds are the paper's own. Below 30 frames a second it moves in slow motion, and takes longer.
-- The half percent is for the whole way between two holds. A single patch can give by a few percent, as at the root of a fin, or by more for an instant under a bunch of fingers. A way that any cut crosses has no fibers, so even a nick can let the reading show 1%, or 4% for a moment between close fingers.
+- The half percent is for the whole way between two holds. A single patch can give by a few percent, as at the root of a fin, or by more for an instant under a bunch of fingers. A way that any cut crosses has no fibers, so even a nick can let the reading show 1%, or 4% for a moment between close fingers. A narrow ribbon gives more: a straight one that's 3 mm wide reads a steady 3%, where real paper would give about 0.
 - It moves on a 4 mm grid, so short slits count and print, but are stiffer than in real paper. One under about 8 mm hardly opens, and nor may a net of slits under about 25 mm.
-- A cut is refused, with a message, if it would leave over 400 loose pieces or a pattern of over 12,000 points. So is tape or a widening that would pass 12,000 points. A very long scribble in one spot can freeze the page before it's refused: 7,200 moves of the knife, in a spot about 13 mm across, took 12 seconds.
+- A cut is refused, with a message, if it would leave over 400 loose pieces or a pattern of over 12,000 points. So is tape or a widening that would pass 12,000 points.
+- A very long scribble in one spot can freeze the page for minutes before it's refused. In a spot about 13 mm across, 7,200 smooth moves of the knife took 28 seconds, and 3,600 random jumps took 163.
 - Tape is refused, with a message, if no rounding of what's left avoids setting a speck loose. That takes something like three slanting cuts that cross at exactly one place, between the tenths of a millimeter. It's also refused where two cuts that were made 0.1 mm or more apart have been rounded onto one line, and no new end would be near to both.
 - Where cuts are packed under 2 mm apart in every direction, widening may close most of them. On 12,000 points like that it takes a few seconds, and took up to 18 at 50%.
 - At 75% and 50%, the Net and the Carp have thin bridges. One widening mends them, and New fish then counts the cuts as your own.
 - A Net or a Carp that was saved before they lost their thin bridges opens unchanged, so New fish counts it as your own.
 - The knife closes a loop that's over 6 mm across, and ends within 3 mm of its start. A stamp of slits, scales or rings leaves out any cut that would cross the paper from edge to edge. Both show in the preview as you drag.
+- A stamp misses one such cut: a slit that runs exactly through both notches of the tail, at 116 mm from the fish's middle. With strips of 11 mm or more, that cuts the middle of the tail loose. It's counted, and Undo puts it back.
+- While "Your changes couldn't be saved on this device" shows, the browser's own Print takes two pages at 100%, with the caption and its warning on the second. It takes one after Dismiss, from Print pattern, or at a smaller size.
+- Zoomed far out on a large screen, as at 25% in a window 2,560 pixels wide, the stage is wider than the canvas's 8,192 pixels. The fish is then drawn too wide and off to the right, and cuts don't land under the pointer.
+- The downloaded file has no warning of thin bridges, and Widen bridges doesn't say how much it closed. A message may cover buttons until it goes.
 
 ## The code
 
