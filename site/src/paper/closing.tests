@@ -12,7 +12,7 @@ fn close(cuts: [Cut], low: Int, high: Int, size: PrintSize = :full) -> List<Cut>
 }
 
 test "a slanting cut that's closed in the middle becomes two straight ones, running as it did" {
-  origins = Map.of(steps.along(cut([(300, 100), (0, 0)]).points), step => (Size(0), step))
+  origins = steps.along(cut([(300, 100), (0, 0)]).points).map(step => some(step))
   expect close([cut([(300, 100), (0, 0), (0, 50)])], 100, 200) == [
     Cut { ..cut([(300, 100), (200, 67)]), origins },
     Cut { ..cut([(100, 33), (0, 0), (0, 50)]), origins },

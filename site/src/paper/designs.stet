@@ -49,7 +49,7 @@ fn taped(take cuts: List<Cut>, clicks: [(F64, F64)]) -> List<Cut> {
   }
 
   // For the player, a design is first cut just as it's given.
-  cuts.map(cut => Cut { ..cut, origins: Map() })
+  cuts.map(cut => Cut { ..cut, origins: [] })
 }
 
 // Each arm of the spiral is cut through to the edge, so that the head and tail hang by its coil.

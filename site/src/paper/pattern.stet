@@ -28,17 +28,21 @@ pub fn Point.mm(self) -> Vec2<F64> { vec2(F64(@x), F64(@y)) / units_per_mm }
 // One stroke of the blade, which goes straight from each point to the next.
 //
 // Closing part of a step rounds its new end, which can swing it off its line by a hair. So that the
-// roundings never add up, `origins` has each such step as it was first cut, under the number of the
-// point that it now starts from.
-pub data Cut { points: List<Point>, origins: Map<Size, Step> = Map() }
+// roundings never add up, `origins` has each swung step as it was first cut, and none for the
+// others. It stops at the last one that's swung.
+pub data Cut { points: List<Point>, origins: List<Step?> = [] }
   where points.size >= 2 and keeps_to(origins, points)
 
 pub Cut is Json
 
-fn keeps_to(origins: Map<Size, Step>, points: [Point]) -> Bool {
-  origins.all((i, origin) => {
-    i + 1 < points.size and origin.is_near(points[i]) and origin.is_near(points[i + 1])
-  })
+fn keeps_to(origins: [Step?], points: [Point]) -> Bool {
+  for i, entry in origins {
+    if i + 1 >= points.size { return false }
+    origin = entry else continue
+    if not (origin.is_near(points[i]) and origin.is_near(points[i + 1])) { return false }
+  }
+
+  true
 }
 
 // Returns none if the blade never leaves its first point.

@@ -35,7 +35,7 @@ test "a pattern that was saved before cuts had origins opens as it was" {
 
 test "no cut can be a tenth of a millimeter from where it was first cut" {
   (y, is_near) = each((-1, false), (0, true), (1, true), (2, false))
-  origins = `[[0,{"from":{"x":-1000,"y":0},"to":{"x":500,"y":18}}]]`
+  origins = `[{"from":{"x":-1000,"y":0},"to":{"x":500,"y":18}}]`
   points = json.encode(cut([(-950, y), (500, 18)]).points)
   text = "\{\"points\":{points},\"origins\":{origins}}"
   expect (json.try_decode<Cut>(text) is not none) == is_near

@@ -183,8 +183,7 @@ test "two cuts that have been rounded onto one line both keep to where they were
 test "tape is refused if no new end would be near to both of them" {
   points = cut([(0, 0), (100, 1)]).points
   cuts = [cut([(-100, 0), (900, 9)]), cut([(-900, -9), (200, 1)])].map(first => {
-    origin = Step { from: first.points[0], to: first.points[1] }
-    Cut { points, origins: Map.of([origin], it => (Size(0), it)) }
+    Cut { points, origins: [Step { from: first.points[0], to: first.points[1] }] }
   })
 
   // At 5 mm along, those lie at 0.135 and -0.036 mm.

@@ -27,7 +27,7 @@ pub fn Tracks.new(cuts: [Cut]) -> Tracks {
       step = Step { from, to: cut.points[i + 1] }
       if step.from == step.to { continue }
 
-      origin = cut.origins.get(i) else step
+      origin = (cut.origins.get(i) else none) else step
       for part in parts_of(step, joints) {
         track = numbers.get_or_insert(forward(part), all.size)
         if track == all.size { all.push(track_along(part)) }
@@ -107,11 +107,7 @@ pub fn Tracks.pairs(self, gap: Int) -> List<(Size, Size)> {
 pub fn Tracks.set_steps(edit self, track: Size, take left: List<Step>) { @all[track].steps = left }
 
 // A part of a cut that's still open, and each of its steps as its track has it.
-pub data Leftover {
-  points: List<Point>,
-  origins: Map<Size, Step> = Map(),
-  steps: List<(Size, Step)>,
-}
+pub data Leftover { points: List<Point>, origins: List<Step?> = [], steps: List<(Size, Step)> }
 
 // A leftover that's shorter than this, in tenths of a millimeter, isn't worth cutting.
 const least_leftover = 10.0
@@ -138,7 +134,7 @@ pub fn Tracks.leftovers_of(self, cut: Size) -> List<Leftover> {
       edit leftover = found[found.size - 1]
       leftover.go_on(step, keeps_point: leg.follows_own_point and step.from == whole.from)
       if leg.origin.turn_to(step.from) != 0 or leg.origin.turn_to(step.to) != 0 {
-        leftover.origins[leftover.points.size - 2] = leg.origin
+        leftover.note_origin(leg.origin)
       }
 
       leftover.steps.push((leg.track, kept))
@@ -161,6 +157,12 @@ fn Leftover.go_on(edit self, step: Step, keeps_point: Bool = true) {
   }
 
   @points.push(step.to)
+}
+
+// Its last step has been swung from this one.
+fn Leftover.note_origin(edit self, origin: Step) {
+  @origins.grow_by(@points.size - 1 - @origins.size, none)
+  @origins[@points.size - 2] = origin
 }
 
 // The cuts that these tracks were made from, with each that has been closed somewhere replaced by
