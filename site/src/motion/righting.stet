@@ -11,8 +11,9 @@ import ./elastic { Shape }
 // A fish that's only bouncing is upright again within this time, and is left to itself.
 const patience_seconds = 1.5
 
-// The help takes this long to reach its full strength, and fades this many times as fast.
-const rise_seconds = 4.0
+// The help takes this long to reach its full strength, and fades this many times as fast. It's over
+// in about half of the ten seconds that are promised, since slow frames slow the paper down.
+const rise_seconds = 2.5
 const fade_rate = 3.0
 
 // These are accelerations for each millimeter out of place.
