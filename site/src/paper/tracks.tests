@@ -34,3 +34,9 @@ test "every track within reach of a place on the sheet is found" (cuts: List<Cut
     }
   }
 }
+
+test "a track that passes just beyond the sheet is found from a place on it" {
+  tracks = Tracks([cut([(1278, 0), (1463, 1908)])])
+  place = vec2(129.9, 45.0)
+  expect tracks.near(place, place, reach: 2.5).has(tracks.all.size - 1)
+}
