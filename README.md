@@ -92,7 +92,7 @@ Keep my fish, or Escape, leaves the cuts, the tool, Undo and Redo as they were. 
 ## Limits
 
 - Cutting and pulling need a mouse, a pen or a finger. The keyboard can only pull by Stretch it.
-- The paper doesn't collide with itself, crease or tear, so strips and fallen pieces can pass through each other. While it's pulled, and for a few seconds after, it can dip into the glass too. A pull raises slack flaps. A narrow strip of your own may stay twisted, until you pick a cutting tool, though none has in the tests.
+- The paper doesn't collide with itself, crease or tear, so strips and fallen pieces can pass through each other. While it's pulled, and for a few seconds after, it can dip into the glass too. A pull raises slack flaps. A narrow strip of your own may stay twisted until you pick a cutting tool, though none has in the tests.
 - Below 30 frames a second, the paper moves in slow motion. A tangled fish needs up to about five seconds at full speed, so below 15 frames a second it can take over ten.
 - The half percent is for the whole way between two holds. A single patch can give by a few percent, as at the root of a fin, or by more for an instant under a bunch of fingers. A way that any cut crosses has no fibers, so even a nick can let the reading show 1%, or 4% for a moment between close fingers. A narrow ribbon gives more: a straight one that's 3 mm wide reads a steady 3%, where real paper would give about 0.
 - It moves on a 4 mm grid, so short slits count and print, but are stiffer than in real paper. One under about 8 mm hardly opens, and nor may a net of slits under about 25 mm.

@@ -66,13 +66,14 @@ pub fn Step.may_be_within(self, gap: Int, other: Step) -> Bool {
     and min(other.from.y, other.to.y) - gap < max(@from.y, @to.y)
 }
 
-// Numbered steps, by the cells that they come near. It only covers the sheet, since nothing is cut
-// beyond that.
+// Numbered steps, by the cells that they come near. Nothing is cut beyond the sheet, so it only
+// covers that and a margin, which is more than any search for thin bridges reaches.
 pub type Grid { cells: List<List<Size>> }
 
 const cell_mm = 2.0
-const half_columns = (fish.half_length / cell_mm).ceil().to_int_clamped()
-const half_rows = (fish.half_height / cell_mm).ceil().to_int_clamped()
+const margin_mm = 6.0
+const half_columns = ((fish.half_length + margin_mm) / cell_mm).ceil().to_int_clamped()
+const half_rows = ((fish.half_height + margin_mm) / cell_mm).ceil().to_int_clamped()
 
 // A step is still found if it has since moved by this many millimeters.
 const play = 0.11
@@ -87,7 +88,7 @@ pub fn Grid.new(steps: [Step]) -> Grid {
 }
 
 // In order, the numbers of all the steps that are within `reach` millimeters of the way from one
-// place on the sheet to another, and of some that are farther.
+// place on the sheet to another, and of some that are farther. None is found beyond the margin.
 pub fn Grid.near(self, from: Vec2<F64>, to: Vec2<F64>, reach: F64) -> List<Size> {
   var found = List<Size>()
   for cell in cells_near(from, to, reach) { found.extend(@cells[cell]) }
