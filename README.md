@@ -98,7 +98,7 @@ Keep my fish, or Escape, leaves the cuts, the tool, Undo and Redo as they were. 
 - It moves on a 4 mm grid, so short slits count and print, but are stiffer than in real paper. One under about 8 mm hardly opens, and nor may a net of slits under about 25 mm.
 - A cut is refused, with a message, if it would leave over 400 loose pieces or a pattern of over 12,000 points. So is tape or a widening that would pass 12,000 points.
 - A very long scribble in one spot can freeze the page for minutes before it's refused. In a spot about 13 mm across, 7,200 smooth moves of the knife took 28 seconds, and 3,600 random jumps took 163.
-- Tape is refused, with a message, if no rounding of what's left avoids setting a speck loose. That takes something like three slanting cuts that cross at exactly one place, between the tenths of a millimeter. It's also refused where two cuts that were made 0.1 mm or more apart have been rounded onto one line, and no new end would be near to both.
+- Tape is refused, with a message, if no rounding of what's left avoids setting a speck loose. That takes something like three slanting cuts that cross at exactly one place, between the tenths of a millimeter, or a cut that doubles back within a tenth of itself. It's also refused where two cuts that were made 0.1 mm or more apart have been rounded onto one line, and no new end would be near to both.
 - Where cuts are packed under 2 mm apart in every direction, widening may close most of them. On 12,000 points like that it takes a few seconds, and took up to 18 at 50%.
 - At 75% and 50%, the Net and the Carp have thin bridges. One widening mends them, and New fish then counts the cuts as your own.
 - A Net or a Carp that was saved before they lost their thin bridges opens unchanged, so New fish counts it as your own.

@@ -154,7 +154,13 @@ test "tape closes just what it covers of crowded cuts, and sets nothing loose" (
 
 test "tape closes just what it covers of any few cuts" (cuts: FewCuts, seed: u64) {
   set_time_limit(120s)
-  expect_taped(cuts, any_stroke(cuts, seed))
+  stroke = any_stroke(cuts, seed)
+  left = leftovers(cuts, stroke) else panic("no new end was near enough")
+  if count_by_faces(left) > count_by_faces(cuts) {
+    expect apply(cuts, stroke) is none
+  } else {
+    expect_taped(cuts, stroke)
+  }
 }
 
 test "tape closes just what it covers of stamps on top of each other" {
@@ -195,4 +201,9 @@ test "tape is refused if three cuts cross between the tenths, where any rounding
   star = [cut([(-100, -36), (101, 37)]), cut([(-40, 91), (41, -90)]), cut([(-70, -100), (71, 101)])]
   expect apply(star, [vec2(10.0, 3.0)]) is none
   expect_taped(star, [vec2(0.0, 0.0)])
+}
+
+test "tape is refused if a cut doubles back by a hair, where rounding closes off the sliver" {
+  cuts = [cut([(0, 0), (0, 0)]), cut([(1, 1), (39, 1), (1291, 0), (0, 1)])]
+  expect apply(cuts, any_stroke(cuts, 2)) is none
 }
