@@ -127,7 +127,9 @@ fn expect_taped(cuts: [Cut], path: [Vec2<F64>]) {
   for one in left {
     places = places_along(one)
     if length_of(places) == 0.0 { continue }
-    expect places.all(it => distance_to_path(it, stroke) > 2.38 or not is_on_paper(it))
+
+    // An end can be rounded by 0.05 mm one way and 0.15 the other, which is under 0.16 in all.
+    expect places.all(it => distance_to_path(it, stroke) > 2.34 or not is_on_paper(it))
     expect cuts.has(one) or (length_of(places) > 0.9999 and fish.is_touched_by(one))
   }
 }
@@ -206,4 +208,9 @@ test "tape is refused if three cuts cross between the tenths, where any rounding
 test "tape is refused if a cut doubles back by a hair, where rounding closes off the sliver" {
   cuts = [cut([(0, 0), (0, 0)]), cut([(1, 1), (39, 1), (1291, 0), (0, 1)])]
   expect apply(cuts, any_stroke(cuts, 2)) is none
+}
+
+test "a diagonal cut's new end may take the farther rounding, to keep clear of its own way back" {
+  cuts = [cut([(4, 1), (-743, 734), (4, 2)])]
+  expect_taped(cuts, any_stroke(cuts, 2))
 }
