@@ -154,15 +154,19 @@ test "tape closes just what it covers of crowded cuts, and sets nothing loose" (
   expect_taped(cuts, any_stroke(cuts, seed))
 }
 
-test "tape closes just what it covers of any few cuts" (cuts: FewCuts, seed: u64) {
-  set_time_limit(120s)
-  stroke = any_stroke(cuts, seed)
+// It's refused just when what's left would have a new piece.
+fn expect_taped_or_refused(cuts: [Cut], stroke: [Vec2<F64>]) {
   left = leftovers(cuts, stroke) else panic("no new end was near enough")
   if count_by_faces(left) > count_by_faces(cuts) {
     expect apply(cuts, stroke) is none
   } else {
     expect_taped(cuts, stroke)
   }
+}
+
+test "tape closes just what it covers of any few cuts" (cuts: FewCuts, seed: u64) {
+  set_time_limit(120s)
+  expect_taped_or_refused(cuts, any_stroke(cuts, seed))
 }
 
 test "tape closes just what it covers of stamps on top of each other" {
@@ -208,6 +212,7 @@ test "tape is refused if three cuts cross between the tenths, where any rounding
 test "tape is refused if a cut doubles back by a hair, where rounding closes off the sliver" {
   cuts = [cut([(0, 0), (0, 0)]), cut([(1, 1), (39, 1), (1291, 0), (0, 1)])]
   expect apply(cuts, any_stroke(cuts, 2)) is none
+  expect_taped_or_refused(cuts, any_stroke(cuts, 2))
 }
 
 test "a diagonal cut's new end may take the farther rounding, to keep clear of its own way back" {
