@@ -106,6 +106,7 @@ Keep my fish, or Escape, leaves the cuts, the tool, Undo and Redo as they were. 
 - A stamp misses one such cut: a slit that runs exactly through both notches of the tail, at 116 mm from the fish's middle. With strips of 11 mm or more, that cuts the middle of the tail loose. It's counted, and Undo puts it back.
 - While "Your changes couldn't be saved on this device" shows, the browser's own Print takes two pages at 100%, with the caption and its warning on the second. It takes one after Dismiss, from Print pattern, or at a smaller size.
 - Zoomed far out on a large screen, as at 25% in a window 2,560 pixels wide, the stage is wider than the canvas's 8,192 pixels. The fish is then drawn too wide and off to the right, and cuts don't land under the pointer.
+- In the smallest sideways windows, such as 480 by 320, the hint may lie over the back fin.
 - The downloaded file has no warning of thin bridges, and Widen bridges doesn't say how much it closed. A message may cover buttons until it goes.
 
 ## The code
