@@ -1,5 +1,5 @@
 import test_tabs { BrowserTab, css, open_tab, wait }
-import ./helpers { close, open_uncut, reading, wide }
+import ./helpers { close, open_uncut, open_with, printed_cuts, reading, thinnest_bridge, wide }
 
 with test_tabs
 
@@ -73,6 +73,18 @@ test "the sliders set how many slits a stamp makes" {
   expect cuts_and_loose(tab) == (6, 0)
 }
 
+test "Rings and Spiral stamp from a click or a drag, and leave the fish whole and sound" {
+  set_time_limit(120s)
+  tab = open_uncut("Rings")
+  tab.resize(1280, 800)
+  for (tool, end, count) in [("Rings", -20.0, 9), ("Rings", 20.0, 15), ("Spiral", -20.0, 2)] {
+    tab.click(tool)
+    close(tab).drag([(-20.0, 0.0), (end, 0.0)])
+    expect cuts_and_loose(tab) == (count, 0) and thinnest_bridge(tab) == "OK"
+    tab.click("Undo")
+  }
+}
+
 test "a click with the knife, or a stroke beside the fish, leaves nothing to undo" {
   tab = open_uncut("Knife")
   close(tab).drag([(0.0, 0.0)])
@@ -94,6 +106,27 @@ test "undo puts a piece back, redo takes it off again, and a new cut ends the re
   tab.click("Undo")
   close(tab).drag([(0.0, -10.0), (0.0, 10.0)])
   expect cuts_and_loose(tab) == (1, 0) and tab.is_disabled("Redo")
+}
+
+test "undo goes back just 100 steps" {
+  set_time_limit(600s)
+  tab = open_with([], "Ruler")
+  tab.resize(1280, 800)
+  tab.set_frame_rate(1)
+  close(tab).drag([(90.0, -10.0), (90.0, 10.0)])
+  first = printed_cuts(tab)
+  for i in 0..100 {
+    (x, y) = (F64(i % 20 * 5 - 70), F64(i / 20 * 10 - 25))
+    close(tab).drag([(x, y), (x, y + 5.0)])
+  }
+
+  expect reading(tab, "cuts") == 101
+  for _ in 0..100 {
+    expect not tab.is_disabled("Undo")
+    tab.click("Undo")
+  }
+
+  expect tab.is_disabled("Undo") and printed_cuts(tab) == first
 }
 
 test "the cuts outlast a reload, and another tab's cuts can't be undone from this one" {

@@ -57,6 +57,18 @@ test "a bridge between two loose pieces stays, with a message that isn't printed
   expect tab.is_disabled("Undo") and not tab.is_disabled("Redo")
 }
 
+test "the message gives both reasons, if bridges stay for both" {
+  set_time_limit(120s)
+  cuts = two_squares[..] + [cut([(620, 0), (620, 235)]), cut([(620, 0), (620, 230)])]
+  tab = open_with(cuts, "Ruler")
+  expect reading(tab, "loose") == 2 and thinnest_bridge(tab) == "0.5 mm"
+  tab.click("Widen bridges")
+  expect printed_cuts(tab) == cuts and tab.is_disabled("Undo")
+  expect tab.is_visible(
+    "Some bridges are still thin, since widening them would join a loose piece back on, or disturb another cut."
+  )
+}
+
 test "Scales still stamps the old carp, and one widening mends it" {
   set_time_limit(120s)
   tab = open_uncut("Scales")

@@ -1,6 +1,6 @@
 // A stroke is dropped if the window turns or changes size while it's under way.
 import test_tabs { BrowserTab, css, wait }
-import ./helpers { close, open_with, printed_cuts, reading }
+import ./helpers { close, open_page, open_with, printed_cuts, reading, wide }
 import ./paper/pattern { cut }
 import ./paper/tools { Tool }
 
@@ -92,4 +92,25 @@ test "a dropped stroke stops showing before the pointer is lifted" {
   tab.resize(1000, 660)
   wait(100ms)
   expect close(tab).color_at(20.0, 0.0).g < 140
+}
+
+test "a pull carries on when the window changes" {
+  set_time_limit(240s)
+  tab = open_page()
+  tab.resize(1280, 800)
+
+  // In a breeze the tail sways, so which spot of it is caught would depend on the moment.
+  tab.set_reduced_motion(true)
+  tab.click("Let go")
+  wait(5s)
+  wide(tab).press_along([(120.0, 0.0), (160.0, 0.0)])
+  wait(1500ms)
+  expect F64(reading(tab, "stretch")).is_near(29.0, 3.0)
+
+  tab.resize(1280, 740)
+  wait(500ms)
+  expect reading(tab, "stretch") > 20
+  tab.pointer_up()
+  wait(100ms)
+  expect reading(tab, "stretch") == 0
 }

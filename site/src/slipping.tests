@@ -2,7 +2,7 @@
 import random
 import test_tabs { BrowserTab, css, wait }
 import vectors { Vec2, vec2 }
-import ./helpers { close, open_uncut, printed_cuts }
+import ./helpers { close, open_uncut, printed_cuts, reading }
 import ./paper/pattern { Cut, cut }
 import ./paper/stamps { Settings }
 import ./paper/tools { Tool, distance_to_path }
@@ -129,4 +129,17 @@ test "a stamp cuts what its preview showed, and a slip doesn't change the previe
 
     expect lift_and_undo(tab) == made[i]
   }
+}
+
+test "a mouse that isn't pressed shows the row that a click would cut, until it leaves the stage" {
+  set_time_limit(120s)
+  tab = open_on_desktop("Slits")
+  on_row = [-40.0, 10.0, 40.0].map(y => vec2(-20.0, y))
+  close(tab).point_at(-20.0, 0.0)
+  wait(100ms)
+  expect on_row.all(place => shows_line_at(tab, place)) and reading(tab, "cuts") == 0
+
+  tab.hover(css("h1"))
+  wait(100ms)
+  expect not on_row.any(place => shows_line_at(tab, place))
 }

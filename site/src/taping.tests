@@ -1,9 +1,11 @@
 // Tape closes cuts again, as one step of Undo.
 import test_tabs { BrowserTab, css, wait }
+import vectors { vec2 }
 import ./helpers {
-  close, open_uncut, open_with, pick_new_fish, printed_cuts, reading, thinnest_bridge, wide,
+  close, open_page, open_uncut, open_with, pick_new_fish, printed_cuts, reading, thinnest_bridge,
+  wide,
 }
-import ./paper/pattern { cut }
+import ./paper/pattern { Point, cut }
 import ./paper/tape { expect_only_closed }
 
 with test_tabs
@@ -59,6 +61,42 @@ test "clicks of tape leave a cut on its line, across a reload, and Undo brings i
 
   for _ in 0..20 { tab.click("Undo") }
   expect printed_cuts(tab) == ruled and tab.is_disabled("Undo")
+}
+
+test "a cut that was saved with its origin keeps to that, and not to where it lay" {
+  set_time_limit(240s)
+  tab = open_page()
+  tab.resize(1280, 800)
+  tab.store(
+    :local,
+    "paper-fish",
+    `{"cuts":[{"points":[{"x":-500,"y":6},{"x":500,"y":18}],"origins":[{"from":{"x":-1000,"y":0},"to":{"x":500,"y":18}}]}]}`,
+  )
+  tab.reload()
+  expect printed_cuts(tab) == [cut([(-500, 6), (500, 18)])]
+
+  tab.click("Tape")
+  tab.set_frame_rate(1)
+  for click in 0..20 {
+    close(tab).drag([(-50.0 + F64(click) * 2.5, 0.6 + F64(click) * 0.03)])
+  }
+
+  [left] = printed_cuts(tab) else panic("one cut")
+  expect (left.points[0].mm() - vec2(0.0, 1.2)).length() < 0.4
+  expect left.points[1..] == [Point { x: 500, y: 18 }]
+  expect_only_closed([cut([(-1000, 0), (500, 18)])], [left])
+}
+
+test "tape that would set a speck loose is refused, with a message" {
+  set_time_limit(120s)
+  star = [cut([(-100, -36), (101, 37)]), cut([(-40, 91), (41, -90)]), cut([(-70, -100), (71, 101)])]
+  tab = open_with(star, "Tape")
+  tab.resize(1280, 800)
+  close(tab).drag([(10.0, 3.0)])
+  expect printed_cuts(tab) == star and tab.is_disabled("Undo")
+  expect tab.is_visible(
+    "Tape there would set a speck of paper loose, or move a cut. Try covering more."
+  )
 }
 
 // Tape is pale yellow, and the paper under it has hardly any green.
