@@ -5,8 +5,8 @@ import assert from "node:assert/strict";
 import { existsSync, readFileSync } from "node:fs";
 import { join } from "node:path";
 import { pathToFileURL } from "node:url";
-import { until, withTab } from "./support/chromium.mjs";
-import { serveSite } from "./support/site.mjs";
+import { until } from "./support/chromium.mjs";
+import { closeDialog, emulate, openDialogAt, reloadWith, slot, waitForCuts, withPage } from "./support/page.mjs";
 
 // All of these are in millimeters. The last two cuts run on past the edge, and the one before them
 // leaves a thin bridge, whose mark mustn't show.
@@ -92,7 +92,7 @@ async function checkPreview(tab, lines, { label, share }) {
 }
 
 async function checkPrint(name, tab, lines, share) {
-  await tab.call("Emulation.setEmulatedMedia", { media: "print", features: stillness });
+  await emulate(tab, { media: "print" });
   const [box, caption] = [await tab.boxOf(".printout svg"), await tab.boxOf(".printout figcaption")];
 
   // Chromium starts a drawing on a whole pixel.
@@ -103,7 +103,7 @@ async function checkPrint(name, tab, lines, share) {
   assertNear(box.x + box.width / 2, screen.width / 2, 0.5, `${name}'s middle`);
   assert.equal(await tab.run(() => getComputedStyle(document.querySelector("figcaption")).fontSize), "14.4px");
   await checkPages(name, tab);
-  await tab.call("Emulation.setEmulatedMedia", { media: "screen", features: stillness });
+  await emulate(tab, { media: "screen" });
 }
 
 async function checkPages(name, tab) {
@@ -114,42 +114,21 @@ async function checkPages(name, tab) {
   }
 }
 
-async function openAt(tab, label) {
-  await tab.click("Print pattern");
-  await tab.waitFor("dialog[open]");
-  await tab.click(label);
-  await until("the dialog to settle", () => tab.run(() => document.getAnimations().length === 0));
-}
-
-async function closeDialog(tab) {
-  await tab.click("Close");
-  await tab.waitFor("#on-paper");
-}
-
 // The Stet tests check that these points are the fish's. This checks that they show.
 function outlineIn(file) {
   const points = readFileSync(file, "utf8").match(/<polygon[^>]* points="([^"]*)"/)[1];
   return points.split(" ").map(pair => pair.split(",").map(it => it / 10));
 }
 
-// With this the dialog doesn't fade in, so a picture can be taken at once.
-const stillness = [{ name: "prefers-reduced-motion", value: "reduce" }];
-
-await withTab(async tab => {
-  await tab.call("Emulation.setDeviceMetricsOverride", { ...screen, deviceScaleFactor: density, mobile: false });
-  await tab.call("Emulation.setEmulatedMedia", { media: "screen", features: stillness });
-  await tab.call("Page.navigate", { url: `http://127.0.0.1:${await serveSite()}/` });
-  await tab.waitFor("#stage");
-  const saved = { cuts: cuts.map(line => ({ points: line.map(([x, y]) => ({ x: x * 10, y: y * 10 })) })) };
-  await tab.run(text => localStorage.setItem("paper-fish", text), JSON.stringify(saved));
-  await tab.call("Page.reload");
-  await tab.waitFor("#stage[aria-label$='with 5 cuts']");
+await withPage({ ...screen, density }, async tab => {
+  await emulate(tab, { media: "screen" });
+  await reloadWith(tab, cuts.map(line => line.map(([x, y]) => [x * 10, y * 10])));
 
   // The fish lies still under the knife, which leaves the browser free to take pictures.
   await tab.click("Knife");
   let lines;
   for (const size of sizes) {
-    await openAt(tab, size.label);
+    await openDialogAt(tab, size.label);
     await tab.waitFor("dialog .caution");
     await tab.click("Download SVG");
     const file = join(tab.downloads, size.file);
@@ -162,17 +141,17 @@ await withTab(async tab => {
     await checkPrint(`the sheet from the browser's own Print at ${size.label}`, tab, lines, size.share);
   }
 
-  await tab.run(() => localStorage.removeItem("paper-fish"));
+  await tab.run(key => localStorage.removeItem(key), slot);
   await tab.call("Page.reload");
-  await tab.waitFor("#stage[aria-label$='with 61 cuts']");
+  await waitForCuts(tab, 61);
   await tab.click("Knife");
   await tab.click("New fish");
   await tab.waitFor("[role=menuitem]");
   await tab.click("Whirlpool");
-  await tab.waitFor("#stage[aria-label$='with 4 cuts']");
-  await tab.call("Emulation.setEmulatedMedia", { media: "", features: stillness });
+  await waitForCuts(tab, 4);
+  await emulate(tab);
   for (const { label } of sizes) {
-    await openAt(tab, label);
+    await openDialogAt(tab, label);
     await checkPages(`Whirlpool at ${label}`, tab);
     await closeDialog(tab);
   }

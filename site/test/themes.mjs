@@ -3,23 +3,16 @@
 // printed.mjs checks where the lines are in the ordinary light theme, so this compares with that.
 import assert from "node:assert/strict";
 import { inflateSync } from "node:zlib";
-import { until, withTab } from "./support/chromium.mjs";
-import { serveSite } from "./support/site.mjs";
+import { closeDialog, emulate, openDialogAt, settle, withPage } from "./support/page.mjs";
 
 const light = { "forced-colors": "none", "prefers-color-scheme": "light" };
 const themes = ["none", "active"].flatMap(forced => ["light", "dark"].flatMap(scheme =>
   ["no-preference", "more"].map(contrast =>
     ({ "forced-colors": forced, "prefers-color-scheme": scheme, "prefers-contrast": contrast }))));
 
-// With reduced motion, the dialog doesn't fade in.
-function useTheme(tab, theme) {
-  const features = Object.entries({ ...theme, "prefers-reduced-motion": "reduce" });
-  return tab.call("Emulation.setEmulatedMedia", { features: features.map(([name, value]) => ({ name, value })) });
-}
-
 // The grays inside the preview's frame. A theme may move the frame by a border's width.
 async function preview(tab) {
-  await until("the dialog to settle", () => tab.run(() => document.getAnimations().length === 0));
+  await settle(tab);
   const [frame, { width, grays }] = [await tab.boxOf(".printout .frame"), await tab.picture()];
   const [left, top] = [Math.round(frame.x + frame.width / 2) - 350, Math.round(frame.y) + 2];
   return Buffer.concat(Array.from({ length: Math.floor(frame.height) - 4 }, (_, row) => {
@@ -54,33 +47,25 @@ async function checkSheet(name, tab) {
   assert(texts.length > 0 && texts.every(it => Math.max(...it) < 0.35), `${name} has no dark caption`);
 }
 
-await withTab(async tab => {
-  await tab.call("Emulation.setDeviceMetricsOverride", { width: 1100, height: 800, deviceScaleFactor: 1, mobile: false });
-  await useTheme(tab, light);
-  await tab.call("Page.navigate", { url: `http://127.0.0.1:${await serveSite()}/` });
-  await tab.waitFor("#stage[aria-label$='with 61 cuts']");
-
+await withPage({ width: 1100, height: 800 }, async tab => {
   // The fish lies still under the knife, which leaves the browser free to take pictures.
   await tab.click("Knife");
   for (const size of ["100%", "75%", "50%"]) {
-    await useTheme(tab, light);
-    await tab.click("Print pattern");
-    await tab.waitFor("dialog[open]");
-    await tab.click(size);
+    await emulate(tab, { theme: light });
+    await openDialogAt(tab, size);
     const wanted = await preview(tab);
     assert(wanted.filter(gray => gray < 200).length > 3000, "the light preview is blank");
     for (const theme of themes) {
       const name = `${size} with ${JSON.stringify(theme)}`;
-      await useTheme(tab, theme);
+      await emulate(tab, { theme });
       const found = await preview(tab);
       assert(wanted.every((gray, at) => Math.abs(found[at] - gray) < 16), `the preview at ${name} differs`);
       await checkSheet(`the sheet from the dialog at ${name}`, tab);
     }
 
-    await tab.click("Close");
-    await tab.waitFor("#on-paper");
+    await closeDialog(tab);
     for (const theme of themes) {
-      await useTheme(tab, theme);
+      await emulate(tab, { theme });
       await checkSheet(`the sheet from the browser's own Print at ${size} with ${JSON.stringify(theme)}`, tab);
     }
   }

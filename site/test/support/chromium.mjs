@@ -94,6 +94,20 @@ class Tab {
     return this.run(it => document.querySelector(it).getBoundingClientRect().toJSON(), selector);
   }
 
+  textOf(selector) {
+    return this.run(it => document.querySelector(it).textContent, selector);
+  }
+
+  // `type` is "mousePressed", "mouseMoved" or "mouseReleased".
+  mouse(type, x, y, button = "left") {
+    return this.call("Input.dispatchMouseEvent", { type, x, y, button, clickCount: 1 });
+  }
+
+  // Waits until the page has drawn a whole frame.
+  nextFrames() {
+    return this.run(() => new Promise(done => requestAnimationFrame(() => requestAnimationFrame(done))));
+  }
+
   // What the window shows, as a gray from 0 to 255 for each pixel.
   async picture() {
     const { data } = await this.call("Page.captureScreenshot");
