@@ -45,7 +45,7 @@ test "the largest piece stays up, whichever end it's at, and just the numbered o
   expect whereabouts(toy.sheet, vec2(0.0, 0.0)).xy().length() < 1.0
 }
 
-test "the net sways between 26% and 32%, and the carp opens by 20%, as they always have" {
+test "the net sways between 26% and 32%, and the carp opens by 20%" {
   set_time_limit(120s)
   (design, least, most) = each((Design.net, 0.26, 0.32), (Design.carp, 0.2, 0.2))
   var toy = cut_out(design.pattern().cuts), low = 1.0, high = 0.0

@@ -2,10 +2,10 @@
 import json
 import random
 import vectors { vec2 }
+import ./bridge_model { crowded_cuts }
 import ./faces { awkward_cuts }
 import ./pattern { Cut, Pattern, cut }
 import ./sizes { PrintSize }
-import ./sliding { crowded_cuts }
 import ./tape { any_stroke, expect_only_closed }
 import ./widening
 

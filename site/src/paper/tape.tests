@@ -1,9 +1,9 @@
 import random
 import vectors { vec2 }
+import ./bridge_model { FewCuts, crowded_cuts, layered_cuts }
 import ./bridges { reading_of, square }
 import ./faces { awkward_cuts, count_by_faces }
 import ./pattern { cut }
-import ./sliding { FewCuts, crowded_cuts, layered_cuts }
 import ./tools { distance_to_path }
 
 fn taped(cuts: [Cut], path: [(F64, F64)]) -> List<Cut> {

@@ -1,11 +1,11 @@
 import random
 import vectors { vec2 }
+import ./bridge_model { FewCuts, crowded_cuts, layered_cuts, restamped_cuts, scale_of }
 import ./bridges { bridges_of, old_carp, reading_of, square }
 import ./designs { Design }
 import ./faces { awkward_cuts, count_by_faces }
 import ./fish
 import ./pattern { cut }
-import ./sliding { FewCuts, crowded_cuts, layered_cuts, restamped_cuts, scale_of }
 import ./stamps { Settings, Stamp }
 import ./tape { expect_only_closed, lost_places, path_of, places_along }
 import ./tools { distance_to_path }

@@ -1,6 +1,6 @@
+import ../paper/bridge_model { crowded_cuts }
 import ../paper/bridges { bridges_of, square }
 import ../paper/sizes { PrintSize }
-import ../paper/sliding { crowded_cuts }
 import ../paper/steps
 
 test "a strip has one ring, corners and all" {

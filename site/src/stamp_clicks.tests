@@ -1,4 +1,5 @@
-// A stamp's pointer that's under 6 pixels from where it was pressed counts as a click there.
+// A stamp's pointer that's under 6 pixels from where it was pressed counts as a click there, and a
+// stamp's preview shows what it would cut.
 import random
 import test_tabs { BrowserTab, css, wait }
 import vectors { Vec2, vec2 }

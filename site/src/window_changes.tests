@@ -1,4 +1,4 @@
-// A stroke is dropped if the window turns or changes size while it's under way.
+// A stroke is dropped if the window turns or changes size while it's under way. A pull isn't.
 import test_tabs { BrowserTab, css, wait }
 import ./helpers { close, open_page, open_with, printed_cuts, reading, wide }
 import ./paper/pattern { cut }
