@@ -3,9 +3,10 @@ import test_tabs { BrowserTab, css, wait }
 import ./helpers {
   close, open_page, open_uncut, open_with, pick_new_fish, reading, thinnest_bridge, wide,
 }
-import ./paper/bridges { bridges_of, old_carp }
+import ./paper/bridges { bridges_of }
 import ./paper/designs { Design }
 import ./paper/pattern { cut }
+import ./paper/samples { old_carp }
 
 with test_tabs
 

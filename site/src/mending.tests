@@ -1,8 +1,8 @@
 // Widen bridges mends thin bridges, as one step of Undo.
 import test_tabs { css, role }
 import ./helpers { close, open_uncut, open_with, printed_cuts, reading, thinnest_bridge }
-import ./paper/bridges { old_carp, square }
 import ./paper/pattern { cut }
+import ./paper/samples { old_carp, square }
 
 with test_tabs
 

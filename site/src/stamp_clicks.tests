@@ -4,9 +4,10 @@ import random
 import test_tabs { BrowserTab, css, wait }
 import vectors { Vec2, vec2 }
 import ./helpers { close, open_uncut, printed_cuts, reading }
+import ./paper/measures { distance_to_path }
 import ./paper/pattern { Cut, cut }
 import ./paper/stamps { Settings }
-import ./paper/tools { Tool, distance_to_path }
+import ./paper/tools { Tool }
 import ./picture/camera { Camera }
 
 with test_tabs

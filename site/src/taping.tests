@@ -5,8 +5,8 @@ import ./helpers {
   close, open_page, open_uncut, open_with, pick_new_fish, printed_cuts, reading, thinnest_bridge,
   wide,
 }
+import ./paper/measures { expect_only_closed }
 import ./paper/pattern { Point, cut }
-import ./paper/tape { expect_only_closed }
 
 with test_tabs
 

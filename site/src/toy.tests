@@ -3,8 +3,8 @@ import vectors { vec2 }
 import ./motion/sheet { mean_strain, whereabouts }
 import ./paper/designs { Design }
 import ./paper/pattern { cut }
+import ./paper/samples { all_but_tape }
 import ./paper/stamps { Settings }
-import ./paper/tools { all_but_tape }
 
 fn place(edit dice: random.Rng, spread: F64) -> Vec2<F64> {
   vec2(dice.float() - 0.5, (dice.float() - 0.5) * 0.6) * spread

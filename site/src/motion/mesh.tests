@@ -1,6 +1,6 @@
 import vectors { Vec3 }
-import ../paper/faces { awkward_cuts }
 import ../paper/pattern { Cut, cut }
+import ../paper/samples { awkward_cuts }
 
 fn nodes_at(mesh: Mesh, x: F64, y: F64) -> Size {
   mesh.nodes.count(node => node.home == vec2(x, y))

@@ -2,8 +2,8 @@
 import random
 import vectors { vec2, vec3 }
 import ../paper/pattern { Cut, cut }
+import ../paper/samples { all_but_tape }
 import ../paper/stamps { Settings }
-import ../paper/tools { all_but_tape }
 import ./sheet { Grip, Room, Sheet, float_flat, hang, hold_on }
 
 // The tail is cut off, so there's always a loose piece.

@@ -1,7 +1,7 @@
 import math
-import ../paper/faces { awkward_cuts }
 import ../paper/fish
 import ../paper/pattern { Cut, cut }
+import ../paper/samples { awkward_cuts }
 
 fn span_after(cuts: [Cut]) -> Span {
   paper = Paper(cuts)

@@ -5,9 +5,9 @@ import vectors { Vec2, vec2 }
 import ../paper/designs { Design }
 import ../paper/pattern { Cut }
 import ../paper/pieces { Paper }
+import ../paper/samples { all_but_tape }
 import ../paper/shards { cell_mm }
 import ../paper/stamps { Settings }
-import ../paper/tools { all_but_tape }
 import ../picture/light
 import ./elastic { Shape }
 import ./hands { Finger, Hands }

@@ -3,13 +3,14 @@
 import random
 import vectors { Vec2, vec2 }
 import ./bridges { bridges_of }
-import ./faces { awkward_cuts }
 import ./fish
+import ./measures { distance_to_path, scale_of }
 import ./pattern { Cut, Point, cut }
 import ./pieces { Paper }
+import ./samples { FewCuts, awkward_cuts, crowded_cuts, layered_cuts }
 import ./sizes { PrintSize }
 import ./stamps { Settings }
-import ./tools { Tool, distance_to_path }
+import ./tools { Tool }
 
 // Places that are nearer than this, in millimeters, are the same.
 const hair = 1e-9
@@ -48,12 +49,6 @@ fn ways_along(points: [Point]) -> List<Way> {
 
 // A way is printed `scale` times as long as it is on the fish.
 data Model { cuts: List<Way>, lines: List<Way>, paper: Paper, hanging_piece: Size, scale: F64 }
-
-pub table scale_of(size: PrintSize) -> F64 {
-  :full           => 1.0
-  :three_quarters => 0.75
-  :half           => 0.5
-}
 
 fn model_of(cuts: [Cut], scale: F64) -> Model {
   (ways, paper) = (cuts.flat_map(it => ways_along(it.points)), Paper(cuts))
@@ -109,46 +104,6 @@ fn expect_same_bridges_at(size: PrintSize, cuts: [Cut]) {
   }
 }
 
-// Short bent cuts in a crowd, in the middle or at the edge. On a coarse lattice, many are parallel,
-// overlap or end on each other.
-pub fn crowded_cuts(seed: u64) -> List<Cut> {
-  var dice = random.new(seed)
-  center = [Point { x: 0, y: 0 }, fish.outline[dice.below(fish.outline.size)]][dice.below(2)]
-  (spacing, places) = [(1, 12), (1, 60), (1, 200), (4, 8), (7, 6), (10, 12)][dice.below(6)]
-  List.filled_by(2 + dice.below(6), _ => {
-    cut(List.filled_by(2 + dice.below(4) / 2 + dice.below(8) / 7 * 3, _ => {
-      (across, down) = (dice.below(places) - places / 2, dice.below(places) - places / 2)
-      (center.x + across * spacing, center.y + down * spacing)
-    }))
-  })
-}
-
-// Two or three stamps and strokes on top of each other.
-pub fn layered_cuts(seed: u64) -> List<Cut> {
-  var dice = random.new(seed), cuts = List<Cut>()
-  for _ in 0..2 + dice.below(2) {
-    path = List.filled_by(4, _ => vec2(dice.float() - 0.5, (dice.float() - 0.5) * 0.6) * 160.0)
-    tool = [Tool.knife, :ruler, :slits, :scales, :rings, :spiral][dice.below(6)]
-    cuts += tool.cuts(path, Settings { spacing: 6 + dice.below(9) })
-  }
-
-  cuts
-}
-
-// One stamp, made again a few times at nearly the same place. Its cuts cross at shallow angles.
-pub fn restamped_cuts(seed: u64) -> List<Cut> {
-  var dice = random.new(seed), cuts = List<Cut>()
-  tool = [Tool.slits, :scales, :rings, :spiral][dice.below(4)]
-  start = vec2(if tool is :slits | :scales { -90.0 } else { -20.0 }, 0.0)
-  for _ in 0..2 + dice.below(3) {
-    slip = vec2(dice.float() - 0.5, dice.float() - 0.5) * 10.0
-    path = [start + slip, vec2(60.0, dice.float() * 10.0) + slip]
-    cuts += tool.cuts(path, Settings { spacing: 6 + dice.below(4) })
-  }
-
-  cuts
-}
-
 test "crowded cuts have just the thin bridges that sliding finds" (seed: u64) {
   set_time_limit(120s)
   expect_same_bridges(crowded_cuts(seed))
@@ -158,9 +113,6 @@ test "cuts that touch the edge have just the thin bridges that sliding finds" (s
   set_time_limit(120s)
   expect_same_bridges(awkward_cuts(seed))
 }
-
-// The model is too slow for many long cuts.
-pub type FewCuts = List<Cut> where pattern.point_count(it) <= 30
 
 test "any few cuts have just the thin bridges that sliding finds" (cuts: FewCuts) {
   set_time_limit(120s)

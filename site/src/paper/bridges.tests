@@ -1,5 +1,5 @@
 import ./pattern { Cut, cut }
-import ./stamps { Settings, Stamp }
+import ./samples { old_carp, square }
 
 pub fn bridges_of(cuts: [Cut], size: PrintSize = :full) -> List<Bridge> {
   find(Tracks(cuts), Paper(cuts), size)
@@ -7,16 +7,6 @@ pub fn bridges_of(cuts: [Cut], size: PrintSize = :full) -> List<Bridge> {
 
 pub fn reading_of(cuts: [Cut], size: PrintSize = :full) -> Text {
   thinnest(bridges_of(cuts, size: size)).map(width => width_text(width)) else "OK"
-}
-
-pub fn square(left: Int, top: Int, size: Int) -> Cut {
-  (right, bottom) = (left + size, top + size)
-  cut([(left, top), (right, top), (right, bottom), (left, bottom), (left, top)])
-}
-
-// The carp as it was before it lost its thin bridges.
-pub fn old_carp() -> List<Cut> {
-  Stamp.scales.cuts(vec2(-72.0, 0.0), vec2(42.0, 0.0), Settings {})
 }
 
 fn expect_middle(bridge: Bridge, one: Vec2<F64>, other: Vec2<F64>) {

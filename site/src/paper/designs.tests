@@ -1,5 +1,6 @@
 import ./bridges { reading_of }
 import ./pieces { Paper }
+import ./samples { old_carp }
 
 test "every design is in one piece" {
   for design in Design.all { expect Paper(design.pattern().cuts).pieces.count() == 1 }
@@ -12,7 +13,7 @@ test "no design has a thin bridge" {
 test "a carp is ready-made, whether it was saved before cuts had origins or is taped by hand" {
   expect Design.carp.pattern().cuts.all(cut => cut.origins.is_empty())
 
-  var cuts = bridges.old_carp(), by_hand = Pattern()
+  var cuts = old_carp(), by_hand = Pattern()
   for (x, y) in carp_clicks {
     cuts = tape.apply(cuts, [vec2(x, y)]) else panic("it was refused")
   }

@@ -2,11 +2,11 @@
 import json
 import random
 import vectors { vec2 }
-import ./bridge_model { crowded_cuts }
-import ./faces { awkward_cuts }
+import ./measures { expect_only_closed }
 import ./pattern { Cut, Pattern, cut }
+import ./samples { any_stroke, awkward_cuts, crowded_cuts }
 import ./sizes { PrintSize }
-import ./tape { any_stroke, expect_only_closed }
+import ./tape
 import ./widening
 
 // Long cuts drift the farthest. Some of these are nearly level, diagonal or upright.

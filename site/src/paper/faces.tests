@@ -5,8 +5,8 @@ import vectors { vec2 }
 import ./fish
 import ./pattern { Cut, Point, cut }
 import ./pieces { Paper }
+import ./samples { all_but_tape, awkward_cuts, corner }
 import ./stamps { Settings }
-import ./tools { all_but_tape }
 
 // The place (x / scale, y / scale), in lowest terms.
 type Vertex = (Int, Int, Int)
@@ -98,51 +98,6 @@ fn root_of(vertex: Vertex, parents: Map<Vertex, Vertex>) -> Vertex {
   var root = vertex
   while parents.get(root) is some(parent) { root = parent }
   root
-}
-
-fn corner(number: Int) -> (Int, Int) {
-  point = fish.outline[number.floor_mod(fish.outline.size - 1)]
-  (point.x, point.y)
-}
-
-fn nudged(place: (Int, Int), most: Int, edit dice: random.Rng) -> (Int, Int) {
-  (place.0 + dice.below(2 * most + 1) - most, place.1 + dice.below(2 * most + 1) - most)
-}
-
-// A whole point on the line through two others, which may be between them or beyond.
-fn in_line_with(from: (Int, Int), to: (Int, Int), edit dice: random.Rng) -> (Int, Int) {
-  (across, down) = (to.0 - from.0, to.1 - from.1)
-  parts = max(across.gcd(down), 1)
-  along = dice.below(parts + 3) - 1
-  place = (from.0 + across / parts * along, from.1 + down / parts * along)
-  if max(place.0.abs(), place.1.abs()) <= pattern.reach { place } else { to }
-}
-
-// Bent cuts around one part of the edge. Most of their points are exactly on something.
-pub fn awkward_cuts(seed: u64) -> List<Cut> {
-  var dice = random.new(seed), cuts = List<Cut>()
-  focus = dice.below(fish.outline.size)
-  var used: List<(Int, Int)> = [corner(focus), corner(focus + 1)]
-  for _ in 0..=dice.below(6) {
-    start = used.size
-    for _ in 0..dice.below(4) + 2 {
-      (near, earlier) = (focus + dice.below(17) - 8, dice.below(used.size - 1))
-      match dice.below(9) {
-        0 => used.push(corner(near))
-        1 => used.extend(List.filled_by(dice.below(5) + 2, i => corner(near + i)))
-        2 => used.push(in_line_with(corner(near), corner(near + 1), edit dice))
-        3 => used.push(nudged(corner(near), 1, edit dice))
-        4 => used.push(in_line_with(used[earlier], used[earlier + 1], edit dice))
-        5 => used.push((corner(near).0 / 40 * 40, corner(near).1 / 40 * 40))
-        6 => used.push(corner(dice.below(fish.outline.size)))
-        else => used.push(nudged(corner(near), 200, edit dice))
-      }
-    }
-
-    cuts.push(cut(used[start..]))
-  }
-
-  cuts
 }
 
 test "both counts are right for cuts that end on the edge, touch it or run along it" {

@@ -1,6 +1,6 @@
 import math
-import ./faces { awkward_cuts }
 import ./pattern { cut }
+import ./samples { awkward_cuts }
 
 fn areas_after(cuts: [Cut]) -> List<F64> {
   split_along([square(Cell { column: 0, row: 0 })], segments_of(cuts))

@@ -1,10 +1,11 @@
-import random
 import vectors { vec2 }
-import ./bridge_model { FewCuts, crowded_cuts, layered_cuts }
-import ./bridges { reading_of, square }
-import ./faces { awkward_cuts, count_by_faces }
+import ./bridges { reading_of }
+import ./faces { count_by_faces }
+import ./measures {
+  distance_to_path, expect_only_closed, is_on_paper, length_of, lost_places, places_along,
+}
 import ./pattern { cut }
-import ./tools { distance_to_path }
+import ./samples { FewCuts, any_stroke, awkward_cuts, crowded_cuts, layered_cuts, square }
 
 fn taped(cuts: [Cut], path: [(F64, F64)]) -> List<Cut> {
   apply(cuts, path.map(((x, y)) => vec2(x, y))) else panic("the tape was refused")
@@ -63,61 +64,6 @@ test "twenty clicks along a slanting cut leave the rest of it on its line" {
   expect left.map(it => it.points) == [cut([(-500, start), (500, rise)]).points]
 }
 
-pub fn path_of(one: Cut) -> List<Vec2<F64>> { one.points.map(point => point.mm()) }
-
-// Places along a cut, at most a tenth of a millimeter apart.
-pub fn places_along(one: Cut) -> List<Vec2<F64>> {
-  path = path_of(one)
-  List.filled_by(path.size - 1, i => i).flat_map(i => {
-    count = ((path[i + 1] - path[i]).length() * 10.0).ceil().to_int_clamped(1, 20_000)
-    List.filled_by(count + 1, k => path[i].mix(path[i + 1], F64(k) / F64(count)))
-  })
-}
-
-// A cut that runs along the edge cuts nothing there.
-fn is_on_paper(place: Vec2<F64>) -> Bool {
-  fish.covers(place) and distance_to_path(place, path_of(Cut { points: fish.outline })) > 1e-6
-}
-
-fn length_of(path: [Vec2<F64>]) -> F64 {
-  var length = 0.0
-  for i in 1..path.size { length += (path[i] - path[i - 1]).length() }
-  length
-}
-
-// Each cut lies within a tenth of a millimeter of an old one, and they keep their order.
-pub fn expect_only_closed(before: [Cut], after: [Cut]) {
-  var origin = 0
-  for one in after {
-    places = places_along(one)
-    origin += before[origin..].find_where(it => {
-      path = path_of(it)
-      it == one or places.all(place => distance_to_path(place, path) < 0.1)
-    }) else panic("a cut was added, moved or put out of order")
-  }
-}
-
-// The places on the paper that were on an old cut and are on none now, but for those in leftovers
-// that were too short to keep. `is_closed` says where cuts were meant to be closed.
-pub fn lost_places(
-  before: [Cut],
-  after: [Cut],
-  is_closed: fn(Vec2<F64>) -> Bool,
-) -> List<Vec2<F64>> {
-  paths = after.map(it => path_of(it))
-  var lost = List<Vec2<F64>>()
-  for one in before.filter(it => not after.has(it)) {
-    for run in places_along(one).split_where(place => is_closed(place)) {
-      if length_of(run) < 1.0 { continue }
-      lost += run.filter(place => {
-        paths.all(path => distance_to_path(place, path) >= 0.1) and is_on_paper(place)
-      })
-    }
-  }
-
-  lost
-}
-
 fn expect_taped(cuts: [Cut], path: [Vec2<F64>]) {
   left = apply(cuts, path) else panic("the tape was refused")
   stroke = [path[0]][..] + path
@@ -132,20 +78,6 @@ fn expect_taped(cuts: [Cut], path: [Vec2<F64>]) {
     expect places.all(it => distance_to_path(it, stroke) > 2.34 or not is_on_paper(it))
     expect cuts.has(one) or (length_of(places) > 0.9999 and fish.is_touched_by(one))
   }
-}
-
-// A click or a drag, which starts near one of the cuts.
-pub fn any_stroke(cuts: [Cut], seed: u64) -> List<Vec2<F64>> {
-  var dice = random.new(seed), place = vec2(0.0, 0.0)
-  if not cuts.is_empty() {
-    places = places_along(cuts[dice.below(cuts.size)])
-    place = places[dice.below(places.size)]
-  }
-
-  List.filled_by(1 + dice.below(4), i => {
-    place += vec2(dice.float() - 0.5, dice.float() - 0.5) * if i == 0 { 6.0 } else { 20.0 }
-    place
-  })
 }
 
 test "tape closes just what it covers of crowded cuts, and sets nothing loose" (seed: u64) {

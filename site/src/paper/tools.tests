@@ -1,9 +1,7 @@
 import random
 import vectors { vec2 }
+import ./measures { distance_to_path }
 import ./pattern { cut }
-
-// Tape makes no cuts, so tests that pick a tool at random to get some leave it out.
-pub const all_but_tape = Tool.all.filter(it => it != :tape)
 
 fn drag(tool: Tool, path: [(F64, F64)]) -> List<Cut> {
   tool.cuts(path.map(((x, y)) => vec2(x, y)), Settings {})
@@ -28,17 +26,6 @@ test "a click with a blade, or a stroke that misses the fish, cuts nothing" {
   expect drag(tool, [(5.0, 5.0), (5.4, 5.0)]).is_empty()
   expect drag(tool, [(-140.0, -90.0), (140.0, -90.0)]).is_empty()
   expect drag(tool, [(0.0, -95.0), (0.0, 95.0)]).size == 1
-}
-
-pub fn distance_to_path(place: Vec2<F64>, path: [Vec2<F64>]) -> F64 {
-  var nearest = F64.infinity()
-  for i in 1..path.size {
-    (from, step) = (path[i - 1], path[i] - path[i - 1])
-    share = ((place - from).dot(step) / max(step.length_squared(), 1e-9)).clamp(0.0, 1.0)
-    nearest = min(nearest, (from + step * share - place).length())
-  }
-
-  nearest
 }
 
 // Wherever the first path is on the paper, the second is there too, but for rounding.

@@ -1,7 +1,7 @@
 import random
 import vectors { vec2 }
+import ./measures { distance_to_path }
 import ./pattern { cut }
-import ./tools { distance_to_path }
 
 test "cuts that run over each other share tracks, whichever way they go" {
   tracks = Tracks([cut([(0, 0), (60, 30), (60, 30), (0, 0)]), cut([(80, 40), (20, 10), (20, -50)])])

@@ -1,14 +1,17 @@
 import random
 import vectors { vec2 }
-import ./bridge_model { FewCuts, crowded_cuts, layered_cuts, restamped_cuts, scale_of }
-import ./bridges { bridges_of, old_carp, reading_of, square }
+import ./bridges { bridges_of, reading_of }
 import ./designs { Design }
-import ./faces { awkward_cuts, count_by_faces }
+import ./faces { count_by_faces }
 import ./fish
+import ./measures {
+  distance_to_path, expect_only_closed, lost_places, path_of, places_along, scale_of,
+}
 import ./pattern { cut }
+import ./samples {
+  FewCuts, awkward_cuts, crowded_cuts, layered_cuts, old_carp, restamped_cuts, square,
+}
 import ./stamps { Settings, Stamp }
-import ./tape { expect_only_closed, lost_places, path_of, places_along }
-import ./tools { distance_to_path }
 
 fn comes_within(gap: F64, place: Vec2<F64>, one: Cut) -> Bool {
   distance_to_path(place, path_of(one)) < gap

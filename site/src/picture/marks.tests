@@ -1,5 +1,5 @@
-import ../paper/bridge_model { crowded_cuts }
-import ../paper/bridges { bridges_of, square }
+import ../paper/bridges { bridges_of }
+import ../paper/samples { crowded_cuts, square }
 import ../paper/sizes { PrintSize }
 import ../paper/steps
 
