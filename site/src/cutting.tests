@@ -1,5 +1,7 @@
 import test_tabs { BrowserTab, css, open_tab, wait }
-import ./helpers { close, open_uncut, open_with, printed_cuts, reading, thinnest_bridge, wide }
+import ./helpers {
+  close, open_uncut, open_with, printed_cuts, reading, refusal, thinnest_bridge, wide,
+}
 
 with test_tabs
 
@@ -162,7 +164,6 @@ test "cuts that would make confetti are refused, and the pattern stays as it was
   close(tab).drag([(-125.0, 0.0), (125.0, 0.0)])
   close(tab).drag([(0.0, -85.0), (0.0, 85.0)])
   before = cuts_and_loose(tab)
-  refusal = "The paper can't take that many cuts. Undo some, or start a new fish."
   expect not tab.is_visible(refusal)
 
   close(tab).drag([(-90.0, -70.0), (90.0, 70.0)])

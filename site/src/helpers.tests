@@ -4,6 +4,9 @@ import test_tabs { BrowserTab, TestColor, css, open_blank_tab, wait }
 import ./paper/pattern { Cut, Pattern }
 import ./paper/printout { cuts_in }
 
+// What the page says when a pattern would have too many points or loose pieces.
+pub const refusal = "The paper can't take that many cuts. Undo some, or start a new fish."
+
 // A low frame rate makes a test quicker, and this one doesn't yet slow the paper down.
 pub fn open_page() -> BrowserTab {
   tab = open_blank_tab()

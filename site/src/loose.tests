@@ -1,11 +1,10 @@
 // The numbers on the loose pieces, and the limits on how many there can be.
 import test_tabs { BrowserTab, css, wait }
-import ./helpers { close, open_with, reading }
+import ./helpers { close, open_with, reading, refusal }
 import ./paper/pattern { Cut, cut }
+import ./paper/samples { filler }
 
 with test_tabs
-
-const refusal = "The paper can't take that many cuts. Undo some, or start a new fish."
 
 // Cuts out squares of 4 millimeters, which each come loose.
 fn grid(columns: Int, rows: Int) -> List<Cut> {
@@ -33,7 +32,7 @@ test "the 400th loose piece can be cut, and the 401st can't" {
 
 test "a cut is made if it brings the pattern to 12,000 points, and refused after that" {
   set_time_limit(120s)
-  tab = open_with([cut(List.filled_by(11_998, i => (0, i % 2 * 100)))], "Ruler")
+  tab = open_with([filler(11_998)], "Ruler")
   close(tab).drag([(20.0, -10.0), (20.0, 10.0)])
   expect reading(tab, "cuts") == 2 and not tab.is_visible(refusal)
   close(tab).drag([(30.0, -10.0), (30.0, 10.0)])

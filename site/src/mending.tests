@@ -1,8 +1,8 @@
 // Widen bridges mends thin bridges, as one step of Undo.
 import test_tabs { css, role }
-import ./helpers { close, open_uncut, open_with, printed_cuts, reading, thinnest_bridge }
+import ./helpers { close, open_uncut, open_with, printed_cuts, reading, refusal, thinnest_bridge }
 import ./paper/pattern { cut }
-import ./paper/samples { old_carp, square }
+import ./paper/samples { filler, old_carp, square }
 
 with test_tabs
 
@@ -81,11 +81,9 @@ test "Scales still stamps the old carp, and one widening mends it" {
 test "a widening can bring the pattern to 12,000 points, and is refused after that" {
   set_time_limit(120s)
   (size, fits) = each((11_996, true), (11_997, false))
-  filler = cut(List.filled_by(size, i => (0, i % 2 * 100)))
-  tab = open_with([filler, cut([(350, 200), (350, 550)])], "Ruler")
+  tab = open_with([filler(size), cut([(350, 200), (350, 550)])], "Ruler")
   tab.click("Widen bridges")
   expect (reading(tab, "cuts"), thinnest_bridge(tab))
     == if fits { (3, "OK") } else { (2, "1.0 mm") }
-  expect tab.is_visible("The paper can't take that many cuts. Undo some, or start a new fish.")
-    != fits
+  expect tab.is_visible(refusal) != fits
 }

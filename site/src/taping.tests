@@ -2,15 +2,14 @@
 import test_tabs { BrowserTab, css, wait }
 import vectors { vec2 }
 import ./helpers {
-  close, open_page, open_uncut, open_with, pick_new_fish, printed_cuts, reading, thinnest_bridge,
-  wide,
+  close, open_page, open_uncut, open_with, pick_new_fish, printed_cuts, reading, refusal,
+  thinnest_bridge, wide,
 }
 import ./paper/measures { expect_only_closed }
 import ./paper/pattern { Point, cut }
+import ./paper/samples { filler, star }
 
 with test_tabs
-
-const refusal = "The paper can't take that many cuts. Undo some, or start a new fish."
 
 test "a click of tape joins the tail back on, and is undone, saved and printed like a cut" {
   set_time_limit(120s)
@@ -89,7 +88,6 @@ test "a cut that was saved with its origin keeps to that, and not to where it la
 
 test "tape that would set a speck loose is refused, with a message" {
   set_time_limit(120s)
-  star = [cut([(-100, -36), (101, 37)]), cut([(-40, 91), (41, -90)]), cut([(-70, -100), (71, 101)])]
   tab = open_with(star, "Tape")
   tab.resize(1280, 800)
   close(tab).drag([(10.0, 3.0)])
@@ -137,8 +135,7 @@ test "tape that closes nothing leaves Undo and Redo alone" {
 
 test "tape can bring the pattern to 12,000 points, and is refused after that" {
   set_time_limit(120s)
-  filler = cut(List.filled_by(11_996, i => (0, i % 2 * 100)))
-  tab = open_with([filler, cut([(200, -200), (200, 200)])], "Tape")
+  tab = open_with([filler(11_996), cut([(200, -200), (200, 200)])], "Tape")
   close(tab).drag([(20.0, -10.0)])
   expect reading(tab, "cuts") == 3 and not tab.is_visible(refusal)
   close(tab).drag([(20.0, 10.0)])

@@ -3,26 +3,27 @@ import vectors { vec2 }
 import ./motion/sheet { mean_strain, whereabouts }
 import ./paper/designs { Design }
 import ./paper/pattern { cut }
-import ./paper/samples { all_but_tape }
+import ./paper/samples { any_path, any_place, any_tool }
 import ./paper/stamps { Settings }
-
-fn place(edit dice: random.Rng, spread: F64) -> Vec2<F64> {
-  vec2(dice.float() - 0.5, (dice.float() - 0.5) * 0.6) * spread
-}
 
 test "however it's cut and yanked, the paper stays whole and comes back to the window" {
   set_time_limit(120s)
   var dice = random.new(u64(each(0..12))), cuts = List<Cut>()
   for _ in 0..3 {
-    path = List.filled_by(dice.below(6) + 2, _ => place(edit dice, 280.0))
-    cuts += all_but_tape[dice.below(all_but_tape.size)].cuts(path, Settings {})
+    path = any_path(280.0, edit dice)
+    cuts += any_tool(edit dice, may_be_pull: true).cuts(path, Settings {})
   }
 
   var toy = cut_out(cuts)
   for id in 0..6 {
-    start = place(edit dice, 200.0)
+    start = any_place(200.0, edit dice)
     for _ in 0..3 {
-      play(edit toy, 0.1, :by_hand([Finger { id, start, at: place(edit dice, 900.0) }]), Room {})
+      play(
+        edit toy,
+        0.1,
+        :by_hand([Finger { id, start, at: any_place(900.0, edit dice) }]),
+        Room {},
+      )
       expect mean_strain(toy.sheet) < 0.03
     }
   }

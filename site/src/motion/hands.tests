@@ -3,6 +3,7 @@ import random
 import ../paper/designs { Design }
 import ../paper/fish
 import ../paper/pattern { Cut, cut }
+import ../paper/samples { any_strip_width }
 import ../paper/stamps { Settings, Stamp }
 import ./elastic
 import ./sheet { Room, arrange, hang, throw_at_glass }
@@ -183,7 +184,7 @@ test "any rows that are stamped along the fish unfold again" {
   var dice = random.new(u64(each(0..16)))
   (from, to) = (vec2(-80.0, dice.float() * 40.0 - 20.0), vec2(dice.float() * 50.0, 0.0))
   stamp = [Stamp.slits, Stamp.scales][dice.below(2)]
-  var it = rig(stamp.cuts(from, to, Settings { spacing: 6 + dice.below(9) }))
+  var it = rig(stamp.cuts(from, to, any_strip_width(edit dice)))
   it.stretch_and_let_go(30 + dice.below(120))
   expect it.folded_patches() == 0
 }

@@ -2,7 +2,7 @@
 import random
 import vectors { vec2, vec3 }
 import ../paper/pattern { Cut, cut }
-import ../paper/samples { all_but_tape }
+import ../paper/samples { any_path, any_tool }
 import ../paper/stamps { Settings }
 import ./sheet { Grip, Room, Sheet, float_flat, hang, hold_on }
 
@@ -10,8 +10,8 @@ import ./sheet { Grip, Room, Sheet, float_flat, hang, hold_on }
 fn any_cuts(edit dice: random.Rng) -> List<Cut> {
   var cuts: List<Cut> = [cut([(620, -900), (620, 900)])]
   for _ in 0..2 {
-    path = List.filled_by(4, _ => vec2(dice.float() - 0.5, (dice.float() - 0.5) * 0.6) * 240.0)
-    cuts += all_but_tape[dice.below(all_but_tape.size)].cuts(path, Settings {})
+    path = any_path(240.0, edit dice, size: 4)
+    cuts += any_tool(edit dice, may_be_pull: true).cuts(path, Settings {})
   }
 
   cuts

@@ -5,7 +5,7 @@ import vectors { Vec2, vec2 }
 import ../paper/designs { Design }
 import ../paper/pattern { Cut }
 import ../paper/pieces { Paper }
-import ../paper/samples { all_but_tape }
+import ../paper/samples { any_path, any_strip_width, any_tool }
 import ../paper/shards { cell_mm }
 import ../paper/stamps { Settings }
 import ../picture/light
@@ -123,18 +123,12 @@ test "so does each design, and the net then opens as wide as ever" {
   expect 0.25 < it.sheet.stretch() < 0.33
 }
 
-fn any_path(edit dice: random.Rng, spread: F64) -> List<Vec2<F64>> {
-  List.filled_by(2 + dice.below(6), _ => {
-    vec2(dice.float() - 0.5, (dice.float() - 0.5) * 0.6) * spread
-  })
-}
-
 // Up to three fingers catch the fish wherever it is, and wander all over the window.
 fn Rig.tangle(edit self, edit dice: random.Rng) {
   hanging = @sheet.mesh.patches.filter(patch => patch.piece == @sheet.hanging_piece)
   paths = List.filled_by(1 + dice.below(3), _ => {
     caught = hold_on(@sheet, hanging[dice.below(hanging.size)]).blend(@sheet.positions)
-    [light.project(caught)][..] + any_path(edit dice, 500.0)
+    [light.project(caught)][..] + any_path(500.0, edit dice)
   })
 
   @pull(paths, 2 + dice.below(45), dice.below(20))
@@ -160,8 +154,8 @@ test "so does a fish with any cuts" {
   set_time_limit(600s)
   var dice = random.new(u64(each(100..110))), cuts = List<Cut>()
   for _ in 0..=dice.below(3) {
-    tool = all_but_tape[dice.below(all_but_tape.size)]
-    cuts += tool.cuts(any_path(edit dice, 280.0), Settings { spacing: 6 + dice.below(9) })
+    tool = any_tool(edit dice, may_be_pull: true)
+    cuts += tool.cuts(any_path(280.0, edit dice), any_strip_width(edit dice))
   }
 
   expect_to_outlast_two_pulls(cuts, edit dice)

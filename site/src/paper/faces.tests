@@ -1,11 +1,10 @@
 // Compares the count of pieces with an exact model that takes any cuts at all. It draws the outline
 // and the cuts as one graph, and counts its faces. It shares only the outline with the real count.
 import random
-import vectors { vec2 }
 import ./fish
 import ./pattern { Cut, Point, cut }
 import ./pieces { Paper }
-import ./samples { all_but_tape, awkward_cuts, corner }
+import ./samples { any_path, any_tool, awkward_cuts, corner }
 import ./stamps { Settings }
 
 // The place (x / scale, y / scale), in lowest terms.
@@ -137,8 +136,8 @@ test "stamps and strokes on top of each other leave as many pieces as there are 
   set_time_limit(120s)
   var dice = random.new(u64(each(0..12))), cuts = List<Cut>()
   for _ in 0..3 {
-    path = List.filled_by(5, _ => vec2(dice.float() - 0.5, (dice.float() - 0.5) * 0.6) * 280.0)
-    cuts += all_but_tape[dice.below(all_but_tape.size - 1) + 1].cuts(path, Settings {})
+    path = any_path(280.0, edit dice, size: 5)
+    cuts += any_tool(edit dice).cuts(path, Settings {})
   }
 
   expect Paper(cuts).pieces.count() == count_by_faces(cuts)

@@ -18,11 +18,41 @@ pub fn old_carp() -> List<Cut> {
   Stamp.scales.cuts(vec2(-72.0, 0.0), vec2(42.0, 0.0), Settings {})
 }
 
+// Three cuts that cross at one place, which is between the tenths of a millimeter.
+pub const star = [
+  cut([(-100, -36), (101, 37)]),
+  cut([(-40, 91), (41, -90)]),
+  cut([(-70, -100), (71, 101)]),
+]
+
 // The models are too slow for many long cuts.
 pub type FewCuts = List<Cut> where pattern.point_count(it) <= 30
 
-// Tape makes no cuts, so tests that pick a tool at random to get some leave it out.
-pub const all_but_tape = Tool.all.filter(it => it != :tape)
+// One cut with this many points, which goes to and fro in the middle of the fish. It uses up a
+// pattern's room, and leaves no thin bridge or loose piece.
+pub fn filler(points: Int) -> Cut { cut(List.filled_by(points, i => (0, i % 2 * 100))) }
+
+// A place in a box around the fish's middle, which is `spread` millimeters long and shaped like it.
+pub fn any_place(spread: F64, edit dice: random.Rng) -> Vec2<F64> {
+  vec2(dice.float() - 0.5, (dice.float() - 0.5) * 0.6) * spread
+}
+
+// A drag through such places. It has from 2 to 7 of them, unless it's given a size.
+pub fn any_path(spread: F64, edit dice: random.Rng, size: Int? = none) -> List<Vec2<F64>> {
+  List.filled_by(size else (2 + dice.below(6)), _ => any_place(spread, edit dice))
+}
+
+const cutting_tools: List<Tool> = [:knife, :ruler, :slits, :scales, :rings, :spiral]
+
+// With `may_be_pull`, it's sometimes Pull, which cuts nothing.
+pub fn any_tool(edit dice: random.Rng, may_be_pull: Bool = false) -> Tool {
+  choices = if may_be_pull { [Tool.pull] + cutting_tools } else { cutting_tools }
+  choices[dice.below(choices.size)]
+}
+
+pub fn any_strip_width(edit dice: random.Rng) -> Settings {
+  Settings { spacing: 6 + dice.below(9) }
+}
 
 // A corner of the fish's outline, counting around it as often as it takes.
 pub fn corner(number: Int) -> (Int, Int) {
@@ -88,9 +118,8 @@ pub fn crowded_cuts(seed: u64) -> List<Cut> {
 pub fn layered_cuts(seed: u64) -> List<Cut> {
   var dice = random.new(seed), cuts = List<Cut>()
   for _ in 0..2 + dice.below(2) {
-    path = List.filled_by(4, _ => vec2(dice.float() - 0.5, (dice.float() - 0.5) * 0.6) * 160.0)
-    tool = [Tool.knife, :ruler, :slits, :scales, :rings, :spiral][dice.below(6)]
-    cuts += tool.cuts(path, Settings { spacing: 6 + dice.below(9) })
+    path = any_path(160.0, edit dice, size: 4)
+    cuts += any_tool(edit dice).cuts(path, any_strip_width(edit dice))
   }
 
   cuts

@@ -5,7 +5,7 @@ import ./measures {
   distance_to_path, expect_only_closed, is_on_paper, length_of, lost_places, places_along,
 }
 import ./pattern { cut }
-import ./samples { FewCuts, any_stroke, awkward_cuts, crowded_cuts, layered_cuts, square }
+import ./samples { FewCuts, any_stroke, awkward_cuts, crowded_cuts, layered_cuts, square, star }
 
 fn taped(cuts: [Cut], path: [(F64, F64)]) -> List<Cut> {
   apply(cuts, path.map(((x, y)) => vec2(x, y))) else panic("the tape was refused")
@@ -136,7 +136,6 @@ test "tape is refused if no new end would be near to both of them" {
 }
 
 test "tape is refused if three cuts cross between the tenths, where any rounding frees a speck" {
-  star = [cut([(-100, -36), (101, 37)]), cut([(-40, 91), (41, -90)]), cut([(-70, -100), (71, 101)])]
   expect apply(star, [vec2(10.0, 3.0)]) is none
   expect_taped(star, [vec2(0.0, 0.0)])
 }

@@ -9,7 +9,8 @@ import ./measures {
 }
 import ./pattern { cut }
 import ./samples {
-  FewCuts, awkward_cuts, crowded_cuts, layered_cuts, old_carp, restamped_cuts, square,
+  FewCuts, any_strip_width, awkward_cuts, crowded_cuts, layered_cuts, old_carp, restamped_cuts,
+  square,
 }
 import ./stamps { Settings, Stamp }
 
@@ -166,7 +167,7 @@ test "one widening mends any one stamp, and only near the edge or its other cuts
   set_time_limit(240s)
   var dice = random.new(u64(each(0..24)))
   (from, to) = (vec2(-80.0, dice.float() * 40.0 - 20.0), vec2(dice.float() * 60.0, 0.0))
-  cuts = Stamp.all[dice.below(3)].cuts(from, to, Settings { spacing: 6 + dice.below(9) })
+  cuts = Stamp.all[dice.below(3)].cuts(from, to, any_strip_width(edit dice))
   size = each(PrintSize.all)
   (left, reach) = (checked_widening(cuts, size: size), 3.0 / scale_of(size))
   expect reading_of(left, size: size) == "OK"
