@@ -5,8 +5,9 @@ import ../paper/fish
 import ../paper/pieces { Paper }
 import ../paper/ways
 import ../picture/light
-import ./hands { Finger, Hands }
-import ./sheet { Room, Sheet, hang, hold_on, whereabouts }
+import ./hands { Finger }
+import ./rig { Rig }
+import ./sheet { Grip, Sheet, hold_on, whereabouts }
 
 // The most that the page's reading showed, and the most that the paper itself grew between a hand
 // and its thread. Both are fractions.
@@ -14,18 +15,21 @@ data Strain { reading: F64 = 0.0, paper: F64 = 0.0 }
 
 // The fingers jump to their places at once, which is the hardest that a player can pull.
 fn yank(fingers: [Finger]) -> Strain {
-  var sheet = hang([]), strain = Strain {}
-  var hands = Hands(Paper([]), sheet.mesh, sheet.hanging_piece)
-  grips = hands.follow(fingers, sheet).map(pull => pull.grip())
+  var rig = Rig([]), strain = Strain {}
+  grips = rig.follow(fingers).map(pull => pull.grip())
   expect grips.size >= 2
-  way = ways.shortest(sheet.mesh.place_of(grips[0].anchor), sheet.mesh.place_of(grips[1].anchor))
+  way = way_between(grips[0], grips[1], rig.sheet)
   for _ in 0..15 {
-    sheet.advance(1.0 / 30.0, grips, Room { breeze: 1.0 })
-    strain.reading = max(strain.reading, sheet.stretch())
-    strain.paper = max(strain.paper, traced_length(way, sheet) / ways.length_of(way) - 1.0)
+    _ = rig.play(1.0 / 30.0, fingers)
+    strain.reading = max(strain.reading, rig.sheet.stretch())
+    strain.paper = max(strain.paper, traced_length(way, rig.sheet) / ways.length_of(way) - 1.0)
   }
 
   strain
+}
+
+fn way_between(one: Grip, other: Grip, sheet: Sheet) -> List<Vec2<F64>> {
+  ways.shortest(sheet.mesh.place_of(one.anchor), sheet.mesh.place_of(other.anchor))
 }
 
 // How long a line has become that was drawn on the flat sheet, following it over every bend.
@@ -107,14 +111,12 @@ test "it doesn't stretch between close fingers, whether or not it's been pulled 
   set_time_limit(120s)
   center = each(vec2(-80.0, -10.0), vec2(-60.0, 20.0), vec2(-20.0, 0.0))
   gap = each(1.0, 2.0, 3.0, 5.0, 10.0)
-  var sheet = hang([])
-  var hands = Hands(Paper([]), sheet.mesh, sheet.hanging_piece)
+  var rig = Rig([])
   for _ in 0..2 {
-    sheet.advance(1.5, hands.follow([], sheet).map(pull => pull.grip()), Room { breeze: 1.0 })
+    _ = rig.play(1.5, [])
     for frame in 0..15 {
-      grips = hands.follow(pinch_apart(center, gap, frame), sheet).map(pull => pull.grip())
-      sheet.advance(1.0 / 60.0, grips, Room { breeze: 1.0 })
-      expect grips.size == 2 and sheet.stretch() < 0.005
+      grips = rig.play(1.0 / 60.0, pinch_apart(center, gap, frame))
+      expect grips.size == 2 and rig.sheet.stretch() < 0.005
     }
   }
 }
@@ -123,18 +125,17 @@ test "it doesn't stretch between close fingers, whether or not it's been pulled 
 data Landing { step: Int, finger: Finger }
 
 // Looks after every step, at where the held spots really are as well as at the reading.
-fn expect_no_stretch(landings: [Landing], edit sheet: Sheet) {
-  var hands = Hands(Paper([]), sheet.mesh, sheet.hanging_piece)
+fn expect_no_stretch(landings: [Landing], edit rig: Rig) {
+  // Fingers of an earlier bunch are lifted first, since these may have the same ids.
+  _ = rig.follow([])
   for step in 0..100 {
-    fingers = landings.filter(it => it.step <= step).map(it => it.finger)
-    grips = hands.follow(fingers, sheet).map(pull => pull.grip())
-    sheet.advance(1.0 / 480.0, grips, Room { breeze: 1.0 })
+    grips = rig.play(1.0 / 480.0, landings.filter(it => it.step <= step).map(it => it.finger))
+    sheet = rig.sheet
     expect sheet.stretch() < 0.005
     for i, one in grips {
       for other in grips[..i] {
-        way = ways.shortest(sheet.mesh.place_of(one.anchor), sheet.mesh.place_of(other.anchor))
         apart = one.anchor.blend(sheet.positions) - other.anchor.blend(sheet.positions)
-        expect apart.length() <= ways.length_of(way) * 1.005
+        expect apart.length() <= ways.length_of(way_between(one, other, sheet)) * 1.005
       }
     }
   }
@@ -145,12 +146,13 @@ fn any_offset(spread: F64, edit dice: random.Rng) -> Vec2<F64> {
 }
 
 fn expect_no_stretch_under_bunches(seed: u64) {
-  var dice = random.new(seed), sheet = hang([])
+  var dice = random.new(seed), rig = Rig([])
 
   // The second bunch lands on paper that's still in motion from the first.
   for _ in 0..2 {
     spread = [2.0, 6.0, 12.0, 40.0][dice.below(4)]
     is_at_edge = dice.below(2) == 0
+    sheet = rig.sheet
     patches = sheet.mesh.patches.filter(patch => (patch.weight < 0.99) == is_at_edge)
     center = light.project(hold_on(sheet, patches[dice.below(patches.size)]).blend(sheet.positions))
     landings = List.filled_by(2 + dice.below(9), id => {
@@ -159,7 +161,7 @@ fn expect_no_stretch_under_bunches(seed: u64) {
       Landing { step: if id < 2 { 0 } else { dice.below(60) }, finger }
     })
 
-    expect_no_stretch(landings, edit sheet)
+    expect_no_stretch(landings, edit rig)
   }
 }
 
@@ -179,13 +181,13 @@ test "it doesn't stretch between any two spots that are under a millimeter apart
   for i, one in spots {
     for other in spots[..i] {
       if (one - other).length() >= 1.0 { continue }
-      var sheet = hang([])
+      var rig = Rig([])
       away = (one - other).normalize_or_zero() * 80.0
       fingers = [
         Finger { id: 1, start: one, at: one + away },
         Finger { id: 2, start: other, at: other - away },
       ]
-      expect_no_stretch(fingers.map(finger => Landing { step: 0, finger }), edit sheet)
+      expect_no_stretch(fingers.map(finger => Landing { step: 0, finger }), edit rig)
       pairs += 1
     }
   }

@@ -10,30 +10,23 @@ import ../paper/shards { cell_mm }
 import ../paper/stamps { Settings }
 import ../picture/light
 import ./elastic { Shape }
-import ./hands { Finger, Hands }
-import ./sheet { Room, Sheet, hang, hold_on }
+import ./hands { Finger }
+import ./rig { Rig }
+import ./sheet { hold_on }
 
 const frame_rate = 30
 const frame_seconds = 1.0 / F64(frame_rate)
 
-data Rig { sheet: Sheet, hands: Hands, room: Room, is_uncut: Bool }
-
-fn rig(cuts: [Cut], breeze: F64 = 1.0) -> Rig {
-  sheet = hang(cuts)
-  hands = Hands(Paper(cuts), sheet.mesh, sheet.hanging_piece)
-  Rig { sheet, hands, room: Room { breeze }, is_uncut: cuts.is_empty() }
-}
-
-fn Rig.play(edit self, fingers: [Finger]) {
-  grips = @hands.follow(fingers, @sheet).map(pull => pull.grip())
-  @sheet.advance(frame_seconds, grips, @room)
+// Plays one frame, in which an uncut fish doesn't stretch.
+fn Rig.play_frame(edit self, fingers: [Finger]) {
+  _ = @play(frame_seconds, fingers)
   if @is_uncut { expect @sheet.stretch() < 0.005 }
 }
 
 // Each path has a finger, which goes along it in `frames`, and stays at its end for `frames_held`.
 fn Rig.pull(edit self, paths: [List<Vec2<F64>>], frames: Int, frames_held: Int) {
   for frame in 0..frames + frames_held {
-    @play(List.filled_by(paths.size, id => {
+    @play_frame(List.filled_by(paths.size, id => {
       path = paths[id]
       (leg, rest) = (frame * (path.size - 1) / frames, frame * (path.size - 1) % frames)
       at = if frame < frames {
@@ -46,7 +39,7 @@ fn Rig.pull(edit self, paths: [List<Vec2<F64>>], frames: Int, frames_held: Int) 
     }))
   }
 
-  @play([])
+  @play_frame([])
 }
 
 fn Rig.shapes(self) -> List<Shape> {
@@ -77,7 +70,7 @@ fn Rig.expect_to_unfold(edit self) {
   var ripple = 0.0
   for frame in 0..10 * frame_rate {
     before = copy @sheet.positions
-    @play([])
+    @play_frame([])
     speed = @most(i => (@sheet.positions[i] - before[i]).length()) / frame_seconds
     if frame >= 9 * frame_rate { ripple = max(ripple, speed) }
     expect @growth() < 0.005
@@ -101,7 +94,7 @@ const fin_around_tail: List<Vec2<F64>> = [
 
 test "an uncut fish comes back from a pull that turns it over, however quick it is" {
   set_time_limit(600s)
-  var it = rig([])
+  var it = Rig([])
   it.pull([each(tail_over_head, fin_around_tail)], each(6, 45), each(9, 30, 60))
   it.expect_to_unfold()
 }
@@ -110,16 +103,12 @@ test "so does each design, and the net then opens as wide as ever" {
   set_time_limit(600s)
   design = each(Design.net, Design.carp, Design.whirlpool)
   (frames, frames_held) = each((6, 60), (45, 9))
-  var it = rig(design.pattern().cuts)
+  var it = Rig(design.pattern().cuts)
   it.pull([each(tail_over_head, fin_around_tail)], frames, frames_held)
   it.expect_to_unfold()
   if design != :net { return }
 
-  for _ in 0..3 * frame_rate {
-    grips = it.hands.hold_open(frame_seconds, it.room.breeze).map(pull => pull.grip())
-    it.sheet.advance(frame_seconds, grips, it.room)
-  }
-
+  it.hold_open(3 * frame_rate, frame_seconds)
   expect 0.25 < it.sheet.stretch() < 0.33
 }
 
@@ -136,9 +125,9 @@ fn Rig.tangle(edit self, edit dice: random.Rng) {
 
 // The second pull may catch the fish at any stage of coming back from the first.
 fn expect_to_outlast_two_pulls(cuts: [Cut], edit dice: random.Rng) {
-  var it = rig(cuts, breeze: if dice.below(4) == 0 { 0.0 } else { 1.0 })
+  var it = Rig(cuts, breeze: if dice.below(4) == 0 { 0.0 } else { 1.0 })
   it.tangle(edit dice)
-  for _ in 0..dice.below(5 * frame_rate) { it.play([]) }
+  for _ in 0..dice.below(5 * frame_rate) { it.play_frame([]) }
   it.tangle(edit dice)
   it.expect_to_unfold()
 }
