@@ -1,5 +1,6 @@
 // Drags that are interrupted, the keyboard, and other screens than a desktop's.
 import test_tabs { css, open_blank_tab, wait }
+import vectors { Vec2 }
 import ./helpers { close, open_page, open_uncut, reading, wide }
 
 with test_tabs
@@ -69,12 +70,13 @@ test "on a phone the fish swims upward, two fingers stretch it, and only one cut
   expect not tab.overflows_horizontally(css("html")) and tab.is_visible("Stretch it")
 
   stage = css("#stage")
-  box = tab.bounding_box(stage)
-  (x, y, scale) = (box.width / 2.0, box.height / 2.0, box.height / 440.0)
-  tab.finger_down(stage, x, y - 115.0 * scale)
-  tab.finger_down(stage, x, y + 120.0 * scale, finger: 2)
+  shot = wide(tab)
+  (nose, tail, pulled) = (shot.pixel(-115.0, 0.0), shot.pixel(120.0, 0.0), shot.pixel(180.0, 0.0))
+  expect nose.x == tail.x and nose.y < tail.y
+  tab.finger_down(stage, nose.x, nose.y)
+  tab.finger_down(stage, tail.x, tail.y, finger: 2)
   wait(100ms)
-  tab.finger_move(stage, x, y + 180.0 * scale, finger: 2)
+  tab.finger_move(stage, pulled.x, pulled.y, finger: 2)
   wait(1s)
 
   // One finger has moved 60 millimeters, and there's no thread to double that.
@@ -85,6 +87,7 @@ test "on a phone the fish swims upward, two fingers stretch it, and only one cut
 
   before = reading(tab, "cuts")
   tab.tap("Ruler")
+  Vec2 { x, y } = close(tab).pixel(0.0, 0.0)
   tab.finger_down(stage, x - 100.0, y + 115.0)
   tab.finger_down(stage, x, y, finger: 2)
   tab.finger_move(stage, x + 50.0, y, finger: 2)

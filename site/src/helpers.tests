@@ -1,6 +1,7 @@
 // Steps and readings for the page's tests.
 import json
 import test_tabs { BrowserTab, TestColor, css, open_blank_tab, wait }
+import vectors { Vec2, vec2 }
 import ./paper/pattern { Cut, Pattern }
 import ./paper/printout { cuts_in }
 
@@ -17,22 +18,35 @@ pub fn open_page() -> BrowserTab {
   tab
 }
 
-// Pulling shows 440 by 250 millimeters of the glass, and cutting shows 335 by 200.
-pub data Shot { tab: BrowserTab, width: F64, height: F64 }
+// Pulling shows 440 by 250 millimeters of the glass, and cutting shows 335 by 200. This is the
+// tests' own account of that, so it mustn't use the page's Camera.
+pub data Shot { tab: BrowserTab, length: F64, breadth: F64 }
 
-pub fn wide(tab: BrowserTab) -> Shot { Shot { tab, width: 440.0, height: 250.0 } }
+pub fn wide(tab: BrowserTab) -> Shot { Shot { tab, length: 440.0, breadth: 250.0 } }
 
-pub fn close(tab: BrowserTab) -> Shot { Shot { tab, width: 335.0, height: 200.0 } }
+pub fn close(tab: BrowserTab) -> Shot { Shot { tab, length: 335.0, breadth: 200.0 } }
 
-pub fn Shot.pixel(self, x: F64, y: F64) -> (F64, F64) {
+// How the glass lies on a stage of some size. `scale` is the pixels to a millimeter.
+pub data Glass { stage_size: Vec2<F64>, scale: F64 }
+
+// This asks the browser, so call it just once for many places.
+pub fn Shot.glass(self) -> Glass {
   box = @tab.bounding_box(css("#stage"))
-  scale = min(box.width / @width, box.height / @height)
-  (box.width / 2.0 + x * scale, box.height / 2.0 + y * scale)
+  (long, short) = (max(box.width, box.height), min(box.width, box.height))
+  Glass { stage_size: vec2(box.width, box.height), scale: min(long / @length, short / @breadth) }
 }
+
+// In pixels from the corner of the stage. On a tall stage the fish swims upward.
+pub fn Glass.pixel_of(self, place: Vec2<F64>) -> Vec2<F64> {
+  turned = if @stage_size.y > @stage_size.x { vec2(-place.y, place.x) } else { place }
+  @stage_size / 2.0 + turned * @scale
+}
+
+pub fn Shot.pixel(self, x: F64, y: F64) -> Vec2<F64> { @glass().pixel_of(vec2(x, y)) }
 
 pub fn Shot.point_at(self, x: F64, y: F64) {
   pixel = @pixel(x, y)
-  @tab.point_at(css("#stage"), pixel.0, pixel.1)
+  @tab.point_at(css("#stage"), pixel.x, pixel.y)
 }
 
 // Presses at the first place and moves through the others, without letting go.
@@ -51,7 +65,7 @@ pub fn Shot.drag(self, path: [(F64, F64)]) {
 
 pub fn Shot.color_at(self, x: F64, y: F64) -> TestColor {
   pixel = @pixel(x, y)
-  @tab.color_at(css("#stage"), pixel.0, pixel.1)
+  @tab.color_at(css("#stage"), pixel.x, pixel.y)
 }
 
 pub fn Shot.has_paper_at(self, x: F64, y: F64) -> Bool { @color_at(x, y).a > 240 }

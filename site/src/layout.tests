@@ -2,7 +2,7 @@
 import random
 import test_tabs { BoundingBox, BrowserTab, css, wait }
 import vectors { Vec2, vec2 }
-import ./helpers { open_with, thinnest_bridge }
+import ./helpers { close, open_with, thinnest_bridge }
 import ./paper/fish
 import ./paper/pattern { cut }
 import ./paper/tools { Tool }
@@ -85,21 +85,20 @@ test "on a phone, every hint fits above the stage, where no thread reaches and n
   }
 }
 
-// Where a place on the flat fish is, in pixels from the corner of the stage.
-fn pixel_of(place: Vec2<F64>, stage: BoundingBox) -> Vec2<F64> {
-  camera = Camera { size: vec2(stage.width, stage.height), closeness: 1.0 }
-  camera.size / 2.0 + camera.x_axis() * place.x + camera.x_axis().perpendicular() * place.y
-}
-
 // A mark anywhere on the fish's edge would be wholly on the stage, and not under the sliders.
 fn expect_room_for_marks(tab: BrowserTab) {
   (stage, panel) = (tab.bounding_box(css("#stage")), tab.bounding_box(css(".settings")))
 
+  // The page has to put the fish just where these tests look for it.
+  glass = close(tab).glass()
+  camera = Camera { size: glass.stage_size, closeness: 1.0 }
+  tip = vec2(127.0, 67.0)
+  expect (camera.to_glass(glass.pixel_of(tip)) - tip).length() < 1e-9
+
   // A ring's outer edge is 2 pixels past 3 millimeters. No ring or number reaches under 9 pixels.
-  ring = (pixel_of(vec2(3.0, 0.0), stage) - pixel_of(vec2(0.0, 0.0), stage)).length() + 2.0
-  reach = max(ring, 9.0)
+  reach = max(3.0 * glass.scale + 2.0, 9.0)
   for point in fish.outline {
-    pixel = pixel_of(point.mm(), stage)
+    pixel = glass.pixel_of(point.mm())
     (x, y) = (stage.x + pixel.x - reach, stage.y + pixel.y - reach)
     mark = BoundingBox { x, y, width: 2.0 * reach, height: 2.0 * reach }
     expect is_inside(mark, stage) and not mark.overlaps(panel)
@@ -119,7 +118,7 @@ test "in a short window, the fin's ring and both sliders show, clear of each oth
     tab.resize(width, height)
     wait(100ms)
     expect_room_for_marks(tab)
-    middle = pixel_of(vec2(-20.0, 81.6), tab.bounding_box(css("#stage")))
+    middle = close(tab).pixel(-20.0, 81.6)
     expect tab.color_at(css("#stage"), middle.x, middle.y + 3.0).b > 100
 
     window = BoundingBox { x: 0.0, y: 0.0, width: F64(width), height: F64(height) }
@@ -158,8 +157,7 @@ test "on a phone, the sliders are clear of the fish, of any mark on it, and of e
   stage = tab.bounding_box(css("#stage"))
 
   // The mark at the tip of the tail is blue.
-  tip = pixel_of(vec2(123.0, 66.5), stage)
-  expect tab.color_at(css("#stage"), tip.x, tip.y).b > 100
+  expect close(tab).color_at(123.0, 66.5).b > 100
 
   for (tool, count) in [("Slits", 2), ("Scales", 2), ("Rings", 1)] {
     tab.click(tool)

@@ -46,10 +46,10 @@ const middles = List.filled_by(10, i => (-70 + i % 5 * 20, -10 + i / 5 * 20))
 // is narrower, so this doesn't depend on their shapes.
 fn digits_at(tab: BrowserTab, x: Int, y: Int) -> Int {
   middle = close(tab).pixel(F64(x), F64(y))
-  expect tab.color_at(css("#stage"), middle.0, middle.1 - 7.0).r < 120
+  expect tab.color_at(css("#stage"), middle.x, middle.y - 7.0).r < 120
   inked = List.filled_by(14, i => i).filter(i => {
     [-3.0, 0.0, 3.0].any(down => {
-      tab.color_at(css("#stage"), middle.0 + F64(i) - 6.5, middle.1 + down).b > 100
+      tab.color_at(css("#stage"), middle.x + F64(i) - 6.5, middle.y + down).b > 100
     })
   })
 

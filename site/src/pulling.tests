@@ -113,9 +113,12 @@ test "an uncut fish reads no stretch in any frame, as close fingers are pulled q
     for frame in 0..10 {
       apart = gap + (160.0 - gap) * min(F64(frame) / 6.0, 1.0)
       for (finger, side) in [(1, -0.5), (2, 0.5)] {
-        (across, down) = wide(tab).pixel(x + side * apart, y)
-        if frame == 0 { tab.finger_down(css("#stage"), across, down, finger: finger) }
-        tab.finger_move(css("#stage"), across, down, finger: finger)
+        pixel = wide(tab).pixel(x + side * apart, y)
+        if frame == 0 {
+          tab.finger_down(css("#stage"), pixel.x, pixel.y, finger: finger)
+        }
+
+        tab.finger_move(css("#stage"), pixel.x, pixel.y, finger: finger)
       }
 
       wait(17ms)

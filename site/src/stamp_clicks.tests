@@ -18,11 +18,6 @@ fn open_on_desktop(tool: Str) -> BrowserTab {
   tab
 }
 
-fn pixel_of(tab: BrowserTab, place: Vec2<F64>) -> Vec2<F64> {
-  (x, y) = close(tab).pixel(place.x, place.y)
-  vec2(x, y)
-}
-
 // Presses at a pixel, and moves by each offset from there in turn, without letting go.
 fn press_and_slip(tab: BrowserTab, pixel: Vec2<F64>, offsets: [Vec2<F64>]) {
   tab.point_at(css("#stage"), pixel.x, pixel.y)
@@ -41,7 +36,7 @@ fn lift_and_undo(tab: BrowserTab) -> List<Cut> {
 }
 
 fn stamped(tab: BrowserTab, offsets: [Vec2<F64>]) -> List<Cut> {
-  press_and_slip(tab, pixel_of(tab, vec2(-20.0, 0.0)), offsets)
+  press_and_slip(tab, close(tab).pixel(-20.0, 0.0), offsets)
   lift_and_undo(tab)
 }
 
@@ -121,7 +116,7 @@ test "a stamp cuts what its preview showed, and a slip doesn't change the previe
   // Each preview is read at a place on every cut that any of these drags makes.
   probes = (made[0] + made[2]).map(it => it.points[0].mm().mix(it.points[1].mm(), 0.5))
   for i, drag in drags {
-    press_and_slip(tab, pixel_of(tab, vec2(-20.0, 0.0)), [drag])
+    press_and_slip(tab, close(tab).pixel(-20.0, 0.0), [drag])
     wait(100ms)
     for probe in probes {
       gaps = made[i].map(it => distance_to_path(probe, it.points.map(point => point.mm())))

@@ -20,22 +20,11 @@ test "a turn of the screen drops the knife's stroke, and the next one cuts where
   (stage, pixel) = (tab.bounding_box(css("#stage")), close(tab).pixel(40.0, 0.0))
   (width, height) = each((800, 1280), (1280, 740))
   tab.resize(width, height)
-  point_in_window(tab, stage.x + pixel.0 + 6.0, stage.y + pixel.1)
+  point_in_window(tab, stage.x + pixel.x + 6.0, stage.y + pixel.y)
   tab.pointer_up()
   expect reading(tab, "cuts") == 0 and tab.is_disabled("Undo")
 
-  // On a tall stage the fish swims upward, so the pointer goes down it.
-  now = tab.bounding_box(css("#stage"))
-  (across, down) = if width < height {
-    (0.0, min(now.height / 335.0, now.width / 200.0))
-  } else {
-    (min(now.width / 335.0, now.height / 200.0), 0.0)
-  }
-
-  tab.point_at(css("#stage"), now.width / 2.0, now.height / 2.0)
-  tab.pointer_down()
-  tab.point_at(css("#stage"), now.width / 2.0 + 40.0 * across, now.height / 2.0 + 40.0 * down)
-  tab.pointer_up()
+  close(tab).drag([(0.0, 0.0), (40.0, 0.0)])
   [made] = printed_cuts(tab) else panic("one cut")
   [from, to] = made.points else panic("one step")
   expect from.mm().length() < 0.5 and to.mm().x.is_near(40.0, 0.5) and to.mm().y.abs() < 0.5
