@@ -64,7 +64,12 @@ test "twenty clicks along a slanting cut leave the rest of it on its line" {
   expect left.map(it => it.points) == [cut([(-500, start), (500, rise)]).points]
 }
 
-fn expect_taped(cuts: [Cut], path: [Vec2<F64>]) {
+// How far a new end may lie under the tape's edge, in millimeters. It can be rounded by 0.05 one
+// way and 0.15 the other, which is under 0.16 in all. That's rare, so fixed inputs get less.
+const usual_overlap = 0.12
+const most_overlap = 0.16
+
+fn expect_taped(cuts: [Cut], path: [Vec2<F64>], overlap: F64 = usual_overlap) {
   left = apply(cuts, path) else panic("the tape was refused")
   stroke = [path[0]][..] + path
   expect_only_closed(cuts, left)
@@ -73,9 +78,7 @@ fn expect_taped(cuts: [Cut], path: [Vec2<F64>]) {
   for one in left {
     places = places_along(one)
     if length_of(places) == 0.0 { continue }
-
-    // An end can be rounded by 0.05 mm one way and 0.15 the other, which is under 0.16 in all.
-    expect places.all(it => distance_to_path(it, stroke) > 2.34 or not is_on_paper(it))
+    expect places.all(it => distance_to_path(it, stroke) > 2.5 - overlap or not is_on_paper(it))
     expect cuts.has(one) or (length_of(places) > 0.9999 and fish.is_touched_by(one))
   }
 }
@@ -83,7 +86,7 @@ fn expect_taped(cuts: [Cut], path: [Vec2<F64>]) {
 test "tape closes just what it covers of crowded cuts, and sets nothing loose" (seed: u64) {
   set_time_limit(120s)
   cuts = each(crowded_cuts(seed), awkward_cuts(seed))
-  expect_taped(cuts, any_stroke(cuts, seed))
+  expect_taped(cuts, any_stroke(cuts, seed), overlap: most_overlap)
 }
 
 // It's refused just when what's left would have a new piece.
@@ -92,7 +95,7 @@ fn expect_taped_or_refused(cuts: [Cut], stroke: [Vec2<F64>]) {
   if count_by_faces(left) > count_by_faces(cuts) {
     expect apply(cuts, stroke) is none
   } else {
-    expect_taped(cuts, stroke)
+    expect_taped(cuts, stroke, overlap: most_overlap)
   }
 }
 
@@ -148,5 +151,5 @@ test "tape is refused if a cut doubles back by a hair, where rounding closes off
 
 test "a diagonal cut's new end may take the farther rounding, to keep clear of its own way back" {
   cuts = [cut([(4, 1), (-743, 734), (4, 2)])]
-  expect_taped(cuts, any_stroke(cuts, 2))
+  expect_taped(cuts, any_stroke(cuts, 2), overlap: most_overlap)
 }
