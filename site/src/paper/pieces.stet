@@ -48,13 +48,13 @@ pub fn Paper.new(cuts: [Cut]) -> Paper {
 
   segments = shards.segments_of(cuts)
   parts = shards.split_along(shards.blank_fish(), segments)
-  borders = seams.find(parts, segments)
-  links = borders.seams.map(seam => seam.link())
+  found = seams.find(parts, segments)
+  links = found.seams.map(seam => seam.link())
   Paper {
     pieces: groups.find(parts.size, links),
     shards: parts,
-    seams: borders.seams,
-    rims: borders.rims,
+    seams: found.seams,
+    rims: found.rims,
   }
 }
 

@@ -69,96 +69,99 @@ pub spec fn Seam.is_linked_in(self, seams: [Seam]) -> Bool {
 // shard across the cut, and the outline has none.
 pub data Rim { shard: Size, beyond: Size?, from: Vec2<F64>, to: Vec2<F64> }
 
-pub data Borders { seams: List<Seam> = [], rims: List<Rim> = [] }
+pub data SeamsAndRims { seams: List<Seam> = [], rims: List<Rim> = [] }
 
 // What may lie along a line: a shard on its left, a shard on its right, or a cut.
 type Occupant = left(Size) | right(Size) | cut
 
-// A span runs forward along its line.
-data Span { line: Line, from: Corner, to: Corner, occupant: Occupant }
+// The part of a line that one occupant takes up. It runs forward along the line.
+data Extent { line: Line, from: Corner, to: Corner, occupant: Occupant }
 
 // All that lies along a line between one corner and the next.
 data Stretch { left: Size? = none, right: Size? = none, is_cut: Bool = false }
 
 // The shards have to have been split along these segments.
-pub fn find(shards: [Shard], segments: [Segment]) -> Borders {
+pub fn find(shards: [Shard], segments: [Segment]) -> SeamsAndRims {
   // Every seam is uncut paper between its shards, and all shards with such paper have a seam.
   claim every seam in result.seams { seam.is_whole(shards, segments) }
   claim every seam: Seam {
     if seam.is_whole(shards, segments) { seam.is_linked_in(result.seams) }
   }
 
-  all = spans_of(shards, segments)
-  by_line = all.group_by(span => span.line)
-  var borders = Borders {}
-  for line, spans in by_line {
-    invariant every seam in borders.seams { seam.is_held_by(all) }
+  all = extents_of(shards, segments)
+  by_line = all.group_by(extent => extent.line)
+  var found = SeamsAndRims {}
+  for line, extents in by_line {
+    invariant every seam in found.seams { seam.is_held_by(all) }
     invariant every seam: Seam {
-      if seam.is_held_by(all) and not _rest.has(seam.line) { seam.is_linked_in(borders.seams) }
+      if seam.is_held_by(all) and not _rest.has(seam.line) { seam.is_linked_in(found.seams) }
     }
 
     prove every seam: Seam {
-      seam.is_held_by(spans) == (seam.line == line and seam.is_held_by(all))
+      seam.is_held_by(extents) == (seam.line == line and seam.is_held_by(all))
     }
 
-    found = borders_along(line, spans)
-    borders.seams.extend(found.seams)
-    borders.rims.extend(found.rims)
+    on_line = find_along(line, extents)
+    found.seams.extend(on_line.seams)
+    found.rims.extend(on_line.rims)
   }
 
-  proof spans_say_what_is_whole(all, shards, segments)
-  borders
+  proof extents_say_what_is_whole(all, shards, segments)
+  found
 }
 
-fn borders_along(line: Line, spans: [Span]) -> Borders {
-  proved require every span in spans { span.line == line and span.is_on_line() }
-  claim every seam in result.seams { seam.is_held_by(spans) }
+fn find_along(line: Line, extents: [Extent]) -> SeamsAndRims {
+  proved require every extent in extents { extent.line == line and extent.is_on_line() }
+  claim every seam in result.seams { seam.is_held_by(extents) }
   claim every seam: Seam {
-    if seam.is_held_by(spans) { seam.is_linked_in(result.seams) }
+    if seam.is_held_by(extents) { seam.is_linked_in(result.seams) }
   }
 
-  stops = stops_along(line, spans)
-  stretches = stretches_between(line, stops, spans)
-  var borders = Borders {}
+  stops = stops_along(line, extents)
+  stretches = stretches_between(line, stops, extents)
+  var found = SeamsAndRims {}
   for i, stretch in stretches {
-    invariant every k in 0..i { stretches[k].is_linked_in(borders.seams) }
+    invariant every k in 0..i { stretches[k].is_linked_in(found.seams) }
 
     (from, to) = (stops[i], stops[i + 1])
     if not stretch.is_cut and stretch.left is some(first) and stretch.right is some(second) {
       seam = Seam { first, second, line, from, to }
-      proof stretch_is_held(seam, i, stretch, stops, spans)
-      borders.seams.push(seam)
+      proof stretch_is_held(seam, i, stretch, stops, extents)
+      found.seams.push(seam)
       continue
     }
 
     if stretch.left is some(shard) {
-      borders.rims.push(Rim { shard, beyond: stretch.right, from: from.mm(), to: to.mm() })
+      found.rims.push(Rim { shard, beyond: stretch.right, from: from.mm(), to: to.mm() })
     }
 
     if stretch.right is some(shard) {
-      borders.rims.push(Rim { shard, beyond: stretch.left, from: from.mm(), to: to.mm() })
+      found.rims.push(Rim { shard, beyond: stretch.left, from: from.mm(), to: to.mm() })
     }
   }
 
   prove every seam: Seam {
-    if seam.is_held_by(spans) { seam.is_linked_in(borders.seams) }
+    if seam.is_held_by(extents) { seam.is_linked_in(found.seams) }
   } by {
-    held_has_stretch(seam, stretches, stops, spans)
+    held_has_stretch(seam, stretches, stops, extents)
   }
 
-  borders
+  found
 }
 
-fn spans_of(shards: [Shard], segments: [Segment]) -> List<Span> {
-  claim are_spans_of(result, shards, segments)
+fn extents_of(shards: [Shard], segments: [Segment]) -> List<Extent> {
+  claim are_extents_of(result, shards, segments)
 
-  var spans = List<Span>()
+  var extents = List<Extent>()
   for number, shard in shards {
-    invariant every span in spans { span.is_a_side_of(shards) }
+    invariant every extent in extents { extent.is_a_side_of(shards) }
 
     for i, side in shard.sides {
-      invariant every done in 0..number { has_sides(spans, shards, done, shards[done].sides.size) }
-      invariant has_sides(spans, shards, number, i)
+      invariant every done in 0..number {
+        has_sides(extents, shards, done, shards[done].sides.size)
+      }
+
+      invariant has_sides(extents, shards, number, i)
 
       // The sides go clockwise, so a shard is on the right of one that runs forward.
       (from, to) = (side.corner, shard.end_of(i))
@@ -168,35 +171,38 @@ fn spans_of(shards: [Shard], segments: [Segment]) -> List<Span> {
         :left(number)
       }
 
-      span = forward_span(side.line, from, to, occupant)
-      prove span == side_span(shards, number, i)
-      spans.push(span)
+      extent = forward_extent(side.line, from, to, occupant)
+      prove extent == side_extent(shards, number, i)
+      extents.push(extent)
     }
   }
 
   for segment in segments {
     invariant every done in 0..shards.size {
-      has_sides(spans, shards, done, shards[done].sides.size)
+      has_sides(extents, shards, done, shards[done].sides.size)
     }
 
-    spans.push(forward_span(segment.line, Corner.at(segment.from), Corner.at(segment.to), :cut))
+    extents.push(forward_extent(segment.line, Corner.at(segment.from), Corner.at(segment.to), :cut))
   }
 
-  spans
+  extents
 }
 
-fn forward_span(line: Line, one: Corner, other: Corner, occupant: Occupant) -> Span {
+fn forward_extent(line: Line, one: Corner, other: Corner, occupant: Occupant) -> Extent {
   (from, to) = if line.is_before(one, other) { (one, other) } else { (other, one) }
-  Span { line, from, to, occupant }
+  Extent { line, from, to, occupant }
 }
 
-// Each place where a span starts or ends, once and in order.
-fn stops_along(line: Line, spans: [Span]) -> List<Corner> {
-  proved require every span in spans { span.line == line and span.is_on_line() }
-  claim are_stops_of(result, line, spans)
+// Each place where an extent starts or ends, once and in order.
+fn stops_along(line: Line, extents: [Extent]) -> List<Corner> {
+  proved require every extent in extents { extent.line == line and extent.is_on_line() }
+  claim are_stops_of(result, line, extents)
 
-  var ends = spans.map(span => span.from) + spans.map(span => span.to)
-  prove every i, span in spans { ends[i] == span.from and ends[spans.size + i] == span.to }
+  var ends = extents.map(extent => extent.from) + extents.map(extent => extent.to)
+  prove every i, extent in extents {
+    ends[i] == extent.from and ends[extents.size + i] == extent.to
+  }
+
   ends.sort_with((first, second) => line.is_before(first, second))
 
   var stops = List<Corner>()
@@ -215,27 +221,27 @@ fn stops_along(line: Line, spans: [Span]) -> List<Corner> {
   stops
 }
 
-fn stretches_between(line: Line, stops: [Corner], spans: [Span]) -> List<Stretch> {
-  proved require are_stops_of(stops, line, spans)
+fn stretches_between(line: Line, stops: [Corner], extents: [Extent]) -> List<Stretch> {
+  proved require are_stops_of(stops, line, extents)
   claim result.size == stops.size - 1
-  claim every i, stretch in result { stretch.lists(spans, line, stops[i], stops[i + 1]) }
+  claim every i, stretch in result { stretch.lists(extents, line, stops[i], stops[i + 1]) }
 
   var stretches = List.filled(stops.size - 1, Stretch {})
-  for span in spans {
+  for extent in extents {
     invariant stretches.size == stops.size - 1
 
-    start = stop_at(span.from, line, stops)
-    end = stop_at(span.to, line, stops)
+    start = stop_at(extent.from, line, stops)
+    end = stop_at(extent.to, line, stops)
     spec before = stretches
     for i in start..end {
       invariant every k, stretch in stretches {
         every occupant: Occupant {
           stretch.has(occupant)
-            == (before[k].has(occupant) or (start <= k < i and occupant == span.occupant))
+            == (before[k].has(occupant) or (start <= k < i and occupant == extent.occupant))
         }
       }
 
-      stretches[i].add(span.occupant)
+      stretches[i].add(extent.occupant)
     }
   }
 

@@ -1,7 +1,6 @@
-// Straight steps between the points of a pattern, and a grid for finding those near each other.
+// Straight steps between the points of a pattern.
 import json { Json }
 import vectors { Vec2 }
-import ./fish
 import ./pattern { Point, units_per_mm }
 
 // Places that are nearer than this, in millimeters, are the same but for rounding.
@@ -64,63 +63,4 @@ pub fn Step.may_be_within(self, gap: Int, other: Step) -> Bool {
     and min(other.from.x, other.to.x) - gap < max(@from.x, @to.x)
     and min(@from.y, @to.y) - gap < max(other.from.y, other.to.y)
     and min(other.from.y, other.to.y) - gap < max(@from.y, @to.y)
-}
-
-// Numbered steps, by the cells that they come near. Nothing is cut beyond the sheet, so it only
-// covers that and a margin, which is more than any search for thin bridges reaches.
-pub type Grid { cells: List<List<Size>> }
-
-const cell_mm = 2.0
-const margin_mm = 6.0
-const half_columns = ((fish.half_length + margin_mm) / cell_mm).ceil().to_int_clamped()
-const half_rows = ((fish.half_height + margin_mm) / cell_mm).ceil().to_int_clamped()
-
-// A step is still found if it has since moved by this many millimeters.
-const play = 0.11
-
-pub fn Grid.new(steps: [Step]) -> Grid {
-  var cells = List.filled(4 * half_columns * half_rows, List<Size>())
-  for number, step in steps {
-    for cell in cells_near(step.from.mm(), step.to.mm(), play) { cells[cell].push(number) }
-  }
-
-  Grid { cells }
-}
-
-// In order, the numbers of all the steps that are within `reach` millimeters of the way from one
-// place on the sheet to another, and of some that are farther. None is found beyond the margin.
-pub fn Grid.near(self, from: Vec2<F64>, to: Vec2<F64>, reach: F64) -> List<Size> {
-  var found = List<Size>()
-  for cell in cells_near(from, to, reach) { found.extend(@cells[cell]) }
-  found.sort()
-  found.dedup()
-  found
-}
-
-fn cells_near(from: Vec2<F64>, to: Vec2<F64>, reach: F64) -> List<Int> {
-  var cells = List<Int>()
-  (low, high) = (from.min(to), from.max(to))
-  (first, last) = (cell_index(low.x - reach), cell_index(high.x + reach))
-  for column in max(first, -half_columns)..min(last + 1, half_columns) {
-    var top = low.y, bottom = high.y
-    if high.x > low.x {
-      (left, right) = (F64(column) * cell_mm - reach, F64(column + 1) * cell_mm + reach)
-      (one, other) = (height_at(left, from, to), height_at(right, from, to))
-      (top, bottom) = (min(one, other), max(one, other))
-    }
-
-    (upper, lower) = (cell_index(top - reach), cell_index(bottom + reach))
-    for row in max(upper, -half_rows)..min(lower + 1, half_rows) {
-      cells.push((column + half_columns) * 2 * half_rows + row + half_rows)
-    }
-  }
-
-  cells
-}
-
-fn cell_index(mm: F64) -> Int { (mm / cell_mm).floor().to_int_clamped() }
-
-// The y of the place between two others that's nearest to having this x.
-fn height_at(x: F64, from: Vec2<F64>, to: Vec2<F64>) -> F64 {
-  from.mix(to, ((x - from.x) / (to.x - from.x)).clamp(0.0, 1.0)).y
 }

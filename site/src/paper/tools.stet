@@ -18,8 +18,8 @@ pub table Tool | label: Str | stamp: Stamp? | hint: Str {
 // The knife ignores wobbles smaller than this, in millimeters.
 const knife_step = 1.2
 
-// A knife that comes back this near to its start closes the loop.
-const closing_gap = 3.0
+// A knife that comes back this near to its start finishes the loop.
+const loop_gap = 3.0
 
 // `path` is every place that the pointer has been during the drag.
 pub fn Tool.cuts(self, path: [Vec2<F64>], settings: Settings) -> List<Cut> {
@@ -28,7 +28,7 @@ pub fn Tool.cuts(self, path: [Vec2<F64>], settings: Settings) -> List<Cut> {
   if @stamp is some(stamp) { return stamp.cuts(from, to, settings) }
 
   stroke: List<Vec2<F64>> = match self {
-    :knife => closed(steadied(path))
+    :knife => looped(steadied(path))
     :ruler if (to - from).length() >= knife_step => [from, to]
     else => []
   }
@@ -47,9 +47,9 @@ fn steadied(path: [Vec2<F64>]) -> List<Vec2<F64>> {
   kept
 }
 
-fn closed(take path: List<Vec2<F64>>) -> List<Vec2<F64>> {
+fn looped(take path: List<Vec2<F64>>) -> List<Vec2<F64>> {
   start = path[0]
-  has_left = path.any(place => (place - start).length() > closing_gap * 2.0)
-  if has_left and (path[path.size - 1] - start).length() <= closing_gap { path.push(start) }
+  has_left = path.any(place => (place - start).length() > loop_gap * 2.0)
+  if has_left and (path[path.size - 1] - start).length() <= loop_gap { path.push(start) }
   path
 }

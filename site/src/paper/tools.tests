@@ -14,7 +14,7 @@ test "the knife follows the drag, and the ruler goes straight to its end" {
   expect drag(:pull, path).is_empty() and drag(:tape, path).is_empty()
 }
 
-test "the knife closes a loop that's nearly closed, and no other" {
+test "the knife finishes a loop that's nearly whole, and no other" {
   expect drag(:knife, [(0.0, 0.0), (20.0, 0.0), (20.0, 20.0), (0.0, 2.0)])
     == [cut([(0, 0), (200, 0), (200, 200), (0, 20), (0, 0)])]
   expect drag(:knife, [(0.0, 0.0), (20.0, 0.0), (20.0, 20.0), (0.0, 4.0)])[0].points.size == 4
@@ -39,7 +39,7 @@ fn expect_followed(path: [Vec2<F64>], other: [Vec2<F64>]) {
   }
 }
 
-// These are 5 millimeters apart, so that the knife neither steadies a drag nor closes it.
+// These are 5 millimeters apart, so that the knife neither steadies a drag nor loops it.
 fn any_place(edit dice: random.Rng) -> Vec2<F64> {
   steps = [20, 100, 500][dice.below(3)]
   vec2(F64(dice.below(2 * steps) - steps), F64(dice.below(2 * steps) - steps)) * 5.0

@@ -2,9 +2,10 @@
 // a stroke that's repeated a thousand times is only looked at once.
 import vectors { Vec2 }
 import ./fish
+import ./grid { Grid }
 import ./lines { Line }
 import ./pattern { Cut, Point, units_per_mm }
-import ./steps { Grid, Step }
+import ./steps { Step }
 
 // `whole` runs toward higher stops, and so do `steps`, which are the parts of it that are still
 // cut. `cuts` has the numbers of those that run along it, and a track of the edge has none.
