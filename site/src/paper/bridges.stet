@@ -13,6 +13,9 @@ import ./tracks { Tracks }
 pub const sound_width = 20
 pub const sound_mm = F64(sound_width) / units_per_mm
 
+// The least gap on the fish, in tenths of a millimeter, that's sure to be sound at this size.
+pub fn sound_gap(size: PrintSize) -> Int { size.on_fish(sound_width) }
+
 // It's in tenths of a millimeter as printed, rounded down.
 pub type Width = Int where 0 <= it < sound_width
 
@@ -44,7 +47,7 @@ pub fn width_text(width: Width) -> Text {
 pub fn find(tracks: Tracks, paper: Paper, size: PrintSize) -> List<Bridge> {
   body = Body(paper)
   var found = List<Bridge>(), seen = Set<List<(Int, Int)>>()
-  for (one, other) in tracks.pairs(size.on_fish(sound_width)) {
+  for (one, other) in tracks.pairs(sound_gap(size)) {
     for bridge in between(one, other, tracks, body, size) {
       // A bridge that ends at a bend is found from the tracks on both sides of it.
       if seen.add(bridge.fingerprint()) { found.push(bridge) }
@@ -68,9 +71,9 @@ pub fn between(
   size: PrintSize,
 ) -> List<Bridge> {
   (first, second) = (tracks.all[one], tracks.all[other])
-  if first.cuts.is_empty() and second.cuts.is_empty() { return [] }
+  if first.is_edge() and second.is_edge() { return [] }
 
-  reach = size.on_fish(sound_width)
+  reach = sound_gap(size)
   var found = List<Bridge>()
   for i, step in first.steps {
     for facing in second.steps[if one == other { i + 1 } else { 0 }..] {

@@ -2,7 +2,7 @@
 // a slanting step by a hair. That could open a loop or close one, far from the stretch, so this
 // looks for a rounding that still meets just what the step met. It only tries points that are near
 // to where the step was first cut, so the swings of many closings don't add up.
-import ./bridges { sound_mm, sound_width }
+import ./bridges { sound_gap, sound_mm }
 import ./fish
 import ./pattern { Point }
 import ./sizes { PrintSize }
@@ -102,7 +102,7 @@ fn Part.rounded(self, track: Size, tracks: Tracks, size: PrintSize) -> Rest? {
   around = @surroundings(track, tracks, size)
 
   // A step along the edge cuts nothing, and would shave off a sliver if it swung onto the paper.
-  if around.others.any(it => tracks.all[it.0].cuts.is_empty() and @runs_along(it.1)) {
+  if around.others.any(it => tracks.all[it.0].is_edge() and @runs_along(it.1)) {
     return Rest { steps: [Step { from: outermost(starts), to: outermost(ends) }] }
   }
 
@@ -156,7 +156,7 @@ data Surroundings {
 }
 
 fn Part.surroundings(self, track: Size, tracks: Tracks, size: PrintSize) -> Surroundings {
-  reach = size.on_fish(sound_width) + 2
+  reach = sound_gap(size) + 2
   var others = List<(Size, Step)>()
   for other in tracks.within(reach, @step) {
     for step in tracks.all[other].steps {

@@ -1,12 +1,14 @@
 // The shape of the uncut fish. It faces left, and fits on A4 or Letter paper.
 import vectors { Vec2, vec2 }
 import ./pattern { Cut, Point }
+import ./steps { Step }
 
 pub const half_length = 130.0
 pub const half_height = 85.0
 
 // The edge of the paper, whose last point is the same as its first.
 pub const outline: List<Point> = trace_outline()
+pub const edge: List<Step> = steps.along(outline)
 
 // The edge is a chain of cubic curves, in millimeters. Each row has a curve's two control points
 // and then its end.
@@ -49,9 +51,9 @@ fn trace_outline() -> List<Point> {
 
 // Points along a cubic curve, about three millimeters apart, including both of its ends.
 pub fn curve(from: Vec2<F64>, out: Vec2<F64>, back: Vec2<F64>, to: Vec2<F64>) -> List<Vec2<F64>> {
-  steps = ((to - from).length() / 3.0).to_int_clamped(4, 100)
-  List.filled_by(steps + 1, step => {
-    t = F64(step) / F64(steps)
+  count = ((to - from).length() / 3.0).to_int_clamped(4, 100)
+  List.filled_by(count + 1, i => {
+    t = F64(i) / F64(count)
     middle = out.mix(back, t)
     from.mix(out, t).mix(middle, t).mix(middle.mix(back.mix(to, t), t), t)
   })
@@ -89,30 +91,22 @@ fn is_well_inside(point: Point) -> Bool {
 fn edge_meetings(cut: Cut) -> Int {
   var count = 0
   for i in 1..cut.points.size {
-    for k in 1..outline.size {
-      if meet(cut.points[i - 1], cut.points[i], outline[k - 1], outline[k]) { count += 1 }
+    blade = Step { from: cut.points[i - 1], to: cut.points[i] }
+    for side in edge {
+      if meet(blade, side) { count += 1 }
     }
   }
 
   count
 }
 
-// A corner of the edge belongs only to the step that ends there, so that it isn't counted twice.
-fn meet(from: Point, to: Point, start: Point, end: Point) -> Bool {
-  overlap(from.x, to.x, start.x, end.x)
-    and overlap(from.y, to.y, start.y, end.y)
-    and (from == to or turn(from, to, start) != 0)
-    and turn(from, to, start) * turn(from, to, end) <= 0
-    and turn(start, end, from) * turn(start, end, to) <= 0
-}
-
-fn overlap(from: Int, to: Int, start: Int, end: Int) -> Bool {
-  min(from, to) <= max(start, end) and min(start, end) <= max(from, to)
-}
-
-// The sign says which side of the line from `from` to `to` the point is on.
-fn turn(from: Point, to: Point, point: Point) -> Int {
-  (to.x - from.x) * (point.y - from.y) - (to.y - from.y) * (point.x - from.x)
+// A corner of the edge belongs only to the side that ends there, so that it isn't counted twice.
+// The blade may stay at one point.
+fn meet(blade: Step, side: Step) -> Bool {
+  blade.may_be_within(1, side)
+    and (blade.from == blade.to or blade.turn_to(side.from) != 0)
+    and blade.turn_to(side.from) * blade.turn_to(side.to) <= 0
+    and side.turn_to(blade.from) * side.turn_to(blade.to) <= 0
 }
 
 expect outline.first() == outline.last()

@@ -22,7 +22,7 @@ pub fn apply(cuts: [Cut], path: [Vec2<F64>]) -> List<Cut>? {
 pub fn leftovers(cuts: [Cut], path: [Vec2<F64>]) -> List<Cut>? {
   var tracks = Tracks(cuts), closes_paper = false
   for number in 0..tracks.all.size {
-    if tracks.all[number].cuts.is_empty() { continue }
+    if tracks.all[number].is_edge() { continue }
     whole = copy tracks.all[number].whole
     for (low, high) in covered_stops(whole, path) {
       // Tape leaves the same cuts, whatever size they'll be printed at.

@@ -12,6 +12,8 @@ import ./steps { Step }
 // `origins` has the steps that were first cut, for any of those that have been swung onto it.
 pub data Track { whole: Step, steps: List<Step>, cuts: List<Size>, origins: List<Step> = [] }
 
+pub fn Track.is_edge(self) -> Bool { @cuts.is_empty() }
+
 // A cut's way along one track. It follows either a point of the cut's own, or a joint with another.
 // It's what is left of `origin`.
 data Leg { track: Size, is_backward: Bool, follows_own_point: Bool, origin: Step }
@@ -21,7 +23,7 @@ pub type Tracks { pub readonly all: List<Track>, routes: List<List<Leg>>, grid: 
 
 pub fn Tracks.new(cuts: [Cut]) -> Tracks {
   joints = joints_of(cuts)
-  var all = steps.along(fish.outline).map(step => track_along(step))
+  var all = fish.edge.map(step => track_along(step))
   var numbers = Map<Step, Size>(), routes = List.filled(cuts.size, List<Leg>())
   for cut_number, cut in cuts {
     for i, from in cut.points[..cut.points.size - 1] {

@@ -2,7 +2,7 @@
 // bridges that the cut was hiding. A mend goes on until none of those is thin, or else is undone.
 import vectors { Vec2 }
 import ./borders { Borders }
-import ./bridges { Bank, Body, Bridge, Width, sound_mm, sound_width }
+import ./bridges { Bank, Body, Bridge, Width, sound_gap, sound_mm, sound_width }
 import ./closing
 import ./pattern { Cut, Point }
 import ./pieces { Paper }
@@ -97,7 +97,7 @@ data Mend {
 fn Mender.new(cuts: [Cut], paper: Paper, size: PrintSize) -> Mender {
   (tracks, body) = (Tracks(cuts), Body(paper))
   var thin_pairs = Set<Pair>(), thin_cuts = Set<Size>(), partners = Set<(Int, Int)>()
-  for pair in tracks.pairs(size.on_fish(sound_width)) {
+  for pair in tracks.pairs(sound_gap(size)) {
     for bridge in bridges.between(pair.0, pair.1, tracks, body, size) {
       thin_pairs.add(pair)
       here = tracks_at(bridge.one, tracks) + tracks_at(bridge.other, tracks)
@@ -110,8 +110,7 @@ fn Mender.new(cuts: [Cut], paper: Paper, size: PrintSize) -> Mender {
     }
   }
 
-  may_close =
-    tracks.all.map(it => not it.cuts.is_empty() and it.cuts.all(cut => thin_cuts.has(cut)))
+  may_close = tracks.all.map(it => not it.is_edge() and it.cuts.all(cut => thin_cuts.has(cut)))
   Mender { borders: Borders(tracks, paper), tracks, body, size, thin_pairs, partners, may_close }
 }
 
@@ -235,7 +234,7 @@ fn Mender.is_own(self, bridge: Bridge, pair: Pair, first: Bridge) -> Bool {
 fn Mender.is_pinned(self, bank: Bank) -> Bool {
   tracks_at(bank, @tracks).any(number => {
     track = @tracks.all[number]
-    track.cuts.is_empty() or @borders.room_at(middle_of(bank), number, track.whole) is none
+    track.is_edge() or @borders.room_at(middle_of(bank), number, track.whole) is none
   })
 }
 
@@ -316,7 +315,7 @@ fn Mender.close(edit self, track: Size, take left: List<Step>, from: Point, to: 
   @borders.follow(track, before, @tracks)
 
   // Ways across what's closed are no longer cut, and what's left may have swung a little.
-  reach = @size.on_fish(sound_width)
+  reach = sound_gap(@size)
   around = @tracks.within(reach + 2, Step { from, to })
   for i, later in around {
     for earlier in around[..i + 1] { @mend.unchecked.add((earlier, later)) }
