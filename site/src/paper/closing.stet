@@ -4,10 +4,11 @@
 // to where the step was first cut, so the swings of many closings don't add up.
 import ./bridges { sound_gap, sound_mm }
 import ./fish
+import ./origins { Origins }
 import ./pattern { Point }
 import ./sizes { PrintSize }
 import ./steps { Step, hair }
-import ./tracks { Tracks }
+import ./tracks { Track, Tracks }
 
 // How well a rounding stands in for the real thing, from best to worst. One that's `nearer` meets
 // the same tracks in the same order, but comes too near one that the step was clear of, at
@@ -25,7 +26,7 @@ const bends_tried = 8
 // What would be left of a track, once it's closed between two stops. Returns none if cuts that
 // have been swung onto it were first made so far apart that no new end is near to them all.
 pub fn without(low: Int, high: Int, track: Size, tracks: Tracks, size: PrintSize) -> Rest? {
-  (whole, origins) = (tracks.all[track].whole, tracks.all[track].origins)
+  Track { whole, origins, .. } = tracks.all[track]
   var rest = Rest { steps: [] }
   for step in tracks.all[track].steps {
     (start, end) = (whole.stop_of(step.from), whole.stop_of(step.to))
@@ -79,19 +80,17 @@ fn offsets_at(distance: Int, run: Int, rise: Int) -> List<Int> {
 }
 
 // The part of one of a track's steps that's between two stops.
-data Part { whole: Step, origins: [Step], step: Step, first: Int, last: Int }
+data Part { whole: Step, origins: read Origins, step: Step, first: Int, last: Int }
 
 fn Part.ends_at(self, stop: Int, end: Point) -> List<Point> {
   if stop == @whole.stop_of(end) { [end] } else { @choices_at(stop) }
 }
 
-fn Part.is_allowed(self, point: Point) -> Bool { @origins.all(origin => origin.is_near(point)) }
-
 // The points that may be an end at this stop, from the nearest to where it was first cut.
 fn Part.choices_at(self, stop: Int) -> List<Point> {
   points_at(stop, @whole)
-    .filter(point => @is_allowed(point))
-    .sorted_by(point => @origins.map(it => it.distance_to(point.mm()).ordered_bits()).max() else 0)
+    .filter(point => @origins.allow(point))
+    .sorted_by(point => @origins.distance_to(point).ordered_bits())
 }
 
 fn Part.rounded(self, track: Size, tracks: Tracks, size: PrintSize) -> Rest? {
@@ -134,7 +133,7 @@ fn outermost(points: [Point]) -> Point {
 fn Part.bends(self) -> List<List<Point>> {
   between = List
     .filled_by(@last - @first - 1, i => points_at(@first + 1 + i, @whole)[0])
-    .filter(point => @is_allowed(point))
+    .filter(point => @origins.allow(point))
   exact = between.filter(point => @whole.turn_to(point) == 0)
   var ways = List<List<Point>>()
   if exact.last() is some(last) { ways = [[last], [exact[0]], [exact[0], last]] }

@@ -27,9 +27,8 @@ pub fn Point.mm(self) -> Vec2<F64> { vec2(F64(@x), F64(@y)) / units_per_mm }
 
 // One stroke of the blade, which goes straight from each point to the next.
 //
-// Closing part of a step rounds its new end, which can swing it off its line by a hair. So that the
-// roundings never add up, `origins` has each swung step as it was first cut, and none for the
-// others. It stops at the last one that's swung.
+// `origins` has each step's origin, which origins.stet explains and keeps up. To keep what's saved
+// small, it stops at the last step that has one.
 pub data Cut { points: List<Point>, origins: List<Step?> = [] }
   where points.size >= 2 and keeps_to(origins, points)
 

@@ -4,19 +4,18 @@ import vectors { Vec2 }
 import ./fish
 import ./grid { Grid }
 import ./lines { Line }
+import ./origins { CutStep, Origins }
 import ./pattern { Cut, Point, units_per_mm }
 import ./steps { Step }
 
 // `whole` runs toward higher stops, and so do `steps`, which are the parts of it that are still
 // cut. `cuts` has the numbers of those that run along it, and a track of the edge has none.
-// `origins` has the steps that were first cut, for any of those that have been swung onto it.
-pub data Track { whole: Step, steps: List<Step>, cuts: List<Size>, origins: List<Step> = [] }
+pub data Track { whole: Step, steps: List<Step>, cuts: List<Size>, origins: Origins }
 
 pub fn Track.is_edge(self) -> Bool { @cuts.is_empty() }
 
-// A cut's way along one track. It follows either a point of the cut's own, or a joint with another.
-// It's what is left of `origin`.
-data Leg { track: Size, is_backward: Bool, follows_own_point: Bool, origin: Step }
+// A cut's way along one track. It's all of `source`, or the part between two joints with others.
+data Leg { track: Size, is_backward: Bool, source: CutStep }
 
 // The edge's tracks come first, and then the others in the order that they were first cut.
 pub type Tracks { pub readonly all: List<Track>, routes: List<List<Leg>>, grid: Grid }
@@ -26,22 +25,12 @@ pub fn Tracks.new(cuts: [Cut]) -> Tracks {
   var all = fish.edge.map(step => track_along(step))
   var numbers = Map<Step, Size>(), routes = List.filled(cuts.size, List<Leg>())
   for cut_number, cut in cuts {
-    for i, from in cut.points[..cut.points.size - 1] {
-      step = Step { from, to: cut.points[i + 1] }
-      if step.from == step.to { continue }
-
-      origin = (cut.origins.get(i) else none) else step
-      for part in parts_of(step, joints) {
+    for source in origins.steps_of(cut) {
+      for part in parts_of(source.step, joints) {
         track = numbers.get_or_insert(forward(part), all.size)
         if track == all.size { all.push(track_along(part)) }
-        if all[track].cuts.last() != some(Size(cut_number)) { all[track].cuts.push(cut_number) }
-        if origin != step { all[track].origins.push_unique(origin) }
-        routes[cut_number].push(Leg {
-          track,
-          is_backward: part != forward(part),
-          follows_own_point: part.from == step.from,
-          origin,
-        })
+        all[track].carry(cut_number, source)
+        routes[cut_number].push(Leg { track, is_backward: part != forward(part), source })
       }
     }
   }
@@ -50,7 +39,12 @@ pub fn Tracks.new(cuts: [Cut]) -> Tracks {
 }
 
 fn track_along(step: Step) -> Track {
-  Track { whole: forward(step), steps: [forward(step)], cuts: [] }
+  Track { whole: forward(step), steps: [forward(step)], cuts: [], origins: Origins() }
+}
+
+fn Track.carry(edit self, cut: Size, source: CutStep) {
+  if @cuts.last() != some(cut) { @cuts.push(cut) }
+  @origins.add(source)
 }
 
 fn forward(step: Step) -> Step {
@@ -109,15 +103,20 @@ pub fn Tracks.pairs(self, gap: Int) -> List<(Size, Size)> {
 
 pub fn Tracks.set_steps(edit self, track: Size, take left: List<Step>) { @all[track].steps = left }
 
-// A part of a cut that's still open, and each of its steps as its track has it.
-pub data Leftover { points: List<Point>, origins: List<Step?> = [], steps: List<(Size, Step)> }
+// A step that's still open on one of a cut's legs. It runs as its track does.
+pub type Remnant { pub readonly step: Step, leg: Leg }
+
+pub fn Remnant.track(self) -> Size { @leg.track }
+
+// An unbroken part of a cut that's still open. Its remnants are in order, as the cut runs.
+pub data Leftover { remnants: List<Remnant> }
 
 // A leftover that's shorter than this, in tenths of a millimeter, isn't worth cutting.
 const least_leftover = 10.0
 
 pub fn Leftover.is_short(self) -> Bool {
   var length = 0.0
-  for (_, step) in @steps {
+  for Remnant { step, .. } in @remnants {
     length += F64(step.across().pow(2) + step.down().pow(2)).sqrt()
   }
 
@@ -131,17 +130,10 @@ pub fn Tracks.leftovers_of(self, cut: Size) -> List<Leftover> {
     track = @all[leg.track]
     whole = leg.directed(track.whole)
     var end: Point? = if is_unbroken { whole.from } else { none }
-    for kept in if leg.is_backward { track.steps.reversed() } else { track.steps } {
-      step = leg.directed(kept)
-      if end != step.from { found.push(Leftover { points: [step.from], steps: [] }) }
-      edit leftover = found[found.size - 1]
-      leftover.go_on(step, keeps_point: leg.follows_own_point and step.from == whole.from)
-      if leg.origin.turn_to(step.from) != 0 or leg.origin.turn_to(step.to) != 0 {
-        leftover.note_origin(leg.origin)
-      }
-
-      leftover.steps.push((leg.track, kept))
-      end = step.to
+    for step in if leg.is_backward { track.steps.reversed() } else { track.steps } {
+      if end != leg.directed(step).from { found.push(Leftover { remnants: [] }) }
+      found[found.size - 1].remnants.push(Remnant { step, leg })
+      end = leg.directed(step).to
     }
 
     is_unbroken = end == whole.to
@@ -154,18 +146,21 @@ fn Leg.directed(self, step: Step) -> Step {
   if @is_backward { step.reversed() } else { step }
 }
 
-fn Leftover.go_on(edit self, step: Step, keeps_point: Bool = true) {
-  if not keeps_point and @points.size > 1 and step.turn_to(@points[@points.size - 2]) == 0 {
-    @points.pop()
+// It keeps the cut's own points, and gains none where it runs straight on through a joint.
+fn Leftover.as_cut(self) -> Cut {
+  var path = List<CutStep>()
+  for Remnant { step, leg } in @remnants {
+    var left = leg.directed(step)
+    is_own_point = left.from == leg.source.step.from
+    if not is_own_point and path.last() is some(last) and left.turn_to(last.step.from) == 0 {
+      left.from = last.step.from
+      path.pop()
+    }
+
+    path.push(leg.source.reduced_to(left))
   }
 
-  @points.push(step.to)
-}
-
-// Its last step has been swung from this one.
-fn Leftover.note_origin(edit self, origin: Step) {
-  @origins.grow_by(@points.size - 1 - @origins.size, none)
-  @origins[@points.size - 2] = origin
+  origins.cut_along(path)
 }
 
 // The cuts that these tracks were made from, with each that has been closed somewhere replaced by
@@ -179,7 +174,7 @@ pub fn Tracks.remains_of(self, cuts: [Cut], is_kept: fn(Leftover) -> Bool) -> Li
     }
 
     for leftover in @leftovers_of(number) {
-      part = Cut { points: leftover.points, origins: leftover.origins }
+      part = leftover.as_cut()
       if is_kept(leftover) and fish.is_touched_by(part) { remains.push(part) }
     }
   }

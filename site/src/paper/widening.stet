@@ -292,8 +292,10 @@ fn Mender.is_crowded(self, point: Point, track: Size) -> Bool {
 fn Mender.drop_short_leftovers(edit self) {
   for cut in Set.of(@mend.before.keys().flat_map(track => @tracks.all[track].cuts)) {
     for leftover in @tracks.leftovers_of(cut) {
-      if not leftover.is_short() or leftover.steps.any(it => @is_needed(it.0, it.1)) { continue }
-      for (track, step) in leftover.steps {
+      if not leftover.is_short() { continue }
+      if leftover.remnants.any(it => @is_needed(it.track(), it.step)) { continue }
+      for remnant in leftover.remnants {
+        (track, step) = (remnant.track(), remnant.step)
         @close(track, @tracks.all[track].steps.filter(it => it != step), step.from, step.to)
       }
     }
