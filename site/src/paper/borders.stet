@@ -47,7 +47,9 @@ pub fn Borders.run_along(self, step: Step, track: Size, whole: Step) -> Bool {
 // shallow crossing by millimeters, and a border that ends there grows to reach it.
 pub fn Borders.follow(edit self, track: Size, before: [Step], tracks: Tracks) {
   swung = tracks.all[track]
-  for number in tracks.within(2, swung.whole) {
+
+  // Two tracks that have both been swung can cross from this far apart.
+  for number in tracks.within(2 * closing.most_swing, swung.whole) {
     if number == track or (@by_track[track].is_empty() and @by_track[number].is_empty()) {
       continue
     }

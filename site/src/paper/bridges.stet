@@ -22,6 +22,8 @@ pub type Width = Int where 0 <= it < sound_width
 // Where a bridge meets a cut or the edge. That's a single place, unless its banks are parallel.
 pub data Bank { from: Vec2<F64>, to: Vec2<F64> }
 
+pub fn Bank.center(self) -> Vec2<F64> { @from.mix(@to, 0.5) }
+
 pub data Bridge { width: Width, one: Bank, other: Bank }
 
 // The line that's halfway between its banks.

@@ -20,6 +20,9 @@ pub fn Fit.keeps_pieces(self) -> Bool { self is :faithful | :nearer }
 // The steps that a track has left.
 pub data Rest { steps: List<Step>, fit: Fit = :faithful }
 
+// Rounding leaves a step under this many tenths of a millimeter from its track.
+pub const most_swing = 1
+
 // This many of the points that are nearest to a track are tried as bends.
 const bends_tried = 8
 
@@ -155,7 +158,8 @@ data Surroundings {
 }
 
 fn Part.surroundings(self, track: Size, tracks: Tracks, size: PrintSize) -> Surroundings {
-  reach = sound_gap(size) + 2
+  // The step may have been swung one way before, and be swung the other way now.
+  reach = sound_gap(size) + 2 * most_swing
   var others = List<(Size, Step)>()
   for other in tracks.within(reach, @step) {
     for step in tracks.all[other].steps {

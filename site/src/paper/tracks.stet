@@ -6,7 +6,7 @@ import ./grid { Grid }
 import ./lines { Line }
 import ./origins { CutStep, Origins }
 import ./pattern { Cut, Point, units_per_mm }
-import ./steps { Step }
+import ./steps { Step, hair }
 
 // `whole` runs toward higher stops, and so do `steps`, which are the parts of it that are still
 // cut. `cuts` has the numbers of those that run along it, and a track of the edge has none.
@@ -81,6 +81,11 @@ fn parts_of(step: Step, joints: Map<Line, List<Point>>) -> List<Step> {
 // The tracks within `reach` millimeters of the way from one place to another, and some others.
 pub fn Tracks.near(self, from: Vec2<F64>, to: Vec2<F64>, reach: F64 = 0.0) -> List<Size> {
   @grid.near(from, to, reach)
+}
+
+// In order, the tracks that are still cut at a place.
+pub fn Tracks.cut_at(self, place: Vec2<F64>) -> List<Size> {
+  @near(place, place).filter(track => @all[track].steps.any(step => step.distance_to(place) < hair))
 }
 
 // The tracks that are still cut somewhere that may be under `gap` tenths from a step.

@@ -1,5 +1,5 @@
 import random
-import vectors { vec2 }
+import vectors { Vec2, vec2 }
 import ./bridges { bridges_of, reading_of }
 import ./designs { Design }
 import ./faces { count_by_faces }
@@ -136,9 +136,9 @@ test "the later cut only backs away past a third if the earlier can't give way" 
 
 test "after too much has been undone, the later cut backs away past a third at once" {
   cuts = [cut([(0, -200), (0, 200)]), cut([(5, 15), (150, 15)]), cut([(-100, -400), (40, 100)])]
-  var mender = Mender(cuts, Paper(cuts), :full)
-  mender.tracks_undone = most_undone + 1
-  left = mender.mend_all(cuts).cuts
+  var pass = Pass(cuts, Paper(cuts), :full)
+  pass.tracks_undone = most_undone + 1
+  left = pass.mend_all().cuts
   expect reading_of(left) == "OK" and count_by_faces(left) == count_by_faces(cuts)
   expect left.size == 3 and left[0] == cuts[0] and left[2] == cuts[2]
 }
@@ -180,8 +180,8 @@ test "one widening mends any one stamp, and only near the edge or its other cuts
 
 test "a mend that's counted is kept only if it leaves as many pieces as there were" {
   cuts = old_carp()
-  expect Mender(cuts, Paper(cuts), :full).mend_all(cuts, pieces_to_check: 1) == widen(cuts, :full)
-  expect Mender(cuts, Paper(cuts), :full).mend_all(cuts, pieces_to_check: 2).cuts == cuts
+  expect Pass(cuts, Paper(cuts), :full, pieces_to_keep: 1).mend_all() == widen(cuts, :full)
+  expect Pass(cuts, Paper(cuts), :full, pieces_to_keep: 2).mend_all().cuts == cuts
 }
 
 test "widening keeps its rules for crowded cuts" (seed: u64) {
@@ -200,7 +200,7 @@ test "widening keeps its rules for stamps on top of each other" {
 }
 
 // What one pass gives, with no count of the pieces to fall back on.
-pub fn once(cuts: [Cut]) -> Widened { Mender(cuts, Paper(cuts), :full).mend_all(cuts) }
+fn once(cuts: [Cut]) -> Widened { Pass(cuts, Paper(cuts), :full).mend_all() }
 
 test "borders follow the shallow crossings of a stamp that's made again, so one pass joins nothing" {
   set_time_limit(240s)
