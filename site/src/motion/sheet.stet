@@ -7,8 +7,8 @@ import ../paper/pieces { Paper }
 import ../paper/shards { cell_mm }
 import ./elastic
 import ./equations { Factors, Matrix }
+import ./homing { Help, Homing, cling, hover }
 import ./mesh { Anchor, Mesh, Node }
-import ./righting { Help, Righting }
 import ./spans { Span }
 
 const step_seconds = 1.0 / 480.0
@@ -26,21 +26,10 @@ const grip_slack = 14.0
 const taut_pull = 2.0
 
 // These are accelerations for each millimeter out of place, or for each millimeter a second.
-const homing = 7.0
-const cling = 14.0
 const cling_at_sill = 900.0
 const air_drag = 1.7
 
 const gravity = 420.0
-
-// How far from the glass the paper floats.
-const hover = 7.0
-
-// A strip that turned against the glass would be folded under, and stay so. So a fish that's being
-// pulled may dip this far into the glass, and is eased back out at this speed once it's let go.
-// The depth is more than a coil swings, since glass that's met partway can fold that too.
-const most_leeway = 80.0
-const leeway_speed = 20.0
 
 // A point of the paper that's held, and where the hand is.
 pub data Grip { anchor: Anchor, hand: Vec3<F64> }
@@ -61,8 +50,7 @@ pub type Sheet {
   velocities: List<Vec3<F64>>,
   clock: F64 = 0.0,
   seconds_owed: F64 = 0.0,
-  leeway: F64 = 0.0,
-  righting: Righting = Righting(),
+  homing: Homing,
 
   // The equations depend on where the paper is held, so they're factored again when that changes.
   factors: Factors,
@@ -75,6 +63,7 @@ pub fn Sheet.new(take paper: Paper, take mesh: Mesh, hanging_piece: Size) -> She
     positions: mesh.nodes.map(node => Vec3.of(node.home, 0.0)),
     velocities: List.filled(mesh.nodes.size, Vec3<F64>.zero()),
     factors: factor(mesh, [], []),
+    homing: Homing(hanging_piece),
     hanging_piece,
     paper,
     mesh,
@@ -115,6 +104,10 @@ fn Sheet.hold(edit self, take held: List<Anchor>) {
   @held = held
 }
 
+// It takes two holds to pull the fish, and there's a span between each two. A finger that's alone
+// has a thread to answer it, and one that holds a loose piece isn't pulling the fish.
+fn Sheet.is_pulled(self) -> Bool { not @spans.is_empty() }
+
 pub fn Sheet.advance(edit self, seconds: F64, grips: [Grip], room: Room) {
   @hold(grips.map(grip => grip.anchor))
   outside = @mesh.nodes.map(node => @outside_force(node, room))
@@ -128,9 +121,13 @@ pub fn Sheet.advance(edit self, seconds: F64, grips: [Grip], room: Room) {
 }
 
 fn Sheet.step(edit self, outside: [Vec3<F64>], tautness: [F64], grips: [Grip], room: Room) {
-  @update_leeway(step_seconds)
-  @update_righting()
-  help = @righting.help()
+  if @is_pulled() {
+    @homing.while_pulled()
+  } else {
+    @homing.while_let_go(step_seconds, @mesh, @positions)
+  }
+
+  help = @homing.help()
   var give = List.filled(tautness.size, 0.0)
   give[@hanging_piece] = help.give
 
@@ -154,23 +151,6 @@ fn Sheet.step(edit self, outside: [Vec3<F64>], tautness: [F64], grips: [Grip], r
   @positions = next
 }
 
-fn Sheet.update_leeway(edit self, seconds: F64) {
-  @leeway = if @spans.is_empty() { max(@leeway - leeway_speed * seconds, 0.0) } else { most_leeway }
-}
-
-fn Sheet.update_righting(edit self) {
-  if not @spans.is_empty() {
-    @righting = Righting()
-    return
-  }
-
-  is_astray = @mesh.patches.any(patch => {
-    patch.piece == @hanging_piece and righting.is_astray(elastic.shape_of(patch, @positions))
-  })
-
-  @righting.advance(step_seconds, is_astray)
-}
-
 // Moves the nodes for these forces and those of the fibers, as far as the glass lets them go.
 fn Sheet.correct(self, edit positions: List<Vec3<F64>>, take forces: List<Vec3<F64>>) {
   var moves = forces
@@ -182,7 +162,7 @@ fn Sheet.correct(self, edit positions: List<Vec3<F64>>, take forces: List<Vec3<F
   for i, edit position in positions {
     is_hanging = @mesh.nodes[i].piece == @hanging_piece
     position += moves[i]
-    position.z = max(position.z, if is_hanging { -@leeway } else { 0.0 })
+    position.z = max(position.z, if is_hanging { @homing.least_z() } else { 0.0 })
   }
 }
 
@@ -212,14 +192,12 @@ fn Sheet.outside_force(self, node: Node, room: Room) -> Vec3<F64> {
   (wind + Vec3.of(room.down * fall, 0.0)) * node.mass
 }
 
-// The hanging piece drifts back to its place, and all paper clings to the glass. It clings hard by
-// the sill, or a fallen piece would topple edge-on and couldn't be seen.
+// The hanging piece is brought home, and a loose one only clings to the glass. It clings hard by
+// the sill, or it would topple edge-on and couldn't be seen.
 fn Sheet.settling_force(self, i: Size, help: Help, room: Room) -> Vec3<F64> {
   (node, position) = (@mesh.nodes[i], @positions[i])
   if node.piece == @hanging_piece {
-    gap = Vec3.of(node.home, hover) - position
-    drift = Vec3.of(gap.xy() * homing, gap.z * cling)
-    return (drift + help.acceleration(gap, @velocities[i])) * node.mass
+    return help.acceleration(node.home, position, @velocities[i]) * node.mass
   }
 
   is_by_sill = (room.frame - position.xy()).dot(room.down) < 35.0
@@ -242,8 +220,7 @@ fn Room.push_inside(self, position: Vec3<F64>) -> Vec3<F64> {
 // Eases every piece back to its place, flat on the glass. Returns true once they're all there.
 pub fn Sheet.flatten(edit self, seconds: F64) -> Bool {
   @hold([])
-  @update_leeway(seconds)
-  @righting = Righting()
+  @homing.while_flattened(seconds)
   share = 1.0 - (-14.0 * seconds).exp()
   var is_flat = true
   for i, node in @mesh.nodes {
