@@ -42,25 +42,15 @@ pub live is_cutting = @tool != :pull
 pub live is_pressed = @stroke is not none or not @fingers.is_empty()
 pub live handling: Handling = if @is_held_open { :held_open } else { :by_hand(@fingers.values()) }
 
-// The cuts that lifting the pointer would make. A stamp also shows what a click would make.
-pub live draft = if @stroke is some(stroke) {
-  @tool.cuts(stroke.path_for(@tool), @settings)
-} else if @hover is some(place) {
-  @tool.cuts([place], @settings)
-} else {
-  []
+// Where the tool would act: along the stroke that's under way, or else where a click would land.
+fn aim() -> List<Vec2<F64>> {
+  if @stroke is some(stroke) { return stroke.path_for(@tool).list() }
+  if @hover is some(place) { [place] } else { [] }
 }
 
-// The path that lifting the pointer would tape over, or that a click would.
-pub live tape_path: List<Vec2<F64>> = if @tool != :tape {
-  []
-} else if @stroke is some(stroke) {
-  stroke.path
-} else if @hover is some(place) {
-  [place]
-} else {
-  []
-}
+// What lifting the pointer, or a click, would cut or tape over.
+pub live draft = @tool.cuts(aim(), @settings)
+pub live tape_path = if @tool == :tape { aim() } else { [] }
 
 pub fn prefers_stillness() -> Bool { Window.matches_media("(prefers-reduced-motion: reduce)") }
 
