@@ -1,3 +1,4 @@
+/* This has three parts: the page, how it suits each window, and the pattern's dialog and sheet. */
 @import "stet/look";
 
 @palette { color: #c81e24; gray: warm }
@@ -10,6 +11,8 @@
   --cream: #f7e9d4;
   --faded: #c9ab92;
 }
+
+/* 1. THE PAGE */
 
 /* The page is a window in a dark wall, with a bar above it and a bar below. */
 .studio {
@@ -39,6 +42,7 @@
 
 .window {
   --sill: 12px;
+  --above-labels: 0.2rem;
   position: relative;
   border: 7px solid var(--frame);
   border-bottom: var(--sill) solid #5a2c1b;
@@ -89,23 +93,24 @@
 
 .hint.faded { opacity: 0 }
 
+/* The stamps' sliders are a row on the sill, unless part 2 gives them another layout. */
 .settings {
   position: absolute;
-  inset: auto 0 0.4rem;
+  inset: auto 0 calc(-1 * var(--sill) - 0.25rem);
   display: flex;
   align-items: center;
   gap: 0.2rem 0.6rem;
   width: fit-content;
   margin: auto;
-  padding: 0.3rem 0.4rem 0.3rem 1rem;
+  padding: 0 0.4rem 0 1rem;
   border-radius: 1rem;
-  background: rgb(255 252 245 / 0.88);
+  background: #fffcf5;
   box-shadow: 0 1px 4px rgb(58 26 18 / 0.25);
   white-space: nowrap;
 }
 
 .settings label { display: contents }
-.settings input { grid-column: auto; width: 7rem; min-height: 1.5rem }
+.settings input { width: 7rem; min-height: 1.5rem }
 .settings output { width: 3.8rem; font-variant-numeric: tabular-nums }
 
 .tools { display: flex; gap: 0.25rem }
@@ -146,16 +151,21 @@
   font-size: 1.05rem;
 }
 
-@media (max-width: 1240px) {
+/* 2. HOW IT SUITS EACH WINDOW
+
+   First, a smaller window tightens the type and the spacing, a step at a time. Then the hint, the
+   footer and the sliders each get one of their layouts, of which no window meets two. */
+
+@media (width <= 1240px) {
   .readings { gap: 0.75rem }
   .tools button { width: 3rem }
   .studio > footer > .primary { width: 6.5rem }
 }
 
-@media (max-width: 1000px) { .studio hgroup p { display: none } }
+@media (width <= 1000px) { .studio hgroup p { display: none } }
 
 /* The readings' names take two lines, to leave room for all five. */
-@media (max-width: 980px) {
+@media (width <= 980px) {
   .tools { gap: 0 }
   .tools button { width: 2.7rem }
   .readings { justify-content: space-around; align-items: end; gap: 0.25rem }
@@ -164,44 +174,35 @@
   .studio > footer > .primary { width: 5.5rem; padding: 0 }
 }
 
-@media (max-width: 780px) {
+@media (width <= 780px) {
   .studio { padding: 0 0.5rem }
   .studio > header { gap: 0.2rem }
   .studio h1 { font-size: 1.05rem; line-height: 1.1 }
-  .studio > footer { flex-wrap: wrap }
-  .tools { flex: 1 0 100% }
-  .tools button, .tools button:first-child { flex: 1; width: auto; margin: 0 }
+  .tools button:first-child { margin-right: 0 }
   .hint { font-size: 0.95rem }
-
-  /* Each slider is under its words, and they sit on the sill, to keep clear of the tail. */
-  .settings {
-    bottom: calc(-1 * var(--sill) - 0.25rem);
-    display: grid;
-    grid-auto-flow: column;
-    gap: 0 0.4rem;
-    padding: 0.2rem 0.75rem 0;
-    border-radius: 0.6rem;
-    background: #fffcf5;
-    font-size: 0.8rem;
-    line-height: 1;
-  }
-
+  .settings { gap: 0 0.4rem; padding-inline: 0.75rem; border-radius: 0.6rem; font-size: 0.8rem; line-height: 1 }
   .settings label, .settings output { font: inherit }
-  .settings input { grid-area: 2 / span 2 }
   .settings output { width: 3.5rem }
 
   /* The buttons keep their names for screen readers. */
   .word { position: absolute; width: 1px; height: 1px; overflow: hidden; clip-path: inset(50%) }
 }
 
-@media (max-width: 359px) {
-  .readings dt { font-size: 0.6rem }
-  .readings dd { font-size: 0.9rem }
-  .studio > footer > .primary { width: 4.75rem; font-size: 0.95rem }
+/* A phone on its side has no height to spare. */
+@media (height <= 480px) {
+  .studio > header, .studio > footer { padding: 0.25rem 0 }
+  .studio h1 { font-size: 1.05rem }
+  .window { --above-labels: 0 }
+  .advice { top: 0 }
+  .advice .widen { margin-top: 0.25rem }
+  .hint { font-size: 0.85rem }
+  .tools button { width: 2.3rem; padding: 0.2rem 0; font-size: 0.7rem }
+  .studio > footer > .primary { width: 5rem }
 }
 
-/* On a tall stage the fish hangs by a thread from above, so the hint moves up into the frame. Its
-   height is fixed, or the fish would jump whenever the hint or the button changed. */
+/* THE HINT lies on the glass, unless the window is taller than it's wide. There the fish hangs by a
+   thread from above, so the hint moves up into the frame. Its height is fixed, or the fish would
+   jump whenever the hint or the button changed. */
 @media (orientation: portrait) {
   .window { --lintel: 2.75rem; border-top: 0 }
   .window::before { top: var(--lintel) }
@@ -218,47 +219,68 @@
   }
 
   .hint { flex: 1; margin: 0; line-height: 1.15 }
+
+  /* On a phone it needs smaller type to share the frame with Widen bridges. */
+  @media (width <= 480px) {
+    .hint:not(:last-child) { font-size: 0.8rem; line-height: 1.1 }
+    .advice .widen { padding: 0 0.5rem; font-size: 0.8rem }
+  }
 }
 
-@media (orientation: portrait) and (max-width: 480px) {
-  .hint:not(:last-child) { font-size: 0.8rem; line-height: 1.1 }
-  .advice .widen { padding: 0 0.5rem; font-size: 0.8rem }
+/* THE FOOTER
+
+                       under 661px wide    661 to 780px    over 780px
+   over 480px high     two rows            two rows        one row
+   up to 480px         two rows            one row         one row
+
+   In two rows, the tools have the first to themselves, and the buttons have widths of their own. */
+@media (width < 661px), (width <= 780px) and (height > 480px) {
+  .studio > footer { flex-wrap: wrap }
+  .tools { flex: 1 0 100% }
+  .tools button { flex: 1; width: auto }
+  .studio > footer > .primary { width: 5.5rem }
+
+  @media (width <= 359px) {
+    .readings dt { font-size: 0.6rem }
+    .readings dd { font-size: 0.9rem }
+    .studio > footer > .primary { width: 4.75rem; font-size: 0.95rem }
+  }
+
+  @media (width <= 660px) and (height <= 480px) {
+    .studio > footer { row-gap: 0.1rem }
+    .studio > footer > .primary { height: 2.25rem }
+    .readings dd { line-height: 1 }
+  }
 }
 
-/* A short window leaves too little glass below the front fin, so the sliders sit on the sill, in
-   one row if they fit. In the smallest, the sill grows to hold them. */
-@media (max-height: 740px) {
-  .settings { bottom: calc(-1 * var(--sill) - 0.25rem); background: #fffcf5 }
+/* THE SLIDERS
+
+                       under 521px wide    521 to 660px    over 660, to 780px    over 780px
+   over 740px high     stacked             stacked         stacked               floating
+   up to 740px         stacked             short row       row                   row
+
+   Only a large window has enough glass below the fins for a row to float there. All the others sit
+   on the sill, which grows to hold them where even that would cover the fish. */
+
+/* Floating. */
+@media (width > 780px) and (height > 740px) {
+  .settings { bottom: 0.4rem; padding-block: 0.3rem; background: rgb(255 252 245 / 0.88) }
 }
 
-@media (max-height: 740px) and (min-width: 521px) { .settings { display: flex; padding-block: 0 } }
-@media (max-height: 740px) and (521px <= width <= 660px) { .settings input { width: 4.5rem } }
-@media (max-height: 360px) and (521px <= width <= 660px) { .window { --sill: 1.25rem } }
-@media (max-height: 560px) and (max-width: 520px) { .window { --sill: 2rem } }
-
-/* A phone on its side has no height to spare. */
-@media (max-height: 480px) {
-  .studio > header, .studio > footer { padding: 0.25rem 0 }
-  .studio h1 { font-size: 1.05rem }
-  .tools button, .tools button:first-child { padding: 0.2rem 0; font-size: 0.7rem }
-  .advice { top: 0 }
-  .advice .widen { margin-top: 0.25rem }
-  .hint { font-size: 0.85rem }
-  .settings { padding-block: 0 }
+/* A short row. */
+@media (521px <= width <= 660px) and (height <= 740px) {
+  .settings input { width: 4.5rem }
+  @media (height <= 360px) { .window { --sill: 1.25rem } }
 }
 
-@media (max-height: 480px) and (min-width: 661px) {
-  .studio > footer { flex-wrap: nowrap }
-  .tools { flex: none }
-  .tools button, .tools button:first-child { flex: none; width: 2.3rem }
-  .studio > footer > .primary { width: 5rem }
+/* Stacked, with each slider under its words. */
+@media (width < 521px), (width <= 780px) and (height > 740px) {
+  .settings { display: grid; grid-auto-flow: column; padding-top: var(--above-labels) }
+  .settings input { grid-area: 2 / span 2 }
+  @media (width <= 520px) and (height <= 560px) { .window { --sill: 2rem } }
 }
 
-@media (max-height: 480px) and (max-width: 660px) {
-  .studio > footer { row-gap: 0.1rem }
-  .studio > footer > .primary { height: 2.25rem }
-  .readings dd { line-height: 1 }
-}
+/* 3. THE PATTERN'S DIALOG AND SHEET */
 
 dialog.printing { width: min(50rem, 100vw - 1.5rem); max-width: none }
 dialog.printing header { display: flex; flex-wrap: wrap; align-items: center; justify-content: space-between; gap: 0.25rem; margin: 0 }
@@ -288,20 +310,20 @@ dialog.printing .alert p { flex: 1 1 12rem; margin: 0 }
   /* A high-contrast theme would replace the white, and leave the lines black. */
   .printout .frame { border: 1px solid var(--border); background: white; forced-color-adjust: none }
   .printout svg { width: 100%; height: auto; max-height: clamp(48dvh, 100dvh - 20rem, 58dvh); scale: var(--size) }
-}
 
-@media screen and (max-width: 420px) {
-  dialog.printing { padding: 0 1rem 1rem }
-  dialog.printing footer button { flex: auto }
-  .sizes button { padding: 0 0.5rem }
-}
+  @media (width <= 420px) {
+    dialog.printing { padding: 0 1rem 1rem }
+    dialog.printing footer button { flex: auto }
+    .sizes button { padding: 0 0.5rem }
+  }
 
-/* On a phone on its side, the warning and the buttons go beside the preview. */
-@media screen and (max-height: 480px) and (min-width: 600px) {
-  dialog.printing { display: grid; grid-template: auto auto 1fr / minmax(0, 1fr) 19rem; align-items: start; column-gap: 1rem }
-  dialog.printing header { grid-column: span 2 }
-  dialog.printing .printout { grid-row: span 2 }
-  dialog.printing :is(.alert, footer) { margin: 0 0 0.75rem }
+  /* On a phone on its side, the warning and the buttons go beside the preview. */
+  @media (width >= 600px) and (height <= 480px) {
+    dialog.printing { display: grid; grid-template: auto auto 1fr / minmax(0, 1fr) 19rem; align-items: start; column-gap: 1rem }
+    dialog.printing header { grid-column: span 2 }
+    dialog.printing .printout { grid-row: span 2 }
+    dialog.printing :is(.alert, footer) { margin: 0 0 0.75rem }
+  }
 }
 
 /* Paper has no theme. White takes no ink, and a page with no background would get the theme's. */

@@ -85,6 +85,41 @@ test "on a phone, every hint fits above the stage, where no thread reaches and n
   }
 }
 
+type Sliders = floating | row | short_row | stacked
+
+fn layout_of_sliders(tab: BrowserTab) -> Sliders {
+  (panel, stage) = (tab.bounding_box(css(".settings")), tab.bounding_box(css("#stage")))
+  (slider, value) =
+    (tab.bounding_boxes(css(".settings input"))[0], tab.bounding_boxes(css("output"))[0])
+  if panel.y + panel.height < stage.y + stage.height { return :floating }
+  if slider.y >= value.y + value.height { return :stacked }
+  if slider.width < 100.0 { :short_row } else { :row }
+}
+
+test "each window gets the footer and the sliders that the tables in style.css give it" {
+  set_time_limit(120s)
+  tab = open_with([], "Slits")
+  tab.set_frame_rate(1)
+  cases: List<(Int, Int, Int, Sliders)> = [
+    (520, 480, 2, :stacked),
+    (521, 740, 2, :short_row),
+    (521, 741, 2, :stacked),
+    (660, 480, 2, :short_row),
+    (661, 480, 1, :row),
+    (661, 481, 2, :row),
+    (780, 741, 2, :stacked),
+    (781, 740, 1, :row),
+    (781, 741, 1, :floating),
+  ]
+
+  for (width, height, footer_rows, sliders) in cases {
+    tab.resize(width, height)
+    (tools, readings) = (tab.bounding_box(css(".tools")), tab.bounding_box(css(".readings")))
+    expect (readings.y >= tools.y + tools.height) == (footer_rows == 2)
+    expect layout_of_sliders(tab) == sliders
+  }
+}
+
 // A mark anywhere on the fish's edge would be wholly on the stage, and not under the sliders.
 fn expect_room_for_marks(tab: BrowserTab) {
   (stage, panel) = (tab.bounding_box(css("#stage")), tab.bounding_box(css(".settings")))
