@@ -57,9 +57,9 @@ pub fn Mend.carry_out(edit self, edit work: Workpiece, backlog: Backlog) -> Bool
 
 // Bites at the bridges between two tracks, until none is left that this mend has to see to.
 fn Mend.clear(edit self, pair: Pair, edit work: Workpiece, backlog: Backlog) -> Bool {
-  is_in_backlog = backlog.has(pair)
-  while work.bridges_of(pair).first_where(it => @must_clear(it, is_in_backlog, work))
-      is some(bridge) {
+  loop {
+    bridge = work.bridges_of(pair).first_where(it => @must_clear(it, backlog.has(pair), work))
+      else return true
     if not @may_spread
         and not backlog.are_partners(work.tracks.all[pair.0], work.tracks.all[pair.1]) {
       return false
@@ -70,8 +70,6 @@ fn Mend.clear(edit self, pair: Pair, edit work: Workpiece, backlog: Backlog) -> 
       return false
     }
   }
-
-  true
 }
 
 fn Mend.bite(edit self, bank: Bank, bridge: Bridge, edit work: Workpiece) -> Bool {
